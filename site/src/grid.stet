@@ -1,0 +1,41 @@
+// The page is ruled into squares, which are numbered in reading order.
+
+pub const columns = 14
+pub const rows = 15
+pub const square_count = columns * rows
+
+pub type Square = Int where 0 <= it < square_count
+
+// The sides are in clockwise order.
+pub table Side | across: Int | down: Int {
+  north        | 0           | -1
+  east         | 1           | 0
+  south        | 0           | 1
+  west         | -1          | 0
+}
+
+pub fn column(square: Square) -> Int { square % columns }
+
+pub fn row(square: Square) -> Int { square / columns }
+
+// Returns none for a place that's off the page.
+pub fn square_at(x: Int, y: Int) -> Square? {
+  claim (result is not none) == (0 <= x < columns and 0 <= y < rows)
+  claim if result is some(square) { column(square) == x and row(square) == y }
+
+  if 0 <= x < columns and 0 <= y < rows { y * columns + x } else { none }
+}
+
+pub fn neighbor(square: Square, side: Side) -> Square? {
+  square_at(column(square) + side.across, row(square) + side.down)
+}
+
+// The chronicle's first word is one great letter, which fills four squares and never moves.
+pub fn is_initial(square: Square) -> Bool { 2 <= column(square) <= 3 and 1 <= row(square) <= 2 }
+
+pub fn is_margin(square: Square) -> Bool {
+  not (2 <= column(square) < columns - 2 and 1 <= row(square) < rows - 2)
+}
+
+expect neighbor(13, :east) is none and neighbor(14, :west) is none
+expect neighbor(15, :north) == 1 and neighbor(15, :south) == 29
