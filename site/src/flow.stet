@@ -59,7 +59,9 @@ pub fn lay_out(widths: [Width], open: [Bool]) -> List<Quarter>? {
     invariant starts.size == done
     invariant pen == if done == 0 { 0 } else { starts[done - 1] + widths[done - 1] }
     invariant every other: List<Quarter> {
-      if is_layout(other, widths, open) { every i in 0..done { starts[i] <= other[i] } }
+      if is_layout(other, widths, open) {
+        every i in 0..done { starts[i] <= other[i] }
+      }
     }
 
     start = try first_fit(pen, width, open)

@@ -1,0 +1,160 @@
+// One leaf of the book: its words, its pictures, the cat and her prints. Only this file can change
+// a Folio, so nothing that the page does can break the claims below.
+import ./flow { Quarter, Width }
+import ./grid { Square, square_count }
+import ./plot { Plot, Plots, Subject }
+
+// Older prints than these dry and flake off.
+pub const max_prints = 16
+
+pub data Word { text: Text, width: Width, names: Subject? = none }
+
+pub type Refusal = on_initial | no_print | no_room
+
+pub type Folio {
+  pub readonly words: List<Word>,
+  pub readonly starts: List<Quarter>,
+  pub readonly plots: Plots,
+  pub readonly prints: List<Square> = [],
+  pub readonly cat: Square? = none,
+}
+  // Every word is on the page, whole and in order.
+  claim flow.is_layout(@starts, widths(@words), open_squares(@plots))
+  claim every square: Square {
+    if grid.is_initial(square) { @plots[square].is_blank() }
+  }
+  // The cat never stands on a picture or on writing.
+  claim if @cat is some(square) { is_free(square, @plots, @words, @starts) }
+
+fn widths(words: [Word]) -> List<Width> { words.map(word => word.width) }
+
+fn open_squares(plots: Plots) -> List<Bool> {
+  List.filled_by(square_count, square => {
+    plots[square].is_blank() and not grid.is_margin(square) and not grid.is_initial(square)
+  })
+}
+
+// Whether any part of a word that begins at `start` is in the square.
+pub fn Word.lies_in(self, start: Quarter, square: Square) -> Bool {
+  claim result == (start < square * 4 + 4 and square * 4 < start + @width)
+
+  start / 4 <= square <= (start + @width - 1) / 4
+}
+
+fn is_free(square: Square, plots: Plots, words: [Word], starts: [Quarter]) -> Bool {
+  require starts.size == words.size
+  claim result
+    == (plots[square].is_blank()
+      and not grid.is_initial(square)
+      and every i in 0..words.size { not words[i].lies_in(starts[i], square) })
+
+  for i, word in words {
+    if word.lies_in(starts[i], square) { return false }
+  }
+
+  plots[square].is_blank() and not grid.is_initial(square)
+}
+
+// Returns none if the words are too many even for a blank page.
+pub fn Folio.new(take words: List<Word>) -> Folio? {
+  plots = plot.blank_page()
+  starts = try flow.lay_out(widths(words), open_squares(plots))
+  Folio { words, starts, plots }
+}
+
+// Whether the square has no picture and no writing.
+pub fn Folio.is_free(self, square: Square) -> Bool { is_free(square, @plots, @words, @starts) }
+
+// Replaces all the pictures, and flows the words around them. If that would put anything under the
+// cat, she leaps off the page.
+pub fn Folio.redraw(edit self, take plots: Plots) {
+  claim if fails { identical(self, old self) } else { @plots == plots }
+  claim @words == old @words and @prints == old @prints
+
+  // Nothing is refused that spares the initial and leaves some way to fit the words.
+  claim if every square: Square { not grid.is_initial(square) or plots[square].is_blank() } {
+    every starts: List<Quarter> {
+      if flow.is_layout(starts, widths(old @words), open_squares(plots)) { succeeds }
+    }
+  }
+
+  for square, drawn in plots {
+    if grid.is_initial(square) and not drawn.is_blank() { fail Refusal.on_initial }
+  }
+
+  @starts = flow.lay_out(widths(@words), open_squares(plots)) else fail Refusal.no_room
+  @plots = plots
+  if @cat is some(square) and not is_free(square, @plots, @words, @starts) { @cat = none }
+}
+
+// An island rises under whatever is in the square. Any other picture replaces the one that's there.
+pub fn Folio.draw(edit self, square: Square, subject: Subject) {
+  claim if fails { identical(self, old self) } else { @plots[square].shows(subject) }
+  claim @words == old @words
+  claim every other: Square { other == square or @plots[other] == (old @plots)[other] }
+  claim if @plots[square].is_island { (old @plots)[square].is_island or @prints.has(square) }
+
+  if @plots[square].shows(subject) { return }
+  var plots = copy @plots
+  if subject != :island {
+    plots[square].feature = subject
+  } else if @prints.has(square) {
+    plots[square].is_island = true
+  } else {
+    fail Refusal.no_print
+  }
+
+  @redraw(plots)
+}
+
+// Scrapes off the top picture, so an island goes only once it's bare.
+pub fn Folio.scrape(edit self, square: Square) {
+  // Making room is never refused, so nobody can draw themselves into a corner.
+  claim succeeds
+  claim @words == old @words
+  claim every other: Square { other == square or @plots[other] == (old @plots)[other] }
+
+  var plots = copy @plots
+  plots[square] = Plot { is_island: plots[square].is_island and plots[square].feature is not none }
+  @redraw(plots)
+}
+
+// Returns false, and leaves the cat where she is, if the square isn't free.
+pub fn Folio.step_cat(edit self, square: Square) -> Bool {
+  claim result == old @is_free(square)
+  claim @cat == if result { some(square) } else { old @cat }
+
+  // The cat never spoils the player's work.
+  claim @plots == old @plots and @starts == old @starts and @words == old @words
+
+  if not @is_free(square) { return false }
+  @cat = square
+  true
+}
+
+pub fn Folio.dismiss_cat(edit self) { @cat = none }
+
+// A print takes no room, so words and pictures may cover it later.
+pub fn Folio.add_print(edit self, square: Square) {
+  claim @prints.last() == square
+  claim @plots == old @plots and @starts == old @starts and @words == old @words
+
+  @prints.retain(other => other != square)
+  if @prints.size >= max_prints { _ = @prints.remove(0) }
+  @prints.push(square)
+}
+
+// No picture ever hides part of a word, and no word strays into the margin or under the initial.
+pub proof fn no_word_is_hidden(folio: Folio, index: Size, square: Square) {
+  require index < folio.words.size and folio.words[index].lies_in(folio.starts[index], square)
+  claim folio.plots[square].is_blank()
+  claim not grid.is_margin(square) and not grid.is_initial(square)
+}
+
+// No word is ever written over another, or ahead of any that should come before it.
+pub proof fn no_words_collide(folio: Folio, earlier: Size, later: Size) {
+  require earlier < later < folio.words.size
+  claim folio.starts[earlier] + folio.words[earlier].width <= folio.starts[later]
+
+  if earlier + 1 < later { no_words_collide(folio, earlier, later - 1) }
+}
