@@ -14,6 +14,8 @@ pub table Side | across: Int | down: Int {
   west         | -1          | 0
 }
 
+pub fn all_squares() -> List<Square> { List.filled_by(square_count, square => square) }
+
 pub fn column(square: Square) -> Int { square % columns }
 
 pub fn row(square: Square) -> Int { square / columns }
