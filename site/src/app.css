@@ -1,0 +1,33 @@
+/* The leaf is as large as the window's height allows, with the paints to one side of it and the
+   reckoning to the other. */
+.desk {
+  display: grid;
+  grid-template:
+    "title book reckoning" auto
+    "paints book reckoning" 1fr
+    / minmax(13rem, 16rem) minmax(0, max(32rem, (100dvh - 3rem) / 1.1)) minmax(13rem, 16rem);
+  justify-content: center;
+  align-items: start;
+  gap: 1rem 2.25rem;
+  padding: 1.25rem 1.5rem;
+  color: var(--vellum);
+  background: none;
+}
+
+.title { grid-area: title }
+.book { grid-area: book }
+
+h1 { margin: 0; color: var(--gold) }
+h1 :global(svg) { display: block; height: 2.9rem }
+.title p { margin: 0.5rem 0 0; font-style: italic; line-height: 1.3 }
+
+@media (max-width: 62rem) {
+  .desk {
+    grid-template: "title" "book" "paints" "reckoning" / minmax(0, 40rem);
+    padding: 0.75rem 0.75rem 2rem 0.5rem;
+  }
+
+  .title { text-align: center }
+  h1 { display: flex; justify-content: center; gap: 0.3rem }
+  h1 :global(svg) { height: 2rem }
+}

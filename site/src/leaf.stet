@@ -1,0 +1,29 @@
+// The leaf of vellum, with everything that's on it, from the bottom layer up.
+import ./chronicle { Chapter }
+import ./folio { Folio }
+import ./geometry { square_size }
+import ./grid
+import ./writing { Initial, Writing }
+
+const width = grid.columns * square_size
+const height = grid.rows * square_size
+
+pub view Leaf(chapter: Chapter, folio: Folio) {
+  <article class="leaf" aria-label={chapter.title}>
+    <h2><writing.Lettering text={chapter.title.lower_ascii()}/></h2>
+    <p class="sr-only">{chapter.prose}</p>
+    <div class="squares">
+      <svg viewBox="0 0 {width} {height}" aria-hidden="true">
+        <Ruling/>
+        <Initial letter={chapter.initial()}/>
+        <Writing folio={folio}/>
+      </svg>
+    </div>
+  </article>
+}
+
+view Ruling() {
+  for x in 0..=grid.columns { <path class="rule" d="M{x * square_size} 0 V{height}"/> }
+  for y in 0..=grid.rows { <path class="rule" d="M0 {y * square_size} H{width}"/> }
+  <path class="rule margin" d="M80 0 V600 M480 0 V600 M0 40 H560 M0 520 H560"/>
+}
