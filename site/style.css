@@ -35,3 +35,8 @@ body {
     transition: none !important;
   }
 }
+
+/* A picture that has just been drawn. */
+.wet { animation: wet 0.35s ease-out }
+
+@keyframes wet { from { opacity: 0; scale: 0.5 } }

@@ -3,6 +3,9 @@ import ./chronicle { Chapter }
 import ./folio { Folio }
 import ./geometry { square_size }
 import ./grid
+import ./roads { Roads }
+import ./towers { Towers }
+import ./vines { Vines }
 import ./writing { Initial, Writing }
 
 const width = grid.columns * square_size
@@ -16,6 +19,9 @@ pub view Leaf(chapter: Chapter, folio: Folio) {
       <svg viewBox="0 0 {width} {height}" aria-hidden="true">
         <Ruling/>
         <Initial letter={chapter.initial()}/>
+        <Roads plots={folio.plots}/>
+        <Vines plots={folio.plots}/>
+        <Towers plots={folio.plots}/>
         <Writing folio={folio}/>
       </svg>
     </div>
