@@ -6,6 +6,7 @@ import ./grid
 import ./roads { Roads }
 import ./towers { Towers }
 import ./vines { Vines }
+import ./waters { Waters }
 import ./writing { Initial, Writing }
 
 const width = grid.columns * square_size
@@ -19,6 +20,7 @@ pub view Leaf(chapter: Chapter, folio: Folio) {
       <svg viewBox="0 0 {width} {height}" aria-hidden="true">
         <Ruling/>
         <Initial letter={chapter.initial()}/>
+        <Waters plots={folio.plots}/>
         <Roads plots={folio.plots}/>
         <Vines plots={folio.plots}/>
         <Towers plots={folio.plots}/>

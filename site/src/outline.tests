@@ -1,0 +1,11 @@
+fn ring_sizes(squares: [Square]) -> List<Int> {
+  rings(squares).map(ring => Int(ring.size)).sorted()
+}
+
+test "squares that share a side share a shore, and ones that meet at a corner don't" {
+  expect ring_sizes([0, 1]) == [6]
+  expect ring_sizes([0, 15]) == [4, 4]
+  expect shore([]) == ""
+}
+
+test "a moat has an inner shore too" { expect ring_sizes([0, 1, 2, 14, 16, 28, 29, 30]) == [4, 12] }
