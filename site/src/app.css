@@ -16,6 +16,10 @@
 
 .title { grid-area: title }
 .book { grid-area: book }
+.paints { grid-area: paints; display: grid; gap: 0.9rem }
+
+.remark { min-height: 3.9em; margin: 0; color: var(--chalk); line-height: 1.3 }
+.remark::before { content: "¶ " / ""; color: var(--gold) }
 
 h1 { margin: 0; color: var(--gold) }
 h1 :global(svg) { display: block; height: 2.9rem }

@@ -1,5 +1,6 @@
-import ./chronicle { Chapter }
+import ./desk
 import ./leaf { Leaf }
+import ./paints { Paints }
 import ./writing { Lettering }
 
 view Page() {
@@ -8,6 +9,10 @@ view Page() {
       <h1><Lettering text="The Kingdom"/> <Lettering text="in the Margin"/></h1>
       <p>"You were told to copy the chronicle. Nobody said that you couldn't draw it."</p>
     </header>
-    <div class="book"><Leaf chapter={:founding} folio={Chapter.founding.opening()}/></div>
+    <div class="paints">
+      <Paints/>
+      <p class="remark" role="status">{desk.remark}</p>
+    </div>
+    <div class="book"><Leaf chapter={desk.chapter} folio={desk.folio}/></div>
   </main>
 }

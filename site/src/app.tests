@@ -1,4 +1,5 @@
 import test_tabs { css, open_tab }
+import ./reading { drawn, remark, square, use_tool, word_position }
 
 with test_tabs
 
@@ -15,4 +16,42 @@ test "the scribe's doodles are joined up" {
   // Six squares of tower make three towers, and the road has planks at each end.
   expect [".roof", ".door", ".wall", ".planks"].map(part => tab.count(css(".leaf {part}")))
     == [3, 3, 6, 2]
+}
+
+test "a picture pushes the words along, and the knife lets them back" {
+  tab = open_tab("/")
+  expect word_position(tab, "king") == (160, 40)
+  use_tool(tab, "Pond", 4, 1)
+  expect word_position(tab, "king") == (200, 40) and drawn(tab, "pond") == 6
+  expect tab.name_of(square(4, 1)) == "Row 2, column 5: a pond"
+  use_tool(tab, "Knife", 4, 1)
+  expect word_position(tab, "king") == (160, 40) and drawn(tab, "pond") == 5
+  expect tab.name_of(square(4, 1)) == "Row 2, column 5: “king”"
+}
+
+test "a picture that would push the last word off the page is refused" {
+  tab = open_tab("/")
+  for y in [11, 12] {
+    for x in [3, 5, 7, 9, 11] { tab.click(square(x, y)) }
+  }
+
+  before = word_position(tab, "island.")
+  tab.click(square(10, 10))
+  expect remark(tab).starts_with("No room!")
+  expect drawn(tab, "tower") == 16 and word_position(tab, "island.") == before
+}
+
+test "the initial can't be drawn on, and an island needs a print" {
+  tab = open_tab("/")
+  use_tool(tab, "Vine", 2, 1)
+  expect remark(tab).starts_with("Not on the great initial.") and drawn(tab, "vine") == 10
+  use_tool(tab, "Island", 13, 1)
+  expect remark(tab).starts_with("An island can only rise") and drawn(tab, "island") == 0
+}
+
+test "the arrow keys move between squares and stop at the edge, and Enter draws" {
+  tab = open_tab("/")
+  tab.focus(square(12, 0))
+  for key in ["right", "right", "up", "down", "enter"] { tab.press(key) }
+  expect tab.name_of(square(13, 1)) == "Row 2, column 14: a tower"
 }

@@ -1,4 +1,5 @@
 // The leaf of vellum, with everything that's on it, from the bottom layer up.
+import ./board { Board }
 import ./chronicle { Chapter }
 import ./folio { Folio }
 import ./geometry { square_size }
@@ -17,7 +18,7 @@ pub view Leaf(chapter: Chapter, folio: Folio) {
     <h2><writing.Lettering text={chapter.title.lower_ascii()}/></h2>
     <p class="sr-only">{chapter.prose}</p>
     <div class="squares">
-      <svg viewBox="0 0 {width} {height}" aria-hidden="true">
+      <svg class="pictures" viewBox="0 0 {width} {height}" aria-hidden="true">
         <Ruling/>
         <Initial letter={chapter.initial()}/>
         <Waters plots={folio.plots}/>
@@ -26,6 +27,7 @@ pub view Leaf(chapter: Chapter, folio: Folio) {
         <Towers plots={folio.plots}/>
         <Writing folio={folio}/>
       </svg>
+      <Board/>
     </div>
   </article>
 }

@@ -2,12 +2,12 @@
 import ./grid { square_count }
 
 // The things that can be drawn, and that a word can name.
-pub table Subject | label: Str   | with_article: Str {
-  vine            | "Vine"       | "a vine"
-  tower           | "Tower"      | "a tower"
-  pond            | "Pond"       | "a pond"
-  road            | "Snail road" | "a snail road"
-  island          | "Island"     | "an island"
+pub table Subject | with_article: Str {
+  vine            | "a vine"
+  tower           | "a tower"
+  pond            | "a pond"
+  road            | "a snail road"
+  island          | "an island"
 }
 
 pub type Feature = Subject where it != :island

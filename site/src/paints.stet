@@ -1,0 +1,39 @@
+// The tools on the desk.
+import ./desk
+import ./roads { Road, Snail }
+import ./tools { Tool }
+import ./towers { Tower }
+import ./vines { Vine }
+import ./waters { Island, PondLife, Water }
+
+pub view Paints() {
+  <div class="tools" role="group" aria-label="Tools">
+    for tool in Tool.all {
+      <button class="plain" aria-pressed={tool == desk.tool} on.click={desk.pick_up(tool)}>
+        <svg viewBox="-24 -24 48 48" aria-hidden="true"><Sample tool={tool}/></svg>
+        {tool.label}
+      </button>
+    }
+  </div>
+}
+
+// What a tool draws, about the origin.
+pub view Sample(tool: Tool) {
+  if tool is :pond | :island {
+    <g transform="translate(-20 -20)"><Water squares={[0]}/></g>
+  }
+  match tool {
+    :vine => <Vine shape={:lone} hue={0}/>
+    :tower => <Tower joined={[]} fashion={0}/>
+    :pond => <PondLife dweller={:goose}/>
+    :road => {
+      <Road shape={:lone}/>
+      <Snail breed={1}/>
+    }
+    :island => <Island is_bare={true}/>
+    :knife => <g class="knife" transform="rotate(40)">
+      <path class="blade" d="M-3 2 V-23 Q9 -12 4 2 Z"/>
+      <path class="haft" d="M-3.5 2 H4.5 L3 5 V20 Q0 24 -3 20 Z M0 9 v0.5 M0 16 v0.5"/>
+    </g>
+  }
+}

@@ -1,0 +1,26 @@
+// Reads the page back as a person would see it, for the page tests.
+import test_tabs { BrowserTab, css }
+import ./helpers { at }
+
+pub fn square(x: Int, y: Int) -> Text { css("#square-{at(x, y)}") }
+
+pub fn use_tool(tab: BrowserTab, tool: Str, x: Int, y: Int) {
+  tab.click(css(".tools button", text: tool))
+  tab.click(square(x, y))
+}
+
+pub fn drawn(tab: BrowserTab, subject: Str) -> Int { tab.count(css(".pictures [data-{subject}]")) }
+
+pub fn remark(tab: BrowserTab) -> Text { tab.texts(css(".remark")).join("") }
+
+// Where a style has put something in the drawing, in which a square is 40 across.
+pub fn position(tab: BrowserTab, selector: Str) -> (Int, Int) {
+  style = tab.attribute(css(selector), "style") else panic("it has no style")
+  [x, y] = style.replace("px", " ").replace(":", " ").words().list().filter_map(it => it.to_int())
+    else panic("its style has no position")
+  (x, y)
+}
+
+pub fn word_position(tab: BrowserTab, word: Str) -> (Int, Int) {
+  position(tab, "[data-word='{word}']")
+}

@@ -1,0 +1,43 @@
+// What the page says about a square, or about something that has happened.
+import ./folio { Folio, Refusal }
+import ./gold
+import ./grid { Square }
+import ./plot { Plot }
+
+pub table refusal(reason: Refusal) -> Str {
+  :no_room    => "No room! The last words would fall off the page. Scrape something, or use the margin."
+  :no_print   => "An island can only rise from one of the cat's paw prints."
+  :on_initial => "Not on the great initial. The abbot painted that himself."
+}
+
+pub fn leaves(count: Int) -> Text { count.with_noun("leaf", "leaves") }
+
+fn picture(drawn: Plot) -> Text {
+  feature = drawn.feature else return "an island"
+  if drawn.is_island { "{feature.with_article} on an island" } else { feature.with_article }
+}
+
+fn contents(folio: Folio, square: Square) -> List<Text> {
+  if grid.is_initial(square) { return ["the initial"] }
+  var parts = List<Text>()
+  for i, word in folio.words {
+    if word.lies_in(folio.starts[i], square) { parts.push("“{word.text}”") }
+  }
+
+  if not folio.plots[square].is_blank() {
+    parts.push(picture(folio.plots[square]))
+    earned = gold.leaves_on(folio, square)
+    if earned > 0 { parts.push("{leaves(earned)} of gold") }
+  }
+
+  if folio.prints.has(square) and not folio.plots[square].is_island { parts.push("a paw print") }
+  if folio.cat == square { parts.push("the cat") }
+  parts
+}
+
+// A square as a screen reader hears it.
+pub fn describe(folio: Folio, square: Square) -> Text {
+  parts = contents(folio, square)
+  place = "Row {grid.row(square) + 1}, column {grid.column(square) + 1}"
+  if parts.is_empty() { "{place}: blank" } else { "{place}: {parts.join(", ")}" }
+}
