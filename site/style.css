@@ -40,3 +40,22 @@ body {
 .wet { animation: wet 0.35s ease-out }
 
 @keyframes wet { from { opacity: 0; scale: 0.5 } }
+
+/* A word that names a picture is written in that picture's color. */
+[data-names="vine"] { color: var(--verdigris) }
+[data-names="tower"] { color: var(--vermilion) }
+[data-names="pond"] { color: var(--lapis) }
+[data-names="road"] { color: var(--umber) }
+[data-names="island"] { color: var(--violet) }
+
+/* An offcut of vellum that lies on the desk. */
+.slip {
+  padding: 0.8rem 0.9rem;
+  border-radius: 3px 9px 4px 10px;
+  color: var(--ink);
+  background: url(/vellum.svg), var(--vellum);
+  box-shadow: inset 0 0 22px #9a652b47, 0 3px 8px #0008;
+  line-height: 1.3;
+}
+
+.slip h2 { margin: 0; color: var(--vermilion); font-size: 1.2rem }

@@ -16,6 +16,7 @@
 
 .title { grid-area: title }
 .book { grid-area: book }
+.reckoning { grid-area: reckoning; display: grid; gap: 1.1rem }
 .paints { grid-area: paints; display: grid; gap: 0.9rem }
 
 .remark { min-height: 3.9em; margin: 0; color: var(--chalk); line-height: 1.3 }

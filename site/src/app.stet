@@ -1,6 +1,8 @@
+import widgets/toasts
 import ./desk
 import ./leaf { Leaf }
 import ./paints { Paints }
+import ./reckoning { Reckoning }
 import ./writing { Lettering }
 
 view Page() {
@@ -14,5 +16,7 @@ view Page() {
       <p class="remark" role="status">{desk.remark}</p>
     </div>
     <div class="book"><Leaf chapter={desk.chapter} folio={desk.folio}/></div>
+    <aside class="reckoning"><Reckoning chapter={desk.chapter} folio={desk.folio}/></aside>
+    <toasts.ToastList/>
   </main>
 }

@@ -13,9 +13,9 @@ test "the scribe's doodles are joined up" {
   expect tab.count(css("[data-vine]")) == 10 and tab.count(css("[data-vine=end]")) == 3
   expect tab.attribute(css("[data-vine=fork]"), "transform") == "translate(60 140) rotate(90)"
 
-  // Six squares of tower make three towers, and the road has planks at each end.
+  // Eight squares of tower make four towers, and the road has planks at each end.
   expect [".roof", ".door", ".wall", ".planks"].map(part => tab.count(css(".leaf {part}")))
-    == [3, 3, 6, 2]
+    == [4, 4, 6, 2]
 }
 
 test "a picture pushes the words along, and the knife lets them back" {
@@ -38,7 +38,7 @@ test "a picture that would push the last word off the page is refused" {
   before = word_position(tab, "island.")
   tab.click(square(10, 10))
   expect remark(tab).starts_with("No room!")
-  expect drawn(tab, "tower") == 16 and word_position(tab, "island.") == before
+  expect drawn(tab, "tower") == 18 and word_position(tab, "island.") == before
 }
 
 test "the initial can't be drawn on, and an island needs a print" {

@@ -1,13 +1,18 @@
 // The state of the scribe's desk, and everything that changes it.
+import widgets/toasts
 import ./chronicle { Chapter }
+import ./gold
 import ./grid { Square }
+import ./ranks
 import ./remarks
 import ./tools { Tool }
 
 pub var chapter = Chapter.founding
 pub var folio = Chapter.founding.opening()
 pub var tool = Tool.tower
-pub var remark = "Draw a tower beside the red word “tower”, and see what it earns."
+
+pub var remark =
+  "The tower beside “tower” has earned gold. Draw another in a square beside “castle”."
 
 pub fn pick_up(chosen: Tool) {
   @tool = chosen
@@ -15,10 +20,16 @@ pub fn pick_up(chosen: Tool) {
 }
 
 pub fn work_on(square: Square) {
+  before = gold.total(@folio)
   @tool.apply(edit @folio, square) catch reason {
     @remark = remarks.refusal(reason)
     return
   }
 
-  @remark = @tool.advice
+  after = gold.total(@folio)
+  @remark = remarks.change_in_gold(after - before) else @tool.advice
+  rank = ranks.rank_for(@chapter, after)
+  if rank.needs(@chapter) > before {
+    toasts.show("The abbot names you {rank.title}.", kind: :success)
+  }
 }

@@ -67,11 +67,9 @@ pub fn total(folio: Folio) -> Int {
   leaves
 }
 
-// Whether the word is giving gold to any picture.
-pub fn is_giving(folio: Folio, index: Size) -> Bool {
-  for square in 0..square_count {
-    if award(folio, square, index) > 0 { return true }
-  }
-
-  false
+// The leaves that one word gives to all the pictures around it.
+pub fn given_by(folio: Folio, index: Size) -> Int {
+  var leaves = 0
+  for square in 0..square_count { leaves += award(folio, square, index) }
+  leaves
 }

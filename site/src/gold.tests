@@ -5,14 +5,14 @@ test "a picture earns a leaf above, below or after its word" {
   var folio = folio_of([word(2, names: :pond)])
   square = each(at(4, 0), at(5, 0), at(4, 2), at(5, 2), at(6, 1))
   folio.draw(square, :pond)
-  expect leaves_on(folio, square) == 1 and total(folio) == 1 and is_giving(folio, 0)
+  expect leaves_on(folio, square) == 1 and total(folio) == 1 and given_by(folio, 0) == 1
 }
 
 test "a corner doesn't count, and nor does a picture of something else" {
   var folio = folio_of([word(2, names: :pond)])
   folio.draw(at(6, 2), :pond)
   folio.draw(at(5, 2), :tower)
-  expect total(folio) == 0 and not is_giving(folio, 0)
+  expect total(folio) == 0 and given_by(folio, 0) == 0
 }
 
 test "gold goes when its word is pushed away, and comes back with it" {

@@ -10,7 +10,7 @@
 h2 { display: flex; justify-content: center; margin: 0 0 0.5%; aspect-ratio: 21; min-height: 0; color: var(--vermilion) }
 h2 :global(svg) { height: 100% }
 
-.squares { position: relative }
+.squares { position: relative; color: var(--ink) }
 svg { display: block; width: 100%; overflow: visible; stroke-linecap: round; stroke-linejoin: round }
 
 .rule { stroke: #8a5a2b24; stroke-width: 0.6 }

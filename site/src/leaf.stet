@@ -3,6 +3,7 @@ import ./board { Board }
 import ./chronicle { Chapter }
 import ./folio { Folio }
 import ./geometry { square_size }
+import ./gilding
 import ./grid
 import ./roads { Roads }
 import ./towers { Towers }
@@ -21,11 +22,13 @@ pub view Leaf(chapter: Chapter, folio: Folio) {
       <svg class="pictures" viewBox="0 0 {width} {height}" aria-hidden="true">
         <Ruling/>
         <Initial letter={chapter.initial()}/>
+        <gilding.Grounds folio={folio}/>
         <Waters plots={folio.plots}/>
         <Roads plots={folio.plots}/>
         <Vines plots={folio.plots}/>
         <Towers plots={folio.plots}/>
         <Writing folio={folio}/>
+        <gilding.Seals folio={folio}/>
       </svg>
       <Board/>
     </div>

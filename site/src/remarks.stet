@@ -12,6 +12,15 @@ pub table refusal(reason: Refusal) -> Str {
 
 pub fn leaves(count: Int) -> Text { count.with_noun("leaf", "leaves") }
 
+pub fn change_in_gold(gain: Int) -> Text? {
+  if gain > 0 { return "That earns {leaves(gain)} of gold." }
+  if gain < 0 {
+    return "That parts a picture from its word, and costs {leaves(-gain)} of gold."
+  }
+
+  none
+}
+
 fn picture(drawn: Plot) -> Text {
   feature = drawn.feature else return "an island"
   if drawn.is_island { "{feature.with_article} on an island" } else { feature.with_article }

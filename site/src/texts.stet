@@ -11,8 +11,8 @@ pub const founding = """
 pub const founding_doodles = """
   .vvvv.........
   .v............
-  .v............
-  vv............
+  .v..........t.
+  vv..........t.
   .v............
   .v............
   ..............

@@ -6,12 +6,8 @@
   stroke-linejoin: round;
 }
 
-.word { color: var(--ink); transition: translate 0.45s cubic-bezier(0.3, 0, 0.2, 1) }
-.word[data-names="vine"] { color: var(--verdigris) }
-.word[data-names="tower"] { color: var(--vermilion) }
-.word[data-names="pond"] { color: var(--lapis) }
-.word[data-names="road"] { color: var(--umber) }
-.word[data-names="island"] { color: var(--violet) }
+.word { transition: translate 0.45s cubic-bezier(0.3, 0, 0.2, 1) }
+.underline { fill: url(#gold); stroke: var(--umber); stroke-width: 0.5 }
 
 .initial { stroke: var(--ink); stroke-width: 0.9 }
 .frame { fill: var(--vermilion) }

@@ -3,18 +3,23 @@ import ./chronicle { quarter_width }
 import ./flow { Quarter }
 import ./folio { Folio, Word }
 import ./geometry { quarter_size }
+import ./gold
 import ./hand
 
 const letter_scale = F64(quarter_size) / F64(quarter_width)
 
 pub view Writing(folio: Folio) {
   for i, word in folio.words key i {
-    <WrittenWord word={word} start={folio.starts[i]}/>
+    <WrittenWord
+      word={word}
+      start={folio.starts[i]}
+      is_gilded={word.names is not none and gold.given_by(folio, i) > 0}
+    />
   }
 }
 
 // A word is placed by a style, and not an attribute, so that it can slide when it's pushed.
-view WrittenWord(word: Word, start: Quarter) {
+view WrittenWord(word: Word, start: Quarter, is_gilded: Bool) {
   live corner = geometry.corner(start)
   live indent = (word.width * quarter_width - hand.width(word.text)) / 2
 
@@ -24,6 +29,16 @@ view WrittenWord(word: Word, start: Quarter) {
     data-names={word.names?.name}
     style.translate="{@corner.0}px {@corner.1}px"
   >
+    if is_gilded {
+      <rect
+        class="underline"
+        x="2"
+        y="32.5"
+        width={word.width * quarter_size - 4}
+        height="3.5"
+        rx="1.7"
+      />
+    }
     <g transform="scale({letter_scale}) translate({@indent} 46)"><Pen text={word.text}/></g>
   </g>
 }

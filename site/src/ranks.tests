@@ -1,0 +1,53 @@
+import ./gold
+import ./sketch
+
+expect rank_for(:founding, 7) == :idler and rank_for(:founding, 8) == :doodler
+expect rank_for(:founding, 999) == :master
+
+fn gold_for(chapter: Chapter, pictures: Str) -> Int {
+  var folio = chapter.opening()
+  folio.redraw(sketch.read(pictures))
+  gold.total(folio)
+}
+
+// These pages were found, and their gold was counted, by a separate program that searched for them.
+test "every leaf can be mastered without an island" {
+  (chapter, leaves, pictures) = each(
+    (Chapter.founding, 33, founding_solution),
+    (Chapter.war, 41, war_solution),
+    (Chapter.damp, 47, damp_solution),
+    (Chapter.garden, 37, garden_solution),
+    (Chapter.cat, 28, cat_solution),
+  )
+  expect gold_for(chapter, pictures) == leaves and rank_for(chapter, leaves) == :master
+}
+
+const founding_solution = """
+  .............. ........v..... ........v..... ..t.......rr.. .t.......r..r.
+  ..ttt.....rr.. .............. .....tttv..v.. .........vv.v. ...r...t......
+  .r..rpp....... ..rrp......... .....p........ .............. ..............
+  """
+
+const war_solution = """
+  .............. .......rrr.... ....v......r.. ........rr..r. ..pp..........
+  .p.......t.... ..pvvv........ ..v.....tt..t. .v...v........ ..vvv.........
+  .v....rp...... ..v........... ......trr..... ...ttt........ ..............
+  """
+
+const damp_solution = """
+  .............. .........v.... ....p......... .p.....p...p.. ..pppp..pp..p.
+  ......pp..pp.. .....p...p.... .............. ..v.....tt..t. .......t..tt..
+  ..r...v....... .r........rr.. ..rrr.......r. .........rrr.. ..............
+  """
+
+const garden_solution = """
+  .............. ..........vv.. ............v. .........tvv.. .v..........v.
+  ..vv.......... .v..v......... ..vv...rrr.... ..vv..r...tt.. .v..v..rrt..t.
+  ..vv.......... .............. ....p......... .............. ..............
+  """
+
+const cat_solution = """
+  .............. .........vv... .............. .............. ..ttp..p......
+  .t..tp.....r.. ..tt........r. ...........v.. ..pp.ttt....v. .p......t..v..
+  ..pp.......... .....r..r..... .v............ ..vv.......... ..............
+  """

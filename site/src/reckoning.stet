@@ -1,0 +1,44 @@
+// The account of the gold on this leaf.
+import ./chronicle { Chapter }
+import ./folio { Folio }
+import ./gold
+import ./ranks { Rank }
+
+pub view Reckoning(chapter: Chapter, folio: Folio) {
+  live leaves = gold.total(folio)
+  live rank = ranks.rank_for(chapter, @leaves)
+
+  <section class="slip" aria-label="Gold leaf">
+    <div class="purse">
+      <strong class="total">"{@leaves}"</strong>
+      <div>
+        <h2>
+          if @leaves == 1 { "leaf of gold" } else { "leaves of gold" }
+        </h2>
+        <p class="rank">{@rank.title}</p>
+      </div>
+    </div>
+    <progress
+      aria-label="Gold toward mastery"
+      value={@leaves}
+      max={Rank.master.needs(chapter)}
+    ></progress>
+    <p class="goal">
+      if @rank.next() is some(next) {
+        "{next.needs(chapter) - @leaves} more to be named {next.title}."
+      } else {
+        "This leaf is a masterpiece."
+      }
+    </p>
+    <ul class="ledger" aria-label="Gold from each word">
+      for i, word in folio.words key i {
+        subject = word.names else continue
+        given = gold.given_by(folio, i)
+        <li data-names={subject.name} class.giving={given > 0}>
+          {chronicle.bare(word.text)}
+          if given > 0 { <b>" {given}"</b> }
+        </li>
+      }
+    </ul>
+  </section>
+}
