@@ -15,7 +15,9 @@ view Page() {
       <Paints/>
       <p class="remark" role="status">{desk.remark}</p>
     </div>
-    <div class="book"><Leaf chapter={desk.chapter} folio={desk.folio}/></div>
+    <div class="book">
+      <Leaf chapter={desk.chapter} folio={desk.folio} sought={desk.tool.subject}/>
+    </div>
     <aside class="reckoning"><Reckoning chapter={desk.chapter} folio={desk.folio}/></aside>
     <toasts.ToastList/>
   </main>

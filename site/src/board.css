@@ -6,5 +6,15 @@
   user-select: none;
 }
 
+svg {
+  position: absolute;
+  inset: 0;
+  width: 100%;
+  overflow: visible;
+  stroke-linecap: round;
+  stroke-linejoin: round;
+  pointer-events: none;
+}
+
 button { all: unset; cursor: pointer; touch-action: manipulation }
 button:focus-visible { outline: 2px solid var(--lapis); border-radius: 3px }

@@ -1,6 +1,8 @@
 // The clear buttons that lie over the leaf, one to each square.
 import ./desk
+import ./geometry
 import ./grid { Side, Square }
+import ./preview { Preview }
 import ./remarks
 
 // Tab stops at just this square, and the arrow keys go on from there.
@@ -20,7 +22,16 @@ fn move_focus(event: KeyEvent, from: Square) {
   if grid.neighbor(from, side) is some(next) { Window.focus("square-{next}") }
 }
 
+fn look_away(square: Square) {
+  if desk.aim == square { desk.aim_at(none) }
+}
+
 pub view Board() {
+  <svg viewBox="0 0 {geometry.width} {geometry.height}" aria-hidden="true">
+    if desk.aim is some(square) {
+      <Preview folio={desk.folio} tool={desk.tool} square={square}/>
+    }
+  </svg>
   <div class="board" role="group" aria-label="The squares of the page. Use the arrow keys to move.">
     for square in grid.all_squares() {
       <button
@@ -28,7 +39,13 @@ pub view Board() {
         aria-label={remarks.describe(desk.folio, square)}
         tabindex={if square == @tab_stop { 0 } else { -1 }}
         on.click={desk.work_on(square)}
-        on.focus={@tab_stop = square}
+        on.pointerenter={desk.aim_at(square)}
+        on.pointerleave={if not event.touch { look_away(square) }}
+        on.focus={
+          @tab_stop = square
+          desk.aim_at(square)
+        }
+        on.blur={look_away(square)}
         on.keydown={move_focus(event, square)}
       ></button>
     }

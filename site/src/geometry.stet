@@ -4,6 +4,8 @@ import ./grid { Square }
 
 pub const square_size = 40
 pub const quarter_size = square_size / 4
+pub const width = grid.columns * square_size
+pub const height = grid.rows * square_size
 
 pub fn center(square: Square) -> (Int, Int) {
   half = square_size / 2

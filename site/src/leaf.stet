@@ -2,25 +2,25 @@
 import ./board { Board }
 import ./chronicle { Chapter }
 import ./folio { Folio }
-import ./geometry { square_size }
+import ./geometry { height, square_size, width }
 import ./gilding
 import ./grid
+import ./plot { Subject }
+import ./preview { Wash }
 import ./roads { Roads }
 import ./towers { Towers }
 import ./vines { Vines }
 import ./waters { Waters }
 import ./writing { Initial, Writing }
 
-const width = grid.columns * square_size
-const height = grid.rows * square_size
-
-pub view Leaf(chapter: Chapter, folio: Folio) {
+pub view Leaf(chapter: Chapter, folio: Folio, sought: Subject?) {
   <article class="leaf" aria-label={chapter.title}>
     <h2><writing.Lettering text={chapter.title.lower_ascii()}/></h2>
     <p class="sr-only">{chapter.prose}</p>
     <div class="squares">
       <svg class="pictures" viewBox="0 0 {width} {height}" aria-hidden="true">
         <Ruling/>
+        if sought is some(subject) { <Wash folio={folio} subject={subject}/> }
         <Initial letter={chapter.initial()}/>
         <gilding.Grounds folio={folio}/>
         <Waters plots={folio.plots}/>

@@ -1,4 +1,5 @@
 // The tools on the desk.
+import icons { Icon }
 import ./desk
 import ./roads { Road, Snail }
 import ./tools { Tool }
@@ -14,6 +15,9 @@ pub view Paints() {
         {tool.label}
       </button>
     }
+  </div>
+  <div class="actions">
+    <button on.click={desk.hint()}><Icon name={icons.sparkles}/>"Hint"</button>
   </div>
 }
 

@@ -44,9 +44,13 @@ fn contents(folio: Folio, square: Square) -> List<Text> {
   parts
 }
 
+pub fn place(square: Square) -> Text {
+  "Row {grid.row(square) + 1}, column {grid.column(square) + 1}"
+}
+
 // A square as a screen reader hears it.
 pub fn describe(folio: Folio, square: Square) -> Text {
   parts = contents(folio, square)
-  place = "Row {grid.row(square) + 1}, column {grid.column(square) + 1}"
-  if parts.is_empty() { "{place}: blank" } else { "{place}: {parts.join(", ")}" }
+  what = if parts.is_empty() { "blank" } else { parts.join(", ") }
+  "{place(square)}: {what}"
 }

@@ -1,0 +1,30 @@
+// What a tool would do to a square, which is found by trying it on a copy of the leaf.
+import ./folio { Folio, Refusal }
+import ./gold
+import ./grid { Square }
+import ./tools { Tool }
+
+pub type Forecast = unchanged | refused(Refusal) | changed(after: Folio, gain: Int)
+
+pub fn of(folio: Folio, tool: Tool, square: Square) -> Forecast {
+  var after = copy folio
+  tool.apply(edit after, square) catch reason { return :refused(reason) }
+  if after.plots[square] == folio.plots[square] { return :unchanged }
+  gain = gold.total(after) - gold.total(folio)
+  :changed(after, gain)
+}
+
+// The single move that gains the most gold, if any gains some. Of those that tie, it's the first
+// that pushes the words least.
+pub fn best_move(folio: Folio) -> (Tool, Square)? {
+  var best: (Tool, Square)? = none, best_merit = (0, 0)
+  for square in grid.all_squares() {
+    for tool in Tool.all {
+      :changed(after, gain) = of(folio, tool, square) else continue
+      merit = (gain, -after.starts.sum(start => Int(start)))
+      if merit > best_merit { (best, best_merit) = (some((tool, square)), merit) }
+    }
+  }
+
+  best
+}

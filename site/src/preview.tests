@@ -1,0 +1,40 @@
+import test_tabs { css, open_tab }
+import ./reading { remark, square }
+
+with test_tabs
+
+test "pointing at a square foretells the gold, and changes nothing" {
+  tab = open_tab("/")
+  tab.hover(square(7, 7))
+  expect tab.texts(css(".tag")) == ["+1 gold"]
+  tab.hover(square(10, 3))
+  expect tab.texts(css(".tag, .total")) == ["−1 gold", "1"]
+
+  // The word “tower” would begin the next line.
+  expect tab.count(css(".landing[data-names=tower][x='80'][y='165']")) == 1
+  tab.hover(square(2, 2))
+  expect tab.texts(css(".tag")) == ["not here"]
+  tab.hover("Hint")
+  expect tab.count(css(".cursor")) == 0
+}
+
+test "the squares of the words that name the tool are tinted" {
+  tab = open_tab("/")
+  tab.click("Island")
+  expect tab.count(css(".wash")) == 3
+  expect tab.count(css(".wash[transform='translate(340 420)']")) == 1
+  tab.click("Knife")
+  expect tab.count(css(".wash")) == 0
+}
+
+test "a hint picks up the tool, and points to a square that earns gold" {
+  tab = open_tab("/")
+  tab.click("Knife")
+  tab.click("Hint")
+
+  // This square is both under “vine” and after “ivy”.
+  expect remark(tab) == "Row 8, column 11: try the vine."
+  expect tab.texts(css(".tag")) == ["+2 gold"]
+  tab.click(square(10, 7))
+  expect tab.texts(css(".total")) == ["3"]
+}
