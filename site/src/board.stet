@@ -8,6 +8,42 @@ import ./remarks
 // Tab stops at just this square, and the arrow keys go on from there.
 var tab_stop: Square = 0
 
+// The squares that the mouse has been dragged through since it was last pressed.
+var trail: List<Square> = []
+var is_pressed = false
+
+// A button that's let go in another window is never reported.
+task release_on_blur {
+  loop {
+    await Window.wait_for(["blur"])
+    @is_pressed = false
+  }
+}
+
+// A finger only taps, so that it can still scroll the page.
+fn press(event: PointerEvent, square: Square) {
+  @trail = [square]
+  @is_pressed = event.button == 0 and not event.touch
+}
+
+fn enter(square: Square) {
+  desk.aim_at(square)
+  if not @is_pressed { return }
+  last = @trail.last() else return
+
+  // A quick mouse skips squares, which would leave gaps in a vine.
+  for next in grid.way_between(last, square) {
+    if @trail.size == 1 { desk.begin_stroke(last) }
+    if not @trail.has(next) { desk.continue_stroke(next) }
+    @trail.push(next)
+  }
+}
+
+// A drag that ends where it began also counts as a click, but its work is already done.
+fn click(event: PointerEvent, square: Square) {
+  if event.click_count == 0 or @trail.size <= 1 { desk.begin_stroke(square) }
+}
+
 table side_for(key: Str) -> Side? {
   "ArrowUp"    => :north
   "ArrowRight" => :east
@@ -32,14 +68,22 @@ pub view Board() {
       <Preview folio={desk.folio} tool={desk.tool} square={square}/>
     }
   </svg>
-  <div class="board" role="group" aria-label="The squares of the page. Use the arrow keys to move.">
+  <div
+    class="board"
+    role="group"
+    aria-label="The squares of the page. Use the arrow keys to move."
+    on.pointerup={@is_pressed = false}
+    on.pointercancel={@is_pressed = false}
+    on.pointerleave={@is_pressed = false}
+  >
     for square in grid.all_squares() {
       <button
         id="square-{square}"
         aria-label={remarks.describe(desk.folio, square)}
         tabindex={if square == @tab_stop { 0 } else { -1 }}
-        on.click={desk.work_on(square)}
-        on.pointerenter={desk.aim_at(square)}
+        on.click={click(event, square)}
+        on.pointerdown={press(event, square)}
+        on.pointerenter={enter(square)}
         on.pointerleave={if not event.touch { look_away(square) }}
         on.focus={
           @tab_stop = square

@@ -1,9 +1,11 @@
 // The state of the scribe's desk, and everything that changes it.
+import extra/undo
 import widgets/toasts
 import ./chronicle { Chapter }
 import ./forecast
 import ./gold
 import ./grid { Square }
+import ./plot { Plots }
 import ./ranks
 import ./remarks
 import ./tools { Tool }
@@ -18,18 +20,35 @@ pub var aim: Square? = none
 pub var remark =
   "The tower beside “tower” has earned gold. Draw another in a square beside “castle”."
 
+pub var history = undo.History<Plots>.new()
+
+// A stroke may cross many squares, but it's undone as one step.
+var is_stroke_recorded = false
+
 pub fn pick_up(chosen: Tool) {
   @tool = chosen
   @remark = chosen.advice
 }
 
-pub fn work_on(square: Square) {
-  before = gold.total(@folio)
+pub fn begin_stroke(square: Square) {
+  @is_stroke_recorded = false
+  continue_stroke(square)
+}
+
+pub fn continue_stroke(square: Square) {
+  before = copy @folio
   @tool.apply(edit @folio, square) catch reason {
     @remark = remarks.refusal(reason)
     return
   }
 
+  if @folio.plots == before.plots { return }
+  if not @is_stroke_recorded { @history.record(before.plots) }
+  @is_stroke_recorded = true
+  announce_gold(gold.total(before))
+}
+
+fn announce_gold(before: Int) {
   after = gold.total(@folio)
   @remark = remarks.change_in_gold(after - before) else @tool.advice
   rank = ranks.rank_for(@chapter, after)
@@ -50,4 +69,20 @@ pub fn hint() {
   @tool = best_tool
   @aim = square
   @remark = "{remarks.place(square)}: try the {best_tool.label.lower_ascii()}."
+}
+
+pub fn step_back() {
+  var plots: Plots = copy @folio.plots
+  if @history.undo(edit plots) { restore(plots, "Undone.") }
+}
+
+pub fn step_forward() {
+  var plots: Plots = copy @folio.plots
+  if @history.redo(edit plots) { restore(plots, "Redone.") }
+}
+
+fn restore(plots: Plots, note: Str) {
+  @folio.redraw(plots) catch _ { panic("these pictures fitted the leaf before") }
+  @is_stroke_recorded = false
+  @remark = note
 }

@@ -32,6 +32,23 @@ pub fn neighbor(square: Square, side: Side) -> Square? {
   square_at(column(square) + side.across, row(square) + side.down)
 }
 
+// The squares that lead from one to another, each beside the last. `from` is left out.
+pub fn way_between(from: Square, to: Square) -> List<Square> {
+  var way = List<Square>(), here = from
+  while here != to {
+    (across, down) = (column(to) - column(here), row(to) - row(here))
+    here += if across.abs() >= down.abs() {
+      across.clamp(-1, 1)
+    } else {
+      down.clamp(-1, 1) * columns
+    }
+
+    way.push(here)
+  }
+
+  way
+}
+
 // The chronicle's first word is one great letter, which fills four squares and never moves.
 pub fn is_initial(square: Square) -> Bool { 2 <= column(square) <= 3 and 1 <= row(square) <= 2 }
 
@@ -41,3 +58,4 @@ pub fn is_margin(square: Square) -> Bool {
 
 expect neighbor(13, :east) is none and neighbor(14, :west) is none
 expect neighbor(15, :north) == 1 and neighbor(15, :south) == 29
+expect way_between(30, 0) == [29, 15, 14, 0] and way_between(5, 5).is_empty()

@@ -17,6 +17,12 @@ pub view Paints() {
     }
   </div>
   <div class="actions">
+    <button disabled={not desk.history.can_undo()} on.click={desk.step_back()}>
+      <Icon name={icons.undo_2}/>"Undo"
+    </button>
+    <button disabled={not desk.history.can_redo()} on.click={desk.step_forward()}>
+      <Icon name={icons.redo_2}/>"Redo"
+    </button>
     <button on.click={desk.hint()}><Icon name={icons.sparkles}/>"Hint"</button>
   </div>
 }
