@@ -86,3 +86,15 @@ fn restore(plots: Plots, note: Str) {
   @is_stroke_recorded = false
   @remark = note
 }
+
+// Returns false if the square is no longer free.
+pub fn step_cat(square: Square, leaves_print: Bool) -> Bool {
+  if not @folio.step_cat(square) { return false }
+  if leaves_print { @folio.add_print(square) }
+  true
+}
+
+pub fn see_cat_off(note: Str) {
+  @folio.dismiss_cat()
+  @remark = note
+}

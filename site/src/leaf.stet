@@ -1,5 +1,6 @@
 // The leaf of vellum, with everything that's on it, from the bottom layer up.
 import ./board { Board }
+import ./cat { Cat }
 import ./chronicle { Chapter }
 import ./folio { Folio }
 import ./geometry { height, square_size, width }
@@ -8,6 +9,7 @@ import ./grid
 import ./plot { Subject }
 import ./preview { Wash }
 import ./roads { Roads }
+import ./tabby { Prints }
 import ./towers { Towers }
 import ./vines { Vines }
 import ./waters { Waters }
@@ -22,6 +24,7 @@ pub view Leaf(chapter: Chapter, folio: Folio, sought: Subject?) {
         <Ruling/>
         if sought is some(subject) { <Wash folio={folio} subject={subject}/> }
         <Initial letter={chapter.initial()}/>
+        <Prints squares={folio.prints}/>
         <gilding.Grounds folio={folio}/>
         <Waters plots={folio.plots}/>
         <Roads plots={folio.plots}/>
@@ -31,6 +34,7 @@ pub view Leaf(chapter: Chapter, folio: Folio, sought: Subject?) {
         <gilding.Seals folio={folio}/>
       </svg>
       <Board/>
+      <Cat/>
     </div>
   </article>
 }

@@ -1,5 +1,6 @@
 // The tools on the desk.
 import icons { Icon }
+import ./cat
 import ./desk
 import ./roads { Road, Snail }
 import ./tools { Tool }
@@ -24,6 +25,9 @@ pub view Paints() {
       <Icon name={icons.redo_2}/>"Redo"
     </button>
     <button on.click={desk.hint()}><Icon name={icons.sparkles}/>"Hint"</button>
+    <button disabled={cat.cross.running} on.click={cat.cross()}>
+      <Icon name={icons.cat}/>"Call the cat"
+    </button>
   </div>
 }
 
