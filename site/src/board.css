@@ -14,6 +14,7 @@ svg {
   stroke-linecap: round;
   stroke-linejoin: round;
   pointer-events: none;
+  will-change: transform;
 }
 
 button { all: unset; cursor: pointer; touch-action: manipulation }

@@ -13,5 +13,8 @@ h2 :global(svg) { height: 100% }
 .squares { position: relative; color: var(--ink) }
 svg { display: block; width: 100%; overflow: visible; stroke-linecap: round; stroke-linejoin: round }
 
+/* As a layer of its own, the drawing can change without the costly grain being painted again. */
+.pictures { will-change: transform }
+
 .rule { stroke: #8a5a2b24; stroke-width: 0.6 }
 .rule.margin { stroke: #b5432c59; stroke-width: 0.7 }

@@ -30,7 +30,7 @@
 .actions button {
   flex: 1 1 auto;
   padding-inline: 0.45rem;
-  border-color: #e9bd4c55;
+  border: 1px solid #e9bd4c55;
   color: var(--vellum);
   background: #1c0f0799;
   font-size: 0.9rem;
