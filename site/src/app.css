@@ -5,7 +5,7 @@
   grid-template:
     "title book reckoning" auto
     "paints book reckoning" 1fr
-    / minmax(13rem, 16rem) minmax(0, max(32rem, (100dvh - 3rem) / 1.1)) minmax(13rem, 16rem);
+    / minmax(13rem, 16rem) minmax(0, max(32rem, (100dvh - 4.5rem) / 1.1)) minmax(13rem, 16rem);
   justify-content: center;
   align-items: start;
   gap: 1rem 2.25rem;
@@ -21,6 +21,25 @@
 
 .remark { min-height: 3.9em; margin: 0; color: var(--chalk); line-height: 1.3 }
 .remark::before { content: "¶ " / ""; color: var(--gold) }
+
+/* The tabs are ribbons, which stick out from the top of the book. */
+.book :global([role="tablist"]) { justify-content: center; gap: 0.3rem; margin: -0.5rem 0 3px; border: 0; box-shadow: none }
+.book :global([role="tabpanel"]) { margin: 0; padding: 0 }
+
+.book :global([role="tab"]) {
+  height: 1.9rem;
+  min-height: 0;
+  margin: 0;
+  padding: 0 0.65rem;
+  border: 0;
+  border-radius: 6px 6px 0 0;
+  color: var(--vellum);
+  background: #611c14;
+  box-shadow: none;
+  font-size: 0.9rem;
+}
+
+.book :global([role="tab"][aria-selected="true"]) { color: var(--ink); background: var(--gold) }
 
 h1 { margin: 0; color: var(--gold) }
 h1 :global(svg) { display: block; height: 2.9rem }

@@ -1,4 +1,6 @@
+import widgets/tabs
 import widgets/toasts
+import ./chronicle { Chapter }
 import ./desk
 import ./leaf { Leaf }
 import ./paints { Paints }
@@ -16,7 +18,23 @@ view Page() {
       <p class="remark" role="status">{desk.remark}</p>
     </div>
     <div class="book">
-      <Leaf chapter={desk.chapter} folio={desk.folio} sought={desk.tool.subject}/>
+      <tabs.Tabs
+        id="leaves"
+        aria-label="Leaves"
+        items={Chapter.all}
+        selected={desk.chapter}
+        on.select={desk.turn_to(value)}
+      >
+        view label(chapter) { "Leaf {chapter.numeral}" }
+      </tabs.Tabs>
+      <tabs.Panel id="leaves">
+        <Leaf
+          key={desk.chapter}
+          chapter={desk.chapter}
+          folio={desk.folio}
+          sought={desk.tool.subject}
+        />
+      </tabs.Panel>
     </div>
     <aside class="reckoning"><Reckoning chapter={desk.chapter} folio={desk.folio}/></aside>
     <toasts.ToastList/>

@@ -32,6 +32,14 @@ pub action cross() {
   @seen_at = none
 }
 
+// Turning the leaf ends her visit at once.
+task leave_with_the_leaf {
+  restart on desk.chapter
+
+  cross.stop()
+  @seen_at = none
+}
+
 // Returns what there is to say about how it went.
 fn walk(route: List<Square>) -> Text {
   goal = route.last() else return "The cat looks for a bare square, finds none, and sulks."

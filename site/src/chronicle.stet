@@ -1,4 +1,5 @@
 // The chapters of the chronicle, each of which fills one leaf.
+import json { Json }
 import ./flow
 import ./folio { Folio, Word }
 import ./hand
@@ -13,6 +14,8 @@ pub table Chapter | numeral: Str | title: Str             | prose: Str     | doo
   garden          | "IV"         | "The Hungry Garden"    | texts.garden   | texts.garden_doodles
   cat             | "V"          | "The Reign of the Cat" | texts.cat      | texts.cat_doodles
 }
+
+pub Chapter is Json
 
 // In the units of the scribe's hand: a quarter of a square, and the least space between two words.
 pub const quarter_width = 16

@@ -1,7 +1,10 @@
 // The state of the scribe's desk, and everything that changes it.
+import storage
 import extra/undo
 import widgets/toasts
+import ./book { Book }
 import ./chronicle { Chapter }
+import ./folio { Folio }
 import ./forecast
 import ./gold
 import ./grid { Square }
@@ -10,15 +13,16 @@ import ./ranks
 import ./remarks
 import ./tools { Tool }
 
-pub var chapter = Chapter.founding
-pub var folio = Chapter.founding.opening()
+live saved = storage.slot("kingdom", Book {}, on.outside_change: follow_other_tab())
+
+pub var chapter: Chapter = @saved.value.bookmark
+pub var folio: Folio = @saved.value.open_at(@chapter)
 pub var tool = Tool.tower
 
 // The square that the tool is held over.
 pub var aim: Square? = none
 
-pub var remark =
-  "The tower beside “tower” has earned gold. Draw another in a square beside “castle”."
+pub var remark = remarks.greeting(@chapter, @saved.value.pictures.has(@chapter))
 
 pub var history = undo.History<Plots>.new()
 
@@ -45,6 +49,7 @@ pub fn continue_stroke(square: Square) {
   if @folio.plots == before.plots { return }
   if not @is_stroke_recorded { @history.record(before.plots) }
   @is_stroke_recorded = true
+  save_pictures()
   announce_gold(gold.total(before))
 }
 
@@ -85,12 +90,51 @@ fn restore(plots: Plots, note: Str) {
   @folio.redraw(plots) catch _ { panic("these pictures fitted the leaf before") }
   @is_stroke_recorded = false
   @remark = note
+  save_pictures()
+}
+
+pub fn start_afresh() {
+  doodles = @chapter.opening().plots
+  if doodles == @folio.plots { return }
+  @history.record(@folio.plots)
+  restore(doodles, "Scraped back to the first doodles. Undo will bring your work back.")
+}
+
+pub fn turn_to(wanted: Chapter) {
+  if wanted == @chapter { return }
+  @chapter = wanted
+  @saved.change(it => it.bookmark = wanted)
+  reopen(remarks.greeting(wanted, @saved.value.pictures.has(wanted)))
+}
+
+fn follow_other_tab() {
+  if @saved.value.open_at(@chapter).plots != @folio.plots {
+    reopen("This leaf was changed in another tab.")
+  }
+}
+
+fn reopen(note: Str) {
+  @folio = @saved.value.open_at(@chapter)
+  @history.clear()
+  @is_stroke_recorded = false
+  @aim = none
+  @remark = note
+}
+
+fn save_pictures() {
+  (open, plots) = (@chapter, @folio.plots)
+  @saved.change(it => it.pictures[open] = copy plots)
 }
 
 // Returns false if the square is no longer free.
 pub fn step_cat(square: Square, leaves_print: Bool) -> Bool {
   if not @folio.step_cat(square) { return false }
-  if leaves_print { @folio.add_print(square) }
+  if leaves_print {
+    @folio.add_print(square)
+    (open, prints) = (@chapter, @folio.prints)
+    @saved.change(it => it.prints[open] = copy prints)
+  }
+
   true
 }
 

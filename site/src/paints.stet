@@ -28,6 +28,7 @@ pub view Paints() {
     <button disabled={cat.cross.running} on.click={cat.cross()}>
       <Icon name={icons.cat}/>"Call the cat"
     </button>
+    <button on.click={desk.start_afresh()}><Icon name={icons.eraser}/>"Start afresh"</button>
   </div>
 }
 

@@ -1,4 +1,5 @@
 // What can be drawn in a square.
+import json { Json }
 import ./grid { square_count }
 
 // The things that can be drawn, and that a word can name.
@@ -10,10 +11,13 @@ pub table Subject | with_article: Str {
   island          | "an island"
 }
 
+pub Subject is Json
+
 pub type Feature = Subject where it != :island
 
 // An island is the one picture that can carry another.
 pub data Plot { feature: Feature? = none, is_island: Bool = false }
+pub Plot is Json
 
 pub type Plots = List<Plot> where it.size == square_count
 

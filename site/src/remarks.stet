@@ -1,8 +1,15 @@
 // What the page says about a square, or about something that has happened.
+import ./chronicle { Chapter }
 import ./folio { Folio, Refusal }
 import ./gold
 import ./grid { Square }
 import ./plot { Plot }
+
+pub table greeting(chapter: Chapter, is_begun: Bool) -> Text {
+  :founding | false => "The tower beside “tower” has earned gold. Draw another just after “castle”."
+  _         | false => "A fresh leaf. Each colored word gilds the pictures of it that stand beside it."
+  _         | true  => "The ink has dried, and the kingdom is as you left it."
+}
 
 pub table refusal(reason: Refusal) -> Str {
   :no_room    => "No room! The last words would fall off the page. Scrape something, or use the margin."

@@ -1,0 +1,28 @@
+// What's kept between visits. It has no gold and no word positions, since those follow from it.
+import json { Json }
+import ./chronicle { Chapter }
+import ./folio { Folio }
+import ./grid { Square }
+import ./plot { Plots }
+
+pub data Book {
+  bookmark: Chapter = :founding,
+  pictures: Map<Chapter, Plots> = Map(),
+  prints: Map<Chapter, List<Square>> = Map(),
+}
+
+pub Book is Json
+
+// Saved pictures are held to the same rules as new ones, and are left out if they break them.
+pub fn Book.open_at(self, chapter: Chapter) -> Folio {
+  var folio = chapter.opening()
+  if @prints.get(chapter) is some(prints) {
+    for square in prints { folio.add_print(square) }
+  }
+
+  if @pictures.get(chapter) is some(plots) {
+    folio.redraw(plots) catch _ { return folio }
+  }
+
+  folio
+}

@@ -1,0 +1,57 @@
+import test_tabs { css, open_tab, wait }
+import ./plot { Plot }
+import ./reading { drawn, use_tool }
+
+with test_tabs
+
+test "each leaf keeps its own pictures, and the book reopens where it was left" {
+  tab = open_tab("/")
+  use_tool(tab, "Tower", 7, 7)
+  tab.click("Leaf II")
+  expect drawn(tab, "tower") == 5 and tab.is_disabled("Undo")
+  use_tool(tab, "Vine", 0, 0)
+  tab.reload()
+  expect drawn(tab, "vine") == 1 and tab.count(css("[data-word='owls.']")) == 1
+  tab.click("Leaf I")
+  expect drawn(tab, "tower") == 9 and tab.texts(css(".total")) == ["2"]
+}
+
+test "starting afresh can be undone, even if it's pressed twice" {
+  tab = open_tab("/")
+  use_tool(tab, "Tower", 7, 7)
+  for _ in 0..2 { tab.click("Start afresh") }
+  expect drawn(tab, "tower") == 8
+  tab.click("Undo")
+  tab.reload()
+  expect drawn(tab, "tower") == 9
+}
+
+test "turning the leaf ends the cat's visit, and her prints stay on their own leaf" {
+  tab = open_tab("/")
+  tab.click("Call the cat")
+  wait(1.5s)
+  tab.click("Leaf II")
+  wait(3s)
+  expect tab.count(css(".cat")) == 0 and drawn(tab, "print") == 0
+  tab.click("Leaf I")
+  expect drawn(tab, "print") == 2 and tab.is_enabled("Call the cat")
+}
+
+test "two tabs build on each other's work, even while a cat crosses one" {
+  (first, second) = (open_tab("/"), open_tab("/"))
+  first.click("Call the cat")
+  use_tool(first, "Tower", 7, 7)
+  use_tool(second, "Snail road", 1, 5)
+  wait(3s)
+  for tab in [first, second] { expect tab.texts(css(".total")) == ["3"] }
+  expect first.is_disabled("Undo") and second.is_enabled("Undo")
+}
+
+test "a save that's damaged, or that would crowd out the words, is set aside" {
+  var crowded = Book {}
+  crowded.pictures[:founding] = List.filled_by(210, i => Plot { is_island: i > 70 })
+  tab = open_tab("/")
+  tab.store(:local, "kingdom", each(json.encode(crowded), "[blot"))
+  tab.reload()
+  expect drawn(tab, "word") == 63 and drawn(tab, "island") == 0 and drawn(tab, "tower") == 8
+}
