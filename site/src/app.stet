@@ -2,6 +2,7 @@ import widgets/tabs
 import widgets/toasts
 import ./chronicle { Chapter }
 import ./desk
+import ./gazetteer { Gazetteer }
 import ./leaf { Leaf }
 import ./paints { Paints }
 import ./reckoning { Reckoning }
@@ -36,7 +37,10 @@ view Page() {
         />
       </tabs.Panel>
     </div>
-    <aside class="reckoning"><Reckoning chapter={desk.chapter} folio={desk.folio}/></aside>
+    <aside class="reckoning">
+      <Reckoning chapter={desk.chapter} folio={desk.folio}/>
+      <Gazetteer plots={desk.folio.plots}/>
+    </aside>
     <toasts.ToastList/>
   </main>
 }

@@ -1,0 +1,19 @@
+import test_tabs { css, open_tab }
+import ./reading { square, use_tool }
+
+with test_tabs
+
+test "joined pictures are one place, whose name grows with it" {
+  tab = open_tab("/")
+  expect tab.texts(css(".gazetteer small"))
+    == ["10 acres", "6 acres", "5 acres", "4 acres", "2 acres"]
+  expect tab.is_visible("Watchtower of Blot")
+  use_tool(tab, "Tower", 13, 3)
+  expect tab.texts(css(".gazetteer [data-names=tower]")) == ["Castle of Dawdle", "Castle of Blot"]
+}
+
+test "pictures that meet at a corner are separate places, and only seven are listed" {
+  tab = open_tab("/")
+  for (x, y) in [(12, 6), (13, 7), (12, 8), (13, 9)] { tab.click(square(x, y)) }
+  expect tab.count(css(".gazetteer li")) == 7 and tab.is_visible("and 2 lesser places")
+}
