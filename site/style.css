@@ -59,3 +59,21 @@ body {
 }
 
 .slip h2 { margin: 0; color: var(--vermilion); font-size: 1.2rem }
+
+/* A row of buttons on the desk. */
+.actions { display: flex; flex-wrap: wrap; gap: 0.4rem }
+
+.actions > button {
+  flex: 1 1 auto;
+  padding-inline: 0.45rem;
+  border: 1px solid #e9bd4c55;
+  color: var(--vellum);
+  background: #1c0f0799;
+  font-size: 0.9rem;
+}
+
+.actions > button:enabled:hover { border-color: var(--gold) }
+
+@media print {
+  body { min-height: 0; background: none }
+}

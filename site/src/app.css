@@ -51,7 +51,13 @@ h1 :global(svg) { display: block; height: 2.9rem }
     padding: 0.75rem 0.75rem 2rem 0.5rem;
   }
 
-  .title { text-align: center }
+  .title p { display: none }
   h1 { display: flex; justify-content: center; gap: 0.3rem }
   h1 :global(svg) { height: 2rem }
+}
+
+@media print {
+  .desk { display: block; padding: 1rem }
+  .title, .paints, .reckoning, .book :global([role="tablist"]) { display: none }
+  .book { print-color-adjust: exact }
 }

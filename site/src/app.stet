@@ -1,15 +1,18 @@
+import icons { Icon }
 import widgets/tabs
 import widgets/toasts
 import ./chronicle { Chapter }
 import ./desk
 import ./gazetteer { Gazetteer }
+import ./help { Help }
+import ./keys
 import ./leaf { Leaf }
 import ./paints { Paints }
 import ./reckoning { Reckoning }
 import ./writing { Lettering }
 
 view Page() {
-  <main class="dark desk">
+  <main class="dark desk" on.keydown={keys.press(event)}>
     <header class="title">
       <h1><Lettering text="The Kingdom"/> <Lettering text="in the Margin"/></h1>
       <p>"You were told to copy the chronicle. Nobody said that you couldn't draw it."</p>
@@ -40,6 +43,10 @@ view Page() {
     <aside class="reckoning">
       <Reckoning chapter={desk.chapter} folio={desk.folio}/>
       <Gazetteer plots={desk.folio.plots}/>
+      <div class="actions">
+        <Help/>
+        <button on.click={Window.print()}><Icon name={icons.printer}/>"Print leaf"</button>
+      </div>
     </aside>
     <toasts.ToastList/>
   </main>

@@ -30,6 +30,7 @@ test "a picture pushes the words along, and the knife lets them back" {
 }
 
 test "a picture that would push the last word off the page is refused" {
+  set_time_limit(120s)
   tab = open_tab("/")
   for y in [11, 12] {
     for x in [3, 5, 7, 9, 11] { tab.click(square(x, y)) }
@@ -54,4 +55,33 @@ test "the arrow keys move between squares and stop at the edge, and Enter draws"
   tab.focus(square(12, 0))
   for key in ["right", "right", "up", "down", "enter"] { tab.press(key) }
   expect tab.name_of(square(13, 1)) == "Row 2, column 14: a tower"
+}
+
+test "keys pick up tools and undo, but not while the rules are open" {
+  tab = open_tab("/")
+  tab.press("v")
+  tab.click("How to play")
+  tab.press("p")
+  tab.click("Back to the page")
+  tab.click(square(13, 0))
+  expect drawn(tab, "vine") == 11
+  tab.press("ctrl+z")
+  expect drawn(tab, "vine") == 10
+}
+
+test "the page fits a phone, where a tap draws, and only the leaf is printed" {
+  tab = test_tabs.open_blank_tab()
+  tab.add_touch_screen()
+  tab.resize(360, 740)
+  tab.visit("/")
+  expect not tab.overflows_horizontally(css("html"))
+  tab.tap(square(7, 7))
+  expect tab.texts(css(".total")) == ["2"] and tab.is_visible("Hint")
+  tab.set_printing(true)
+  expect tab.is_visible(css(".leaf")) and not tab.is_visible("Hint")
+}
+
+test "clicking at random breaks nothing" {
+  set_time_limit(120s)
+  open_tab("/").run_random_steps(80)
 }

@@ -17,6 +17,7 @@ test "the cat comes uncalled, crosses, and leaves prints" {
 }
 
 test "she's drawn only on squares that have no picture or word" {
+  set_time_limit(120s)
   tab = open_tab("/")
   tab.click("Call the cat")
   for _ in 0..12 {

@@ -18,3 +18,7 @@ svg { display: block; width: 100%; overflow: visible; stroke-linecap: round; str
 
 .rule { stroke: #8a5a2b24; stroke-width: 0.6 }
 .rule.margin { stroke: #b5432c59; stroke-width: 0.7 }
+
+@media print {
+  .leaf { box-shadow: none }
+}

@@ -25,19 +25,6 @@
   rotate: -2deg;
 }
 
-.actions { display: flex; flex-wrap: wrap; gap: 0.4rem }
-
-.actions button {
-  flex: 1 1 auto;
-  padding-inline: 0.45rem;
-  border: 1px solid #e9bd4c55;
-  color: var(--vellum);
-  background: #1c0f0799;
-  font-size: 0.9rem;
-}
-
-.actions button:enabled:hover { border-color: var(--gold) }
-
 svg { width: min(4.2rem, 85%); stroke-linecap: round; stroke-linejoin: round }
 .knife { stroke: var(--ink); stroke-width: 0.9 }
 .blade { fill: #dde2e6 }

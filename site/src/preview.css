@@ -7,3 +7,7 @@
 .tag text { fill: var(--ink); font-size: 11px; font-weight: bold; text-anchor: middle }
 .bad path { fill: var(--vermilion) }
 .bad text { fill: var(--chalk) }
+
+@media print {
+  .wash, .landing, .cursor { display: none }
+}

@@ -1,0 +1,47 @@
+// The rules, in a dialog.
+import icons { Icon }
+import widgets/dialog
+import widgets/shortcuts
+import ./folio { max_prints }
+import ./keys
+
+pub view Help() {
+  var is_open = false
+
+  <button on.click={@is_open = true}><Icon name={icons.scroll_text}/>"How to play"</button>
+  if @is_open {
+    <dialog.Dialog class="light slip rules" aria-label="The rules" on.close={@is_open = false}>
+      <h2 tabindex="-1" autofocus>"How to waste an afternoon"</h2>
+      <Rules/>
+      <details>
+        <summary>"Keys"</summary>
+        <p>"Tab to the squares, move with the arrow keys, and draw with Enter."</p>
+        <shortcuts.Sheet commands={keys.commands}/>
+      </details>
+      <button class="primary" on.click={@is_open = false}>"Back to the page"</button>
+    </dialog.Dialog>
+  }
+}
+
+view Rules() {
+  <p>
+    <b>"Draw. "</b>
+    "Pick a tool and press a square, or drag the mouse across several. Neighbors join up."
+  </p>
+  <p>
+    <b>"Mind the words. "</b>
+    "A picture pushes the later words along. If any would fall off the page, it's refused. "
+    "The margins, outside the red lines, are always yours."
+  </p>
+  <p>
+    <b>"Earn gold. "</b>
+    "A picture earns a leaf for each colored word that names it, in a square above, below or to "
+    "either side. Corners don't count, and when a word moves away its gold goes too. "
+    "It pays to work from the top."
+  </p>
+  <p>
+    <b>"Humor the cat. "</b>
+    "She steps only where there's no picture or writing, so leave her a way in. Raise an island "
+    "on a print, and what you build there earns double. Only her last {max_prints} prints stay."
+  </p>
+}
