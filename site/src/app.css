@@ -30,7 +30,7 @@
   height: 1.9rem;
   min-height: 0;
   margin: 0;
-  padding: 0 0.65rem;
+  padding: 0 min(0.65rem, 2vw);
   border: 0;
   border-radius: 6px 6px 0 0;
   color: var(--vellum);
@@ -52,6 +52,7 @@ h1 :global(svg) { display: block; height: 2.9rem }
   }
 
   .title p { display: none }
+  .remark { min-height: 2.6em }
   h1 { display: flex; justify-content: center; gap: 0.3rem }
   h1 :global(svg) { height: 2rem }
 }

@@ -24,12 +24,12 @@ view Page() {
     <div class="book">
       <tabs.Tabs
         id="leaves"
-        aria-label="Leaves"
+        aria-label="Pages"
         items={Chapter.all}
         selected={desk.chapter}
         on.select={desk.turn_to(value)}
       >
-        view label(chapter) { "Leaf {chapter.numeral}" }
+        view label(chapter) { "Page {chapter.numeral}" }
       </tabs.Tabs>
       <tabs.Panel id="leaves">
         <Leaf
@@ -45,7 +45,7 @@ view Page() {
       <Gazetteer plots={desk.folio.plots}/>
       <div class="actions">
         <Help/>
-        <button on.click={Window.print()}><Icon name={icons.printer}/>"Print leaf"</button>
+        <button on.click={Window.print()}><Icon name={icons.printer}/>"Print page"</button>
       </div>
     </aside>
     <toasts.ToastList/>

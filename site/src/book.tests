@@ -7,12 +7,12 @@ with test_tabs
 test "each leaf keeps its own pictures, and the book reopens where it was left" {
   tab = open_tab("/")
   use_tool(tab, "Tower", 7, 7)
-  tab.click("Leaf II")
+  tab.click("Page II")
   expect drawn(tab, "tower") == 5 and tab.is_disabled("Undo")
   use_tool(tab, "Vine", 0, 0)
   tab.reload()
   expect drawn(tab, "vine") == 1 and tab.count(css("[data-word='owls.']")) == 1
-  tab.click("Leaf I")
+  tab.click("Page I")
   expect drawn(tab, "tower") == 9 and tab.texts(css(".total")) == ["2"]
 }
 
@@ -30,10 +30,10 @@ test "turning the leaf ends the cat's visit, and her prints stay on their own le
   tab = open_tab("/")
   tab.click("Call the cat")
   wait(1.5s)
-  tab.click("Leaf II")
+  tab.click("Page II")
   wait(3s)
   expect tab.count(css(".cat")) == 0 and drawn(tab, "print") == 0
-  tab.click("Leaf I")
+  tab.click("Page I")
   expect drawn(tab, "print") == 2 and tab.is_enabled("Call the cat")
 }
 

@@ -109,7 +109,7 @@ pub fn turn_to(wanted: Chapter) {
 
 fn follow_other_tab() {
   if @saved.value.open_at(@chapter).plots != @folio.plots {
-    reopen("This leaf was changed in another tab.")
+    reopen("This page was changed in another tab.")
   }
 }
 

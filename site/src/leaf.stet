@@ -24,7 +24,7 @@ pub view Leaf(chapter: Chapter, folio: Folio, sought: Subject?) {
         <Ruling/>
         if sought is some(subject) { <Wash folio={folio} subject={subject}/> }
         <Initial letter={chapter.initial()}/>
-        <Prints squares={folio.prints}/>
+        <Prints folio={folio}/>
         <gilding.Grounds folio={folio}/>
         <Waters plots={folio.plots}/>
         <Roads plots={folio.plots}/>

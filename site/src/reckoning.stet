@@ -27,7 +27,7 @@ pub view Reckoning(chapter: Chapter, folio: Folio) {
       if @rank.next() is some(next) {
         "{next.needs(chapter) - @leaves} more to be named {next.title}."
       } else {
-        "This leaf is a masterpiece."
+        "This page is a masterpiece."
       }
     </p>
     <ul class="ledger" aria-label="Gold from each word">

@@ -7,7 +7,7 @@ import ./plot { Plot }
 
 pub table greeting(chapter: Chapter, is_begun: Bool) -> Text {
   :founding | false => "The tower beside “tower” has earned gold. Draw another just after “castle”."
-  _         | false => "A fresh leaf. Each colored word gilds the pictures of it that stand beside it."
+  _         | false => "A fresh page. Each colored word gilds the pictures of it that stand beside it."
   _         | true  => "The ink has dried, and the kingdom is as you left it."
 }
 

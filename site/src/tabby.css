@@ -16,6 +16,6 @@
 .offbeat { animation-direction: alternate-reverse }
 .tail { animation: stride 1100ms ease-in-out infinite alternate }
 
-.print { fill: #2b2540; fill-opacity: 0.5 }
+.print { fill: #2b2540; fill-opacity: 0.62 }
 
 @keyframes stride { from { rotate: -16deg } to { rotate: 16deg } }

@@ -1,6 +1,6 @@
 // The cat's portrait, and her prints.
+import ./folio { Folio }
 import ./geometry
-import ./grid { Square }
 import ./joins
 
 // She faces east, with all four paws inside the square at the origin.
@@ -49,10 +49,12 @@ view Face() {
   />
 }
 
-pub view Prints(squares: [Square]) {
-  for square in squares {
+// A print that's been covered is fainter, so that the words over it can still be read.
+pub view Prints(folio: Folio) {
+  for square in folio.prints {
     <g
       data-print="{square}"
+      opacity={if folio.is_free(square) { 1.0 } else { 0.4 }}
       transform="{geometry.placed(square)} rotate({joins.whim(square, 9) * 12 - 48})"
     >
       <g class="print wet">

@@ -39,7 +39,9 @@ fn dweller_of(plots: Plots, square: Square) -> Dweller {
     0 => [:fish, :goose, :lily]
     1 => [:fish, :goose, :ripples]
     2 => [:boat, :fish, :ripples, :goose]
-    else => [:serpent, :boat, :ripples]
+    // Open water is left clear in a checkerboard, so that serpents never swim nose to tail.
+    _ if (grid.column(square) + grid.row(square)) % 2 == 1 => [:ripples]
+    else => [:serpent, :boat, :fish]
   }
 
   choices[joins.whim(square, choices.size)]
