@@ -17,3 +17,9 @@ test "pictures that meet at a corner are separate places, and only seven are lis
   for (x, y) in [(12, 6), (13, 7), (12, 8), (13, 9)] { tab.click(square(x, y)) }
   expect tab.count(css(".gazetteer li")) == 7 and tab.is_visible("and 2 lesser places")
 }
+
+test "two islands don't share a name" {
+  tab = open_tab("/")
+  tab.click("Page III")
+  expect tab.texts(css(".gazetteer [data-names=island]")) == ["Isle of Blot", "Isle of Yawning"]
+}

@@ -38,6 +38,17 @@ fn patch_around(plots: Plots, first: Square, subject: Subject) -> List<Square> {
   patch
 }
 
+// A place is named after its first square, so it keeps its name when others are built elsewhere,
+// unless two would clash.
+fn unused_name(kind: Str, first: Square, places: [Place]) -> Text {
+  for offset in 0..namesakes.size {
+    name = "{kind} of {namesakes[(first + offset) % namesakes.size]}"
+    if not places.any(place => place.name == name) { return name }
+  }
+
+  "Nameless {kind}"
+}
+
 // The largest places come first.
 pub fn survey(plots: Plots) -> List<Place> {
   var places = List<Place>()
@@ -47,7 +58,7 @@ pub fn survey(plots: Plots) -> List<Place> {
       if counted.has(square) { continue }
       patch = patch_around(plots, square, subject)
       counted.extend(patch)
-      name = "{title(subject, patch.size)} of {namesakes[square % namesakes.size]}"
+      name = unused_name(title(subject, patch.size), square, places)
       places.push(Place { name, subject, size: patch.size })
     }
   }
