@@ -29,6 +29,12 @@ pub type Folio {
 fn widths(words: [Word]) -> List<Width> { words.map(word => word.width) }
 
 fn open_squares(plots: Plots) -> List<Bool> {
+  claim result.size == square_count
+  claim every square: Square {
+    result[square]
+      != (grid.is_margin(square) or grid.is_initial(square) or plots[square] != Plot {})
+  }
+
   List.filled_by(square_count, square => {
     plots[square].is_blank() and not grid.is_margin(square) and not grid.is_initial(square)
   })
@@ -94,6 +100,9 @@ pub fn Folio.draw(edit self, square: Square, subject: Subject) {
   claim every other: Square { other == square or @plots[other] == (old @plots)[other] }
   claim if @plots[square].is_island { (old @plots)[square].is_island or @prints.has(square) }
 
+  // However full the page is, there's always room in the margin.
+  claim if grid.is_margin(square) and (subject != :island or @prints.has(square)) { succeeds }
+
   if @plots[square].shows(subject) { return }
   var plots = copy @plots
   if subject != :island {
@@ -157,4 +166,15 @@ pub proof fn no_words_collide(folio: Folio, earlier: Size, later: Size) {
   claim folio.starts[earlier] + folio.words[earlier].width <= folio.starts[later]
 
   if earlier + 1 < later { no_words_collide(folio, earlier, later - 1) }
+}
+
+// The cat never smudges a picture, the initial, or any quarter of a word.
+pub proof fn nothing_is_trodden_on(folio: Folio, square: Square) {
+  require folio.cat == square
+  claim folio.plots[square] == Plot {} and not grid.is_initial(square)
+  claim every i in 0..folio.words.size {
+    every quarter in folio.starts[i]..folio.starts[i] + folio.words[i].width {
+      quarter / 4 != square
+    }
+  }
 }
