@@ -85,3 +85,20 @@ test "clicking at random breaks nothing" {
   set_time_limit(120s)
   open_tab("/").run_random_steps(80)
 }
+
+test "after heavy doodling, every word is drawn in order and clear of the pictures" {
+  set_time_limit(120s)
+  tab = open_tab("/")
+  towers = [(5, 1), (11, 2), (2, 4), (7, 5), (7, 6), (9, 9)]
+  for (x, y) in towers { tab.click(square(x, y)) }
+  expect drawn(tab, "tower") == 14 and drawn(tab, "word") == 63
+
+  var last_end = (0, 0)
+  for i, word in Chapter.founding.opening().words {
+    (left, top) = reading.position(tab, ":nth-child({i + 1} of .word)[data-word='{word.text}']")
+    right = left + word.width * 10
+    expect last_end <= (top, left) and 80 <= left and right <= 480 and top < 520
+    expect not towers.any(((x, y)) => y * 40 == top and left < x * 40 + 40 and x * 40 < right)
+    last_end = (top, right)
+  }
+}

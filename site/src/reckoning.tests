@@ -39,3 +39,14 @@ test "the eighth leaf of gold earns a rank" {
   expect tab.texts(css(".total, .rank")) == ["8", "Doodler"]
   expect tab.is_visible("The abbot names you Doodler.")
 }
+
+test "an island raised under a gilded tower doubles its gold" {
+  tab = open_tab("/")
+  tab.store(:local, "kingdom", `{"prints":[["founding",[54]]]}`)
+  tab.reload()
+  use_tool(tab, "Island", 12, 3)
+  use_tool(tab, "Snail road", 1, 5)
+  expect tab.texts(css(".seal + text")) == ["2", "1"] and tab.texts(css(".total")) == ["3"]
+  expect tab.texts(css(".ledger .giving")) == ["tower 2", "snails 1"]
+  expect tab.attribute(css("progress"), "max") == "25"
+}
