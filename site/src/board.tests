@@ -41,3 +41,15 @@ test "a stroke that's refused or changes nothing isn't a step to undo" {
   tab.click("Undo")
   expect tab.texts(css(".total")) == ["1"] and tab.is_disabled("Undo")
 }
+
+test "a knife that's dragged out and back scrapes each square just once" {
+  tab = open_tab("/")
+  tab.click("Page III")
+  tab.click("Knife")
+  move_to(tab, 13, 1)
+  tab.pointer_down()
+  move_to(tab, 13, 2)
+  move_to(tab, 13, 1)
+  tab.pointer_up()
+  expect tab.name_of(square(13, 1)) == "Row 2, column 14: an island"
+}

@@ -48,5 +48,6 @@ test "an island raised under a gilded tower doubles its gold" {
   use_tool(tab, "Snail road", 1, 5)
   expect tab.texts(css(".seal + text")) == ["2", "1"] and tab.texts(css(".total")) == ["3"]
   expect tab.texts(css(".ledger .giving")) == ["tower 2", "snails 1"]
+  expect tab.attribute(css("progress"), "value") == "3"
   expect tab.attribute(css("progress"), "max") == "25"
 }
