@@ -1,11 +1,12 @@
 /* The leaf is as large as the window's height allows, with the paints to one side of it and the
    reckoning to the other. */
 .desk {
+  --book-width: max(32rem, (100dvh - 4.5rem) / 1.1);
   display: grid;
   grid-template:
     "title book reckoning" auto
     "paints book reckoning" 1fr
-    / minmax(13rem, 16rem) minmax(0, max(32rem, (100dvh - 4.5rem) / 1.1)) minmax(13rem, 16rem);
+    / 16rem minmax(0, var(--book-width)) 16rem;
   justify-content: center;
   align-items: start;
   gap: 1rem 2.25rem;
@@ -45,7 +46,17 @@ h1 { margin: 0; color: var(--gold) }
 h1 :global(svg) { display: block; height: 2.9rem }
 .title p { margin: 0.5rem 0 0; font-style: italic; line-height: 1.3 }
 
-@media (max-width: 62rem) {
+@media (max-width: 76rem) {
+  .desk {
+    grid-template:
+      "title book" auto
+      "paints book" auto
+      "reckoning book" 1fr
+      / 16rem minmax(0, var(--book-width));
+  }
+}
+
+@media (max-width: 54rem) {
   .desk {
     grid-template: "title" "book" "paints" "reckoning" / minmax(0, 40rem);
     padding: 0.75rem 0.75rem 2rem 0.5rem;

@@ -30,12 +30,12 @@ svg { width: min(4.2rem, 85%); stroke-linecap: round; stroke-linejoin: round }
 .blade { fill: #dde2e6 }
 .haft { fill: var(--umber) }
 
-@media (max-height: 46rem) {
+@media (max-height: 46rem), (max-width: 76rem) {
   .tools { grid-template-columns: repeat(3, minmax(0, 1fr)) }
   .tools button { font-size: 0.9rem }
 }
 
-@media (max-width: 62rem) {
+@media (max-width: 54rem) {
   .tools { grid-template-columns: repeat(6, minmax(0, 1fr)); gap: 0.35rem }
   .tools button { font-size: 0.75rem }
   .actions { order: 1 }
