@@ -56,7 +56,6 @@ pub fn lay_out(widths: [Width], open: [Bool]) -> List<Quarter>? {
 
   var starts = List<Quarter>(), pen: Size = 0
   for done, width in widths {
-    invariant starts.size == done
     invariant pen == if done == 0 { 0 } else { starts[done - 1] + widths[done - 1] }
     invariant every other: List<Quarter> {
       if is_layout(other, widths, open) {
