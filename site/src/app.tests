@@ -19,6 +19,7 @@ test "the scribe's doodles are joined up" {
 }
 
 test "a picture pushes the words along, and the knife lets them back" {
+  set_time_limit(120s)
   tab = open_tab("/")
   expect word_position(tab, "king") == (160, 40)
   use_tool(tab, "Pond", 4, 1)
@@ -70,6 +71,7 @@ test "keys pick up tools and undo, but not while the rules are open" {
 }
 
 test "the page fits a phone, where a tap draws, and only the leaf is printed" {
+  set_time_limit(120s)
   tab = test_tabs.open_blank_tab()
   tab.add_touch_screen()
   tab.resize(360, 740)

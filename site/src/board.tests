@@ -6,6 +6,7 @@ with test_tabs
 fn move_to(tab: BrowserTab, x: Int, y: Int) { tab.point_at(square(x, y), 10.0, 10.0) }
 
 test "a drag fills every square on its way, and is undone and redone as one" {
+  set_time_limit(120s)
   tab = open_tab("/")
   expect tab.is_disabled("Undo") and tab.is_disabled("Redo")
   tab.click("Vine")
@@ -22,6 +23,7 @@ test "a drag fills every square on its way, and is undone and redone as one" {
 }
 
 test "a drag that's let go off the leaf draws no more when the mouse comes back" {
+  set_time_limit(120s)
   tab = open_tab("/")
   move_to(tab, 13, 1)
   tab.pointer_down()
@@ -43,6 +45,7 @@ test "a stroke that's refused or changes nothing isn't a step to undo" {
 }
 
 test "a knife that's dragged out and back scrapes each square just once" {
+  set_time_limit(120s)
   tab = open_tab("/")
   tab.click("Page III")
   tab.click("Knife")

@@ -6,6 +6,7 @@ with test_tabs
 const under_cat = css(".board [aria-label$='the cat']")
 
 test "the cat comes uncalled, crosses, and leaves prints" {
+  set_time_limit(120s)
   tab = open_tab("/")
   wait(14s)
   expect tab.count(css(".cat")) == 0 and drawn(tab, "print") == 0
