@@ -61,8 +61,37 @@ fn is_free(square: Square, plots: Plots, words: [Word], starts: [Quarter]) -> Bo
   plots[square].is_blank() and not grid.is_initial(square)
 }
 
+// Whether there's any way at all to fit the words around these pictures.
+pub spec fn leaves_room(plots: Plots, words: [Word]) -> Bool {
+  any starts: List<Quarter> { flow.is_layout(starts, widths(words), open_squares(plots)) }
+}
+
+pub spec fn spares_initial(plots: Plots) -> Bool {
+  every square: Square { not grid.is_initial(square) or plots[square].is_blank() }
+}
+
+// The same pictures in every square but one.
+pub spec fn replaced(plots: Plots, square: Square, drawn: Plot) -> Plots {
+  List.filled_by(square_count, other => if other == square { drawn } else { plots[other] })
+}
+
+// The only reasons for which a picture may be refused.
+pub spec fn objection(folio: Folio, square: Square, subject: Subject) -> Refusal? {
+  before = folio.plots[square]
+  if subject == :island and not before.is_island and not folio.prints.has(square) {
+    return :no_print
+  }
+
+  if grid.is_initial(square) { return :on_initial }
+  wanted = replaced(folio.plots, square, plot.with_picture(before, subject))
+  if leaves_room(wanted, folio.words) { none } else { :no_room }
+}
+
 // Returns none if the words are too many even for a blank page.
 pub fn Folio.new(take words: List<Word>) -> Folio? {
+  claim (result is not none) == leaves_room(plot.blank_page(), words)
+  claim if result is some(made) { made.words == words and made.plots == plot.blank_page() }
+
   plots = plot.blank_page()
   starts = try flow.lay_out(widths(words), open_squares(plots))
   Folio { words, starts, plots }
@@ -78,11 +107,7 @@ pub fn Folio.redraw(edit self, take plots: Plots) {
   claim @words == old @words and @prints == old @prints
 
   // Nothing is refused that spares the initial and leaves some way to fit the words.
-  claim if every square: Square { not grid.is_initial(square) or plots[square].is_blank() } {
-    every starts: List<Quarter> {
-      if flow.is_layout(starts, widths(old @words), open_squares(plots)) { succeeds }
-    }
-  }
+  claim succeeds == (spares_initial(plots) and leaves_room(plots, old @words))
 
   for square, drawn in plots {
     if grid.is_initial(square) and not drawn.is_blank() { fail Refusal.on_initial }
@@ -93,10 +118,15 @@ pub fn Folio.redraw(edit self, take plots: Plots) {
   if @cat is some(square) and not is_free(square, @plots, @words, @starts) { @cat = none }
 }
 
-// An island rises under whatever is in the square. Any other picture replaces the one that's there.
 pub fn Folio.draw(edit self, square: Square, subject: Subject) {
+  claim succeeds == (objection(old self, square, subject) is none)
+  claim if fails reason { objection(old self, square, subject) == reason }
   claim if fails { identical(self, old self) } else { @plots[square].shows(subject) }
-  claim @words == old @words
+  claim if succeeds {
+    @plots[square] == plot.with_picture((old @plots)[square], subject)
+  }
+
+  claim @words == old @words and @prints == old @prints
   claim every other: Square { other == square or @plots[other] == (old @plots)[other] }
   claim if @plots[square].is_island { (old @plots)[square].is_island or @prints.has(square) }
 
@@ -116,11 +146,11 @@ pub fn Folio.draw(edit self, square: Square, subject: Subject) {
   @redraw(plots)
 }
 
-// Scrapes off the top picture, so an island goes only once it's bare.
 pub fn Folio.scrape(edit self, square: Square) {
   // Making room is never refused, so nobody can draw themselves into a corner.
   claim succeeds
-  claim @words == old @words
+  claim @plots[square] == plot.scraped((old @plots)[square])
+  claim @words == old @words and @prints == old @prints
   claim every other: Square { other == square or @plots[other] == (old @plots)[other] }
 
   var plots = copy @plots

@@ -1,5 +1,5 @@
 // What the scribe can pick up.
-import ./folio { Folio }
+import ./folio { Folio, objection }
 import ./grid { Square }
 import ./plot { Subject }
 
@@ -13,5 +13,25 @@ pub table Tool | label: Str   | subject: Subject? | advice: Str {
 }
 
 pub fn Tool.apply(self, edit folio: Folio, square: Square) {
+  spec before = (old folio.plots)[square]
+
+  // This is what a press calls, so it adds no refusal and no change of its own.
+  claim fails == (@subject is some(subject) and objection(old folio, square, subject) is not none)
+  claim if fails { identical(folio, old folio) }
+  claim if succeeds {
+    folio.plots[square]
+      == if @subject is some(subject) {
+        plot.with_picture(before, subject)
+      } else {
+        plot.scraped(before)
+      }
+  }
+
+  claim every other: Square {
+    other == square or folio.plots[other] == (old folio.plots)[other]
+  }
+
+  claim folio.words == old folio.words and folio.prints == old folio.prints
+
   if @subject is some(subject) { folio.draw(square, subject) } else { folio.scrape(square) }
 }
