@@ -1,8 +1,10 @@
 import icons { Icon }
 import widgets/tabs
 import widgets/toasts
+import ./book { Book }
 import ./chronicle { Chapter }
 import ./desk
+import ./folio { Folio }
 import ./gazetteer { Gazetteer }
 import ./help { Help }
 import ./keys
@@ -10,6 +12,9 @@ import ./leaf { Leaf }
 import ./paints { Paints }
 import ./reckoning { Reckoning }
 import ./writing { Lettering }
+
+// Whatever handler or task asks for it, a new print is left only where the cat stands.
+claim never uses Folio.add_print except [Folio.leave_print, Book.open_at]
 
 view Page() {
   <main class="dark desk" on.keydown={keys.press(event)}>

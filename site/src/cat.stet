@@ -1,5 +1,7 @@
 // The cat's visits.
+import ./book { Book }
 import ./desk
+import ./folio { Folio }
 import ./geometry
 import ./grid { Square }
 import ./prowl
@@ -26,6 +28,10 @@ task visit_now_and_then {
 
 pub action cross() {
   skip if running
+
+  // From her coming to her going, no picture is drawn or scraped. The exception is how the desk got
+  // its leaf in the first place.
+  claim never uses Folio.redraw except [Book.open_at]
 
   desk.see_cat_off(await walk(prowl.plan(desk.folio, Random.below(1_000_000))))
   await sleep(leap_time)

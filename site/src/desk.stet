@@ -130,7 +130,7 @@ fn save_pictures() {
 pub fn step_cat(square: Square, leaves_print: Bool) -> Bool {
   if not @folio.step_cat(square) { return false }
   if leaves_print {
-    @folio.add_print(square)
+    @folio.leave_print()
     (open, prints) = (@chapter, @folio.prints)
     @saved.change(it => it.prints[open] = copy prints)
   }

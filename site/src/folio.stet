@@ -25,6 +25,11 @@ pub type Folio {
   }
   // The cat never stands on a picture or on writing.
   claim if @cat is some(square) { is_free(square, @plots, @words, @starts) }
+  // There are never too many prints, and no square has two.
+  claim @prints.size <= max_prints
+  claim every later in 0..@prints.size {
+    every earlier in 0..later { @prints[earlier] != @prints[later] }
+  }
 
 fn widths(words: [Word]) -> List<Width> { words.map(word => word.width) }
 
@@ -91,6 +96,7 @@ pub spec fn objection(folio: Folio, square: Square, subject: Subject) -> Refusal
 pub fn Folio.new(take words: List<Word>) -> Folio? {
   claim (result is not none) == leaves_room(plot.blank_page(), words)
   claim if result is some(made) { made.words == words and made.plots == plot.blank_page() }
+  claim if result is some(made) { made.prints.is_empty() and made.cat is none }
 
   plots = plot.blank_page()
   starts = try flow.lay_out(widths(words), open_squares(plots))
@@ -100,11 +106,16 @@ pub fn Folio.new(take words: List<Word>) -> Folio? {
 // Whether the square has no picture and no writing.
 pub fn Folio.is_free(self, square: Square) -> Bool { is_free(square, @plots, @words, @starts) }
 
-// Replaces all the pictures, and flows the words around them. If that would put anything under the
-// cat, she leaps off the page.
+// The cat stays where she was, unless a picture or a word has come under her. Then she leaps off.
+pub spec fn cat_stays_if_she_can(before: Folio, after: Folio) -> Bool {
+  after.cat == if before.cat is some(square) and after.is_free(square) { before.cat } else { none }
+}
+
+// Replaces all the pictures, and flows the words around them.
 pub fn Folio.redraw(edit self, take plots: Plots) {
   claim if fails { identical(self, old self) } else { @plots == plots }
   claim @words == old @words and @prints == old @prints
+  claim cat_stays_if_she_can(old self, self)
 
   // Nothing is refused that spares the initial and leaves some way to fit the words.
   claim succeeds == (spares_initial(plots) and leaves_room(plots, old @words))
@@ -164,19 +175,35 @@ pub fn Folio.step_cat(edit self, square: Square) -> Bool {
   claim @cat == if result { some(square) } else { old @cat }
 
   // The cat never spoils the player's work.
-  claim @plots == old @plots and @starts == old @starts and @words == old @words
+  claim identical(self, Folio { ..old self, cat: @cat })
 
   if not @is_free(square) { return false }
   @cat = square
   true
 }
 
-pub fn Folio.dismiss_cat(edit self) { @cat = none }
+pub fn Folio.dismiss_cat(edit self) {
+  claim identical(self, Folio { ..old self, cat: none })
+
+  @cat = none
+}
+
+pub fn Folio.leave_print(edit self) {
+  claim if @cat is some(square) { @prints.has(square) }
+  claim every square in @prints { @cat == square or (old @prints).has(square) }
+  claim identical(self, Folio { ..old self, prints: @prints })
+
+  if @cat is some(square) { @add_print(square) }
+}
 
 // A print takes no room, so words and pictures may cover it later.
 pub fn Folio.add_print(edit self, square: Square) {
+  spec others = (old @prints).filter(other => other != square)
   claim @prints.last() == square
-  claim @plots == old @plots and @starts == old @starts and @words == old @words
+  claim identical(self, Folio { ..old self, prints: @prints })
+
+  // Only the oldest print ever goes, and only when there'd be too many.
+  claim @prints == (if others.size < max_prints { others } else { others[1..] }) + [square]
 
   @prints.retain(other => other != square)
   if @prints.size >= max_prints { _ = @prints.remove(0) }

@@ -1,5 +1,5 @@
 // What the scribe can pick up.
-import ./folio { Folio, objection }
+import ./folio { Folio, cat_stays_if_she_can, objection }
 import ./grid { Square }
 import ./plot { Subject }
 
@@ -32,6 +32,7 @@ pub fn Tool.apply(self, edit folio: Folio, square: Square) {
   }
 
   claim folio.words == old folio.words and folio.prints == old folio.prints
+  claim cat_stays_if_she_can(old folio, folio)
 
   if @subject is some(subject) { folio.draw(square, subject) } else { folio.scrape(square) }
 }
