@@ -20,6 +20,12 @@ pub type Folio {
 }
   // Every word is on the page, whole and in order.
   claim flow.is_layout(@starts, widths(@words), open_squares(@plots))
+  // No word lies further along than it has to, so words flow back when there's room.
+  claim every other: List<Quarter> {
+    if flow.is_layout(other, widths(@words), open_squares(@plots)) {
+      every i in 0..@words.size { @starts[i] <= other[i] }
+    }
+  }
   claim every square: Square {
     if grid.is_initial(square) { @plots[square].is_blank() }
   }
@@ -217,12 +223,28 @@ pub proof fn no_word_is_hidden(folio: Folio, index: Size, square: Square) {
   claim not grid.is_margin(square) and not grid.is_initial(square)
 }
 
+// No word is ever missing, broken over two lines, or off the page.
+pub proof fn no_word_is_lost(folio: Folio, index: Size) {
+  require index < folio.words.size
+  claim index < folio.starts.size
+
+  spec last = folio.starts[index] + folio.words[index].width - 1
+  claim last / 4 < square_count and last / 4 / grid.columns == grid.row(folio.starts[index] / 4)
+}
+
 // No word is ever written over another, or ahead of any that should come before it.
 pub proof fn no_words_collide(folio: Folio, earlier: Size, later: Size) {
   require earlier < later < folio.words.size
   claim folio.starts[earlier] + folio.words[earlier].width <= folio.starts[later]
 
   if earlier + 1 < later { no_words_collide(folio, earlier, later - 1) }
+}
+
+// Where the words lie doesn't depend on how the pictures came to be there. So an undo or a reload,
+// which brings back only the pictures, puts every word back too.
+pub proof fn pictures_settle_the_words(one: Folio, other: Folio) {
+  require one.words == other.words and one.plots == other.plots
+  claim one.starts == other.starts
 }
 
 // The cat never smudges a picture, the initial, or any quarter of a word.

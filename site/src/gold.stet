@@ -1,5 +1,5 @@
 // Gold leaf is never stored. It's counted afresh from where the words lie now.
-import ./folio { Folio }
+import ./folio { Folio, pictures_settle_the_words }
 import ./grid { Side, Square, column, row, square_count }
 import ./plot { Plot, Subject }
 
@@ -69,7 +69,53 @@ pub fn total(folio: Folio) -> Int {
 
 // The leaves that one word gives to all the pictures around it.
 pub fn given_by(folio: Folio, index: Size) -> Int {
+  require index < folio.words.size
+  claim result == range_list(0, square_count).sum(square => award(folio, square, index))
+
   var leaves = 0
   for square in 0..square_count { leaves += award(folio, square, index) }
   leaves
+}
+
+// The ledger, which is by word, comes to the same total as the seals, which are by square.
+pub proof fn the_ledger_adds_up(folio: Folio) {
+  claim range_list(0, folio.words.size).sum(index => given_by(folio, index)) == total(folio)
+
+  adds_up_so_far(folio, folio.words.size)
+}
+
+// What the first few words give to the first few squares, added up square by square.
+spec fn subtotal(folio: Folio, words: Size, squares: Size) -> Int {
+  require words <= folio.words.size and squares <= square_count
+
+  range_list(0, squares)
+    .sum(square => range_list(0, words).sum(index => award(folio, square, index)))
+}
+
+proof fn adds_up_so_far(folio: Folio, words: Size) {
+  require words <= folio.words.size
+  claim range_list(0, words).sum(index => given_by(folio, index))
+    == subtotal(folio, words, square_count)
+
+  if words > 0 {
+    adds_up_so_far(folio, words - 1)
+    one_more_word(folio, words - 1, square_count)
+  }
+}
+
+proof fn one_more_word(folio: Folio, index: Size, squares: Size) {
+  require index < folio.words.size and squares <= square_count
+  claim subtotal(folio, index + 1, squares)
+    == subtotal(folio, index, squares)
+      + range_list(0, squares).sum(square => award(folio, square, index))
+
+  if squares > 0 { one_more_word(folio, index, squares - 1) }
+}
+
+// No gold is left over from where a word used to be, and none comes from the cat or her prints.
+pub proof fn gold_has_no_memory(one: Folio, other: Folio, square: Square, index: Size) {
+  require one.words == other.words and one.plots == other.plots and index < one.words.size
+  claim award(one, square, index) == award(other, square, index)
+
+  pictures_settle_the_words(one, other)
 }
