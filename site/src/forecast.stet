@@ -1,5 +1,5 @@
 // What a tool would do to a square, which is found by trying it on a copy of the leaf.
-import ./folio { Folio, Refusal }
+import ./folio { Folio, Refusal, replaced }
 import ./gold
 import ./grid { Square }
 import ./tools { Tool }
@@ -7,6 +7,16 @@ import ./tools { Tool }
 pub type Forecast = unchanged | refused(Refusal) | changed(after: Folio, gain: Int)
 
 pub fn of(folio: Folio, tool: Tool, square: Square) -> Forecast {
+  // It foretells a refusal just when a press would meet one, and otherwise what the press would do.
+  claim (result is :refused(_)) == (tool.objection(folio, square) is not none)
+  claim match result {
+    :refused(reason) => tool.objection(folio, square) == reason
+    :unchanged => tool.effect(folio.plots[square]) == folio.plots[square]
+    :changed(after, gain) => after.words == folio.words
+      and after.plots == replaced(folio.plots, square, tool.effect(folio.plots[square]))
+      and gain == gold.total(after) - gold.total(folio)
+  }
+
   var after = copy folio
   tool.apply(edit after, square) catch reason { return :refused(reason) }
   if after.plots[square] == folio.plots[square] { return :unchanged }

@@ -22,5 +22,10 @@ pub fn Rank.needs(self, chapter: Chapter) -> Int { thresholds(chapter)[Int(self)
 pub fn Rank.next(self) -> Rank? { Rank.all.get(Int(self) + 1) }
 
 pub fn rank_for(chapter: Chapter, leaves: Int) -> Rank {
+  // A scribe holds every rank whose gold is on the leaf, and no other.
+  claim every rank: Rank {
+    (Int(rank) <= Int(result)) == (rank == :idler or rank.needs(chapter) <= leaves)
+  }
+
   Rank.all.last_where(rank => rank.needs(chapter) <= leaves) else :idler
 }

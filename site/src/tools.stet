@@ -1,7 +1,7 @@
 // What the scribe can pick up.
-import ./folio { Folio, cat_stays_if_she_can, objection }
+import ./folio { Folio, Refusal, cat_stays_if_she_can, objection }
 import ./grid { Square }
-import ./plot { Subject }
+import ./plot { Plot, Subject }
 
 pub table Tool | label: Str   | subject: Subject? | advice: Str {
   vine         | "Vine"       | :vine             | "Vines twine together, and climb any tower that they touch."
@@ -12,21 +12,21 @@ pub table Tool | label: Str   | subject: Subject? | advice: Str {
   knife        | "Knife"      | none              | "Scrape a picture off, and the words flow back."
 }
 
+// The knife is never refused.
+pub spec fn Tool.objection(self, folio: Folio, square: Square) -> Refusal? {
+  objection(folio, square, try @subject)
+}
+
+pub spec fn Tool.effect(self, before: Plot) -> Plot {
+  if @subject is some(subject) { plot.with_picture(before, subject) } else { plot.scraped(before) }
+}
+
+// This is what a press calls, so it has to add no refusal and no change of its own.
 pub fn Tool.apply(self, edit folio: Folio, square: Square) {
-  spec before = (old folio.plots)[square]
-
-  // This is what a press calls, so it adds no refusal and no change of its own.
-  claim fails == (@subject is some(subject) and objection(old folio, square, subject) is not none)
+  claim succeeds == (@objection(old folio, square) is none)
+  claim if fails reason { @objection(old folio, square) == reason }
   claim if fails { identical(folio, old folio) }
-  claim if succeeds {
-    folio.plots[square]
-      == if @subject is some(subject) {
-        plot.with_picture(before, subject)
-      } else {
-        plot.scraped(before)
-      }
-  }
-
+  claim if succeeds { folio.plots[square] == @effect((old folio.plots)[square]) }
   claim every other: Square {
     other == square or folio.plots[other] == (old folio.plots)[other]
   }
