@@ -1,0 +1,30 @@
+import test_tabs { css, open_tab }
+import ./chronicle { Chapter }
+import ./ink
+
+// hand.tests shows that such a path spells its text.
+test "the ink on each leaf spells out its whole chapter" with test_tabs {
+  set_time_limit(120s)
+  chapter = each(Chapter.all)
+  tab = open_tab("/")
+  tab.click("Page {chapter.numeral}")
+  words = chapter.prose.words().list()
+  expect tab.attribute(css(".capital"), "d") == capital(words[0])
+  expect tab.count(css(".pictures .pen")) == words.size - 1
+  for i in 1..words.size {
+    pen = css(".pictures :nth-child({i} of .word) .pen")
+    expect tab.attribute(pen, "d") == hand.path(words[i])
+    expect tab.attribute(pen, "transform") == ink.nib
+  }
+
+  // A screen reader is given the same words.
+  expect tab.texts(css(".leaf .sr-only")) == [words.join(" ")]
+}
+
+test "no initial is drawn as an O for want of its own shape" {
+  for chapter in Chapter.all {
+    expect (capital(chapter.initial()) == capital("O")) == (chapter.initial() == "O")
+  }
+
+  expect capital("A") != capital("I")
+}
