@@ -1,0 +1,73 @@
+// A slow, plain version of the rules in README.md. It calls none of the code that it checks, and
+// has its own numbers for the size of the page. Places are in the drawing's units, 40 to a square.
+import ./folio { Word }
+import ./plot { Plot, Subject }
+
+pub data Area { left: F64, top: F64, right: F64, bottom: F64 }
+
+pub fn Area.overlaps(self, other: Area) -> Bool {
+  @left < other.right and other.left < @right and @top < other.bottom and other.top < @bottom
+}
+
+pub fn Area.holds(self, other: Area) -> Bool {
+  @left <= other.left and other.right <= @right and @top <= other.top and other.bottom <= @bottom
+}
+
+fn strip(left: Int, top: Int, width: Int) -> Area {
+  Area { left: F64(left), top: F64(top), right: F64(left + width), bottom: F64(top + 40) }
+}
+
+pub fn area_of(square: Int) -> Area { strip(square % 14 * 40, square / 14 * 40, 40) }
+
+pub const initial = Area { left: 80.0, top: 40.0, right: 160.0, bottom: 120.0 }
+
+pub data Written { word: Word, area: Area }
+
+// Slides each word along until it's clear of everything. Returns none if one slides off the end.
+pub fn write(words: [Word], plots: [Plot]) -> List<Written>? {
+  var obstacles: List<Area> = [initial]
+  for square, drawn in plots {
+    if drawn != Plot {} { obstacles.push(area_of(square)) }
+  }
+
+  var writing = List<Written>(), left = 80, top = 40
+  for word in words {
+    width = word.width * 10
+    while left + width > 480 or obstacles.any(it => it.overlaps(strip(left, top, width))) {
+      (left, top) = if left + width > 480 { (80, top + 40) } else { (left + 10, top) }
+      if top == 520 { return none }
+    }
+
+    writing.push(Written { word, area: strip(left, top, width) })
+    left += width
+  }
+
+  writing
+}
+
+// The gold that one word gives to one square.
+pub fn leaves(written: Written, square: Int, drawn: Plot) -> Int {
+  named = written.word.names else return 0
+  is_beside = [(0, -40), (40, 0), (0, 40), (-40, 0)].any(((across, down)) => {
+    written.area.overlaps(strip(square % 14 * 40 + across, square / 14 * 40 + down, 40))
+  })
+  if not is_beside { return 0 }
+  if named == :island { return if drawn.is_island { 1 } else { 0 } }
+  if not (drawn.feature is some(feature) and feature == named) { return 0 }
+  if drawn.is_island { 2 } else { 1 }
+}
+
+// Uses a tool, which is the knife if it has no subject. Returns none if that's refused.
+pub fn press(words: [Word], plots: [Plot], prints: [Int], square: Int, tool: Subject?) -> List<Plot>? {
+  var after: List<Plot> = plots
+  match tool {
+    some(:island) if not plots[square].is_island and not prints.has(square) => return none
+    some(:island) => after[square].is_island = true
+    some(subject) => after[square].feature = subject
+    none if plots[square].feature is none => after[square].is_island = false
+    none => after[square].feature = none
+  }
+
+  if tool is not none and initial.overlaps(area_of(square)) { return none }
+  if write(words, after) is none { none } else { after }
+}
