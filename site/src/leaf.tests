@@ -1,4 +1,6 @@
 import test_tabs { css, open_tab }
+import ./measuring { doodled, open_still, squares }
+import ./model
 import ./reading { use_tool }
 
 with test_tabs
@@ -20,4 +22,44 @@ test "a road turns toward the tower above it" {
   tab = open_tab("/")
   use_tool(tab, "Snail road", 12, 4)
   expect tab.attribute(css("[data-road=end] > :has(.road)"), "transform") == "rotate(90)"
+}
+
+test "on a crowded leaf, every word, picture, seal and print is where the rules put it" {
+  set_time_limit(120s)
+  (chapter, window_width) = each(
+    (Chapter.founding, 1280),
+    (Chapter.war, 360),
+    (Chapter.damp, 1280),
+    (Chapter.garden, 800),
+    (Chapter.cat, 360),
+  )
+  folio = doodled(chapter, 150)
+  written = model.write(folio.words, folio.plots) else panic("the words don't fit")
+  tab = open_still(chapter, folio, window_width: window_width)
+  expect squares(tab, ".board button", overhang: 0.1) == List.filled_by(210, square => Int(square))
+  measuring.expect_writing(tab, written)
+  measuring.expect_pictures(tab, folio.plots)
+  measuring.expect_gold(tab, written, folio.plots)
+  expect squares(tab, ".print") == folio.prints
+  expect folio.prints.size == 16 and tab.count(css(".seal")) > 0
+}
+
+test "a pond's water fills the square that was pressed, and the ink moves out of its way" {
+  set_time_limit(120s)
+  var folio = Chapter.garden.opening()
+  tab = open_still(:garden, folio)
+  use_tool(tab, "Pond", 6, 2)
+  folio.draw(34, :pond)
+  expect squares(tab, ".pictures .water, .pictures .bank", overhang: 0.1) == [34, 34]
+  written = model.write(folio.words, folio.plots) else panic("the words don't fit")
+  measuring.expect_writing(tab, written)
+}
+
+test "the red lines are ruled where the writing has to stop" {
+  tab = open_tab("/")
+  inside = grid.all_squares().filter(square => not grid.is_margin(square))
+  (first, last) = (model.area_of(inside[0]), model.area_of(inside[inside.size - 1]))
+  uprights = [first.left, last.right].map(x => "M{x.to_fixed(0)} 0 V600")
+  levels = [first.top, last.bottom].map(y => "M0 {y.to_fixed(0)} H560")
+  expect tab.attribute(css(".rule.margin"), "d") == (uprights + levels).join(" ")
 }

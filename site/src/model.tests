@@ -51,14 +51,24 @@ pub fn leaves(written: Written, square: Int, drawn: Plot) -> Int {
   is_beside = [(0, -40), (40, 0), (0, 40), (-40, 0)].any(((across, down)) => {
     written.area.overlaps(strip(square % 14 * 40 + across, square / 14 * 40 + down, 40))
   })
+
   if not is_beside { return 0 }
-  if named == :island { return if drawn.is_island { 1 } else { 0 } }
+  if named == :island {
+    return if drawn.is_island { 1 } else { 0 }
+  }
+
   if not (drawn.feature is some(feature) and feature == named) { return 0 }
   if drawn.is_island { 2 } else { 1 }
 }
 
 // Uses a tool, which is the knife if it has no subject. Returns none if that's refused.
-pub fn press(words: [Word], plots: [Plot], prints: [Int], square: Int, tool: Subject?) -> List<Plot>? {
+pub fn press(
+  words: [Word],
+  plots: [Plot],
+  prints: [Int],
+  square: Int,
+  tool: Subject?,
+) -> List<Plot>? {
   var after: List<Plot> = plots
   match tool {
     some(:island) if not plots[square].is_island and not prints.has(square) => return none

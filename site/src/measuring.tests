@@ -1,0 +1,120 @@
+// Measures where Chromium has really put things, after every transform and style, and holds that
+// against the plain model.
+import json
+import random
+import test_tabs { BrowserTab, css }
+import ./book { Book }
+import ./chronicle { Chapter }
+import ./folio { Folio }
+import ./hand
+import ./ink
+import ./model { Area, Written, area_of }
+import ./plot { Plot, Subject }
+
+// A leaf with pictures, islands and prints scattered over it.
+pub fn doodled(chapter: Chapter, strokes: Int) -> Folio {
+  var folio = chapter.opening(), rng = random.new(Int(chapter))
+  for _ in 0..strokes {
+    square = rng.below(210)
+    folio.add_print(square)
+    if rng.below(4) == 0 {
+      folio.draw(square, :island) catch _ { continue }
+    }
+
+    folio.draw(square, Subject.all[rng.below(5)]) catch _ { continue }
+  }
+
+  folio
+}
+
+// Motion is turned off, so that things are measured where they come to rest.
+pub fn open_still(chapter: Chapter, folio: Folio, window_width: Int = 1280) -> BrowserTab {
+  var book = Book { bookmark: chapter }
+  book.pictures[chapter] = folio.plots
+  book.prints[chapter] = folio.prints
+  tab = test_tabs.open_blank_tab()
+  tab.resize(window_width, 800)
+  tab.set_reduced_motion(true)
+  tab.store(:local, "kingdom", json.encode(book))
+  tab.visit("/")
+  tab
+}
+
+// They're measured against the squares that a player presses, in the drawing's units.
+pub fn areas(tab: BrowserTab, selector: Str) -> List<Area> {
+  if tab.count(css(selector)) == 0 { return [] }
+  board = tab.bounding_box(css(".board"))
+  (across, down) = (560.0 / board.width, 600.0 / board.height)
+  tab.bounding_boxes(css(selector)).map(box => {
+    (left, top) = ((box.x - board.x) * across, (box.y - board.y) * down)
+    Area { left, top, right: left + box.width * across, bottom: top + box.height * down }
+  })
+}
+
+fn grown(area: Area, by: F64) -> Area {
+  Area {
+    left: area.left - by,
+    top: area.top - by,
+    right: area.right + by,
+    bottom: area.bottom + by,
+  }
+}
+
+// The square that each match is in. None may stick out of it by more than `overhang`.
+pub fn squares(tab: BrowserTab, selector: Str, overhang: F64 = 0.0) -> List<Int> {
+  areas(tab, selector).map(area => {
+    x = ((area.left + area.right) / 80.0).floor().to_int_clamped(0, 13)
+    y = ((area.top + area.bottom) / 80.0).floor().to_int_clamped(0, 14)
+    expect grown(area_of(y * 14 + x), overhang).holds(area)
+    y * 14 + x
+  })
+}
+
+pub fn expect_writing(tab: BrowserTab, writing: [Written]) {
+  expect areas(tab, ".initial, .capital").map(it => model.initial.holds(it)) == [true, true]
+  reported = areas(tab, ".pictures .pen")
+  expect reported.size == writing.size
+  for i, written in writing {
+    inked = ink.within(reported[i], hand.path(written.word.text))
+
+    // It's clear of its neighbors, and hasn't been shrunk to make it so.
+    expect written.area.holds(grown(inked, 1.0))
+    expect grown(inked, 15.0).holds(written.area)
+  }
+}
+
+table drawing_of(subject: Subject) -> Str {
+  :vine   => ".vine .stem"
+  :tower  => ".tower"
+  :pond   => "[data-pond]"
+  :road   => ".road"
+  :island => "[data-island]"
+}
+
+pub fn expect_pictures(tab: BrowserTab, plots: [Plot]) {
+  for subject in Subject.all {
+    // A pennant peeps over the edge.
+    expect squares(tab, ".pictures {drawing_of(subject)}", overhang: 3.0)
+      == List.filled_by(210, square => Int(square)).filter(square => plots[square].shows(subject))
+  }
+}
+
+pub fn expect_gold(tab: BrowserTab, writing: [Written], plots: [Plot]) {
+  earned = List.filled_by(210, square => writing.sum(it => model.leaves(it, square, plots[square])))
+  gilded = List.filled_by(210, square => Int(square)).filter(square => earned[square] > 0)
+  for part in [".ground", ".seal", ".seal + text"] {
+    expect squares(tab, part, overhang: 2.0) == gilded
+  }
+
+  expect tab.texts(css(".seal + text")) == gilded.map(square => "{earned[square]}")
+  expect tab.texts(css(".total")) == ["{earned.sum()}"]
+
+  givers = writing
+    .map(it => (it, gilded.sum(square => model.leaves(it, square, plots[square]))))
+    .filter(((_, given)) => given > 0)
+  expect tab.texts(css(".ledger .giving"))
+    == givers.map(((it, given)) => "{chronicle.bare(it.word.text)} {given}")
+  underlines = areas(tab, ".underline")
+  expect underlines.size == givers.size
+  for i, (written, _) in givers { expect written.area.holds(underlines[i]) }
+}
