@@ -18,6 +18,8 @@ const leap_time = 500ms
 var seen_at: Square? = none
 var faces_west = false
 
+tested claim if desk.folio.cat is some(square) { @seen_at == square }
+
 task visit_now_and_then {
   await sleep(first_visit)
   loop {

@@ -1,4 +1,8 @@
 import test_tabs { BrowserTab, css, open_tab, wait }
+import ./chronicle { Chapter }
+import ./measuring { doodled, open_still, squares }
+import ./model
+import ./plot { Plot }
 import ./reading { drawn, position, remark }
 
 with test_tabs
@@ -40,4 +44,42 @@ test "an island rises from the print that she's standing on, and she leaps clear
   expect tab.count(css(".cat")) == 0 and remark(tab).starts_with("The cat leaps clear")
   tab.click("Undo")
   expect drawn(tab, "island") == 0 and drawn(tab, "print") == 1
+}
+
+test "all four paws go in one free square after another, and only her prints are left behind" {
+  set_time_limit(120s)
+  (chapter, window_width) = each((Chapter.founding, 1280), (Chapter.damp, 360))
+  folio = doodled(chapter, 40)
+  writing = model.write(folio.words, folio.plots) else panic("the words don't fit")
+  tab = open_still(chapter, folio, window_width: window_width)
+  tab.click("Call the cat")
+  wait(step_time / 2)
+
+  var trodden = List<Int>()
+  while tab.count(css(".cat:not(.leaping)")) == 1 {
+    paws = squares(tab, ".cat .leg")
+    here = paws[0]
+    expect paws == [here; 4] and tab.attribute(under_cat, "id") == "square-{here}"
+    expect folio.plots[here] == Plot {} and not model.initial.overlaps(model.area_of(here))
+    expect not writing.any(it => it.area.overlaps(model.area_of(here)))
+    if trodden.last() is some(last) {
+      expect max((here % 14 - last % 14).abs(), (here / 14 - last / 14).abs()) == 1
+    }
+
+    trodden.push(here)
+    wait(step_time)
+  }
+
+  // Pictures may wall her off from the far edge, but she has finished the walk that she planned.
+  expect trodden.size > 1 and remark(tab).starts_with("The cat has been in the ink")
+
+  // Every second step is inky, and the oldest prints make way.
+  fresh = trodden.chunks(2).filter_map(pair => pair.get(1))
+  var prints =
+    folio.prints.map(square => Int(square)).filter(square => not fresh.has(square)) + fresh
+  prints.remove_range(0, prints.size - 16)
+  expect squares(tab, ".print") == prints
+  measuring.expect_pictures(tab, folio.plots)
+  tab.reload()
+  expect squares(tab, ".print") == prints
 }

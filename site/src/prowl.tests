@@ -1,4 +1,6 @@
+import ./chronicle { Chapter }
 import ./helpers { folio_of, word }
+import ./measuring { doodled }
 
 fn is_on_edge(square: Square) -> Bool { column(square) is 0 | 13 or row(square) is 0 | 14 }
 
@@ -31,4 +33,31 @@ test "she lands inside a full border, and stays away from a full page" {
   expect plan(folio, 1) == [179]
   folio.draw(179, :vine)
   expect plan(folio, 1).is_empty()
+}
+
+test "among pictures, she starts as near one edge as she can, and gets as far as there's a way" {
+  folio = doodled(each(Chapter.all), each(40, 150))
+  free = grid.all_squares().filter(square => folio.is_free(square))
+  for seed in 0..8 {
+    route = plan(folio, seed)
+    var reached: List<Square> = [route[0]]
+    loop {
+      wider = free.filter(
+        a => reached.any(b => (column(a) - column(b)).abs() <= 1 and (row(a) - row(b)).abs() <= 1)
+      )
+      if wider.size == reached.size { break }
+      reached = wider
+    }
+
+    expect Side.all.any(heading => {
+      free.all(square => progress(route[0], heading) <= progress(square, heading))
+        and reached.all(
+          square => progress(square, heading) <= progress(route[route.size - 1], heading)
+        )
+    })
+  }
+}
+
+fn progress(square: Square, heading: Side) -> Int {
+  square % 14 * heading.across + square / 14 * heading.down
 }
