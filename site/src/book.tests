@@ -1,6 +1,6 @@
 import test_tabs { css, open_tab, wait }
 import ./plot { Plot }
-import ./reading { drawn, use_tool }
+import ./reading { drawn, square, use_tool }
 
 with test_tabs
 
@@ -54,4 +54,34 @@ test "a save that's damaged, or that would crowd out the words, is set aside" {
   tab.store(:local, "kingdom", each(json.encode(crowded), "[blot"))
   tab.reload()
   expect drawn(tab, "word") == 63 and drawn(tab, "island") == 0 and drawn(tab, "tower") == 8
+}
+
+test "every way of changing the pictures outlasts a reload" {
+  set_time_limit(120s)
+  (presses, towers) = each(
+    ("Undo", 8),
+    ("Undo,Redo", 9),
+    ("Start afresh", 8),
+    ("Start afresh,Undo,Redo", 8),
+    ("Knife,{square(7, 7)},{square(12, 2)}", 7),
+  )
+  tab = open_tab("/")
+  use_tool(tab, "Tower", 7, 7)
+  for target in presses.split(',') { tab.click(target) }
+  expect drawn(tab, "tower") == towers
+  tab.reload()
+  expect drawn(tab, "tower") == towers
+}
+
+test "if a save fails, the scribe is told, and the work goes in with the next one" {
+  set_time_limit(120s)
+  tab = open_tab("/")
+  tab.set_storage_full(true)
+  use_tool(tab, "Tower", 7, 7)
+  expect tab.has_text(css("[role=alert]"), "couldn't be saved")
+  tab.click("Page II")
+  tab.set_storage_full(false)
+  tab.click("Page I")
+  tab.reload()
+  expect drawn(tab, "tower") == 9
 }
