@@ -79,9 +79,65 @@ test "if a save fails, the scribe is told, and the work goes in with the next on
   tab.set_storage_full(true)
   use_tool(tab, "Tower", 7, 7)
   expect tab.has_text(css("[role=alert]"), "couldn't be saved")
+  use_tool(tab, "Tower", 0, 0)
   tab.click("Page II")
   tab.set_storage_full(false)
   tab.click("Page I")
   tab.reload()
-  expect drawn(tab, "tower") == 9
+  expect drawn(tab, "tower") == 10
+}
+
+test "prints from one tab show in the other, whose own cat doesn't wipe them" {
+  set_time_limit(120s)
+  (first, second) = (open_tab("/"), open_tab("/"))
+  use_tool(second, "Tower", 7, 7)
+  first.click("Call the cat")
+  wait(1.5s)
+  expect drawn(second, "print") == 2 and second.is_enabled("Undo")
+  oldest =
+    first.attribute(css(":nth-child(1 of [data-print])"), "data-print") else panic("no print")
+
+  // Now both cats are walking, and neither scares the other off.
+  second.click("Call the cat")
+  wait(1.5s)
+  expect first.count(css(".cat:not(.leaping)")) == 1
+    and second.count(css(".cat:not(.leaping)")) == 1
+  prints = drawn(first, "print")
+  second.reload()
+  expect prints > 4 and drawn(second, "print") == prints and drawn(second, "print='{oldest}'") == 1
+}
+
+test "a tab that slept through another's save doesn't write over it" {
+  set_time_limit(120s)
+  (press, towers) = each((square(0, 0), 11), ("Undo", 10), ("Redo", 10), ("Call the cat", 10))
+  tab = tab_that_missed_a_save()
+  tab.click(press)
+  wait(1s)
+  expect drawn(tab, "tower") == towers and drawn(tab, "pond") == 6
+  prints = drawn(tab, "print")
+  tab.reload()
+  expect drawn(tab, "tower") == towers and drawn(tab, "pond") == 6 and drawn(tab, "print") == prints
+}
+
+test "if such a tab starts afresh, Undo brings back the other's work too" {
+  set_time_limit(120s)
+  tab = tab_that_missed_a_save()
+  tab.click("Start afresh")
+  expect drawn(tab, "pond") == 5
+  tab.click("Undo")
+  expect drawn(tab, "tower") == 10 and drawn(tab, "pond") == 6
+}
+
+// It shows nine towers, with a step to undo and one to redo. The save has ten, and a sixth pond.
+fn tab_that_missed_a_save() -> test_tabs.BrowserTab {
+  (tab, other) = (open_tab("/"), open_tab("/", browser: "other"))
+  for x in [0, 1] {
+    tab.click(square(x, 7))
+    other.click(square(x, 8))
+  }
+
+  tab.click("Undo")
+  use_tool(other, "Pond", 13, 8)
+  tab.store(:local, "kingdom", other.stored(:local, "kingdom"), is_heard: false)
+  tab
 }

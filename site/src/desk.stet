@@ -13,6 +13,8 @@ import ./ranks
 import ./remarks
 import ./tools { Tool }
 
+// A save replaces all of a leaf's pictures or prints. So each change begins with `read_again`, in
+// case another tab has saved and this one hasn't heard yet.
 live saved = storage.slot("kingdom", Book {}, on.outside_change: follow_other_tab())
 
 pub var chapter: Chapter = @saved.value.bookmark
@@ -29,6 +31,10 @@ pub var history = undo.History<Plots>.new()
 // A stroke may cross many squares, but it's undone as one step.
 var is_stroke_recorded = false
 
+// Whatever has just happened, the leaf on the desk is the one in the book.
+tested claim @saved.value.open_at(@chapter).plots == @folio.plots
+tested claim @saved.value.open_at(@chapter).prints == @folio.prints
+
 pub fn pick_up(chosen: Tool) {
   @tool = chosen
   @remark = chosen.advice
@@ -40,6 +46,7 @@ pub fn begin_stroke(square: Square) {
 }
 
 pub fn continue_stroke(square: Square) {
+  @saved.read_again()
   before = copy @folio
   @tool.apply(edit @folio, square) catch reason {
     @remark = remarks.refusal(reason)
@@ -77,11 +84,13 @@ pub fn hint() {
 }
 
 pub fn step_back() {
+  @saved.read_again()
   var plots: Plots = copy @folio.plots
   if @history.undo(edit plots) { restore(plots, "Undone.") }
 }
 
 pub fn step_forward() {
+  @saved.read_again()
   var plots: Plots = copy @folio.plots
   if @history.redo(edit plots) { restore(plots, "Redone.") }
 }
@@ -94,6 +103,7 @@ fn restore(plots: Plots, note: Str) {
 }
 
 pub fn start_afresh() {
+  @saved.read_again()
   doodles = @chapter.opening().plots
   if doodles == @folio.plots { return }
   @history.record(@folio.plots)
@@ -108,9 +118,15 @@ pub fn turn_to(wanted: Chapter) {
 }
 
 fn follow_other_tab() {
-  if @saved.value.open_at(@chapter).plots != @folio.plots {
+  var latest = @saved.value.open_at(@chapter)
+  if latest.plots != @folio.plots {
     reopen("This page was changed in another tab.")
+    return
   }
+
+  // At most the prints have changed, which needn't disturb the cat or the steps to undo.
+  if @folio.cat is some(square) { _ = latest.step_cat(square) }
+  @folio = latest
 }
 
 fn reopen(note: Str) {
@@ -128,6 +144,7 @@ fn save_pictures() {
 
 // Returns false if the square is no longer free.
 pub fn step_cat(square: Square, leaves_print: Bool) -> Bool {
+  @saved.read_again()
   if not @folio.step_cat(square) { return false }
   if leaves_print {
     @folio.leave_print()
