@@ -35,28 +35,59 @@ far as when you last opened that page.
 
 For any words and any pictures:
 
-- Every word has a place on one line, inside the red lines, after the words before it, and under no
-  picture.
-- A picture that's refused changes nothing, and one that's accepted changes no other square's picture.
-- A set of pictures that spares the initial is refused only if there's no way at all to fit the
-  words. The margin always has room, and scraping is never refused.
-- The gold for each square, and the total, follow the rules above from the words' present places.
-- The cat never stands on a picture, the initial or any part of a word, and her steps and prints move
-  none of them.
-- Drawing raises an island only where there's a print. (Two pages open with islands of their own.)
+- **Words.** Every word has a place on one line, out of the margin, after the words before it, and
+  under no picture. None lies further along than it has to, so the same pictures always put the words
+  in the same places.
+- **Tools.** A tool is refused just when it would draw on the initial, raise an island with no print,
+  or leave no way at all to fit the words. Then it gives that reason and changes nothing. So the
+  margin always has room, and the knife is never refused. Otherwise it draws its picture, or scrapes
+  the top one, and changes no other square's picture and no print.
+- **Gold.** The gold for each square, for each word and in all follows the rules above from the words'
+  present places. The ledger adds up to the total, and the rank is the highest that the total reaches.
+- **The cat** never stands on a picture, the initial or any part of a word. A tool makes her leap just
+  when it puts one of those under her. Her steps, her prints and her leaving move none of them.
+- **Prints.** A new print goes only where she stands. There are never more than 16, and one goes only
+  if it's the oldest and there would be too many.
+- **Previews** foretell the refusal, or the pictures and the change in gold, that the tool would give.
+- **Saves.** A page reopens with the words that it first had. It has its saved pictures if they spare
+  the initial and leave room for the words, and otherwise its first doodles.
 
-The claims are in flow.stet, folio.stet and gold.stet.
+The claims are in flow, plot, folio, tools, gold, ranks, forecast and book. The compiler also checks
+that a print is added only under the cat or from a save (app.stet), and that her visit draws and
+scrapes nothing (cat.stet).
+
+**Where the proofs stop.** They're about a `Folio`, which is the page as a value. They don't say what's
+drawn from it, that a press reaches its tool, or that anything gets saved. They take as given each
+word's width and what it names, where the margin and the initial are, and the gold that each rank
+needs. Undo, a save and the first doodles can all bring an island that has no print.
 
 ## What's only tested
 
-- That the words are the chronicle's, that their letters fit the widths they're given, and which
-  words name which pictures.
-- That the page draws the words, the pictures, the gold and the cat where the rules have put them,
-  and how pictures join.
-- The cat's route, when she comes, and that she leaves prints.
-- The gold for each word, ranks, previews, hints and place names, and that the highest rank can be
-  reached on every page without an island.
-- Dragging, keys, undo, saving, damaged saves and two tabs at once.
+- **The chronicle:** that each page has all of its chapter, which words name which pictures, and that
+  every word's ink spells it, letter by letter.
+- **The drawing.** Chromium measures the ink, pictures, gold, prints and the cat's four paws against
+  the squares that you press, on crowded pages and in windows of several widths. How pictures join,
+  and where the red lines run, are read from the markup.
+- **The size and shape of the page,** by comparing the rules with a plain model that has its own
+  numbers (model.tests).
+- **The cat's route,** when she comes, and that every second step leaves a print.
+- **Presses, undo, redo, starting afresh and turning pages,** by long random sittings against that
+  model. Dragging and keys have examples.
+- **Saving.** After every event of every page test, the page has to match its save (the `tested claim`s
+  in desk.stet). There are examples of reloads, damaged saves, full storage and two tabs at once.
+- Hints, place names, how previews are shown, and that the highest rank can be reached on every page
+  without an island.
+
+Nothing checks colors or opacity, or that a letter's strokes look like that letter. Things are measured
+at rest, and not as a word slides or the cat moves between squares. Her head and tail overhang her
+square. A browser has no lock on its storage, so if two tabs save at the same instant, one change may
+be lost.
+
+## What's checked as it runs
+
+A save is checked as it's read, and set aside if it's malformed. The page panics if a chapter has a
+letter that the hand lacks or is too long for its leaf and doodles, or if pictures that Undo brings back
+no longer fit. The tests open every chapter.
 
 ## The code
 
