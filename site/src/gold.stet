@@ -117,5 +117,6 @@ pub proof fn gold_has_no_memory(one: Folio, other: Folio, square: Square, index:
   require one.words == other.words and one.plots == other.plots and index < one.words.size
   claim award(one, square, index) == award(other, square, index)
 
+  // An award looks only at the pictures and where the words lie, and the first settles the second.
   pictures_settle_the_words(one, other)
 }
