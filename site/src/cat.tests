@@ -1,5 +1,6 @@
 import test_tabs { BrowserTab, css, open_tab, wait }
 import ./chronicle { Chapter }
+import ./helpers { at }
 import ./measuring { doodled, open_still, squares }
 import ./model
 import ./plot { Plot }
@@ -82,4 +83,34 @@ test "all four paws go in one free square after another, and only her prints are
   measuring.expect_pictures(tab, folio.plots)
   tab.reload()
   expect squares(tab, ".print") == prints
+}
+
+test "she cuts no corner of a picture or a word on her way from one square to the next" {
+  set_time_limit(120s)
+  chapter = each(Chapter.founding, Chapter.damp)
+  folio = chapter.opening()
+  tab = open_tab("/")
+  tab.click("Page {chapter.numeral}")
+  tab.click("Call the cat")
+  wait(step_time / 2)
+
+  var last = position(tab, ".cat")
+  while tab.count(css(".cat:not(.leaping)")) == 1 {
+    (x, y) = position(tab, ".cat")
+    expect folio.is_free(at(x / 40, last.1 / 40)) and folio.is_free(at(last.0 / 40, y / 40))
+    last = (x, y)
+    wait(step_time)
+  }
+
+  expect remark(tab).starts_with("The cat has been in the ink")
+}
+
+test "she leaps if you draw on the square that she has only begun to leave" {
+  set_time_limit(120s)
+  tab = open_tab("/")
+  tab.click("Call the cat")
+  (x, y) = position(tab, ".cat")
+  wait(step_time + 10ms)
+  tab.click(reading.square(x / 40, y / 40))
+  expect drawn(tab, "tower") == 9 and tab.count(css(".cat.leaping")) == 1
 }
