@@ -3,7 +3,7 @@ import ./book { Book }
 import ./desk
 import ./folio { Folio }
 import ./geometry
-import ./grid { Square }
+import ./grid { Square, Stride }
 import ./prowl
 import ./tabby { Tabby }
 
@@ -18,7 +18,7 @@ const leap_time = 500ms
 var seen_at: Square? = none
 var faces_west = false
 
-tested claim if desk.folio.cat is some(square) { @seen_at == square }
+tested claim if desk.folio.cat is some(stride) { @seen_at == stride.to }
 
 task visit_now_and_then {
   await sleep(first_visit)
@@ -53,7 +53,7 @@ fn walk(route: List<Square>) -> Text {
   goal = route.last() else return "The cat looks for a bare square, finds none, and sulks."
   @faces_west = grid.column(goal) < grid.column(route[0])
   for i, square in route {
-    if not desk.step_cat(square, i % 2 == 1) {
+    if not desk.step_cat(Stride { from: @seen_at else square, to: square }, i % 2 == 1) {
       return "The cat finds her way blocked, and jumps down."
     }
 

@@ -7,7 +7,7 @@ import ./chronicle { Chapter }
 import ./folio { Folio }
 import ./forecast
 import ./gold
-import ./grid { Square }
+import ./grid { Square, Stride }
 import ./plot { Plots }
 import ./ranks
 import ./remarks
@@ -125,7 +125,7 @@ fn follow_other_tab() {
   }
 
   // At most the prints have changed, which needn't disturb the cat or the steps to undo.
-  if @folio.cat is some(square) { _ = latest.step_cat(square) }
+  if @folio.cat is some(stride) { _ = latest.step_cat(stride) }
   @folio = latest
 }
 
@@ -142,10 +142,10 @@ fn save_pictures() {
   @saved.change(it => it.pictures[open] = copy plots)
 }
 
-// Returns false if the square is no longer free.
-pub fn step_cat(square: Square, leaves_print: Bool) -> Bool {
+// Returns false if her way is no longer free.
+pub fn step_cat(stride: Stride, leaves_print: Bool) -> Bool {
   @saved.read_again()
-  if not @folio.step_cat(square) { return false }
+  if not @folio.step_cat(stride) { return false }
   if leaves_print {
     @folio.leave_print()
     (open, prints) = (@chapter, @folio.prints)

@@ -1,7 +1,7 @@
 // One leaf of the book: its words, its pictures, the cat and her prints. Only this file can change
 // a Folio, so nothing that the page does can break the claims below.
 import ./flow { Quarter, Width }
-import ./grid { Square, square_count }
+import ./grid { Square, Stride, square_count }
 import ./plot { Plot, Plots, Subject }
 
 // Older prints than these dry and flake off.
@@ -16,7 +16,7 @@ pub type Folio {
   pub readonly starts: List<Quarter>,
   pub readonly plots: Plots,
   pub readonly prints: List<Square> = [],
-  pub readonly cat: Square? = none,
+  pub readonly cat: Stride? = none,
 }
   // Every word is on the page, whole and in order.
   claim flow.is_layout(@starts, widths(@words), open_squares(@plots))
@@ -29,8 +29,10 @@ pub type Folio {
   claim every square: Square {
     if grid.is_initial(square) { @plots[square].is_blank() }
   }
-  // The cat never stands on a picture or on writing.
-  claim if @cat is some(square) { is_free(square, @plots, @words, @starts) }
+  // The cat is never on a picture or on writing, at any point in her stride.
+  claim every square: Square {
+    if @cat is some(stride) and stride.crosses(square) { is_free(square, @plots, @words, @starts) }
+  }
   // There are never too many prints, and no square has two.
   claim @prints.size <= max_prints
   claim every later in 0..@prints.size {
@@ -112,9 +114,14 @@ pub fn Folio.new(take words: List<Word>) -> Folio? {
 // Whether the square has no picture and no writing.
 pub fn Folio.is_free(self, square: Square) -> Bool { is_free(square, @plots, @words, @starts) }
 
+pub spec fn has_way_for(folio: Folio, stride: Stride) -> Bool {
+  every square: Square { not stride.crosses(square) or folio.is_free(square) }
+}
+
 // The cat stays where she was, unless a picture or a word has come under her. Then she leaps off.
 pub spec fn cat_stays_if_she_can(before: Folio, after: Folio) -> Bool {
-  after.cat == if before.cat is some(square) and after.is_free(square) { before.cat } else { none }
+  after.cat
+    == if before.cat is some(stride) and has_way_for(after, stride) { before.cat } else { none }
 }
 
 // Replaces all the pictures, and flows the words around them.
@@ -132,7 +139,7 @@ pub fn Folio.redraw(edit self, take plots: Plots) {
 
   @starts = flow.lay_out(widths(@words), open_squares(plots)) else fail Refusal.no_room
   @plots = plots
-  if @cat is some(square) and not is_free(square, @plots, @words, @starts) { @cat = none }
+  if @cat is some(stride) and not is_free(stride.to, @plots, @words, @starts) { @cat = none }
 }
 
 pub fn Folio.draw(edit self, square: Square, subject: Subject) {
@@ -175,16 +182,16 @@ pub fn Folio.scrape(edit self, square: Square) {
   @redraw(plots)
 }
 
-// Returns false, and leaves the cat where she is, if the square isn't free.
-pub fn Folio.step_cat(edit self, square: Square) -> Bool {
-  claim result == old @is_free(square)
-  claim @cat == if result { some(square) } else { old @cat }
+// Returns false, and leaves the cat where she is, if her way isn't free.
+pub fn Folio.step_cat(edit self, stride: Stride) -> Bool {
+  claim result == has_way_for(old self, stride)
+  claim @cat == if result { some(stride) } else { old @cat }
 
   // The cat never spoils the player's work.
   claim identical(self, Folio { ..old self, cat: @cat })
 
-  if not @is_free(square) { return false }
-  @cat = square
+  if not @is_free(stride.to) { return false }
+  @cat = stride
   true
 }
 
@@ -195,11 +202,11 @@ pub fn Folio.dismiss_cat(edit self) {
 }
 
 pub fn Folio.leave_print(edit self) {
-  claim if @cat is some(square) { @prints.has(square) }
-  claim every square in @prints { @cat == square or (old @prints).has(square) }
+  claim if @cat is some(stride) { @prints.has(stride.to) }
+  claim every square in @prints { @cat?.to == square or (old @prints).has(square) }
   claim identical(self, Folio { ..old self, prints: @prints })
 
-  if @cat is some(square) { @add_print(square) }
+  if @cat is some(stride) { @add_print(stride.to) }
 }
 
 // A print takes no room, so words and pictures may cover it later.
@@ -247,9 +254,13 @@ pub proof fn pictures_settle_the_words(one: Folio, other: Folio) {
   claim one.starts == other.starts
 }
 
-// The cat never smudges a picture, the initial, or any quarter of a word.
-pub proof fn nothing_is_trodden_on(folio: Folio, square: Square) {
-  require folio.cat == square
+// The cat never smudges a picture, the initial, or any quarter of a word: not in the square that
+// she's leaving, the one that she's entering, or a corner between them.
+pub proof fn nothing_is_trodden_on(folio: Folio, stride: Stride, square: Square) {
+  require folio.cat == stride
+  require grid.row(square) == grid.row(stride.from) or grid.row(square) == grid.row(stride.to)
+  require grid.column(square) == grid.column(stride.from)
+    or grid.column(square) == grid.column(stride.to)
   claim folio.plots[square] == Plot {} and not grid.is_initial(square)
   claim every i in 0..folio.words.size {
     every quarter in folio.starts[i]..folio.starts[i] + folio.words[i].width {

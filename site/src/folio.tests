@@ -3,6 +3,8 @@ import ./helpers { at, folio_of, word }
 // Ten columns by twelve lines, less the initial.
 const writing_squares = 116
 
+fn landing(x: Int, y: Int) -> Stride { Stride { from: at(x, y), to: at(x, y) } }
+
 test "a picture pushes later words along, and scraping it lets them back" {
   var folio = folio_of([word(1), word(2), word(1)])
   folio.draw(at(6, 1), :tower)
@@ -46,15 +48,15 @@ test "the cat keeps off pictures, the initial and even the tail of a word" {
   var folio = folio_of([Word { text: "tail", width: 5 }])
   folio.draw(0, :vine)
   expect [0, at(2, 1), at(4, 1), at(5, 1)].all(square => not folio.is_free(square))
-  expect not folio.step_cat(at(5, 1))
-  expect folio.step_cat(at(6, 1))
+  expect not folio.step_cat(landing(5, 1))
+  expect folio.step_cat(landing(6, 1))
 }
 
 test "the cat leaps off if she's drawn on, or a word is pushed under her" {
   var folio = folio_of([word(1)])
-  expect folio.step_cat(at(5, 1))
+  expect folio.step_cat(landing(5, 1))
   folio.draw(0, :vine)
-  expect folio.cat == at(5, 1)
+  expect folio.cat == landing(5, 1)
   folio.draw(each(at(4, 1), at(5, 1)), :vine)
   expect folio.cat is none
 }

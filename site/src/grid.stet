@@ -49,6 +49,14 @@ pub fn way_between(from: Square, to: Square) -> List<Square> {
   way
 }
 
+// One step of a walk. Whoever takes it passes over both ends, and any corner that it cuts.
+pub data Stride { from: Square, to: Square }
+
+pub fn Stride.crosses(self, square: Square) -> Bool {
+  min(column(@from), column(@to)) <= column(square) <= max(column(@from), column(@to))
+    and min(row(@from), row(@to)) <= row(square) <= max(row(@from), row(@to))
+}
+
 // The chronicle's first word is one great letter, which fills four squares and never moves.
 pub fn is_initial(square: Square) -> Bool { 2 <= column(square) <= 3 and 1 <= row(square) <= 2 }
 
@@ -58,4 +66,5 @@ pub fn is_margin(square: Square) -> Bool {
 
 expect neighbor(13, :east) is none and neighbor(14, :west) is none
 expect neighbor(15, :north) == 1 and neighbor(15, :south) == 29
+expect all_squares().filter(it => Stride { from: 16, to: 29 }.crosses(it)) == [15, 16, 29, 30]
 expect way_between(30, 0) == [29, 15, 14, 0] and way_between(5, 5).is_empty()

@@ -47,7 +47,7 @@ fn contents(folio: Folio, square: Square) -> List<Text> {
   }
 
   if folio.prints.has(square) and not folio.plots[square].is_island { parts.push("a paw print") }
-  if folio.cat == square { parts.push("the cat") }
+  if folio.cat?.to == square { parts.push("the cat") }
   parts
 }
 
