@@ -26,8 +26,9 @@ far as when you last opened that page.
   the red lines. Pictures can go anywhere but on the great initial.
 - **Gold comes from where the words lie now.** A picture earns one leaf for each colored word that
   names it and has any part in a square that shares a side with its own.
-- **The cat steps only on squares that are free of pictures and writing.** She may step diagonally.
-  If you draw on her, push a word under her or block her way, she leaps off the page.
+- **The cat steps only on squares that are free of pictures and writing.** She may step diagonally,
+  but not across the corner of either. If you draw on her, push a word under her or block her way,
+  she leaps off the page.
 - **A paw print can become an island.** An island earns from "isle" and "island", and a picture on it
   earns double. Prints take no room from the words, and a page keeps only the latest 16.
 
@@ -44,8 +45,9 @@ For any words and any pictures:
   the top one, and changes no other square's picture and no print.
 - **Gold.** The gold for each square, for each word and in all follows the rules above from the words'
   present places. The ledger adds up to the total, and the rank is the highest that the total reaches.
-- **The cat** never stands on a picture, the initial or any part of a word. A tool makes her leap just
-  when it puts one of those under her. Her steps, her prints and her leaving move none of them.
+- **The cat** has no picture, initial or part of a word in the square that she's leaving, the one that
+  she's entering, or a corner between them. A tool makes her leap just when it puts one there. Her
+  steps, her prints and her leaving move none of them.
 - **Prints.** A new print goes only where she stands. There are never more than 16, and one goes only
   if it's the oldest and there would be too many.
 - **Previews** foretell the refusal, or the pictures and the change in gold, that the tool would give.

@@ -90,14 +90,14 @@ test "if a save fails, the scribe is told, and the work goes in with the next on
 test "prints from one tab show in the other, whose own cat doesn't wipe them" {
   set_time_limit(120s)
   (first, second) = (open_tab("/"), open_tab("/"))
-  use_tool(second, "Tower", 7, 7)
+  use_tool(second, "Tower", 0, 0)
   first.click("Call the cat")
   wait(1.5s)
   expect drawn(second, "print") == 2 and second.is_enabled("Undo")
   oldest =
     first.attribute(css(":nth-child(1 of [data-print])"), "data-print") else panic("no print")
 
-  // Now both cats are walking, and neither scares the other off.
+  // Now both cats are walking, by different routes, and neither scares the other off.
   second.click("Call the cat")
   wait(1.5s)
   expect first.count(css(".cat:not(.leaping)")) == 1

@@ -74,6 +74,16 @@ fn is_free(square: Square, plots: Plots, words: [Word], starts: [Quarter]) -> Bo
   plots[square].is_blank() and not grid.is_initial(square)
 }
 
+fn is_way_free(stride: Stride, plots: Plots, words: [Word], starts: [Quarter]) -> Bool {
+  require starts.size == words.size
+
+  for square in 0..square_count {
+    if stride.crosses(square) and not is_free(square, plots, words, starts) { return false }
+  }
+
+  true
+}
+
 // Whether there's any way at all to fit the words around these pictures.
 pub spec fn leaves_room(plots: Plots, words: [Word]) -> Bool {
   any starts: List<Quarter> { flow.is_layout(starts, widths(words), open_squares(plots)) }
@@ -139,7 +149,7 @@ pub fn Folio.redraw(edit self, take plots: Plots) {
 
   @starts = flow.lay_out(widths(@words), open_squares(plots)) else fail Refusal.no_room
   @plots = plots
-  if @cat is some(stride) and not is_free(stride.to, @plots, @words, @starts) { @cat = none }
+  if @cat is some(stride) and not is_way_free(stride, @plots, @words, @starts) { @cat = none }
 }
 
 pub fn Folio.draw(edit self, square: Square, subject: Subject) {
@@ -190,7 +200,7 @@ pub fn Folio.step_cat(edit self, stride: Stride) -> Bool {
   // The cat never spoils the player's work.
   claim identical(self, Folio { ..old self, cat: @cat })
 
-  if not @is_free(stride.to) { return false }
+  if not is_way_free(stride, @plots, @words, @starts) { return false }
   @cat = stride
   true
 }

@@ -2,7 +2,7 @@
 // Folio.step_cat decides on each step as she takes it.
 import random { Rng }
 import ./folio { Folio }
-import ./grid { Side, Square, column, row, square_count }
+import ./grid { Side, Square, Stride, column, row, square_count }
 
 // She may start in a pocket that's walled in, so she considers a few ways and takes the longest.
 const attempts = 3
@@ -46,6 +46,8 @@ fn explore(free: [Bool], start: Square, edit rng: Rng) -> List<Square?> {
   while frontier.pop((a, b) => a < b) is some((effort, square)) {
     for next in around(square) {
       if not free[next] or next == start or came_from[next] is not none { continue }
+      stride = Stride { from: square, to: next }
+      if around(square).any(corner => stride.crosses(corner) and not free[corner]) { continue }
       came_from[next] = square
       frontier.push((effort + reluctance(next) + rng.below(5), next), (a, b) => a < b)
     }

@@ -21,6 +21,7 @@ test "she goes one free square at a time" (seed: u16, pictures: List<Square>) {
     across = column(route[i]) - column(route[i - 1])
     down = row(route[i]) - row(route[i - 1])
     expect max(across.abs(), down.abs()) == 1
+    expect folio.step_cat(Stride { from: route[i - 1], to: route[i] })
   }
 }
 
@@ -43,7 +44,7 @@ test "among pictures, she starts as near one edge as she can, and gets as far as
     var reached: List<Square> = [route[0]]
     loop {
       wider = free.filter(
-        a => reached.any(b => (column(a) - column(b)).abs() <= 1 and (row(a) - row(b)).abs() <= 1)
+        a => reached.any(b => (column(a) - column(b)).abs() + (row(a) - row(b)).abs() <= 1)
       )
       if wider.size == reached.size { break }
       reached = wider
