@@ -141,3 +141,14 @@ fn tab_that_missed_a_save() -> test_tabs.BrowserTab {
   tab.store(:local, "kingdom", other.stored(:local, "kingdom"), is_heard: false)
   tab
 }
+
+test "one stray press of “Start afresh” doesn't cost a kingdom" {
+  tab = open_tab("/")
+  use_tool(tab, "Tower", 7, 7)
+  tab.click("Start afresh")
+  tab.press("escape")
+  if each(true, false) { tab.reload() } else { tab.click("Page II") }
+  tab.click("Page I")
+  tab.press("ctrl+z")
+  expect drawn(tab, "tower") == 9
+}
