@@ -1,4 +1,5 @@
 import icons { Icon }
+import widgets/dialog
 import widgets/tabs
 import widgets/toasts
 import ./book { Book }
@@ -11,10 +12,22 @@ import ./keys
 import ./leaf { Leaf }
 import ./paints { Paints }
 import ./reckoning { Reckoning }
+import ./tools { Tool }
 import ./writing { Lettering }
 
 // Whatever handler or task asks for it, a new print is left only where the cat stands.
 claim never uses Folio.add_print except [Folio.leave_print, Book.open_at]
+
+// Undo doesn't outlast a reload or a turn of the leaf, so no work goes wholesale without a yes.
+claim before desk.start_afresh() { dialog.confirm returned true }
+
+claim never uses Folio.redraw except [
+  Tool.apply,
+  Book.open_at,
+  desk.step_back,
+  desk.step_forward,
+  desk.start_afresh,
+]
 
 view Page() {
   <main class="dark desk" on.keydown={keys.press(event)}>
