@@ -18,7 +18,7 @@ where the colored words would go, and what gold you'd gain or lose. The arrow ke
 too, and "How to play" lists the other keys.
 
 Each of the five pages has three ranks to earn. Your work is kept in the browser. Undo goes back as
-far as when you last opened that page.
+far as when you last opened that page, or another tab changed it. So "Start afresh" asks first.
 
 ## The rules
 

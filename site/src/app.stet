@@ -66,6 +66,7 @@ view Page() {
         <button on.click={Window.print()}><Icon name={icons.printer}/>"Print page"</button>
       </div>
     </aside>
+    <dialog.ConfirmDialog/>
     <toasts.ToastList/>
   </main>
 }

@@ -1,6 +1,6 @@
 import test_tabs { css, open_tab, wait }
 import ./plot { Plot }
-import ./reading { drawn, square, use_tool }
+import ./reading { drawn, scrape_page, square, use_tool }
 
 with test_tabs
 
@@ -19,7 +19,7 @@ test "each leaf keeps its own pictures, and the book reopens where it was left" 
 test "starting afresh can be undone, even if it's pressed twice" {
   tab = open_tab("/")
   use_tool(tab, "Tower", 7, 7)
-  for _ in 0..2 { tab.click("Start afresh") }
+  for _ in 0..2 { scrape_page(tab) }
   expect drawn(tab, "tower") == 8
   tab.click("Undo")
   tab.reload()
@@ -61,8 +61,8 @@ test "every way of changing the pictures outlasts a reload" {
   (presses, towers) = each(
     ("Undo", 8),
     ("Undo,Redo", 9),
-    ("Start afresh", 8),
-    ("Start afresh,Undo,Redo", 8),
+    ("Start afresh,Scrape it", 8),
+    ("Start afresh,Scrape it,Undo,Redo", 8),
     ("Knife,{square(7, 7)},{square(12, 2)}", 7),
   )
   tab = open_tab("/")
@@ -122,7 +122,7 @@ test "a tab that slept through another's save doesn't write over it" {
 test "if such a tab starts afresh, Undo brings back the other's work too" {
   set_time_limit(120s)
   tab = tab_that_missed_a_save()
-  tab.click("Start afresh")
+  scrape_page(tab)
   expect drawn(tab, "pond") == 5
   tab.click("Undo")
   expect drawn(tab, "tower") == 10 and drawn(tab, "pond") == 6

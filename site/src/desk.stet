@@ -107,7 +107,7 @@ pub fn start_afresh() {
   doodles = @chapter.opening().plots
   if doodles == @folio.plots { return }
   @history.record(@folio.plots)
-  restore(doodles, "Scraped back to the first doodles. Undo will bring your work back.")
+  restore(doodles, "Scraped back to the first doodles. To get your work back, undo it now.")
 }
 
 pub fn turn_to(wanted: Chapter) {

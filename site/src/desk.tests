@@ -69,7 +69,7 @@ test "a long sitting of strokes, undos and reloads agrees with a plain model" wi
         if wanted != sitting.open { sitting.reopen(wanted) }
       }
       2 => {
-        tab.click("Start afresh")
+        reading.scrape_page(tab)
         sitting.change(sitting.open.opening().plots)
       }
       3..=5 => {

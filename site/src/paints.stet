@@ -1,5 +1,6 @@
 // The tools on the desk.
 import icons { Icon }
+import widgets/dialog
 import ./cat
 import ./desk
 import ./roads { Road, Snail }
@@ -7,6 +8,18 @@ import ./tools { Tool }
 import ./towers { Tower }
 import ./vines { Vine }
 import ./waters { Island, PondLife, Water }
+
+action offer_fresh_start() {
+  skip if running
+
+  is_sure = await dialog.confirm(
+    "Scrape this page back to its first doodles?",
+    detail: "Undo can bring your work back, but not once you turn the page, reload, or draw here in another tab.",
+    accept: "Scrape it",
+    is_destructive: true,
+  )
+  if is_sure { desk.start_afresh() }
+}
 
 pub view Paints() {
   <div class="tools" role="group" aria-label="Tools">
@@ -28,7 +41,7 @@ pub view Paints() {
     <button disabled={cat.cross.running} on.click={cat.cross()}>
       <Icon name={icons.cat}/>"Call the cat"
     </button>
-    <button on.click={desk.start_afresh()}><Icon name={icons.eraser}/>"Start afresh"</button>
+    <button on.click={offer_fresh_start()}><Icon name={icons.eraser}/>"Start afresh"</button>
   </div>
 }
 

@@ -9,6 +9,11 @@ pub fn use_tool(tab: BrowserTab, tool: Str, x: Int, y: Int) {
   tab.click(square(x, y))
 }
 
+pub fn scrape_page(tab: BrowserTab) {
+  tab.click("Start afresh")
+  tab.click("Scrape it")
+}
+
 pub fn drawn(tab: BrowserTab, subject: Str) -> Int { tab.count(css(".pictures [data-{subject}]")) }
 
 pub fn remark(tab: BrowserTab) -> Text { tab.texts(css(".remark")).join("") }
