@@ -152,3 +152,13 @@ test "one stray press of “Start afresh” doesn't cost a kingdom" {
   tab.press("ctrl+z")
   expect drawn(tab, "tower") == 9
 }
+
+test "a stroke outlasts a print that's saved in another window at the same instant" {
+  // Two browsers stand for two windows whose writes haven't reached each other yet.
+  (tab, idle) = (open_tab("/"), open_tab("/", browser: "other"))
+  use_tool(tab, "Tower", 7, 7)
+  idle.click("Call the cat")
+  wait(500ms)
+  for key in idle.stored_keys(:local) { tab.store(:local, key, idle.stored(:local, key)) }
+  expect drawn(tab, "print") == 1 and drawn(tab, "tower") == 9
+}
