@@ -1,3 +1,4 @@
+import random
 import test_tabs { css, open_tab, wait }
 import ./plot { Plot }
 import ./reading { drawn, scrape_page, square, use_tool }
@@ -161,4 +162,27 @@ test "a stroke outlasts a print that's saved in another window at the same insta
   wait(500ms)
   for key in idle.stored_keys(:local) { tab.store(:local, key, idle.stored(:local, key)) }
   expect drawn(tab, "print") == 1 and drawn(tab, "tower") == 9
+}
+
+// A person can't press in two windows at once, so this is what keeps two saves of them apart.
+test "the saved pictures are written only when the scribe draws or turns the leaf" {
+  set_time_limit(120s)
+  var rng = random.new(each(0..2))
+  tab = open_tab("/")
+  use_tool(tab, "Tower", 7, 7)
+  kept = tab.stored(:local, "kingdom") else panic("nothing was saved")
+  expect kept.contains("tower")
+  for _ in 0..15 {
+    match rng.below(6) {
+      0 => tab.reload()
+      1 => tab.hover(square(rng.below(14), rng.below(15)))
+      2 => tab.click(square(2, 1))
+      3 => tab.press(["h", "c", "k", "i"][rng.below(4)])
+      else => wait(16s)
+    }
+
+    expect tab.stored(:local, "kingdom") == kept
+  }
+
+  expect drawn(tab, "print") > 0
 }
