@@ -186,3 +186,15 @@ test "the saved pictures are written only when the scribe draws or turns the lea
 
   expect drawn(tab, "print") > 0
 }
+
+test "the cat adds to the prints of an older save, and to those that this tab hasn't heard of" {
+  (key, is_heard) = each(("kingdom", true), ("tracks", false))
+  tab = open_tab("/")
+  tab.store(:local, key, `{"prints":[["founding",[54]],["war",[1,2,3]]]}`, is_heard: is_heard)
+  tab.click("Call the cat")
+  wait(500ms)
+  tab.reload()
+  expect drawn(tab, "print") == 2 and drawn(tab, "print='54'") == 1
+  tab.click("Page II")
+  expect drawn(tab, "print") == 3
+}

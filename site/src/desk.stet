@@ -2,7 +2,7 @@
 import storage
 import extra/undo
 import widgets/toasts
-import ./book { Book }
+import ./book { Book, Tracks }
 import ./chronicle { Chapter }
 import ./folio { Folio }
 import ./forecast
@@ -13,12 +13,11 @@ import ./ranks
 import ./remarks
 import ./tools { Tool }
 
-// A save replaces all of a leaf's pictures or prints. So each change begins with `read_again`, in
-// case another tab has saved and this one hasn't heard yet.
 live saved = storage.slot("kingdom", Book {}, on.outside_change: follow_other_tab())
+live tracks = storage.slot("tracks", Tracks {}, on.outside_change: follow_other_tab())
 
 pub var chapter: Chapter = @saved.value.bookmark
-pub var folio: Folio = @saved.value.open_at(@chapter)
+pub var folio: Folio = saved_leaf()
 pub var tool = Tool.tower
 
 // The square that the tool is held over.
@@ -32,8 +31,17 @@ pub var history = undo.History<Plots>.new()
 var is_stroke_recorded = false
 
 // Whatever has just happened, the leaf on the desk is the one in the book.
-tested claim @saved.value.open_at(@chapter).plots == @folio.plots
-tested claim @saved.value.open_at(@chapter).prints == @folio.prints
+tested claim saved_leaf().plots == @folio.plots
+tested claim saved_leaf().prints == @folio.prints
+
+fn saved_leaf() -> Folio { @saved.value.open_at(@chapter, @tracks.value) }
+
+// A save replaces all of a leaf's pictures or prints. So each change begins with this, in case
+// another tab has saved and this one hasn't heard yet.
+fn catch_up() {
+  @saved.read_again()
+  @tracks.read_again()
+}
 
 pub fn pick_up(chosen: Tool) {
   @tool = chosen
@@ -46,7 +54,7 @@ pub fn begin_stroke(square: Square) {
 }
 
 pub fn continue_stroke(square: Square) {
-  @saved.read_again()
+  catch_up()
   before = copy @folio
   @tool.apply(edit @folio, square) catch reason {
     @remark = remarks.refusal(reason)
@@ -84,13 +92,13 @@ pub fn hint() {
 }
 
 pub fn step_back() {
-  @saved.read_again()
+  catch_up()
   var plots: Plots = copy @folio.plots
   if @history.undo(edit plots) { restore(plots, "Undone.") }
 }
 
 pub fn step_forward() {
-  @saved.read_again()
+  catch_up()
   var plots: Plots = copy @folio.plots
   if @history.redo(edit plots) { restore(plots, "Redone.") }
 }
@@ -103,7 +111,7 @@ fn restore(plots: Plots, note: Str) {
 }
 
 pub fn start_afresh() {
-  @saved.read_again()
+  catch_up()
   doodles = @chapter.opening().plots
   if doodles == @folio.plots { return }
   @history.record(@folio.plots)
@@ -118,7 +126,7 @@ pub fn turn_to(wanted: Chapter) {
 }
 
 fn follow_other_tab() {
-  var latest = @saved.value.open_at(@chapter)
+  var latest = saved_leaf()
   if latest.plots != @folio.plots {
     reopen("This page was changed in another tab.")
     return
@@ -130,7 +138,7 @@ fn follow_other_tab() {
 }
 
 fn reopen(note: Str) {
-  @folio = @saved.value.open_at(@chapter)
+  @folio = saved_leaf()
   @history.clear()
   @is_stroke_recorded = false
   @aim = none
@@ -144,12 +152,12 @@ fn save_pictures() {
 
 // Returns false if her way is no longer free.
 pub fn step_cat(stride: Stride, leaves_print: Bool) -> Bool {
-  @saved.read_again()
+  catch_up()
   if not @folio.step_cat(stride) { return false }
   if leaves_print {
     @folio.leave_print()
     (open, prints) = (@chapter, @folio.prints)
-    @saved.change(it => it.prints[open] = copy prints)
+    @tracks.change(it => it.prints[open] = copy prints)
   }
 
   true
