@@ -1,7 +1,7 @@
 import random
 import test_tabs { css, open_tab, wait }
 import ./plot { Plot }
-import ./reading { drawn, scrape_page, square, use_tool }
+import ./reading { drawn, remark, scrape_page, square, use_tool }
 
 with test_tabs
 
@@ -48,13 +48,14 @@ test "two tabs build on each other's work, even while a cat crosses one" {
   expect first.is_disabled("Undo") and second.is_enabled("Undo")
 }
 
-test "a save that's damaged, or that would crowd out the words, is set aside" {
+test "a save that's damaged, or that would crowd out the words, is left out, and the scribe is told" {
   var crowded = Book {}
   crowded.pictures[:founding] = List.filled_by(210, i => Plot { is_island: i > 70 })
   tab = open_tab("/")
   tab.store(:local, "kingdom", each(json.encode(crowded), "[blot"))
   tab.reload()
   expect drawn(tab, "word") == 63 and drawn(tab, "island") == 0 and drawn(tab, "tower") == 8
+  expect remark(tab).contains("couldn't be opened")
 }
 
 test "every way of changing the pictures outlasts a reload" {
