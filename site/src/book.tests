@@ -199,3 +199,23 @@ test "the cat adds to the prints of an older save, and to those that this tab ha
   tab.click("Page II")
   expect drawn(tab, "print") == 3
 }
+
+test "however crowded a save is, the greeting tells truly whether its pictures are back" {
+  set_time_limit(120s)
+  var rng = random.new(each(0..3)), saved = Book { bookmark: :war }
+  for chapter in Chapter.all {
+    share = [0, 3, 10, 60][rng.below(4)]
+    saved.pictures[chapter] = List.filled_by(210, _ => Plot { is_island: rng.below(100) < share })
+  }
+
+  tab = test_tabs.open_blank_tab()
+  tab.store(:local, "kingdom", json.encode(saved))
+  tab.visit("/")
+  for chapter in [Chapter.war, :founding, :damp, :garden, :cat] {
+    tab.click("Page {chapter.numeral}")
+    plots = saved.pictures.get(chapter) else panic("every leaf was saved")
+    is_back = drawn(tab, "tower") == 0 and drawn(tab, "island") == plots.count(it => it.is_island)
+    expect remark(tab).contains("as you left it") == is_back
+    expect remark(tab).contains("couldn't be opened") != is_back
+  }
+}
