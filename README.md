@@ -87,7 +87,10 @@ be lost.
 
 ## What's checked as it runs
 
-A save is checked as it's read, and set aside if it's malformed. The page panics if a chapter has a
+A save is checked as it's read. A malformed book is set aside, pictures that don't fit their page are
+left out, and the greeting says so.
+
+The page panics if a chapter has a
 letter that the hand lacks or is too long for its leaf and doodles, or if pictures that Undo brings back
 no longer fit. The tests open every chapter.
 

@@ -23,7 +23,7 @@ pub var tool = Tool.tower
 // The square that the tool is held over.
 pub var aim: Square? = none
 
-pub var remark = remarks.greeting(@chapter, @saved.value.pictures.has(@chapter))
+pub var remark = greeting()
 
 pub var history = undo.History<Plots>.new()
 
@@ -35,6 +35,13 @@ tested claim saved_leaf().plots == @folio.plots
 tested claim saved_leaf().prints == @folio.prints
 
 fn saved_leaf() -> Folio { @saved.value.open_at(@chapter, @tracks.value) }
+
+fn greeting() -> Text {
+  remarks.greeting(@chapter, match @saved.value.pictures.get(@chapter) {
+    some(plots) => if plots == saved_leaf().plots { :restored } else { :unfit }
+    none => if @saved.is_unreadable { :unreadable } else { :none_saved }
+  })
+}
 
 // A save replaces all of a leaf's pictures or prints. So each change begins with this, in case
 // another tab has saved and this one hasn't heard yet.
@@ -122,7 +129,7 @@ pub fn turn_to(wanted: Chapter) {
   if wanted == @chapter { return }
   @chapter = wanted
   @saved.change(it => it.bookmark = wanted)
-  reopen(remarks.greeting(wanted, @saved.value.pictures.has(wanted)))
+  reopen(greeting())
 }
 
 fn follow_other_tab() {
