@@ -38,3 +38,20 @@ test "a hint picks up the tool, and points to a square that earns gold" {
   tab.click(square(10, 7))
   expect tab.texts(css(".total")) == ["3"]
 }
+
+test "scrolling with a finger leaves no sketch over the words" {
+  set_time_limit(120s)
+  tab = open_on_phone()
+  tab.finger_down(square(5, 8), 10.0, 10.0)
+  tab.finger_move(square(5, 8), 10.0, -60.0)
+  tab.finger_up()
+  expect tab.count(css(".cursor")) == 0 and reading.drawn(tab, "tower") == 8
+}
+
+fn open_on_phone() -> test_tabs.BrowserTab {
+  tab = test_tabs.open_blank_tab()
+  tab.add_touch_screen()
+  tab.resize(360, 640)
+  tab.visit("/")
+  tab
+}
