@@ -55,3 +55,22 @@ fn open_on_phone() -> test_tabs.BrowserTab {
   tab.visit("/")
   tab
 }
+
+test "however a touch ends, with whatever tool, only a refusal still shows afterward" {
+  set_time_limit(120s)
+  ending = each("lift", "slide", "cancel")
+  tab = open_on_phone()
+  tab.click("Page III")
+
+  // These are a word, a tower on an island, bare vellum, and twice the initial.
+  for (tool, x, y) in [("v", 5, 5), ("k", 13, 1), ("p", 0, 5), ("t", 2, 2), ("s", 2, 2)] {
+    tab.press(tool)
+    tab.finger_down(square(x, y), 10.0, 10.0)
+    expect tab.count(css(".tracing, .cross")) == 1
+    if ending == "slide" { tab.finger_move(square(x, y), 10.0, 70.0) }
+    if ending == "cancel" { tab.cancel_touch() } else { tab.finger_up() }
+    expect tab.count(css(".tracing, .landing")) == 0
+    expect tab.texts(css(".tag")).join("")
+      == if ending == "lift" and x == 2 { "not here" } else { "" }
+  }
+}
