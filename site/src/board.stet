@@ -1,5 +1,6 @@
 // The clear buttons that lie over the leaf, one to each square.
 import ./desk
+import ./forecast
 import ./geometry
 import ./grid { Side, Square }
 import ./preview { Preview }
@@ -42,6 +43,12 @@ fn enter(square: Square) {
 // A drag that ends where it began also counts as a click, but its work is already done.
 fn click(event: PointerEvent, square: Square) {
   if event.click_count == 0 or @trail.size <= 1 { desk.begin_stroke(square) }
+
+  // A finger has gone by now, so there's nothing to preview. But it should see why it was refused.
+  if event.touch {
+    is_refused = forecast.of(desk.folio, desk.tool, square) is :refused(_)
+    desk.aim_at(if is_refused { square } else { none })
+  }
 }
 
 table side_for(key: Str) -> Side? {
@@ -84,7 +91,7 @@ pub view Board() {
         on.click={click(event, square)}
         on.pointerdown={press(event, square)}
         on.pointerenter={enter(square)}
-        on.pointerleave={if not event.touch { look_away(square) }}
+        on.pointerleave={look_away(square)}
         on.focus={
           @tab_stop = square
           desk.aim_at(square)
