@@ -119,3 +119,8 @@ test "the leaf is printed whole on a sheet of letter paper that's turned sideway
   set_time_limit(120s)
   expect_one_sheet(979, 739)
 }
+
+test "the leaf fills one sheet, whatever the shape of the paper" {
+  set_time_limit(120s)
+  expect_one_sheet(each(480, 720, 1500), each(480, 720, 1050))
+}
