@@ -71,5 +71,5 @@ h1 :global(svg) { display: block; height: 2.9rem }
 @media print {
   .desk { display: block; padding: 1rem }
   .title, .paints, .reckoning, .book :global([role="tablist"]) { display: none }
-  .book { print-color-adjust: exact }
+  .book { max-width: calc((100vh - 2rem) / 1.1); margin-inline: auto; print-color-adjust: exact }
 }
