@@ -1,0 +1,141 @@
+#!/usr/bin/env python3
+# Checks that what's on the leaf can be seen, by photographing the built site with and without it.
+# It's a script because a page test can neither read an SVG's pixels nor turn on high contrast.
+import fcntl, functools, http.server, json, os, shutil, signal, subprocess, sys, tempfile, threading, time
+
+THEMES = {
+    "dark high contrast": {"prefers-color-scheme": "dark", "forced-colors": "active"},
+}
+THINGS = {
+    "founding": [".print"],
+}
+
+# WCAG's least contrast for large text and for graphics.
+LEAST_CONTRAST = 3
+
+# Gives each match's name, and the greatest contrast between the two photographs within its box.
+MEASURE = """async (selector, shown, hidden) => {
+  const [before, after] = await Promise.all([shown, hidden].map(async png => {
+    const image = await createImageBitmap(new Blob([Uint8Array.from(atob(png), c => c.charCodeAt(0))]))
+    const canvas = new OffscreenCanvas(image.width, image.height).getContext("2d")
+    canvas.drawImage(image, 0, 0)
+    return canvas
+  }))
+  const linear = value => value <= 10 ? value / 3294 : ((value / 255 + 0.055) / 1.055) ** 2.4
+  const light = (pixels, i) =>
+    0.2126 * linear(pixels[i]) + 0.7152 * linear(pixels[i + 1]) + 0.0722 * linear(pixels[i + 2]) + 0.05
+
+  return [...document.querySelectorAll(selector)].map(thing => {
+    // A word's box would take in its neighbors, so only its first half square is looked at.
+    const { a: scale, e: left, f: top } = thing.getScreenCTM()
+    const box = thing.matches(".word") ? new DOMRect(left, top, 20 * scale, 40 * scale) : thing.getBoundingClientRect()
+    const [one, other] = [before, after].map(it => it.getImageData(box.x, box.y, box.width, box.height).data)
+    let best = 1
+    for (let i = 0; i < one.length; i += 4) {
+      const ratio = light(one, i) / light(other, i)
+      best = Math.max(best, ratio, 1 / ratio)
+    }
+    return [thing.dataset.word ?? selector, best]
+  })
+}"""
+
+
+class QuietHandler(http.server.SimpleHTTPRequestHandler):
+    def log_message(self, *_):
+        pass
+
+
+class Chromium:
+    """One tab, which is driven by the DevTools protocol over descriptors 3 and 4."""
+
+    def __init__(self, program, profile):
+        (its_input, requests), (replies, its_output) = os.pipe(), os.pipe()
+        ends = [fcntl.fcntl(end, fcntl.F_DUPFD, 10) for end in (its_input, its_output)]
+        # It loads nothing but this site, and its sandbox won't start in most containers.
+        flags = ["--headless", "--no-sandbox", "--disable-background-networking", "--remote-debugging-pipe"]
+        self.process = subprocess.Popen(
+            ["bash", "-c", f'exec "$0" "$@" 3<&{ends[0]} 4>&{ends[1]}', program, *flags, f"--user-data-dir={profile}"],
+            pass_fds=ends, stdout=subprocess.DEVNULL, stderr=subprocess.DEVNULL)
+        for end in (its_input, its_output, *ends):
+            os.close(end)
+        self.requests, self.replies = open(requests, "wb"), open(replies, "rb")
+        self.unread, self.session = b"", {}
+        target = self.call("Target.createTarget", url="about:blank")
+        self.session = self.call("Target.attachToTarget", flatten=True, **target)
+
+    def call(self, method, **params):
+        self.requests.write(json.dumps({"id": 1, "method": method, "params": params, **self.session}).encode() + b"\0")
+        self.requests.flush()
+        while True:
+            while b"\0" not in self.unread:
+                self.unread += self.replies.read1(1 << 20) or sys.exit("Chromium has quit")
+            message, self.unread = self.unread.split(b"\0", 1)
+            reply = json.loads(message)
+            if "id" in reply:
+                assert "error" not in reply, reply
+                return reply["result"]
+
+    def run(self, function, *arguments):
+        expression = f"({function})(...{json.dumps(arguments)})"
+        reply = self.call("Runtime.evaluate", expression=expression, awaitPromise=True, returnByValue=True)
+        assert "exceptionDetails" not in reply, reply
+        return reply["result"].get("value")
+
+    def photograph(self, selector, visibility):
+        self.run("(all, how) => document.querySelectorAll(all).forEach(it => it.style.visibility = how)", selector, visibility)
+        return self.call("Page.captureScreenshot", optimizeForSpeed=True)["data"]
+
+
+def open_leaf(tab, site, chapter):
+    book = json.dumps({"bookmark": chapter, "prints": [[chapter, [7, 111]]]})
+    tab.call("Page.addScriptToEvaluateOnNewDocument", source=f"localStorage.kingdom = {json.dumps(book)}")
+    tab.call("Page.navigate", url=f"{site}/?{chapter}")
+    while not tab.run("query => location.search == query && !!document.querySelector('.print')", f"?{chapter}"):
+        time.sleep(0.1)
+
+
+def faint_things(tab, site):
+    tab.call("Page.enable")
+    # Long timers never fire, so that the cat can't add a print between two photographs.
+    no_naps = "{ const soon = setTimeout; setTimeout = (run, wait, ...rest) => wait > 5000 ? 0 : soon(run, wait, ...rest) }"
+    tab.call("Page.addScriptToEvaluateOnNewDocument", source=no_naps)
+    tab.call("Emulation.setDeviceMetricsOverride", width=700, height=850, deviceScaleFactor=1, mobile=False)
+    for theme, features in THEMES.items():
+        still = {**features, "prefers-reduced-motion": "reduce"}
+        tab.call("Emulation.setEmulatedMedia", features=[{"name": name, "value": value} for name, value in still.items()])
+        for chapter, kinds in THINGS.items():
+            open_leaf(tab, site, chapter)
+            selectors = [f".pictures {kind}" for kind in kinds]
+            assert tab.run("all => all.every(it => document.querySelector(it))", selectors), f"{chapter} lacks one of {kinds}"
+            everything = ", ".join(selectors)
+            hidden, shown = tab.photograph(everything, "hidden"), tab.photograph(everything, "")
+            for selector in selectors:
+                for name, contrast in tab.run(MEASURE, selector, shown, hidden):
+                    if contrast < LEAST_CONTRAST:
+                        yield f"{theme}, {chapter}: {name} has a contrast of {contrast:.1f}"
+
+
+def main():
+    names = [os.environ.get("CHROME"), os.environ.get("CHROME_PATH"), "chromium", "chromium-browser", "google-chrome"]
+    program = next((name for name in names if name and shutil.which(name)), None)
+    if program is None:
+        with open(os.environ["SKIP_FILE"], "w") as reason:
+            reason.write("there's no Chromium")
+        return
+
+    signal.signal(signal.SIGALRM, lambda *_: sys.exit("Chromium took over four minutes"))
+    signal.alarm(240)
+    server = http.server.ThreadingHTTPServer(("127.0.0.1", 0), functools.partial(QuietHandler, directory=os.environ["SITE"]))
+    threading.Thread(target=server.serve_forever, daemon=True).start()
+    with tempfile.TemporaryDirectory(ignore_cleanup_errors=True) as profile:
+        tab = Chromium(program, profile)
+        try:
+            faults = list(faint_things(tab, f"http://127.0.0.1:{server.server_port}"))
+        finally:
+            tab.process.terminate()
+            tab.process.wait()
+
+    sys.exit("\n".join(faults) or 0)
+
+
+main()
