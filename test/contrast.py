@@ -4,10 +4,14 @@
 import fcntl, functools, http.server, json, os, shutil, signal, subprocess, sys, tempfile, threading, time
 
 THEMES = {
+    "light": {"prefers-color-scheme": "light"},
+    "dark": {"prefers-color-scheme": "dark"},
+    "light high contrast": {"prefers-color-scheme": "light", "forced-colors": "active"},
     "dark high contrast": {"prefers-color-scheme": "dark", "forced-colors": "active"},
 }
 THINGS = {
-    "founding": [".print"],
+    "founding": [".word", ".initial", ".print", ".vine", ".tower", ".road"],
+    "damp": [".word", ".bank", ".water", "[data-island]"],
 }
 
 # WCAG's least contrast for large text and for graphics.
@@ -27,9 +31,11 @@ MEASURE = """async (selector, shown, hidden) => {
 
   return [...document.querySelectorAll(selector)].map(thing => {
     // A word's box would take in its neighbors, so only its first half square is looked at.
+    // Any other box leaves out the outline, so it's widened.
     const { a: scale, e: left, f: top } = thing.getScreenCTM()
-    const box = thing.matches(".word") ? new DOMRect(left, top, 20 * scale, 40 * scale) : thing.getBoundingClientRect()
-    const [one, other] = [before, after].map(it => it.getImageData(box.x, box.y, box.width, box.height).data)
+    const { x, y, width, height } = thing.getBoundingClientRect()
+    const box = thing.matches(".word") ? [left, top, 20 * scale, 40 * scale] : [x - 3, y - 3, width + 6, height + 6]
+    const [one, other] = [before, after].map(it => it.getImageData(...box).data)
     let best = 1
     for (let i = 0; i < one.length; i += 4) {
       const ratio = light(one, i) / light(other, i)
@@ -99,7 +105,7 @@ def faint_things(tab, site):
     # Long timers never fire, so that the cat can't add a print between two photographs.
     no_naps = "{ const soon = setTimeout; setTimeout = (run, wait, ...rest) => wait > 5000 ? 0 : soon(run, wait, ...rest) }"
     tab.call("Page.addScriptToEvaluateOnNewDocument", source=no_naps)
-    tab.call("Emulation.setDeviceMetricsOverride", width=700, height=850, deviceScaleFactor=1, mobile=False)
+    tab.call("Emulation.setDeviceMetricsOverride", width=860, height=900, deviceScaleFactor=1, mobile=False)
     for theme, features in THEMES.items():
         still = {**features, "prefers-reduced-motion": "reduce"}
         tab.call("Emulation.setEmulatedMedia", features=[{"name": name, "value": value} for name, value in still.items()])
