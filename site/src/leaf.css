@@ -5,6 +5,8 @@
   /* The hard shadows are the edges of the leaves beneath, and then the binding. */
   box-shadow: inset 0 0 45px #9a652b47, 2px 2px 0 #c9b382, 4px 4px 0 #e2d1a6, 6px 6px 0 #ab9464,
     3px 4px 0 7px #611c14, 6px 14px 36px 8px #000a;
+  /* A high-contrast theme would blacken the vellum, and leave the dark pigments as they are. */
+  forced-color-adjust: none;
 }
 
 h2 { display: flex; justify-content: center; margin: 0 0 0.5%; aspect-ratio: 21; min-height: 0; color: var(--vermilion) }
