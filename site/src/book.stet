@@ -1,7 +1,7 @@
 // What's kept between visits. It has no gold and no word positions, since those follow from it.
 import json { Json }
 import ./chronicle { Chapter }
-import ./folio { Folio, leaves_room, spares_initial }
+import ./folio { Folio, leaves_room, max_prints, spares_initial }
 import ./grid { Square }
 import ./plot { Plots }
 
@@ -19,6 +19,13 @@ pub Book is Json
 pub data Tracks { prints: Map<Chapter, List<Square>> = Map() }
 pub Tracks is Json
 
+// A leaf's prints are always like this, so only a damaged save has any others.
+spec fn are_few_and_apart(prints: [Square]) -> Bool {
+  prints.size <= max_prints and every later in 0..prints.size {
+    every earlier in 0..later { prints[earlier] != prints[later] }
+  }
+}
+
 // Saved pictures are held to the same rules as new ones, and are left out if they break them.
 pub fn Book.open_at(self, chapter: Chapter, tracks: Tracks) -> Folio {
   spec opening = chapter.opening()
@@ -28,9 +35,19 @@ pub fn Book.open_at(self, chapter: Chapter, tracks: Tracks) -> Folio {
     else => opening.plots
   }
 
+  // It has the saved prints, in their order, and never any others.
+  spec kept = tracks.prints.get(chapter) else @prints.get(chapter) else []
+  claim if are_few_and_apart(kept) { result.prints == kept }
+  claim every square in result.prints { kept.has(square) }
+
   var folio = chapter.opening()
   prints = tracks.prints.get(chapter) else @prints.get(chapter) else []
-  for square in prints { folio.add_print(square) }
+  for done, square in prints {
+    invariant if are_few_and_apart(prints) { folio.prints == prints[..done] }
+
+    folio.add_print(square)
+  }
+
   if @pictures.get(chapter) is some(plots) {
     folio.redraw(plots) catch _ { return folio }
   }

@@ -211,7 +211,19 @@ pub fn Folio.dismiss_cat(edit self) {
   @cat = none
 }
 
+// Only the oldest print ever goes, and only when there'd be too many.
+pub spec fn with_print(prints: [Square], square: Square) -> [Square] {
+  others = prints.filter(other => other != square)
+  (if others.size < max_prints { others } else { others[1..] }) + [square]
+}
+
 pub fn Folio.leave_print(edit self) {
+  claim if @cat is some(stride) {
+    @prints == with_print(old @prints, stride.to)
+  } else {
+    @prints == old @prints
+  }
+
   claim if @cat is some(stride) { @prints.has(stride.to) }
   claim every square in @prints { @cat?.to == square or (old @prints).has(square) }
   claim identical(self, Folio { ..old self, prints: @prints })
@@ -221,12 +233,9 @@ pub fn Folio.leave_print(edit self) {
 
 // A print takes no room, so words and pictures may cover it later.
 pub fn Folio.add_print(edit self, square: Square) {
-  spec others = (old @prints).filter(other => other != square)
   claim @prints.last() == square
   claim identical(self, Folio { ..old self, prints: @prints })
-
-  // Only the oldest print ever goes, and only when there'd be too many.
-  claim @prints == (if others.size < max_prints { others } else { others[1..] }) + [square]
+  claim @prints == with_print(old @prints, square)
 
   @prints.retain(other => other != square)
   if @prints.size >= max_prints { _ = @prints.remove(0) }

@@ -10,10 +10,10 @@ pub type Reopening = none_saved | restored | unfit | unreadable
 
 pub table greeting(chapter: Chapter, reopening: Reopening) -> Text {
   :founding | :none_saved => "The tower beside “tower” has earned gold. Draw another just after “castle”."
-  _ | :none_saved => "A fresh page. Each colored word gilds the pictures of it that stand beside it."
-  _ | :restored => "The ink has dried, and the kingdom is as you left it."
-  _ | :unfit => "Your saved pictures don't fit this page, and couldn't be opened. Drawing will replace them."
-  _ | :unreadable => "Your saved book couldn't be opened, so this is a new one."
+  _         | :none_saved => "A fresh page. Each colored word gilds the pictures of it that stand beside it."
+  _         | :restored   => "The ink has dried, and the kingdom is as you left it."
+  _         | :unfit      => "Your saved pictures don't fit this page, and couldn't be opened. Drawing will replace them."
+  _         | :unreadable => "Your saved book couldn't be opened, so this is a new one."
 }
 
 pub table refusal(reason: Refusal) -> Str {
