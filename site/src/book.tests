@@ -89,6 +89,18 @@ test "if a save fails, the scribe is told, and the work goes in with the next on
   expect drawn(tab, "tower") == 10
 }
 
+test "once there's room again, a failed save is made good without another press" {
+  set_time_limit(120s)
+  tab = open_tab("/")
+  tab.set_storage_full(true)
+  use_tool(tab, "Tower", 7, 7)
+  wait(each(0s, 30s))
+  tab.set_storage_full(false)
+  wait(90s)
+  tab.reload()
+  expect drawn(tab, "tower") == 9
+}
+
 test "prints from one tab show in the other, whose own cat doesn't wipe them" {
   set_time_limit(120s)
   (first, second) = (open_tab("/"), open_tab("/"))
