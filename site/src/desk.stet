@@ -34,6 +34,15 @@ var is_stroke_recorded = false
 tested claim saved_leaf().plots == @folio.plots
 tested claim saved_leaf().prints == @folio.prints
 
+task retry_failed_save {
+  run while @saved.has_failed
+
+  loop {
+    await sleep(10s)
+    @saved.change(_ => {})
+  }
+}
+
 fn saved_leaf() -> Folio { @saved.value.open_at(@chapter, @tracks.value) }
 
 fn greeting() -> Text {
