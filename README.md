@@ -7,9 +7,21 @@ It's a web page of HTML and SVG, written in Stet. Stet's pages are experimental,
 only been tried in Chromium.
 
     stet run --watch    # serves it, and prints the address (needs Node 22.15 or later)
-    stet test           # runs the tests, some of them in Chromium
+    stet test --scripts # runs the tests, some of them in Chromium (the script needs Python 3.10)
     stet prove          # proves the claims
     stet release        # writes the site to site/dist
+
+## Open questions
+
+- **Should Undo outlast a reload or a turn of the page?** It doesn't, so whatever was scraped or drawn
+  over is then gone. The alternative is to save each page's history.
+- **Should saved pictures that don't fit be salvaged?** The page warns, opens without them, and replaces
+  them at the next stroke. It could keep those that fit. Only a damaged save or a longer chronicle can
+  cause this, and a test stops the chronicle from growing.
+- **May things pass over the words?** The cat's head and tail overhang her square, and a pushed word
+  slides across whatever lies between its two places. She could be smaller, and words could jump.
+- **Should a hint move the keyboard's focus?** It doesn't, so Enter still draws where the focus is, and
+  not where the hint is sketched.
 
 ## How to play
 
@@ -52,13 +64,16 @@ For any words and any pictures:
   if it's the oldest and there would be too many.
 - **Previews** foretell the refusal, or the pictures and the change in gold, that the tool would give.
 - **Saves.** A page reopens with the words that it first had. It has its saved pictures if they spare
-  the initial and leave room for the words, and otherwise its first doodles.
+  the initial and leave room for the words, and otherwise its first doodles. It has its saved prints,
+  unless there are more than 16 or two share a square, and never any others.
+- **Starting afresh** happens only after a yes in a dialog.
 
-The claims are in flow, plot, folio, tools, gold, ranks, forecast and book. The compiler also checks
-that a print is added only under the cat or from a save (app.stet), and that her visit draws and
-scrapes nothing (cat.stet).
+The claims are in flow, plot, folio, tools, gold, ranks, forecast, book and app. The compiler also checks
+that a print is added only under the cat or from a save, that a page is redrawn only by a tool, Undo,
+Redo, starting afresh or opening it (app.stet), and that the cat's visit uses none of those but the last
+(cat.stet).
 
-**Where the proofs stop.** They're about a `Folio`, which is the page as a value. They don't say what's
+**Where the proofs stop.** Most are about a `Folio`, the page as a value. They don't say what's
 drawn from it, that a press reaches its tool, or that anything gets saved. They take as given each
 word's width and what it names, where the margin and the initial are, and the gold that each rank
 needs. Undo, a save and the first doodles can all bring an island that has no print.
@@ -70,29 +85,34 @@ needs. Undo, a save and the first doodles can all bring an island that has no pr
 - **The drawing.** Chromium measures the ink, pictures, gold, prints and the cat's four paws against
   the squares that you press, on crowded pages and in windows of several widths. How pictures join,
   and where the red lines run, are read from the markup.
+- **That it can be seen:** on two of the pages, the words, the pictures and uncovered prints stand out
+  from the vellum, in light, dark and high-contrast themes (test/contrast.py). A printed page fits one
+  sheet.
 - **The size and shape of the page,** by comparing the rules with a plain model that has its own
   numbers (model.tests).
-- **The cat's route,** when she comes, and that every second step leaves a print.
+- **The cat's route,** when she comes, that she's drawn along it, and that every second step leaves a
+  print.
 - **Presses, undo, redo, starting afresh and turning pages,** by long random sittings against that
-  model. Dragging and keys have examples.
+  model. Dragging, touch and keys have examples.
 - **Saving.** After every event of every page test, the page has to match its save (the `tested claim`s
   in desk.stet). There are examples of reloads, damaged saves, full storage and two tabs at once.
+  Pictures are written only when you change them or turn the page, or every ten seconds after a save
+  has failed. The cat's prints are saved apart, so a cat in another window can't write over them.
 - Hints, place names, how previews are shown, and that the highest rank can be reached on every page
   without an island.
 
-Nothing checks colors or opacity, or that a letter's strokes look like that letter. Things are measured
-at rest, and not as a word slides or the cat moves between squares. Her head and tail overhang her
-square. A browser has no lock on its storage, so if two tabs save at the same instant, one change may
-be lost.
+Nothing checks which color a thing is, that the gold stands out, or that a letter's strokes look like
+that letter. Things are measured at rest, and not as a word slides or the cat moves between squares.
+A browser has no lock on its storage, so if the cats in two windows step at the same instant, one print
+may be lost.
 
 ## What's checked as it runs
 
 A save is checked as it's read. A malformed book is set aside, pictures that don't fit their page are
 left out, and the greeting says so.
 
-The page panics if a chapter has a
-letter that the hand lacks or is too long for its leaf and doodles, or if pictures that Undo brings back
-no longer fit. The tests open every chapter.
+The page panics if a chapter has a letter that the hand lacks or is too long for its leaf and doodles,
+or if pictures that Undo brings back no longer fit. The tests open every chapter.
 
 ## The code
 
