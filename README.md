@@ -11,18 +11,6 @@ only been tried in Chromium.
     stet prove          # proves the claims
     stet release        # writes the site to site/dist
 
-## Open questions
-
-- **Should Undo outlast a reload or a turn of the page?** It doesn't, so whatever was scraped or drawn
-  over is then gone. The alternative is to save each page's history.
-- **Should saved pictures that don't fit be salvaged?** The page warns, opens without them, and replaces
-  them at the next stroke. It could keep those that fit. Only a damaged save or a longer chronicle can
-  cause this, and a test stops the chronicle from growing.
-- **May things pass over the words?** The cat's head and tail overhang her square, and a pushed word
-  slides across whatever lies between its two places. She could be smaller, and words could jump.
-- **Should a hint move the keyboard's focus?** It doesn't, so Enter still draws where the focus is, and
-  not where the hint is sketched.
-
 ## How to play
 
 Pick a tool and press a square, or drag the mouse across several. Pointing at a square first shows
@@ -43,6 +31,17 @@ far as when you last opened that page, or another tab changed it. So "Start afre
   she leaps off the page.
 - **A paw print can become an island.** An island earns from "isle" and "island", and a picture on it
   earns double. Prints take no room from the words, and a page keeps only the latest 16.
+
+## Limits
+
+- **Undo doesn't outlast a reload.**
+- **Saved pictures that don't fit aren't salvaged.** The page warns, opens without them, and replaces
+  them at the next stroke. That's enough so long as the chronicle can't grow, which a test sees to.
+- **The cat's steps are her paws.** Her head and tail may overhang, and a sliding word may pass over
+  things on its way.
+- **Two windows' cats may lose one print between them,** if they step at the same instant, since a
+  browser has no lock on its storage.
+- **An island may outlive its print.** Undo, a save and the first doodles can all bring one that has none.
 
 ## What's proved
 
@@ -76,7 +75,7 @@ Redo, starting afresh or opening it (app.stet), and that the cat's visit uses no
 **Where the proofs stop.** Most are about a `Folio`, the page as a value. They don't say what's
 drawn from it, that a press reaches its tool, or that anything gets saved. They take as given each
 word's width and what it names, where the margin and the initial are, and the gold that each rank
-needs. Undo, a save and the first doodles can all bring an island that has no print.
+needs.
 
 ## What's only tested
 
@@ -103,8 +102,6 @@ needs. Undo, a save and the first doodles can all bring an island that has no pr
 
 Nothing checks which color a thing is, that the gold stands out, or that a letter's strokes look like
 that letter. Things are measured at rest, and not as a word slides or the cat moves between squares.
-A browser has no lock on its storage, so if the cats in two windows step at the same instant, one print
-may be lost.
 
 ## What's checked as it runs
 
