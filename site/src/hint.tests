@@ -1,5 +1,15 @@
-import test_tabs { BrowserTab, css, open_tab }
+import json
+import random
+import test_tabs { BrowserTab, css, open_tab, wait }
+import ./book { Book }
+import ./chronicle { Chapter }
+import ./geometry
+import ./grid
+import ./measuring { doodled, open_still }
+import ./model
+import ./plot { Plots }
 import ./reading { drawn, remark, square }
+import ./tools { Tool }
 
 with test_tabs
 
@@ -39,4 +49,83 @@ test "when the hints run out, the focus stays where it was" {
     tab.press_in(target, key)
     expect remark(tab).starts_with("No single stroke earns more.") and tab.is_focused(target)
   }
+}
+
+type Asking = by_key | by_click | by_enter | by_space | by_held_enter
+
+fn ask(tab: BrowserTab, asking: Asking) {
+  match asking {
+    :by_key => tab.press("h")
+    :by_click => tab.click("Hint")
+    :by_enter => tab.press_in("Hint", "enter")
+    :by_space => tab.press_in("Hint", "space")
+    :by_held_enter => {
+      tab.focus("Hint")
+      tab.key_down("enter")
+      tab.key_repeat("enter")
+      tab.key_up("enter")
+    }
+  }
+}
+
+fn saved_pictures(tab: BrowserTab, chapter: Chapter) -> Plots {
+  saved = json.decode<Book>(tab.stored(:local, "kingdom") else panic("nothing is saved"))
+  saved.pictures.get(chapter) else panic("the leaf isn't saved")
+}
+
+fn number_in(tab: BrowserTab, selector: Str) -> Int {
+  tab.texts(css(selector)).join("").replace(" gold", "").to_int() else panic("it has no number")
+}
+
+// Reads the sketch off the page, and holds Enter to its square, its picture and its gold.
+fn expect_enter_to_follow_sketch(tab: BrowserTab, chapter: Chapter, prints: [Int]) {
+  placed = tab.attribute(css(".cursor"), "transform")
+  sketched = grid.all_squares().first_where(it => geometry.placed(it) == placed)
+    else panic("the sketch is in no square")
+  tool = Tool.all.first_where(it => tab.has_text(css(".tools [aria-pressed=true]"), it.label))
+    else panic("no tool is picked up")
+  expect remark(tab)
+    == "Row {sketched / 14 + 1}, column {sketched % 14 + 1}: try the {tool.label.lower_ascii()}."
+  (before, total) = (saved_pictures(tab, chapter), number_in(tab, ".total"))
+  promised = number_in(tab, ".tag")
+
+  tab.press("enter")
+  expect model.press(chapter.opening().words, before, prints, sketched, tool.subject)
+    == saved_pictures(tab, chapter)
+  expect promised > 0 and number_in(tab, ".total") == total + promised
+}
+
+test "however a hint is asked for, it draws nothing, and Enter does just what it sketched" {
+  set_time_limit(120s)
+  asking = each(Asking.all)
+  var rng = random.new(Int(asking)), saved = Book {}
+  tab = open_tab("/")
+  for chapter in Chapter.all {
+    tab.click("Page {chapter.numeral}")
+    tab.click(Tool.all[rng.below(6)].label)
+    if rng.below(3) > 0 { tab.focus(square(rng.below(14), rng.below(15))) }
+    if rng.below(3) > 0 { tab.hover(square(rng.below(14), rng.below(15))) }
+
+    // Another tab has been doodling, and this one may not have heard.
+    folio = doodled(chapter, 4 + rng.below(8))
+    saved.pictures[chapter] = folio.plots
+    saved.prints[chapter] = folio.prints
+    tab.store(:local, "kingdom", json.encode(saved), is_heard: rng.below(2) == 0)
+    for _ in 0..=rng.below(2) { ask(tab, asking) }
+    expect saved_pictures(tab, chapter) == folio.plots
+    expect_enter_to_follow_sketch(tab, chapter, folio.prints)
+  }
+}
+
+test "a hint's sketch stays put when the leaf scrolls under a mouse that's at rest" {
+  set_time_limit(120s)
+  asking = each(Asking.by_key, Asking.by_click)
+  tab = open_still(:founding, Chapter.founding.opening())
+  tab.resize(700, 300)
+  tab.hover("Hint")
+  if asking == :by_key { tab.hover(square(6, 14)) }
+  ask(tab, asking)
+  wait(1s)
+  expect 0.0 <= tab.bounding_box(square(10, 7)).y < 300.0
+  expect_enter_to_follow_sketch(tab, :founding, [])
 }
