@@ -31,6 +31,10 @@ far as when you last opened that page, or another tab changed it. So "Start afre
   she leaps off the page.
 - **A paw print can become an island.** An island earns from "isle" and "island", and a picture on it
   earns double. Prints take no room from the words, and a page keeps only the latest 16.
+- **Enter, straight after a hint, does just what the hint sketched,** for just the gold that it
+  promised. A hint, by its key or its button, moves the focus to its square, and the arrow keys go on
+  from there. Asking draws nothing, even if Enter is held down on the button, and the sketch stays
+  though the leaf scrolls under a resting mouse. With no hint to give, the focus stays where it was.
 
 ## Limits
 
@@ -97,8 +101,9 @@ needs.
   in desk.stet). There are examples of reloads, damaged saves, full storage and two tabs at once.
   Pictures are written only when you change them or turn the page, or every ten seconds after a save
   has failed. The cat's prints are saved apart, so a cat in another window can't write over them.
-- Hints, place names, how previews are shown, and that the highest rank can be reached on every page
-  without an island.
+- **Hints:** that Enter follows the sketch, on every page and however the hint is asked for.
+- Place names, how previews are shown, and that the highest rank can be reached on every page without
+  an island.
 
 Nothing checks which color a thing is, that the gold stands out, or that a letter's strokes look like
 that letter. Things are measured at rest, and not as a word slides or the cat moves between squares.

@@ -13,6 +13,11 @@ var tab_stop: Square = 0
 var trail: List<Square> = []
 var is_pressed = false
 
+// A hint moves the focus, which can bring a square under a resting mouse, or under an Enter that's
+// still held. Neither was meant for that square, so each is ignored until it's used anew.
+var is_pointer_stale = false
+var is_key_stale = false
+
 // A button that's let go in another window is never reported.
 task release_on_blur {
   loop {
@@ -23,11 +28,20 @@ task release_on_blur {
 
 // A finger only taps, so that it can still scroll the page.
 fn press(event: PointerEvent, square: Square) {
+  wake_pointer(square)
   @trail = [square]
   @is_pressed = event.button == 0 and not event.touch
 }
 
+// This hears mousemove, since a square that heard pointermove would keep a whole drag to itself.
+fn wake_pointer(square: Square) {
+  if not @is_pointer_stale { return }
+  @is_pointer_stale = false
+  enter(square)
+}
+
 fn enter(square: Square) {
+  if @is_pointer_stale { return }
   desk.aim_at(square)
   if not @is_pressed { return }
   last = @trail.last() else return
@@ -59,10 +73,23 @@ table side_for(key: Str) -> Side? {
   else         => none
 }
 
-fn move_focus(event: KeyEvent, from: Square) {
+fn press_key(event: KeyEvent, from: Square) {
+  if not event.repeat { @is_key_stale = false }
+  if @is_key_stale and event.key == "Enter" { event.prevent_default() }
+
   side = side_for(event.key) else return
   event.prevent_default()
-  if grid.neighbor(from, side) is some(next) { Window.focus("square-{next}") }
+  if grid.neighbor(from, side) is some(next) { focus_on(next) }
+}
+
+fn focus_on(square: Square) { Window.focus("square-{square}") }
+
+// The focus goes with the sketch, so that Enter draws it.
+pub fn show_hint() {
+  square = desk.hint() else return
+  @is_pointer_stale = true
+  @is_key_stale = true
+  focus_on(square)
 }
 
 fn look_away(square: Square) {
@@ -91,13 +118,14 @@ pub view Board() {
         on.click={click(event, square)}
         on.pointerdown={press(event, square)}
         on.pointerenter={enter(square)}
-        on.pointerleave={look_away(square)}
+        on.mousemove={wake_pointer(square)}
+        on.pointerleave={if not @is_pointer_stale { look_away(square) }}
         on.focus={
           @tab_stop = square
           desk.aim_at(square)
         }
         on.blur={look_away(square)}
-        on.keydown={move_focus(event, square)}
+        on.keydown={press_key(event, square)}
       ></button>
     }
   </div>

@@ -52,8 +52,8 @@ fn greeting() -> Text {
   })
 }
 
-// A save replaces all of a leaf's pictures or prints. So each change begins with this, in case
-// another tab has saved and this one hasn't heard yet.
+// A save replaces all of a leaf's pictures or prints. So each change or hint begins with this, in
+// case another tab has saved and this one hasn't heard yet.
 fn catch_up() {
   @saved.read_again()
   @tracks.read_again()
@@ -95,16 +95,19 @@ fn announce_gold(before: Int) {
 
 pub fn aim_at(square: Square?) { @aim = square }
 
-pub fn hint() {
+// Returns the square that it points to, if there's a hint to give.
+pub fn hint() -> Square? {
+  catch_up()
   (best_tool, square) = forecast.best_move(@folio) else {
     @remark =
       "No single stroke earns more. Scrape something and try another way, or wait for the cat."
-    return
+    return none
   }
 
   @tool = best_tool
   @aim = square
   @remark = "{remarks.place(square)}: try the {best_tool.label.lower_ascii()}."
+  square
 }
 
 pub fn step_back() {

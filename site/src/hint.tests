@@ -129,3 +129,18 @@ test "a hint's sketch stays put when the leaf scrolls under a mouse that's at re
   expect 0.0 <= tab.bounding_box(square(10, 7)).y < 300.0
   expect_enter_to_follow_sketch(tab, :founding, [])
 }
+
+test "after a hint, the mouse or a finger takes the sketch back as soon as it's used" {
+  set_time_limit(120s)
+  tab = test_tabs.open_blank_tab()
+  tab.add_touch_screen()
+  tab.visit("/")
+  tab.click("Hint")
+  if each(true, false) {
+    tab.hover(square(7, 7))
+  } else {
+    tab.finger_down(square(7, 7), 10.0, 10.0)
+  }
+
+  expect tab.attribute(css(".cursor"), "transform") == "translate(300 300)"
+}

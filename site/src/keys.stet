@@ -1,5 +1,6 @@
 // The keyboard's shortcuts.
 import widgets/shortcuts { Command }
+import ./board
 import ./cat
 import ./desk
 import ./tools { Tool }
@@ -27,7 +28,7 @@ pub fn press(event: KeyEvent) {
     :pick_up(tool) => desk.pick_up(tool)
     :undo => desk.step_back()
     :redo => desk.step_forward()
-    :hint => desk.hint()
+    :hint => board.show_hint()
     :call_cat => cat.cross()
   }
 }

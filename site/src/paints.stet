@@ -1,6 +1,7 @@
 // The tools on the desk.
 import icons { Icon }
 import widgets/dialog
+import ./board
 import ./cat
 import ./desk
 import ./roads { Road, Snail }
@@ -37,7 +38,7 @@ pub view Paints() {
     <button disabled={not desk.history.can_redo()} on.click={desk.step_forward()}>
       <Icon name={icons.redo_2}/>"Redo"
     </button>
-    <button on.click={desk.hint()}><Icon name={icons.sparkles}/>"Hint"</button>
+    <button on.click={board.show_hint()}><Icon name={icons.sparkles}/>"Hint"</button>
     <button disabled={cat.cross.running} on.click={cat.cross()}>
       <Icon name={icons.cat}/>"Call the cat"
     </button>
