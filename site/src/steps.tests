@@ -1,0 +1,86 @@
+import test_tabs { BrowserTab, css, open_tab, wait }
+import ./chronicle { Chapter }
+import ./reading { drawn, scrape_page, square, use_tool }
+
+with test_tabs
+
+fn has(tab: BrowserTab, picture: Str, x: Int, y: Int) -> Bool {
+  tab.name_of(square(x, y)).contains(": a {picture}")
+}
+
+test "each leaf keeps its steps while another is looked at or drawn on" {
+  set_time_limit(120s)
+  tab = open_tab("/")
+  use_tool(tab, "Knife", 0, 14)
+  tab.click("Page II")
+  expect tab.is_disabled("Undo")
+  tab.click("Page I")
+  expect tab.is_enabled("Undo") and not has(tab, "tower", 0, 14)
+  tab.click("Undo")
+  expect has(tab, "tower", 0, 14)
+  tab.click("Page II")
+  use_tool(tab, "Pond", 0, 0)
+  tab.click("Page I")
+  tab.click("Redo")
+  expect not has(tab, "tower", 0, 14)
+  tab.click("Page II")
+  expect has(tab, "pond", 0, 0)
+}
+
+test "starting afresh can be undone after a turn of the leaf, but no step outlasts a reload" {
+  set_time_limit(120s)
+  tab = open_tab("/")
+  use_tool(tab, "Vine", 10, 7)
+  expect tab.texts(css(".total")) == ["3"]
+  scrape_page(tab)
+  expect tab.texts(css(".total")) == ["1"]
+  for target in ["Page III", "Page I", "Undo"] { tab.click(target) }
+  expect has(tab, "vine", 10, 7) and tab.texts(css(".total")) == ["3"]
+  tab.reload()
+  expect has(tab, "vine", 10, 7)
+  for chapter in Chapter.all {
+    tab.click("Page {chapter.numeral}")
+    expect tab.is_disabled("Undo") and tab.is_disabled("Redo")
+  }
+}
+
+test "the warning before starting afresh names just what would lose the work" {
+  tab = open_tab("/")
+  tab.click("Start afresh")
+  expect tab.is_visible(
+    "Undo can bring your work back, until you reload or close this tab, or change this page's pictures in another."
+  )
+}
+
+// It has drawn a tower on the first leaf, and a pond on the second, which is open.
+fn tab_with_steps_on_two_leaves() -> BrowserTab {
+  tab = open_tab("/")
+  use_tool(tab, "Tower", 13, 14)
+  tab.click("Page II")
+  use_tool(tab, "Pond", 0, 0)
+  tab
+}
+
+test "when another tab draws on a closed leaf, just that leaf's steps are forgotten" {
+  set_time_limit(120s)
+  (first, second) = (tab_with_steps_on_two_leaves(), open_tab("/"))
+  second.click("Page I")
+  use_tool(second, "Vine", 12, 14)
+  first.click("Undo")
+  expect not has(first, "pond", 0, 0)
+  first.click("Page I")
+  expect first.is_disabled("Undo") and has(first, "tower", 13, 14) and has(first, "vine", 12, 14)
+}
+
+test "another tab's cat costs no steps, and Undo leaves her prints" {
+  set_time_limit(120s)
+  (first, second) = (tab_with_steps_on_two_leaves(), open_tab("/"))
+  second.click("Page I")
+  second.click("Call the cat")
+  wait(1.5s)
+  first.click("Page I")
+  expect drawn(first, "print") == 2
+  first.click("Undo")
+  expect not has(first, "tower", 13, 14)
+  for tab in [first, second] { expect drawn(tab, "print") == 2 }
+}
