@@ -5,91 +5,117 @@ import ./model
 import ./plot { Plot, Subject }
 import ./reading { drawn }
 
-// A plain model of the desk. `versions` has the open leaf's pictures after each stroke.
-data Sitting {
-  open: Chapter,
-  leaves: List<List<Plot>>,
-  versions: List<List<Plot>> = [],
-  now: Int = 0,
+// A leaf's pictures after each stroke that one tab remembers.
+data Versions { all: List<List<Plot>>, now: Int = 0 }
+
+data Seat { open: Chapter, versions: List<Versions> }
+
+// A plain model of the book, with a seat for each tab that has it open.
+data Sitting { bookmark: Chapter, leaves: List<List<Plot>>, seats: List<Seat> = [] }
+
+fn Sitting.new_seat(self) -> Seat {
+  Seat { open: @bookmark, versions: @leaves.map(plots => Versions { all: [plots] }) }
 }
 
-fn Sitting.reopen(edit self, wanted: Chapter) {
-  @open = wanted
-  @versions = [@leaves[Int(wanted)]]
-  @now = 0
+fn Sitting.turn(edit self, who: Int, wanted: Chapter) {
+  if wanted != @seats[who].open { @bookmark = wanted }
+  @seats[who].open = wanted
 }
 
-fn Sitting.go_to(edit self, version: Int) {
-  @now = version.clamp(0, @versions.size - 1)
-  @leaves[Int(@open)] = @versions[@now]
+fn Sitting.step(edit self, who: Int, by: Int) {
+  leaf = Int(@seats[who].open)
+  edit versions = @seats[who].versions[leaf]
+  plots = copy versions.all.get(versions.now + by) else return
+  versions.now += by
+  @leaves[leaf] = plots
+  for other in 0..@seats.size {
+    if other != who { @seats[other].versions[leaf] = Versions { all: [plots] } }
+  }
 }
 
-fn Sitting.change(edit self, plots: List<Plot>) {
-  if plots == @versions[@now] { return }
-  @versions.truncate(@now + 1)
-  @versions.push(plots)
-  @go_to(@now + 1)
+fn Sitting.change(edit self, who: Int, plots: List<Plot>) {
+  leaf = Int(@seats[who].open)
+  if plots == @leaves[leaf] { return }
+  edit versions = @seats[who].versions[leaf]
+  versions.all.truncate(versions.now + 1)
+  versions.all.push(plots)
+  @step(who, 1)
 }
 
-fn expect_shown(tab: BrowserTab, sitting: Sitting) {
-  plots = sitting.versions[sitting.now]
+fn expect_saved(tab: BrowserTab, sitting: Sitting) {
+  kept = json.decode<Book>(tab.stored(:local, "kingdom") else "\{}")
+  for i, leaf in Chapter.all {
+    expect kept.open_at(leaf, Tracks {}).plots == sitting.leaves[i]
+  }
+}
+
+fn expect_shown(tab: BrowserTab, seat: Seat) {
+  versions = seat.versions[Int(seat.open)]
+  plots = versions.all[versions.now]
   for subject in Subject.all {
     expect drawn(tab, subject.name) == plots.count(it => it.shows(subject))
   }
 
-  writing = model.write(sitting.open.opening().words, plots) else panic("the words don't fit")
+  writing = model.write(seat.open.opening().words, plots) else panic("the words don't fit")
   var total = 0
   for square, picture in plots {
     total += writing.sum(it => model.leaves(it, square, picture))
   }
 
   expect tab.texts(css(".total")) == ["{total}"]
-  expect tab.is_enabled("Undo") == (sitting.now > 0)
-  expect tab.is_enabled("Redo") == (sitting.now < sitting.versions.size - 1)
+  expect tab.is_enabled("Undo") == (versions.now > 0)
+  expect tab.is_enabled("Redo") == (versions.now < versions.all.size - 1)
 }
 
 // They're few, so that strokes meet: the initial, two in the margin, and three among the words.
 const haunts = [16, 54, 71, 22, 44, 105]
 
+fn act_at_random(tab: BrowserTab, who: Int, edit sitting: Sitting, edit rng: random.Rng) {
+  open = sitting.seats[who].open
+  match rng.below(19) {
+    0 => {
+      tab.reload()
+      sitting.seats[who] = sitting.new_seat()
+    }
+    1 | 16..=18 => {
+      wanted = Chapter.all[rng.below(2)]
+      tab.click("Page {wanted.numeral}")
+      sitting.turn(who, wanted)
+    }
+    2 => {
+      reading.scrape_page(tab)
+      sitting.change(who, open.opening().plots)
+    }
+    3..=5 => {
+      tab.press("ctrl+z")
+      sitting.step(who, -1)
+    }
+    6..=8 => {
+      tab.press("ctrl+shift+z")
+      sitting.step(who, 1)
+    }
+    else => {
+      (chosen, square) = (Tool.all[rng.below(6)], haunts[rng.below(6)])
+      reading.use_tool(tab, chosen.label, square % 14, square / 14)
+      words = open.opening().words
+      after = model.press(words, sitting.leaves[Int(open)], [], square, chosen.subject)
+      if after is some(plots) { sitting.change(who, plots) }
+    }
+  }
+}
+
 test "a long sitting of strokes, undos and reloads agrees with a plain model" with test_tabs {
   set_time_limit(120s)
-  var rng = random.new(each(0..3))
-  var sitting = Sitting { open: :founding, leaves: Chapter.all.map(it => it.opening().plots) }
-  sitting.reopen(:founding)
-  tab = open_tab("/")
+  tabs = List.filled_by(each(1, 2), _ => open_tab("/"))
+  var rng = random.new(each(0..3)), who = 0
+  var sitting = Sitting { bookmark: :founding, leaves: Chapter.all.map(it => it.opening().plots) }
+  sitting.seats = List.filled(tabs.size, sitting.new_seat())
   for _ in 0..60 {
-    match rng.below(16) {
-      0 => {
-        tab.reload()
-        sitting.reopen(sitting.open)
-      }
-      1 => {
-        wanted = Chapter.all[rng.below(2)]
-        tab.click("Page {wanted.numeral}")
-        if wanted != sitting.open { sitting.reopen(wanted) }
-      }
-      2 => {
-        reading.scrape_page(tab)
-        sitting.change(sitting.open.opening().plots)
-      }
-      3..=5 => {
-        tab.press("ctrl+z")
-        sitting.go_to(sitting.now - 1)
-      }
-      6..=8 => {
-        tab.press("ctrl+shift+z")
-        sitting.go_to(sitting.now + 1)
-      }
-      else => {
-        (chosen, square) = (Tool.all[rng.below(6)], haunts[rng.below(6)])
-        reading.use_tool(tab, chosen.label, square % 14, square / 14)
-        words = sitting.open.opening().words
-        after = model.press(words, sitting.versions[sitting.now], [], square, chosen.subject)
-        if after is some(plots) { sitting.change(plots) }
-      }
-    }
-
-    expect_shown(tab, sitting)
+    // Each tab is used for a while, so that it has steps to keep or to lose.
+    if rng.below(6) == 0 { who = (who + 1) % tabs.size }
+    act_at_random(tabs[who], who, edit sitting, edit rng)
+    expect_saved(tabs[who], sitting)
+    for i, tab in tabs { expect_shown(tab, sitting.seats[i]) }
   }
 }
 
