@@ -17,8 +17,8 @@ Pick a tool and press a square, or drag the mouse across several. Pointing at a 
 where the colored words would go, and what gold you'd gain or lose. The arrow keys and Enter work
 too, and "How to play" lists the other keys.
 
-Each of the five pages has three ranks to earn. Your work is kept in the browser. Undo goes back as
-far as when you last opened that page, or another tab changed it. So "Start afresh" asks first.
+Each of the five pages has three ranks to earn. Your work is kept in the browser. Its steps to undo
+aren't, so "Start afresh" asks first.
 
 ## The rules
 
@@ -35,6 +35,12 @@ far as when you last opened that page, or another tab changed it. So "Start afre
   promised. A hint, by its key or its button, moves the focus to its square, and the arrow keys go on
   from there. Asking draws nothing, even if Enter is held down on the button, and the sketch stays
   though the leaf scrolls under a resting mouse. With no hint to give, the focus stays where it was.
+- **Each page keeps its own steps to undo and redo,** Start afresh among them, until the tab is
+  reloaded or closed. Undo and Redo act only on the open page, and drawing on one page leaves the
+  other pages' steps alone.
+- **Undo and Redo bring back only pictures that the open page once had,** and never wipe out what
+  another tab has drawn since. When another tab changes a page's pictures, this tab forgets that
+  page's steps, open or not, and keeps the rest. New prints make it forget nothing.
 
 ## Limits
 
@@ -69,12 +75,17 @@ For any words and any pictures:
 - **Saves.** A page reopens with the words that it first had. It has its saved pictures if they spare
   the initial and leave room for the words, and otherwise its first doodles. It has its saved prints,
   unless there are more than 16 or two share a square, and never any others.
+- **Steps.** Straight after a step is recorded, Undo gives the pictures from before it, and Redo then
+  gives those from after it. Recording, undoing or redoing on one page changes no other page's steps.
+  When they're held against a saved book, a page's steps are kept whole if its pictures are as this
+  tab left them, and otherwise none is left. Longer runs of steps, drags, and that every save from
+  another tab gets that check, are only tested.
 - **Starting afresh** happens only after a yes in a dialog.
 
-The claims are in flow, plot, folio, tools, gold, ranks, forecast, book and app. The compiler also checks
-that a print is added only under the cat or from a save, that a page is redrawn only by a tool, Undo,
-Redo, starting afresh or opening it (app.stet), and that the cat's visit uses none of those but the last
-(cat.stet).
+The claims are in flow, plot, folio, tools, gold, ranks, forecast, book, steps and app. The compiler also
+checks that a print is added only under the cat or from a save, that a page is redrawn only by a tool,
+Undo, Redo, starting afresh or opening it (app.stet), and that the cat's visit uses none of those but the
+last (cat.stet).
 
 **Where the proofs stop.** Most are about a `Folio`, the page as a value. They don't say what's
 drawn from it, that a press reaches its tool, or that anything gets saved. They take as given each
@@ -96,9 +107,10 @@ needs.
 - **The cat's route,** when she comes, that she's drawn along it, and that every second step leaves a
   print.
 - **Presses, undo, redo, starting afresh and turning pages,** by long random sittings against that
-  model. Dragging, touch and keys have examples.
-- **Saving.** After every event of every page test, the page has to match its save (the `tested claim`s
-  in desk.stet). There are examples of reloads, damaged saves, full storage and two tabs at once.
+  model, in one tab and in two. Dragging, touch and keys have examples.
+- **Saving.** After every event of every page test, the page has to match its save, and so does
+  any other that has steps (the `tested claim`s in desk.stet). There are examples of reloads, damaged
+  saves, full storage and two tabs at once.
   Pictures are written only when you change them or turn the page, or every ten seconds after a save
   has failed. The cat's prints are saved apart, so a cat in another window can't write over them.
 - **Hints:** that Enter follows the sketch, on every page and however the hint is asked for.

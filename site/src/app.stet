@@ -18,7 +18,7 @@ import ./writing { Lettering }
 // Whatever handler or task asks for it, a new print is left only where the cat stands.
 claim never uses Folio.add_print except [Folio.leave_print, Book.open_at]
 
-// Undo doesn't outlast a reload or a turn of the leaf, so no work goes wholesale without a yes.
+// Undo doesn't outlast a reload, so no work goes wholesale without a yes.
 claim before desk.start_afresh() { dialog.confirm returned true }
 
 claim never uses Folio.redraw except [

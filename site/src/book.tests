@@ -163,7 +163,6 @@ test "one stray press of “Start afresh” doesn't cost a kingdom" {
   tab.press("escape")
   if each(true, false) { tab.reload() } else { tab.click("Page II") }
   tab.click("Page I")
-  tab.press("ctrl+z")
   expect drawn(tab, "tower") == 9
 }
 

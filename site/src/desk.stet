@@ -1,6 +1,5 @@
 // The state of the scribe's desk, and everything that changes it.
 import storage
-import extra/undo
 import widgets/toasts
 import ./book { Book, Tracks }
 import ./chronicle { Chapter }
@@ -11,6 +10,7 @@ import ./grid { Square, Stride }
 import ./plot { Plots }
 import ./ranks
 import ./remarks
+import ./steps { Steps }
 import ./tools { Tool }
 
 live saved = storage.slot("kingdom", Book {}, on.outside_change: follow_other_tab())
@@ -25,7 +25,9 @@ pub var aim: Square? = none
 
 pub var remark = greeting()
 
-pub var history = undo.History<Plots>.new()
+var history = Steps()
+pub live can_undo = @history.can_undo(@chapter)
+pub live can_redo = @history.can_redo(@chapter)
 
 // A stroke may cross many squares, but it's undone as one step.
 var is_stroke_recorded = false
@@ -33,6 +35,9 @@ var is_stroke_recorded = false
 // Whatever has just happened, the leaf on the desk is the one in the book.
 tested claim saved_leaf().plots == @folio.plots
 tested claim saved_leaf().prints == @folio.prints
+
+// No leaf, open or not, has steps that would write over another tab's pictures.
+tested claim @history.lead_from(@saved.value)
 
 task retry_failed_save {
   run while @saved.has_failed
@@ -78,7 +83,12 @@ pub fn continue_stroke(square: Square) {
   }
 
   if @folio.plots == before.plots { return }
-  if not @is_stroke_recorded { @history.record(before.plots) }
+  if @is_stroke_recorded {
+    @history.extend(@chapter, @folio.plots)
+  } else {
+    @history.record(@chapter, before.plots, @folio.plots)
+  }
+
   @is_stroke_recorded = true
   save_pictures()
   announce_gold(gold.total(before))
@@ -112,14 +122,12 @@ pub fn hint() -> Square? {
 
 pub fn step_back() {
   catch_up()
-  var plots: Plots = copy @folio.plots
-  if @history.undo(edit plots) { restore(plots, "Undone.") }
+  if @history.undo(@chapter) is some(plots) { restore(plots, "Undone.") }
 }
 
 pub fn step_forward() {
   catch_up()
-  var plots: Plots = copy @folio.plots
-  if @history.redo(edit plots) { restore(plots, "Redone.") }
+  if @history.redo(@chapter) is some(plots) { restore(plots, "Redone.") }
 }
 
 fn restore(plots: Plots, note: Str) {
@@ -133,32 +141,33 @@ pub fn start_afresh() {
   catch_up()
   doodles = @chapter.opening().plots
   if doodles == @folio.plots { return }
-  @history.record(@folio.plots)
+  @history.record(@chapter, @folio.plots, doodles)
   restore(doodles, "Scraped back to the first doodles. To get your work back, undo it now.")
 }
 
 pub fn turn_to(wanted: Chapter) {
   if wanted == @chapter { return }
+  catch_up()
   @chapter = wanted
   @saved.change(it => it.bookmark = wanted)
   reopen(greeting())
 }
 
 fn follow_other_tab() {
+  @history.forget_changed(@saved.value)
   var latest = saved_leaf()
   if latest.plots != @folio.plots {
     reopen("This page was changed in another tab.")
     return
   }
 
-  // At most the prints have changed, which needn't disturb the cat or the steps to undo.
+  // At most the prints have changed, which needn't disturb the cat.
   if @folio.cat is some(stride) { _ = latest.step_cat(stride) }
   @folio = latest
 }
 
 fn reopen(note: Str) {
   @folio = saved_leaf()
-  @history.clear()
   @is_stroke_recorded = false
   @aim = none
   @remark = note

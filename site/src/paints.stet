@@ -15,7 +15,7 @@ action offer_fresh_start() {
 
   is_sure = await dialog.confirm(
     "Scrape this page back to its first doodles?",
-    detail: "Undo can bring your work back, but not once you turn the page, reload, or draw here in another tab.",
+    detail: "Undo can bring your work back, until you reload or close this tab, or change this page's pictures in another.",
     accept: "Scrape it",
     is_destructive: true,
   )
@@ -32,10 +32,10 @@ pub view Paints() {
     }
   </div>
   <div class="actions">
-    <button disabled={not desk.history.can_undo()} on.click={desk.step_back()}>
+    <button disabled={not desk.can_undo} on.click={desk.step_back()}>
       <Icon name={icons.undo_2}/>"Undo"
     </button>
-    <button disabled={not desk.history.can_redo()} on.click={desk.step_forward()}>
+    <button disabled={not desk.can_redo} on.click={desk.step_forward()}>
       <Icon name={icons.redo_2}/>"Redo"
     </button>
     <button on.click={board.show_hint()}><Icon name={icons.sparkles}/>"Hint"</button>

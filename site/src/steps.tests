@@ -1,5 +1,5 @@
+import json
 import test_tabs { BrowserTab, css, open_tab, wait }
-import ./chronicle { Chapter }
 import ./reading { drawn, scrape_page, square, use_tool }
 
 with test_tabs
@@ -83,4 +83,48 @@ test "another tab's cat costs no steps, and Undo leaves her prints" {
   first.click("Undo")
   expect not has(first, "tower", 13, 14)
   for tab in [first, second] { expect drawn(tab, "print") == 2 }
+}
+
+test "a closed leaf's steps are forgotten even if the other tab takes its stroke back" {
+  set_time_limit(120s)
+  (first, second) = (tab_with_steps_on_two_leaves(), open_tab("/"))
+  for target in ["Page I", square(12, 14), "Undo"] { second.click(target) }
+  first.click("Page I")
+  expect first.is_disabled("Undo") and has(first, "tower", 13, 14)
+}
+
+test "a tab that slept through a change to one leaf forgets just that leaf's steps" {
+  set_time_limit(120s)
+  changed = each(Chapter.founding, Chapter.war)
+  tab = tab_with_steps_on_two_leaves()
+  var saved = json.decode<Book>(tab.stored(:local, "kingdom") else panic("nothing is saved"))
+  saved.pictures[changed][13].feature = :vine
+  tab.store(:local, "kingdom", json.encode(saved), is_heard: false)
+  for chapter in [Chapter.founding, :war] {
+    tab.click("Page {chapter.numeral}")
+    expect tab.is_disabled("Undo") == (chapter == changed)
+    tab.press("ctrl+z")
+    expect has(tab, "vine", 13, 0) == (chapter == changed)
+  }
+}
+
+test "a step that couldn't be saved still outlasts a turn of the leaf, and a new print" {
+  set_time_limit(120s)
+  tab = open_tab("/")
+  tab.set_storage_full(true)
+  use_tool(tab, "Knife", 0, 14)
+  tab.click("Page II")
+  tab.set_storage_full(false)
+  tab.store(:local, "tracks", `{"prints":[["founding",[7]]]}`)
+  for target in ["Page I", "Undo"] { tab.click(target) }
+  expect has(tab, "tower", 0, 14) and drawn(tab, "print") == 1
+}
+
+test "the first step is still there after two thousand more" {
+  (doodles, blank) = (Chapter.founding.opening().plots, plot.blank_page())
+  var steps = Steps()
+  steps.record(:founding, doodles, blank)
+  for _ in 0..2000 { steps.record(:founding, blank, blank) }
+  for _ in 0..2000 { expect steps.undo(:founding) == blank }
+  expect steps.undo(:founding) == doodles and not steps.can_undo(:founding)
 }
