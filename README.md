@@ -51,6 +51,8 @@ aren't, so "Start afresh" asks first.
   things on its way.
 - **Two windows' cats may lose one print between them,** if they step at the same instant, since a
   browser has no lock on its storage.
+- **A tab whose save has failed doesn't follow other tabs.** If one of them saves before it can try
+  again, it leaves that save alone, and can't save again until it's reloaded. It says that the save failed.
 - **An island may outlive its print.** Undo, a save and the first doodles can all bring one that has none.
 
 ## What's proved

@@ -120,6 +120,19 @@ test "a step that couldn't be saved still outlasts a turn of the leaf, and a new
   expect has(tab, "tower", 0, 14) and drawn(tab, "print") == 1
 }
 
+test "a step that couldn't be saved doesn't wipe out what another tab has drawn since" {
+  set_time_limit(120s)
+  (first, second) = (open_tab("/"), open_tab("/"))
+  first.set_storage_full(true)
+  use_tool(first, "Tower", 13, 14)
+  first.set_storage_full(false)
+  use_tool(second, "Vine", 12, 14)
+  for target in ["Undo", "Redo"] { first.click(target) }
+  expect first.has_text(css("[role=alert]"), "couldn't be saved")
+  first.reload()
+  for tab in [first, second] { expect has(tab, "vine", 12, 14) }
+}
+
 test "the first step is still there after two thousand more" {
   (doodles, blank) = (Chapter.founding.opening().plots, plot.blank_page())
   var steps = Steps()
