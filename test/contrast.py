@@ -17,7 +17,12 @@ THINGS = {
 # WCAG's least contrast for large text and for graphics.
 LEAST_CONTRAST = 3
 
-# Gives each match's name, and the greatest contrast between the two photographs within its box.
+# Gold is nearly as light as vellum, so it has to stand out by its color. This is how much of each
+# part's box has to turn gold when it's shown.
+LEAST_GOLD = {".ground": 0.2}
+
+# Gives each match's name, the greatest contrast between the two photographs within its box, and the
+# share of that box that's gold in just the first.
 MEASURE = """async (selector, shown, hidden) => {
   const [before, after] = await Promise.all([shown, hidden].map(async png => {
     const image = await createImageBitmap(new Blob([Uint8Array.from(atob(png), c => c.charCodeAt(0))]))
@@ -28,6 +33,11 @@ MEASURE = """async (selector, shown, hidden) => {
   const linear = value => value <= 10 ? value / 3294 : ((value / 255 + 0.055) / 1.055) ** 2.4
   const light = (pixels, i) =>
     0.2126 * linear(pixels[i]) + 0.7152 * linear(pixels[i + 1]) + 0.0722 * linear(pixels[i + 2]) + 0.05
+  // It's bright, it's far richer than vellum, and its hue lies between orange and lemon.
+  const isGold = (pixels, i) => {
+    const [red, green, blue] = pixels.subarray(i, i + 3), hue = 60 * (green - blue) / (red - blue)
+    return red >= 180 && red - blue >= 100 && hue >= 38 && hue <= 52
+  }
 
   return [...document.querySelectorAll(selector)].map(thing => {
     // A word's box would take in its neighbors, so only its first half square is looked at.
@@ -36,12 +46,13 @@ MEASURE = """async (selector, shown, hidden) => {
     const { x, y, width, height } = thing.getBoundingClientRect()
     const box = thing.matches(".word") ? [left, top, 20 * scale, 40 * scale] : [x - 3, y - 3, width + 6, height + 6]
     const [one, other] = [before, after].map(it => it.getImageData(...box).data)
-    let best = 1
+    let best = 1, gilt = 0
     for (let i = 0; i < one.length; i += 4) {
       const ratio = light(one, i) / light(other, i)
       best = Math.max(best, ratio, 1 / ratio)
+      if (isGold(one, i) && !isGold(other, i)) gilt += 1
     }
-    return [thing.dataset.word ?? selector, best]
+    return [thing.dataset.word ?? selector, best, gilt / (one.length / 4)]
   })
 }"""
 
@@ -100,6 +111,14 @@ def open_leaf(tab, site, chapter):
         time.sleep(0.1)
 
 
+def measure(tab, kinds):
+    selectors = [f".pictures {kind}" for kind in kinds]
+    assert tab.run("all => all.every(it => document.querySelector(it))", selectors), f"the leaf lacks one of {selectors}"
+    everything = ", ".join(selectors)
+    hidden, shown = tab.photograph(everything, "hidden"), tab.photograph(everything, "")
+    return [(kind, *found) for kind, selector in zip(kinds, selectors) for found in tab.run(MEASURE, selector, shown, hidden)]
+
+
 def faint_things(tab, site):
     tab.call("Page.enable")
     # Long timers never fire, so that the cat can't add a print between two photographs.
@@ -111,14 +130,14 @@ def faint_things(tab, site):
         tab.call("Emulation.setEmulatedMedia", features=[{"name": name, "value": value} for name, value in still.items()])
         for chapter, kinds in THINGS.items():
             open_leaf(tab, site, chapter)
-            selectors = [f".pictures {kind}" for kind in kinds]
-            assert tab.run("all => all.every(it => document.querySelector(it))", selectors), f"{chapter} lacks one of {kinds}"
-            everything = ", ".join(selectors)
-            hidden, shown = tab.photograph(everything, "hidden"), tab.photograph(everything, "")
-            for selector in selectors:
-                for name, contrast in tab.run(MEASURE, selector, shown, hidden):
-                    if contrast < LEAST_CONTRAST:
-                        yield f"{theme}, {chapter}: {name} has a contrast of {contrast:.1f}"
+            for _, name, contrast, _ in measure(tab, kinds):
+                if contrast < LEAST_CONTRAST:
+                    yield f"{theme}, {chapter}: {name} has a contrast of {contrast:.1f}"
+
+        open_leaf(tab, site, "founding")
+        for kind, name, _, gold in measure(tab, LEAST_GOLD):
+            if gold < LEAST_GOLD[kind]:
+                yield f"{theme}: {name} is {gold:.0%} gold"
 
 
 def main():
