@@ -26,6 +26,8 @@ aren't, so "Start afresh" asks first.
   the red lines. Pictures can go anywhere but on the great initial.
 - **Gold comes from where the words lie now.** A picture earns one leaf for each colored word that
   names it and has any part in a square that shares a side with its own.
+- **A picture that earns gold is seen to be gilded.** It has a gold ground and a gold seal, and its
+  word has a gold line. Water may leave only a rim of the ground.
 - **The cat steps only on squares that are free of pictures and writing.** She may step diagonally,
   but not across the corner of either. If you draw on her, push a word under her or block her way,
   she leaps off the page.
@@ -102,8 +104,9 @@ needs.
   the squares that you press, on crowded pages and in windows of several widths. How pictures join,
   and where the red lines run, are read from the markup.
 - **That it can be seen:** on two of the pages, the words, the pictures and uncovered prints stand out
-  from the vellum, in light, dark and high-contrast themes (test/contrast.py). A printed page fits one
-  sheet.
+  from the vellum, in light, dark and high-contrast themes (test/contrast.py). So does each ground,
+  seal and line of gold, which has to be gold in color, on a fresh first page and on one where every
+  kind of picture is gilded. A printed page fits one sheet.
 - **The size and shape of the page,** by comparing the rules with a plain model that has its own
   numbers (model.tests).
 - **The cat's route,** when she comes, that she's drawn along it, and that every second step leaves a
@@ -119,8 +122,8 @@ needs.
 - Place names, how previews are shown, and that the highest rank can be reached on every page without
   an island.
 
-Nothing checks which color a thing is, that the gold stands out, or that a letter's strokes look like
-that letter. Things are measured at rest, and not as a word slides or the cat moves between squares.
+Nothing checks the color of anything but the gold, or that a letter's strokes look like that letter.
+Things are measured at rest, and not as a word slides or the cat moves between squares.
 
 ## What's checked as it runs
 

@@ -18,8 +18,18 @@ THINGS = {
 LEAST_CONTRAST = 3
 
 # Gold is nearly as light as vellum, so it has to stand out by its color. This is how much of each
-# part's box has to turn gold when it's shown.
-LEAST_GOLD = {".ground": 0.2}
+# part's box has to turn gold when it's shown. Water may leave only a rim of the ground.
+LEAST_GOLD = {".ground": 0.2, ".seal": 0.15, ".underline": 0.15}
+LEAST_GOLD_BY_WATER = {**LEAST_GOLD, ".ground": 0.02}
+
+# On this first page every kind of picture earns gold, on an island and off. It's written as in
+# sketch.stet, so a capital stands on an island, and "o" is a bare one.
+KINGDOM = """
+  .............. ........v..... ........v..... ..t.......rR.. .T.......r..r.
+  ..ttt.....rr.. .............. .....tttv..V.. .........vv.v. ...r...t......
+  .r..rpp....... ..rrP......... .....p........ .........poop. .........pppp.
+"""
+FEATURES = {"v": "vine", "t": "tower", "p": "pond", "r": "road"}
 
 # Gives each match's name, the greatest contrast between the two photographs within its box, and the
 # share of that box that's gold in just the first.
@@ -103,20 +113,25 @@ class Chromium:
         return self.call("Page.captureScreenshot", optimizeForSpeed=True)["data"]
 
 
-def open_leaf(tab, site, chapter):
-    book = json.dumps({"bookmark": chapter, "prints": [[chapter, [7, 111]]]})
+def open_leaf(tab, site, chapter, sketch=""):
+    plots = [{"feature": FEATURES.get(it.lower()), "is_island": it in "oVTPR"} for it in "".join(sketch.split())]
+    book = json.dumps({"bookmark": chapter, "prints": [[chapter, [7, 111]]], "pictures": [[chapter, plots]] if plots else []})
+    query = f"?{chapter}-{len(plots)}"
     tab.call("Page.addScriptToEvaluateOnNewDocument", source=f"localStorage.kingdom = {json.dumps(book)}")
-    tab.call("Page.navigate", url=f"{site}/?{chapter}")
-    while not tab.run("query => location.search == query && !!document.querySelector('.print')", f"?{chapter}"):
+    tab.call("Page.navigate", url=f"{site}/{query}")
+    while not tab.run("query => location.search == query && !!document.querySelector('.print')", query):
         time.sleep(0.1)
 
 
-def measure(tab, kinds):
-    selectors = [f".pictures {kind}" for kind in kinds]
-    assert tab.run("all => all.every(it => document.querySelector(it))", selectors), f"the leaf lacks one of {selectors}"
-    everything = ", ".join(selectors)
-    hidden, shown = tab.photograph(everything, "hidden"), tab.photograph(everything, "")
-    return [(kind, *found) for kind, selector in zip(kinds, selectors) for found in tab.run(MEASURE, selector, shown, hidden)]
+def missing_gold(tab, least_gold, pictures, words):
+    for part, count in {".ground": pictures, ".seal": pictures, ".underline": words}.items():
+        # Each part is shown alone, so that it can't borrow another's gold.
+        hidden, shown = tab.photograph(", ".join(least_gold), "hidden"), tab.photograph(part, "")
+        shares = [gold for _, _, gold in tab.run(MEASURE, part, shown, hidden)]
+        if len(shares) != count:
+            yield f"there are {len(shares)} of {part}, and not {count}"
+        elif min(shares) < least_gold[part]:
+            yield f"{part} is {min(shares):.0%} gold"
 
 
 def faint_things(tab, site):
@@ -130,14 +145,21 @@ def faint_things(tab, site):
         tab.call("Emulation.setEmulatedMedia", features=[{"name": name, "value": value} for name, value in still.items()])
         for chapter, kinds in THINGS.items():
             open_leaf(tab, site, chapter)
-            for _, name, contrast, _ in measure(tab, kinds):
-                if contrast < LEAST_CONTRAST:
-                    yield f"{theme}, {chapter}: {name} has a contrast of {contrast:.1f}"
+            selectors = [f".pictures {kind}" for kind in kinds]
+            assert tab.run("all => all.every(it => document.querySelector(it))", selectors), f"{chapter} lacks one of {kinds}"
+            everything = ", ".join(selectors)
+            hidden, shown = tab.photograph(everything, "hidden"), tab.photograph(everything, "")
+            for selector in selectors:
+                for name, contrast, _ in tab.run(MEASURE, selector, shown, hidden):
+                    if contrast < LEAST_CONTRAST:
+                        yield f"{theme}, {chapter}: {name} has a contrast of {contrast:.1f}"
 
         open_leaf(tab, site, "founding")
-        for kind, name, _, gold in measure(tab, LEAST_GOLD):
-            if gold < LEAST_GOLD[kind]:
-                yield f"{theme}: {name} is {gold:.0%} gold"
+        for fault in missing_gold(tab, LEAST_GOLD, pictures=1, words=1):
+            yield f"{theme}, a fresh leaf: {fault}"
+        open_leaf(tab, site, "founding", KINGDOM)
+        for fault in missing_gold(tab, LEAST_GOLD_BY_WATER, pictures=31, words=9):
+            yield f"{theme}, a full leaf: {fault}"
 
 
 def main():
