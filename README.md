@@ -46,7 +46,9 @@ aren't, so "Start afresh" asks first.
 
 ## Limits
 
-- **Undo doesn't outlast a reload.**
+- **Undo doesn't outlast a reload.** Until then every step is kept, at about 1 KB each.
+- **A tab sees another's change by comparing pictures.** So if it slept through a change that was then
+  taken back, it keeps that page's steps.
 - **Saved pictures that don't fit aren't salvaged.** The page warns, opens without them, and replaces
   them at the next stroke. That's enough so long as the chronicle can't grow, which a test sees to.
 - **The cat's steps are her paws.** Her head and tail may overhang, and a sliding word may pass over
