@@ -141,7 +141,7 @@ It's all in site/src.
 
 | | |
 |-|-|
-| The rules | grid, flow, plot, folio, gold, prowl, tools, forecast, ranks, places, book |
+| The rules | grid, flow, plot, folio, gold, prowl, tools, forecast, ranks, places, book, steps |
 | The words | texts, sketch, chronicle, remarks, and hand, which is an alphabet of pen strokes in place of a font |
 | The state | desk, with board for the pointer, keys, and cat for her visits |
 | The drawing | leaf, which layers writing, vines, towers, waters, roads, gilding, tabby and preview, with help from geometry, joins and outline |
