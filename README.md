@@ -33,6 +33,28 @@ aren't, so "Start afresh" asks first.
   she leaps off the page.
 - **A paw print can become an island.** An island earns from "isle" and "island", and a picture on it
   earns double. Prints take no room from the words, and a page keeps only the latest 16.
+- **A page has one crown at most, always on a tower.** The Crown tool takes it from any other tower,
+  moves no word, and is refused anywhere else. The knife takes the crown before its tower. A vine,
+  pond or road over that tower removes it too, and an island under it doesn't. It counts as a picture
+  for saving, Undo, Redo, Start afresh and other tabs. A saved crown with no tower is dropped, as is
+  any after the first that has one, and the pictures are kept.
+- **The realm spreads from the crowned tower,** across sides and never corners: from any picture to
+  another of its kind, from a road to any picture, and from a tower or water to a road. Ponds and
+  islands are both water, and a square with a picture on an island is both kinds. So a vine leads only
+  to vines, unless it's on an island. With no crown there's no realm.
+- **A word pays tribute just when an unbroken way leads from the crown to a picture that it gilds now,
+  and never pays twice.** Such a word is *sworn*. It pays the crowned tower one leaf, or two if that
+  stands on an island. Words that are spelled alike count separately, and the order of drawing makes
+  no difference.
+- **Tribute is ordinary gold,** in ranks, previews and hints too. The seals and the ledger each add up
+  to the total, which without a crown is just what the pictures earn.
+- **A page holds its charter while enough words are sworn:** 6, 7, 8, 7 and 6 on pages I to V. You're
+  told when you win or lose one. Each page's tab shows its present rank and whether it holds its
+  charter. While all five do, a colophon gives the whole book's gold, and play goes on.
+- **The realm and its sworn words are marked by more than color,** and screen readers are told of
+  both. No mark hides a word or a seal.
+- **What's said of a loss is true.** If it has several causes, one is named, with the whole cost.
+- **Notices of rank come one at a time,** and are clear of the leaf in a window of 1280 by 800.
 - **Enter, straight after a hint, does just what the hint sketched,** for just the gold that it
   promised. A hint, by its key or its button, moves the focus to its square, and the arrow keys go on
   from there. Asking draws nothing, even if Enter is held down on the button, and the sketch stays
