@@ -42,6 +42,9 @@
 
 .book :global([role="tab"][aria-selected="true"]) { color: var(--ink); background: var(--gold) }
 
+/* A notice is no wider than the column beside the leaf. */
+.desk :global(.toasts) { --toasts-inset: auto 1.5rem 1rem auto; width: 16rem }
+
 h1 { margin: 0; color: var(--gold) }
 h1 :global(svg) { display: block; height: 2.9rem }
 .title p { margin: 0.5rem 0 0; font-style: italic; line-height: 1.3 }

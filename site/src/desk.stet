@@ -8,7 +8,7 @@ import ./forecast
 import ./gold
 import ./grid { Square, Stride }
 import ./plot { Plots }
-import ./ranks
+import ./ranks { Rank }
 import ./remarks
 import ./steps { Steps }
 import ./tools { Tool }
@@ -98,9 +98,15 @@ fn announce_gold(before: Int) {
   after = gold.total(@folio)
   @remark = remarks.change_in_gold(after - before) else @tool.advice
   rank = ranks.rank_for(@chapter, after)
-  if rank.needs(@chapter) > before {
-    toasts.show("The abbot names you {rank.title}.", kind: :success)
-  }
+  if rank.needs(@chapter) > before { announce_rank(rank) }
+}
+
+// Only a toast with a button goes when its action is stopped, and that's how one replaces another.
+action announce_rank(rank: Rank) {
+  restart if running
+
+  notice = "The abbot names you {rank.title}."
+  _ = await toasts.show_with_button(notice, "Amen", kind: :success, duration: 5s)
 }
 
 pub fn aim_at(square: Square?) { @aim = square }

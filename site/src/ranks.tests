@@ -1,5 +1,10 @@
+import test_tabs { css, wait }
 import ./gold
+import ./measuring
+import ./plot
+import ./reading { use_tool }
 import ./sketch
+import ./tools { Tool }
 
 expect rank_for(:founding, 7) == :idler and rank_for(:founding, 8) == :doodler
 expect rank_for(:founding, 999) == :master
@@ -20,6 +25,31 @@ test "every leaf can be mastered without an island" {
     (Chapter.cat, 28, cat_solution),
   )
   expect gold_for(chapter, pictures) == leaves and rank_for(chapter, leaves) == :master
+}
+
+test "notices of rank come one at a time, clear of the leaf, and soon go" with test_tabs {
+  set_time_limit(120s)
+  var folio = Chapter.founding.opening()
+  folio.redraw(plot.blank_page())
+  tab = measuring.open_still(:founding, folio)
+  var seen = Set<Text>()
+  for at, picture in sketch.read(founding_solution) {
+    feature = picture.feature else continue
+    use_tool(tab, Tool.all[Int(feature)].label, at % 14, at / 14)
+    if tab.count(css(".toast")) == 0 { continue }
+    expect tab.count(css(".toast")) == 1
+    rank = tab.texts(css(".rank"))[0]
+    expect tab.is_visible("The abbot names you {rank}.")
+    seen.add(rank)
+
+    // The binding sticks out ten pixels beyond the leaf.
+    (leaf, notice) = (tab.bounding_box(css(".leaf")), tab.bounding_box(css(".toast")))
+    expect leaf.x + leaf.width + 10.0 < notice.x and notice.x + notice.width <= 1280.0
+  }
+
+  expect seen.size == 3
+  wait(6s)
+  expect tab.count(css(".toast")) == 0
 }
 
 const founding_solution = """
