@@ -91,14 +91,13 @@ pub fn continue_stroke(square: Square) {
 
   @is_stroke_recorded = true
   save_pictures()
-  announce_gold(gold.total(before))
+  announce_gold(before)
 }
 
-fn announce_gold(before: Int) {
-  after = gold.total(@folio)
-  @remark = remarks.change_in_gold(after - before) else @tool.advice
-  rank = ranks.rank_for(@chapter, after)
-  if rank.needs(@chapter) > before { announce_rank(rank) }
+fn announce_gold(before: Folio) {
+  @remark = remarks.change_in_gold(before, @folio) else @tool.advice
+  rank = ranks.rank_for(@chapter, gold.total(@folio))
+  if rank.needs(@chapter) > gold.total(before) { announce_rank(rank) }
 }
 
 // Only a toast with a button goes when its action is stopped, and that's how one replaces another.

@@ -77,6 +77,25 @@ pub fn given_by(folio: Folio, index: Size) -> Int {
   leaves
 }
 
+// Why a leaf has less gold than it had. There may be several reasons at once.
+pub type Loss = picture_gone | word_parted
+
+pub fn loss_between(before: Folio, after: Folio) -> Loss? {
+  require before.words.size == after.words.size
+
+  var loss: Loss? = none
+  for index, word in before.words {
+    subject = word.names else continue
+    for square in 0..square_count {
+      if award(before, square, index) == 0 or award(after, square, index) > 0 { continue }
+      if not after.plots[square].shows(subject) { return :picture_gone }
+      loss = :word_parted
+    }
+  }
+
+  loss
+}
+
 // The ledger, which is by word, comes to the same total as the seals, which are by square.
 pub proof fn the_ledger_adds_up(folio: Folio) {
   claim range_list(0, folio.words.size).sum(index => given_by(folio, index)) == total(folio)

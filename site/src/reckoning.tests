@@ -26,6 +26,26 @@ test "pushing a word away takes its gold with it" {
   expect tab.name_of(square(1, 4)) == "Row 5, column 2: a tower, 1 leaf of gold"
 }
 
+test "a loss is put down to a picture that's gone, or to a word that has moved, as the case is" {
+  (tool, x, cause) = each(
+    ("Knife", 12, "That takes away a gilded picture"),
+    ("Pond", 12, "That takes away a gilded picture"),
+    ("Vine", 2, "That parts a picture from its word"),
+  )
+  tab = open_tab("/")
+  use_tool(tab, tool, x, 3)
+  expect remark(tab) == "{cause}, and costs 1 leaf of gold."
+}
+
+test "the knife can part a picture from its word too, by letting the word flow back" {
+  tab = open_tab("/")
+  use_tool(tab, "Knife", 12, 3)
+  use_tool(tab, "Vine", 2, 3)
+  use_tool(tab, "Tower", 1, 4)
+  use_tool(tab, "Knife", 2, 3)
+  expect remark(tab) == "That parts a picture from its word, and costs 1 leaf of gold."
+}
+
 test "the eighth leaf of gold earns a rank" {
   tab = open_tab("/")
   for (x, y) in [(1, 5), (4, 5)] { use_tool(tab, "Snail road", x, y) }

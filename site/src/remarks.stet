@@ -1,7 +1,7 @@
 // What the page says about a square, or about something that has happened.
 import ./chronicle { Chapter }
 import ./folio { Folio, Refusal }
-import ./gold
+import ./gold { Loss }
 import ./grid { Square }
 import ./plot { Plot }
 
@@ -24,10 +24,17 @@ pub table refusal(reason: Refusal) -> Str {
 
 pub fn leaves(count: Int) -> Text { count.with_noun("leaf", "leaves") }
 
-pub fn change_in_gold(gain: Int) -> Text? {
+table cause(loss: Loss?) -> Str {
+  some(:picture_gone) => "That takes away a gilded picture, and"
+  some(:word_parted) => "That parts a picture from its word, and"
+  none => "That"
+}
+
+pub fn change_in_gold(before: Folio, after: Folio) -> Text? {
+  gain = gold.total(after) - gold.total(before)
   if gain > 0 { return "That earns {leaves(gain)} of gold." }
   if gain < 0 {
-    return "That parts a picture from its word, and costs {leaves(-gain)} of gold."
+    return "{cause(gold.loss_between(before, after))} costs {leaves(-gain)} of gold."
   }
 
   none
