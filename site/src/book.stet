@@ -27,11 +27,12 @@ spec fn are_few_and_apart(prints: [Square]) -> Bool {
 }
 
 // Saved pictures are held to the same rules as new ones, and are left out if they break them.
+// But a crown that's out of place costs nothing else.
 pub fn Book.open_at(self, chapter: Chapter, tracks: Tracks) -> Folio {
   spec opening = chapter.opening()
   claim result.words == opening.words and result.cat is none
   claim result.plots == match @pictures.get(chapter) {
-    some(plots) if spares_initial(plots) and leaves_room(plots, opening.words) => plots
+    some(plots) if spares_initial(plots) and leaves_room(plots, opening.words) => plot.without_stray_crowns(plots)
     else => opening.plots
   }
 
@@ -49,7 +50,7 @@ pub fn Book.open_at(self, chapter: Chapter, tracks: Tracks) -> Folio {
   }
 
   if @pictures.get(chapter) is some(plots) {
-    folio.redraw(plots) catch _ { return folio }
+    folio.redraw(plot.without_stray_crowns(plots)) catch _ { return folio }
   }
 
   folio

@@ -56,6 +56,8 @@ fn expect_shown(tab: BrowserTab, seat: Seat) {
     expect drawn(tab, subject.name) == plots.count(it => it.shows(subject))
   }
 
+  expect reading.marked(tab, "crown") == grid.all_squares().filter(it => plots[it].is_crowned)
+
   writing = model.write(seat.open.opening().words, plots) else panic("the words don't fit")
   var total = 0
   for square, picture in plots {
@@ -95,10 +97,10 @@ fn act_at_random(tab: BrowserTab, who: Int, edit sitting: Sitting, edit rng: ran
       sitting.step(who, 1)
     }
     else => {
-      (chosen, square) = (Tool.all[rng.below(6)], haunts[rng.below(6)])
+      (chosen, square) = (Tool.all[rng.below(7)], haunts[rng.below(6)])
       reading.use_tool(tab, chosen.label, square % 14, square / 14)
       words = open.opening().words
-      after = model.press(words, sitting.leaves[Int(open)], [], square, chosen.subject)
+      after = model.press(words, sitting.leaves[Int(open)], [], square, chosen)
       if after is some(plots) { sitting.change(who, plots) }
     }
   }

@@ -9,7 +9,7 @@ pub const max_prints = 16
 
 pub data Word { text: Text, width: Width, names: Subject? = none }
 
-pub type Refusal = on_initial | no_print | no_room
+pub type Refusal = on_initial | no_print | no_room | no_tower
 
 pub type Folio {
   pub readonly words: List<Word>,
@@ -29,6 +29,8 @@ pub type Folio {
   claim every square: Square {
     if grid.is_initial(square) { @plots[square].is_blank() }
   }
+  // There's one crown at most, and it's on a tower.
+  claim plot.is_lawful(@plots)
   // The cat is never on a picture or on writing, at any point in her stride.
   claim every square: Square {
     if @cat is some(stride) and stride.crosses(square) { is_free(square, @plots, @words, @starts) }
@@ -45,7 +47,7 @@ fn open_squares(plots: Plots) -> List<Bool> {
   claim result.size == square_count
   claim every square: Square {
     result[square]
-      != (grid.is_margin(square) or grid.is_initial(square) or plots[square] != Plot {})
+      != (grid.is_margin(square) or grid.is_initial(square) or not plots[square].is_blank())
   }
 
   List.filled_by(square_count, square => {
@@ -136,6 +138,7 @@ pub spec fn cat_stays_if_she_can(before: Folio, after: Folio) -> Bool {
 
 // Replaces all the pictures, and flows the words around them.
 pub fn Folio.redraw(edit self, take plots: Plots) {
+  require plot.is_lawful(plots)
   claim if fails { identical(self, old self) } else { @plots == plots }
   claim @words == old @words and @prints == old @prints
   claim cat_stays_if_she_can(old self, self)
@@ -171,6 +174,7 @@ pub fn Folio.draw(edit self, square: Square, subject: Subject) {
   var plots = copy @plots
   if subject != :island {
     plots[square].feature = subject
+    plots[square].is_crowned = false
   } else if @prints.has(square) {
     plots[square].is_island = true
   } else {
@@ -188,8 +192,28 @@ pub fn Folio.scrape(edit self, square: Square) {
   claim every other: Square { other == square or @plots[other] == (old @plots)[other] }
 
   var plots = copy @plots
-  plots[square] = Plot { is_island: plots[square].is_island and plots[square].feature is not none }
+  if plots[square].is_crowned {
+    plots[square].is_crowned = false
+  } else if plots[square].feature is not none {
+    plots[square].feature = none
+  } else {
+    plots[square].is_island = false
+  }
+
   @redraw(plots)
+}
+
+pub fn Folio.crown(edit self, square: Square) {
+  claim succeeds == (old @plots)[square].shows(:tower)
+  claim if fails reason { reason == Refusal.no_tower and identical(self, old self) }
+  claim if succeeds { @plots == plot.crowned_at(old @plots, square) }
+
+  // It moves no word, and so doesn't disturb the cat.
+  claim @words == old @words and @starts == old @starts
+  claim @prints == old @prints and @cat == old @cat
+
+  if not @plots[square].shows(:tower) { fail Refusal.no_tower }
+  @redraw(plot.crowned_at(@plots, square))
 }
 
 // Returns false, and leaves the cat where she is, if her way isn't free.

@@ -1,5 +1,5 @@
 // What a tool would do to a square, which is found by trying it on a copy of the leaf.
-import ./folio { Folio, Refusal, replaced }
+import ./folio { Folio, Refusal }
 import ./gold
 import ./grid { Square }
 import ./tools { Tool }
@@ -11,9 +11,9 @@ pub fn of(folio: Folio, tool: Tool, square: Square) -> Forecast {
   claim (result is :refused(_)) == (tool.objection(folio, square) is not none)
   claim match result {
     :refused(reason) => tool.objection(folio, square) == reason
-    :unchanged => tool.effect(folio.plots[square]) == folio.plots[square]
+    :unchanged => tool.effect(folio.plots, square) == folio.plots
     :changed(after, gain) => after.words == folio.words
-      and after.plots == replaced(folio.plots, square, tool.effect(folio.plots[square]))
+      and after.plots == tool.effect(folio.plots, square)
       and gain == gold.total(after) - gold.total(folio)
   }
 

@@ -90,7 +90,7 @@ fn expect_enter_to_follow_sketch(tab: BrowserTab, chapter: Chapter, prints: [Int
   promised = number_in(tab, ".tag")
 
   tab.press("enter")
-  expect model.press(chapter.opening().words, before, prints, sketched, tool.subject)
+  expect model.press(chapter.opening().words, before, prints, sketched, tool)
     == saved_pictures(tab, chapter)
   expect promised > 0 and number_in(tab, ".total") == total + promised
 }
@@ -102,7 +102,7 @@ test "however a hint is asked for, it draws nothing, and Enter does just what it
   tab = open_tab("/")
   for chapter in Chapter.all {
     tab.click("Page {chapter.numeral}")
-    tab.click(Tool.all[rng.below(6)].label)
+    tab.click(Tool.all[rng.below(7)].label)
     if rng.below(3) > 0 { tab.focus(square(rng.below(14), rng.below(15))) }
     if rng.below(3) > 0 { tab.hover(square(rng.below(14), rng.below(15))) }
 

@@ -8,6 +8,7 @@ import ./gilding
 import ./grid
 import ./plot { Subject }
 import ./preview { Wash }
+import ./regalia { Capital }
 import ./roads { Roads }
 import ./tabby { Prints }
 import ./towers { Towers }
@@ -30,6 +31,7 @@ pub view Leaf(chapter: Chapter, folio: Folio, sought: Subject?) {
         <Roads plots={folio.plots}/>
         <Vines plots={folio.plots}/>
         <Towers plots={folio.plots}/>
+        <Capital plots={folio.plots}/>
         <Writing folio={folio}/>
         <gilding.Seals folio={folio}/>
       </svg>

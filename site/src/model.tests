@@ -1,7 +1,8 @@
 // A slow, plain version of the rules in README.md. It calls none of the code that it checks, and
 // has its own numbers for the size of the page. Places are in the drawing's units, 40 to a square.
 import ./folio { Word }
-import ./plot { Plot, Subject }
+import ./plot { Plot }
+import ./tools { Tool }
 
 pub data Area { left: F64, top: F64, right: F64, bottom: F64 }
 
@@ -61,23 +62,24 @@ pub fn leaves(written: Written, square: Int, drawn: Plot) -> Int {
   if drawn.is_island { 2 } else { 1 }
 }
 
-// Uses a tool, which is the knife if it has no subject. Returns none if that's refused.
-pub fn press(
-  words: [Word],
-  plots: [Plot],
-  prints: [Int],
-  square: Int,
-  tool: Subject?,
-) -> List<Plot>? {
+// Uses a tool. Returns none if that's refused.
+pub fn press(words: [Word], plots: [Plot], prints: [Int], square: Int, tool: Tool) -> List<Plot>? {
   var after: List<Plot> = plots
   match tool {
-    some(:island) if not plots[square].is_island and not prints.has(square) => return none
-    some(:island) => after[square].is_island = true
-    some(subject) => after[square].feature = subject
-    none if plots[square].feature is none => after[square].is_island = false
-    none => after[square].feature = none
+    :island if not plots[square].is_island and not prints.has(square) => return none
+    :island => after[square].is_island = true
+    :vine => after[square].feature = :vine
+    :tower => after[square].feature = :tower
+    :pond => after[square].feature = :pond
+    :road => after[square].feature = :road
+    :knife if plots[square].is_crowned => after[square].is_crowned = false
+    :knife if plots[square].feature is none => after[square].is_island = false
+    :knife => after[square].feature = none
+    :crown if plots[square].feature != :tower => return none
+    :crown => for other in 0..210 { after[other].is_crowned = other == square }
   }
 
-  if tool is not none and initial.overlaps(area_of(square)) { return none }
+  if tool is :vine | :pond | :road { after[square].is_crowned = false }
+  if tool != :knife and initial.overlaps(area_of(square)) { return none }
   if write(words, after) is none { none } else { after }
 }

@@ -4,6 +4,7 @@ import widgets/dialog
 import ./board
 import ./cat
 import ./desk
+import ./regalia { Crown }
 import ./roads { Road, Snail }
 import ./tools { Tool }
 import ./towers { Tower }
@@ -60,6 +61,7 @@ pub view Sample(tool: Tool) {
       <Snail breed={1}/>
     }
     :island => <Island is_bare={true}/>
+    :crown => <g transform="scale(1.5)"><Crown/></g>
     :knife => <g class="knife" transform="rotate(40)">
       <path class="blade" d="M-3 2 V-23 Q9 -12 4 2 Z"/>
       <path class="haft" d="M-3.5 2 H4.5 L3 5 V20 Q0 24 -3 20 Z M0 9 v0.5 M0 16 v0.5"/>

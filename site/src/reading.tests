@@ -16,6 +16,14 @@ pub fn scrape_page(tab: BrowserTab) {
 
 pub fn drawn(tab: BrowserTab, subject: Str) -> Int { tab.count(css(".pictures [data-{subject}]")) }
 
+// The squares that have a mark, such as the crown.
+pub fn marked(tab: BrowserTab, mark: Str) -> List<Int> {
+  List.filled_by(drawn(tab, mark), i => {
+    number = tab.attribute(css(".pictures :nth-child({i + 1} of [data-{mark}])"), "data-{mark}")
+    number?.to_int() else panic("the mark is in no square")
+  })
+}
+
 pub fn remark(tab: BrowserTab) -> Text { tab.texts(css(".remark")).join("") }
 
 // Where a style has put something in the drawing, in which a square is 40 across.

@@ -19,6 +19,7 @@ pub table greeting(chapter: Chapter, reopening: Reopening) -> Text {
 pub table refusal(reason: Refusal) -> Str {
   :no_room    => "No room! The last words would fall off the page. Scrape something, or use the margin."
   :no_print   => "An island can only rise from one of the cat's paw prints."
+  :no_tower => "Only a tower can wear the crown."
   :on_initial => "Not on the great initial. The abbot painted that himself."
 }
 
@@ -54,6 +55,7 @@ fn contents(folio: Folio, square: Square) -> List<Text> {
 
   if not folio.plots[square].is_blank() {
     parts.push(picture(folio.plots[square]))
+    if folio.plots[square].is_crowned { parts.push("crowned") }
     earned = gold.leaves_on(folio, square)
     if earned > 0 { parts.push("{leaves(earned)} of gold") }
   }

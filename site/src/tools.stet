@@ -1,7 +1,7 @@
 // What the scribe can pick up.
-import ./folio { Folio, Refusal, cat_stays_if_she_can, objection }
+import ./folio { Folio, Refusal, cat_stays_if_she_can, objection, replaced }
 import ./grid { Square }
-import ./plot { Plot, Subject }
+import ./plot { Plots, Subject }
 
 pub table Tool | label: Str   | subject: Subject? | advice: Str {
   vine         | "Vine"       | :vine             | "Vines twine together, and climb any tower that they touch."
@@ -10,15 +10,24 @@ pub table Tool | label: Str   | subject: Subject? | advice: Str {
   road         | "Snail road" | :road             | "Roads find their own way to gates, and put out jetties over water."
   island       | "Island"     | :island           | "Raise an island on a paw print. What you build on it earns double."
   knife        | "Knife"      | none              | "Scrape a picture off, and the words flow back."
+  crown        | "Crown"      | none              | "Crown a tower, and join gilded pictures to it. Their words pay tribute."
 }
 
 // The knife is never refused.
 pub spec fn Tool.objection(self, folio: Folio, square: Square) -> Refusal? {
+  if self == :crown and not folio.plots[square].shows(:tower) { return :no_tower }
   objection(folio, square, try @subject)
 }
 
-pub spec fn Tool.effect(self, before: Plot) -> Plot {
-  if @subject is some(subject) { plot.with_picture(before, subject) } else { plot.scraped(before) }
+// Only the crown changes another square, by leaving it.
+pub spec fn Tool.effect(self, before: Plots, square: Square) -> Plots {
+  if self == :crown { return plot.crowned_at(before, square) }
+  drawn = before[square]
+  replaced(
+    before,
+    square,
+    if @subject is some(subject) { plot.with_picture(drawn, subject) } else { plot.scraped(drawn) },
+  )
 }
 
 // This is what a press calls, so it has to add no refusal and no change of its own.
@@ -26,13 +35,15 @@ pub fn Tool.apply(self, edit folio: Folio, square: Square) {
   claim succeeds == (@objection(old folio, square) is none)
   claim if fails reason { @objection(old folio, square) == reason }
   claim if fails { identical(folio, old folio) }
-  claim if succeeds { folio.plots[square] == @effect((old folio.plots)[square]) }
-  claim every other: Square {
-    other == square or folio.plots[other] == (old folio.plots)[other]
-  }
-
+  claim if succeeds { folio.plots == @effect(old folio.plots, square) }
   claim folio.words == old folio.words and folio.prints == old folio.prints
   claim cat_stays_if_she_can(old folio, folio)
 
-  if @subject is some(subject) { folio.draw(square, subject) } else { folio.scrape(square) }
+  if @subject is some(subject) {
+    folio.draw(square, subject)
+  } else if self == :crown {
+    folio.crown(square)
+  } else {
+    folio.scrape(square)
+  }
 }

@@ -1,6 +1,7 @@
 import random
 import ./chronicle { Chapter }
 import ./gold
+import ./joins
 import ./model
 
 test "a leaf that's doodled on until it's full agrees with a plain model" (
@@ -9,10 +10,18 @@ test "a leaf that's doodled on until it's full agrees with a plain model" (
 ) {
   set_time_limit(120s)
   var folio = chapter.opening(), rng = random.new(seed), crowded_out = 0
-  for _ in 0..150 {
-    (tool, square) = (Tool.all[rng.below(6)], rng.below(210))
+  for _ in 0..280 {
+    // Some strokes are aimed at towers, or the crown would seldom be placed or disturbed.
+    towers = joins.squares_with(folio.plots, :tower)
+    tool = Tool.all[rng.below(7)]
+    square: Square = match rng.below(8) {
+      0 => plot.capital(folio.plots) else 0
+      1 | 2 if not towers.is_empty() => towers[rng.below(towers.size)]
+      else => rng.below(210)
+    }
+
     if rng.below(2) == 0 { folio.add_print(square) }
-    expected = model.press(folio.words, folio.plots, folio.prints, square, tool.subject)
+    expected = model.press(folio.words, folio.plots, folio.prints, square, tool)
     var is_refused = false
     _ = tool.apply(edit folio, square) catch reason {
       is_refused = true

@@ -2,7 +2,7 @@
 import ./geometry
 import ./grid { Side, Square }
 import ./joins
-import ./plot { Plot, Plots }
+import ./plot { Plots }
 import ./vines { IvyLeaf }
 
 pub view Towers(plots: Plots) {
@@ -24,7 +24,7 @@ pub view Towers(plots: Plots) {
 fn masonry(plots: Plots, square: Square) -> List<Side> {
   if plots[square].is_island { return [] }
   Side.all.filter(side => {
-    grid.neighbor(square, side) is some(other) and plots[other] == Plot { feature: :tower }
+    grid.neighbor(square, side) is some(other) and plots[other].shows(:tower) and not plots[other].is_island
   })
 }
 

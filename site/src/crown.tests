@@ -1,0 +1,94 @@
+import json
+import test_tabs { css, open_tab }
+import ./book { Book }
+import ./chronicle { Chapter }
+import ./helpers { at }
+import ./reading { drawn, marked, remark, scrape_page, square, use_tool }
+
+with test_tabs
+
+test "the crown is refused on a vine, a blank, a word and the initial" {
+  tab = open_tab("/")
+  tab.press("r")
+  for (x, y) in [(1, 0), (13, 0), (5, 1), (2, 1)] {
+    tab.click(square(x, y))
+    expect remark(tab) == "Only a tower can wear the crown."
+      and tab.texts(css(".tag")) == ["no tower"]
+    expect drawn(tab, "crown") == 0 and tab.is_disabled("Undo")
+  }
+}
+
+test "the crown leaves a castle's stonework as it was" {
+  tab = open_tab("/")
+  use_tool(tab, "Crown", 1, 13)
+  expect tab.name_of(square(1, 13)).starts_with("Row 14, column 2: a tower, crowned")
+  expect [".roof", ".door", ".wall"].map(part => tab.count(css(".pictures {part}"))) == [4, 4, 6]
+}
+
+test "the one crown is moved, undone, redone, saved and scraped as a picture is" {
+  set_time_limit(120s)
+  tab = open_tab("/")
+  use_tool(tab, "Crown", 12, 2)
+  for _ in 0..2 { tab.click(square(0, 14)) }
+  expect marked(tab, "crown") == [at(0, 14)]
+  for (press, seat) in [("Undo", at(12, 2)), ("Redo", at(0, 14)), ("Undo", at(12, 2))] {
+    tab.click(press)
+    expect marked(tab, "crown") == [seat]
+  }
+
+  tab.reload()
+  expect marked(tab, "crown") == [at(12, 2)]
+  scrape_page(tab)
+  expect drawn(tab, "crown") == 0
+  tab.click("Undo")
+  expect marked(tab, "crown") == [at(12, 2)]
+}
+
+test "the crown outlasts an island or a second tower in its square, and nothing else" {
+  set_time_limit(120s)
+  (tool, crowns, towers) = each(
+    ("Island", 1, 8),
+    ("Tower", 1, 8),
+    ("Knife", 0, 8),
+    ("Vine", 0, 7),
+    ("Pond", 0, 7),
+    ("Snail road", 0, 7),
+  )
+  tab = open_tab("/")
+  tab.store(:local, "tracks", `{"prints":[["founding",[40]]]}`)
+  use_tool(tab, "Crown", 12, 2)
+  use_tool(tab, tool, 12, 2)
+  expect drawn(tab, "crown") == crowns and drawn(tab, "tower") == towers
+  expect (drawn(tab, "island") == 1) == (tool == "Island")
+}
+
+test "a saved crown with no tower is dropped, as a second one is, and the pictures are kept" {
+  set_time_limit(120s)
+
+  // These are a vine, a blank, a word, the initial and a later tower.
+  (stray, has_capital) =
+    (each(at(1, 0), at(13, 0), at(5, 1), at(2, 1), at(0, 14)), each(true, false))
+  var plots = Chapter.founding.opening().plots, saved = Book {}
+  plots[at(10, 7)].feature = :vine
+  plots[stray].is_crowned = true
+  plots[at(12, 2)].is_crowned = has_capital
+  saved.pictures[:founding] = plots
+  tab = test_tabs.open_blank_tab()
+  tab.store(:local, "kingdom", json.encode(saved))
+  tab.visit("/")
+  expect drawn(tab, "vine") == 11 and remark(tab).contains("as you left it")
+  expected: List<Int> = if has_capital {
+    [at(12, 2)]
+  } else if stray == at(0, 14) {
+    [stray]
+  } else {
+    []
+  }
+
+  expect marked(tab, "crown") == expected
+
+  // A crown that was dropped doesn't wait for a tower.
+  use_tool(tab, "Tower", stray % 14, stray / 14)
+  tab.reload()
+  expect marked(tab, "crown") == expected
+}

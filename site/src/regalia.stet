@@ -1,0 +1,27 @@
+// Draws the crown.
+import ./geometry
+import ./plot { Plots }
+
+// It sits low on its tower, so that it's clear of the seal and of any word above.
+pub view Capital(plots: Plots) {
+  if plot.capital(plots) is some(square) {
+    <g key={square} data-crown="{square}" transform="{geometry.placed(square)} translate(0 2)"><Crown/></g>
+  }
+}
+
+pub view Crown() {
+  <g class="crown wet">
+    <path class="velvet" d="M-10 4 C-14 -10 14 -10 10 4 Z"/>
+    <path class="metal" d="M-10 5 L-12.5 -4 Q-5 6 0 -6 Q5 6 12.5 -4 L10 5 Z"/>
+    for (x, y) in [(-12, -2), (0, -5), (12, -2)] key x {
+      <path
+        class="metal"
+        transform="translate({x} {y}) rotate({x * 2})"
+        d="M0 1 C-5 2 -4.5 -3.5 -1.4 -2 Q-2 -4 0 -6 Q2 -4 1.4 -2 C4.5 -3.5 5 2 0 1 Z"
+      />
+    }
+    <path class="metal" d="M-11 3.5 Q0 6 11 3.5 V8.5 Q0 11 -11 8.5 Z"/>
+    <path class="ruby" d="M0 5.3 L2.4 7.2 L0 9.1 L-2.4 7.2 Z"/>
+    <path class="sapphires" d="M-6.5 6.8 h0 M6.5 6.8 h0"/>
+  </g>
+}
