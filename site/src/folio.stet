@@ -3,6 +3,7 @@
 import ./flow { Quarter, Width }
 import ./grid { Square, Stride, square_count }
 import ./plot { Plot, Plots, Subject }
+import ./realm
 
 // Older prints than these dry and flake off.
 pub const max_prints = 16
@@ -15,6 +16,7 @@ pub type Folio {
   pub readonly words: List<Word>,
   pub readonly starts: List<Quarter>,
   pub readonly plots: Plots,
+  pub readonly in_realm: List<Bool>,
   pub readonly prints: List<Square> = [],
   pub readonly cat: Stride? = none,
 }
@@ -31,6 +33,9 @@ pub type Folio {
   }
   // There's one crown at most, and it's on a tower.
   claim plot.is_lawful(@plots)
+  // The realm is just what an unbroken way leads to from that crown, among the present pictures.
+  claim @in_realm.size == square_count
+  claim every square: Square { @in_realm[square] == realm.has_way_to(@plots, square) }
   // The cat is never on a picture or on writing, at any point in her stride.
   claim every square: Square {
     if @cat is some(stride) and stride.crosses(square) { is_free(square, @plots, @words, @starts) }
@@ -120,7 +125,7 @@ pub fn Folio.new(take words: List<Word>) -> Folio? {
 
   plots = plot.blank_page()
   starts = try flow.lay_out(widths(words), open_squares(plots))
-  Folio { words, starts, plots }
+  Folio { words, starts, in_realm: realm.survey(plots), plots }
 }
 
 // Whether the square has no picture and no writing.
@@ -151,6 +156,7 @@ pub fn Folio.redraw(edit self, take plots: Plots) {
   }
 
   @starts = flow.lay_out(widths(@words), open_squares(plots)) else fail Refusal.no_room
+  @in_realm = realm.survey(plots)
   @plots = plots
   if @cat is some(stride) and not is_way_free(stride, @plots, @words, @starts) { @cat = none }
 }

@@ -1,11 +1,7 @@
 // Gold leaf is never stored. It's counted afresh from where the words lie now.
 import ./folio { Folio, pictures_settle_the_words }
-import ./grid { Side, Square, column, row, square_count }
+import ./grid { Side, Square, share_a_side, square_count }
 import ./plot { Plot, Subject }
-
-spec fn share_a_side(a: Square, b: Square) -> Bool {
-  (column(a) - column(b)).abs() + (row(a) - row(b)).abs() == 1
-}
 
 fn is_beside(folio: Folio, square: Square, index: Size) -> Bool {
   require index < folio.words.size

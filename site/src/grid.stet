@@ -28,6 +28,10 @@ pub fn square_at(x: Int, y: Int) -> Square? {
   if 0 <= x < columns and 0 <= y < rows { y * columns + x } else { none }
 }
 
+pub spec fn share_a_side(a: Square, b: Square) -> Bool {
+  (column(a) - column(b)).abs() + (row(a) - row(b)).abs() == 1
+}
+
 pub fn neighbor(square: Square, side: Side) -> Square? {
   square_at(column(square) + side.across, row(square) + side.down)
 }

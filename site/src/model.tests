@@ -62,6 +62,31 @@ pub fn leaves(written: Written, square: Int, drawn: Plot) -> Int {
   if drawn.is_island { 2 } else { 1 }
 }
 
+fn kinds(drawn: Plot) -> List<Text> {
+  var found = List<Text>()
+  if drawn.is_island { found.push("water") }
+  if drawn.feature is some(feature) { found.push(feature.name.replace("pond", "water")) }
+  found
+}
+
+fn spreads(from: Plot, to: Plot) -> Bool {
+  kinds(from).any(a => kinds(to).any(b => a == b or a == "road" or (a != "vine" and b == "road")))
+}
+
+// Sweeps the page until no more squares join, and gives them in reading order.
+pub fn realm(plots: [Plot]) -> List<Int> {
+  page = List.filled_by(210, square => Int(square))
+  var joined = page.filter(square => plots[square].is_crowned)
+  loop {
+    wider = page.filter(to => joined.any(from => {
+      distance = (from % 14 - to % 14).abs() + (from / 14 - to / 14).abs()
+      distance == 0 or (distance == 1 and spreads(plots[from], plots[to]))
+    }))
+    if wider == joined { return joined }
+    joined = wider
+  }
+}
+
 // Uses a tool. Returns none if that's refused.
 pub fn press(words: [Word], plots: [Plot], prints: [Int], square: Int, tool: Tool) -> List<Plot>? {
   var after: List<Plot> = plots

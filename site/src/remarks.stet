@@ -56,6 +56,7 @@ fn contents(folio: Folio, square: Square) -> List<Text> {
   if not folio.plots[square].is_blank() {
     parts.push(picture(folio.plots[square]))
     if folio.plots[square].is_crowned { parts.push("crowned") }
+    if folio.in_realm[square] { parts.push("in the realm") }
     earned = gold.leaves_on(folio, square)
     if earned > 0 { parts.push("{leaves(earned)} of gold") }
   }
