@@ -8,7 +8,7 @@ import ./gilding
 import ./grid
 import ./plot { Subject }
 import ./preview { Wash }
-import ./regalia { Capital }
+import ./regalia { Capital, Frontier, Lands }
 import ./roads { Roads }
 import ./tabby { Prints }
 import ./towers { Towers }
@@ -26,11 +26,13 @@ pub view Leaf(chapter: Chapter, folio: Folio, sought: Subject?) {
         if sought is some(subject) { <Wash folio={folio} subject={subject}/> }
         <Initial letter={chapter.initial()}/>
         <Prints folio={folio}/>
+        <Lands folio={folio}/>
         <gilding.Grounds folio={folio}/>
         <Waters plots={folio.plots}/>
         <Roads plots={folio.plots}/>
         <Vines plots={folio.plots}/>
         <Towers plots={folio.plots}/>
+        <Frontier folio={folio}/>
         <Capital plots={folio.plots}/>
         <Writing folio={folio}/>
         <gilding.Seals folio={folio}/>

@@ -33,12 +33,13 @@ test "on a crowded leaf, every word, picture, seal and print is where the rules 
     (Chapter.garden, 800),
     (Chapter.cat, 360),
   )
-  folio = doodled(chapter, 150)
+  folio = each(doodled(chapter, 150), measuring.crowned(doodled(chapter, 150)))
   written = model.write(folio.words, folio.plots) else panic("the words don't fit")
   tab = open_still(chapter, folio, window_width: window_width)
   expect squares(tab, ".board button", overhang: 0.1) == List.filled_by(210, square => Int(square))
   measuring.expect_writing(tab, written)
   measuring.expect_pictures(tab, folio.plots)
+  measuring.expect_realm(tab, folio.plots)
   measuring.expect_gold(tab, written, folio.plots)
   expect squares(tab, ".print") == folio.prints
   expect folio.prints.size == 16 and tab.count(css(".seal")) > 0

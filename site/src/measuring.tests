@@ -8,6 +8,7 @@ import ./chronicle { Chapter }
 import ./folio { Folio }
 import ./hand
 import ./ink
+import ./joins
 import ./model { Area, Written, area_of }
 import ./plot { Plot, Subject }
 
@@ -24,6 +25,13 @@ pub fn doodled(chapter: Chapter, strokes: Int) -> Folio {
     folio.draw(square, Subject.all[rng.below(5)]) catch _ { continue }
   }
 
+  folio
+}
+
+// The same leaf, with the crown on whichever tower has the widest realm.
+pub fn crowned(take folio: Folio) -> Folio {
+  towers = joins.squares_with(folio.plots, :tower)
+  folio.crown(towers.max_by(it => model.realm(plot.crowned_at(folio.plots, it)).size) else panic("there's no tower"))
   folio
 }
 
@@ -97,6 +105,15 @@ pub fn expect_pictures(tab: BrowserTab, plots: [Plot]) {
     expect squares(tab, ".pictures {drawing_of(subject)}", overhang: 3.0)
       == List.filled_by(210, square => Int(square)).filter(square => plots[square].shows(subject))
   }
+}
+
+// No mark leaves its square, so none can hide a word.
+pub fn expect_realm(tab: BrowserTab, plots: [Plot]) {
+  realm = model.realm(plots)
+  expect squares(tab, ".pictures .banner") == realm
+  expect squares(tab, ".pictures .crown") == realm.filter(square => plots[square].is_crowned)
+  expect tab.count(css(".board [aria-label*='in the realm']")) == realm.size
+  expect realm.all(square => tab.name_of(css("#square-{square}")).contains("in the realm"))
 }
 
 pub fn expect_gold(tab: BrowserTab, writing: [Written], plots: [Plot]) {

@@ -69,6 +69,19 @@ pub fn shore(squares: [Square]) -> Text {
     .join(" ")
 }
 
+// A ruled outline that runs just inside the squares, so that it touches no word.
+pub fn frontier(squares: [Square]) -> Text {
+  rings(squares)
+    .map(ring => "M{ring.filter_map(((edge, turn)) => frontier_post(edge, turn)).join(" L")} Z")
+    .join(" ")
+}
+
+fn frontier_post(edge: Edge, turn: Turn) -> Text? {
+  if turn == :onward { return none }
+  (x, y) = edge.point(19, if turn == :outside_corner { 19 } else { 21 })
+  "{x} {y}"
+}
+
 fn curve(points: [(Int, Int)]) -> Text {
   var path = "M{halfway(points[points.size - 1], points[0])}"
   for i, point in points {

@@ -3,3 +3,8 @@
 .metal { fill: #f7d354 }
 .ruby { fill: var(--vermilion); stroke-width: 0.4 }
 .sapphires { stroke: var(--lapis); stroke-width: 2.6 }
+
+.lands { fill: var(--violet); opacity: 0.14 }
+.frontier { fill: none; stroke: var(--violet); stroke-width: 1.5 }
+.hem { fill: none; stroke: var(--chalk); stroke-width: 2.4 }
+.cloth { fill: var(--violet); stroke: #4a1853; stroke-width: 1 }

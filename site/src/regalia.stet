@@ -1,6 +1,33 @@
-// Draws the crown.
+// Draws the crown, and the marks of its realm.
+import ./folio { Folio }
 import ./geometry
+import ./grid { Square }
+import ./outline
 import ./plot { Plots }
+
+fn realm_of(folio: Folio) -> List<Square> { grid.all_squares().filter(square => folio.in_realm[square]) }
+
+// The tint that goes behind the realm's pictures.
+pub view Lands(folio: Folio) {
+  <path class="lands" d={outline.frontier(realm_of(folio))}/>
+}
+
+// A line goes round the realm, and each of its pictures flies a banner.
+pub view Frontier(folio: Folio) {
+  live squares = realm_of(folio)
+
+  <path class="frontier" d={outline.frontier(@squares)}/>
+  for square in @squares {
+    <g data-realm="{square}" transform="{geometry.placed(square)} translate(-12.5 -10.5)"><Banner/></g>
+  }
+}
+
+pub view Banner() {
+  <g class="banner wet">
+    <path class="hem" d="M-4 6.5 V-5.5 H5 L2 -2.5 L5 0.5 H-4"/>
+    <path class="cloth" d="M-4 6.5 V-5.5 H5 L2 -2.5 L5 0.5 H-4"/>
+  </g>
+}
 
 // It sits low on its tower, so that it's clear of the seal and of any word above.
 pub view Capital(plots: Plots) {
