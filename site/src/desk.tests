@@ -59,11 +59,7 @@ fn expect_shown(tab: BrowserTab, seat: Seat) {
   expect reading.marked(tab, "crown") == grid.all_squares().filter(it => plots[it].is_crowned)
 
   writing = model.write(seat.open.opening().words, plots) else panic("the words don't fit")
-  var total = 0
-  for square, picture in plots {
-    total += writing.sum(it => model.leaves(it, square, picture))
-  }
-
+  total = model.accounts(writing, plots).sum(given => given.sum())
   expect tab.texts(css(".total")) == ["{total}"]
   expect tab.is_enabled("Undo") == (versions.now > 0)
   expect tab.is_enabled("Redo") == (versions.now < versions.all.size - 1)

@@ -30,10 +30,12 @@ pub view Grounds(folio: Folio) {
 // A seal goes over each gilded picture, and says how many leaves it has.
 pub view Seals(folio: Folio) {
   for square in gilded(folio) {
-    <g transform="{geometry.placed(square)} translate(15 -15)">
+    leaves = gold.leaves_on(folio, square)
+    (radius, offset) = if leaves < 10 { (5.2, 15) } else { (7.2, 13) }
+    <g transform="{geometry.placed(square)} translate({offset} {-offset})">
       <path class="glint" d="M0 -16 L2 -2 L16 0 L2 2 L0 16 L-2 2 L-16 0 L-2 -2 Z"/>
-      <circle class="seal" r="5.2"/>
-      <text y="2.8">"{gold.leaves_on(folio, square)}"</text>
+      <circle class="seal" r={radius}/>
+      <text y="2.8">"{leaves}"</text>
     </g>
   }
 }

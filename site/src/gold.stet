@@ -2,6 +2,7 @@
 import ./folio { Folio, pictures_settle_the_words }
 import ./grid { Side, Square, share_a_side, square_count }
 import ./plot { Plot, Subject }
+import ./realm
 
 fn is_beside(folio: Folio, square: Square, index: Size) -> Bool {
   require index < folio.words.size
@@ -26,7 +27,7 @@ fn worth(drawn: Plot, named: Subject) -> Int {
   if drawn.is_island and named != :island { 2 } else { 1 }
 }
 
-// The leaves that one word gives to one square.
+// The leaves with which one word gilds the picture in one square.
 pub fn award(folio: Folio, square: Square, index: Size) -> Int {
   require index < folio.words.size
   spec drawn = folio.plots[square]
@@ -41,14 +42,44 @@ pub fn award(folio: Folio, square: Square, index: Size) -> Int {
   if leaves > 0 and is_beside(folio, square, index) { leaves } else { 0 }
 }
 
+// A word is sworn while it gilds a picture in the realm.
+pub fn is_sworn(folio: Folio, index: Size) -> Bool {
+  require index < folio.words.size
+  claim result == any square: Square {
+    realm.has_way_to(folio.plots, square) and award(folio, square, index) > 0
+  }
+
+  if folio.words[index].names is none { return false }
+  for square in 0..square_count {
+    if folio.in_realm[square] and award(folio, square, index) > 0 { return true }
+  }
+
+  false
+}
+
+// A sworn word pays the crowned tower one leaf, or two if it stands on an island.
+fn tribute(folio: Folio, square: Square, index: Size) -> Int {
+  require index < folio.words.size
+
+  if not folio.plots[square].is_crowned or not is_sworn(folio, index) { return 0 }
+  if folio.plots[square].is_island { 2 } else { 1 }
+}
+
+// All the leaves that one word gives to one square.
+fn payment(folio: Folio, square: Square, index: Size) -> Int {
+  require index < folio.words.size
+
+  award(folio, square, index) + tribute(folio, square, index)
+}
+
 pub fn leaves_on(folio: Folio, square: Square) -> Int {
-  claim result == range_list(0, folio.words.size).sum(index => award(folio, square, index))
+  claim result == range_list(0, folio.words.size).sum(index => payment(folio, square, index))
 
   // Bare vellum earns nothing, and no picture costs gold.
   claim result >= 0 and if folio.plots[square].is_blank() { result == 0 }
 
   var leaves = 0
-  for index in 0..folio.words.size { leaves += award(folio, square, index) }
+  for index in 0..folio.words.size { leaves += payment(folio, square, index) }
   leaves
 }
 
@@ -63,23 +94,23 @@ pub fn total(folio: Folio) -> Int {
   leaves
 }
 
-// The leaves that one word gives to all the pictures around it.
+// The leaves that one word gives to all the pictures around it, and to the crown.
 pub fn given_by(folio: Folio, index: Size) -> Int {
   require index < folio.words.size
-  claim result == range_list(0, square_count).sum(square => award(folio, square, index))
+  claim result == range_list(0, square_count).sum(square => payment(folio, square, index))
 
   var leaves = 0
-  for square in 0..square_count { leaves += award(folio, square, index) }
+  for square in 0..square_count { leaves += payment(folio, square, index) }
   leaves
 }
 
 // Why a leaf has less gold than it had. There may be several reasons at once.
-pub type Loss = picture_gone | word_parted
+pub type Loss = picture_gone | word_parted | less_tribute
 
-pub fn loss_between(before: Folio, after: Folio) -> Loss? {
+pub fn loss_between(before: Folio, after: Folio) -> Loss {
   require before.words.size == after.words.size
 
-  var loss: Loss? = none
+  var loss = Loss.less_tribute
   for index, word in before.words {
     subject = word.names else continue
     for square in 0..square_count {
@@ -104,7 +135,7 @@ spec fn subtotal(folio: Folio, words: Size, squares: Size) -> Int {
   require words <= folio.words.size and squares <= square_count
 
   range_list(0, squares)
-    .sum(square => range_list(0, words).sum(index => award(folio, square, index)))
+    .sum(square => range_list(0, words).sum(index => payment(folio, square, index)))
 }
 
 proof fn adds_up_so_far(folio: Folio, words: Size) {
@@ -122,7 +153,7 @@ proof fn one_more_word(folio: Folio, index: Size, squares: Size) {
   require index < folio.words.size and squares <= square_count
   claim subtotal(folio, index + 1, squares)
     == subtotal(folio, index, squares)
-      + range_list(0, squares).sum(square => award(folio, square, index))
+      + range_list(0, squares).sum(square => payment(folio, square, index))
 
   if squares > 0 { one_more_word(folio, index, squares - 1) }
 }

@@ -39,11 +39,20 @@ test "the Hint button draws nothing, and the arrow keys go on from its square" {
   expect tab.is_focused(square(11, 7))
 }
 
+test "a hint may offer the crown" {
+  set_time_limit(120s)
+  tab = open_tab("/")
+  for _ in 0..3 { follow_hint(tab) }
+  tab.press("h")
+  expect remark(tab) == "Row 3, column 12: try the crown."
+  expect_enter_to_follow_sketch(tab, :founding, [])
+}
+
 test "when the hints run out, the focus stays where it was" {
   set_time_limit(120s)
   tab = open_tab("/")
-  for _ in 0..15 { follow_hint(tab) }
-  expect tab.texts(css(".total")) == ["18"] and tab.is_focused(square(8, 9))
+  for _ in 0..16 { follow_hint(tab) }
+  expect tab.texts(css(".total")) == ["19"] and tab.is_focused(square(8, 9))
   expect tab.name_of(square(8, 9)).starts_with("Row 10, column 9: a pond")
   for (target, key) in [(square(8, 9), "h"), (square(0, 0), "h"), ("Hint", "enter")] {
     tab.press_in(target, key)

@@ -117,7 +117,8 @@ pub fn expect_realm(tab: BrowserTab, plots: [Plot]) {
 }
 
 pub fn expect_gold(tab: BrowserTab, writing: [Written], plots: [Plot]) {
-  earned = List.filled_by(210, square => writing.sum(it => model.leaves(it, square, plots[square])))
+  accounts = model.accounts(writing, plots)
+  earned = List.filled_by(210, square => accounts.sum(given => given[square]))
   gilded = List.filled_by(210, square => Int(square)).filter(square => earned[square] > 0)
   for part in [".ground", ".seal", ".seal + text"] {
     expect squares(tab, part, overhang: 2.0) == gilded
@@ -126,8 +127,7 @@ pub fn expect_gold(tab: BrowserTab, writing: [Written], plots: [Plot]) {
   expect tab.texts(css(".seal + text")) == gilded.map(square => "{earned[square]}")
   expect tab.texts(css(".total")) == ["{earned.sum()}"]
 
-  givers = writing
-    .map(it => (it, gilded.sum(square => model.leaves(it, square, plots[square]))))
+  givers = List.filled_by(writing.size, i => (writing[i], accounts[i].sum()))
     .filter(((_, given)) => given > 0)
   expect tab.texts(css(".ledger .giving"))
     == givers.map(((it, given)) => "{chronicle.bare(it.word.text)} {given}")

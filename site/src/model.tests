@@ -87,6 +87,24 @@ pub fn realm(plots: [Plot]) -> List<Int> {
   }
 }
 
+pub fn is_sworn(written: Written, plots: [Plot], joined: [Int]) -> Bool {
+  joined.any(square => leaves(written, square, plots[square]) > 0)
+}
+
+// The gold that each word gives to each square, with its tribute.
+pub fn accounts(writing: [Written], plots: [Plot]) -> List<List<Int>> {
+  joined = realm(plots)
+  writing.map(written => {
+    var given = List.filled_by(210, square => leaves(written, square, plots[square]))
+    if is_sworn(written, plots, joined) {
+      seat = plots.find_where(it => it.is_crowned) else panic("a realm has a crown")
+      given[seat] += if plots[seat].is_island { 2 } else { 1 }
+    }
+
+    given
+  })
+}
+
 // Uses a tool. Returns none if that's refused.
 pub fn press(words: [Word], plots: [Plot], prints: [Int], square: Int, tool: Tool) -> List<Plot>? {
   var after: List<Plot> = plots

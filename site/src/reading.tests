@@ -24,6 +24,11 @@ pub fn marked(tab: BrowserTab, mark: Str) -> List<Int> {
   })
 }
 
+pub fn gold_shown(tab: BrowserTab) -> Int { tab.texts(css(".total")).join("").to_int() else panic("there's no total") }
+
+// The ledger's lines for the words that are sworn.
+pub fn sworn(tab: BrowserTab) -> List<Text> { tab.texts(css(".ledger li:has([aria-label=sworn])")) }
+
 pub fn remark(tab: BrowserTab) -> Text { tab.texts(css(".remark")).join("") }
 
 // Where a style has put something in the drawing, in which a square is 40 across.

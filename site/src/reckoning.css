@@ -28,3 +28,5 @@ progress::-moz-progress-bar { background: #d9a42c }
 li { margin: 0; padding: 0 0.4rem; border: 1px solid #8a5a2b44; border-radius: 3px; font-size: 0.95rem }
 .giving { border-color: #b57c16; background: #fbe692 }
 b { color: var(--ink) }
+li svg { display: inline; height: 0.95em; margin-inline: -0.15rem 0.1rem; vertical-align: -0.1em; stroke-linejoin: round }
+li:has(svg) { border-color: var(--violet); box-shadow: inset 0 0 0 1px var(--violet) }

@@ -3,6 +3,7 @@ import ./chronicle { Chapter }
 import ./folio { Folio }
 import ./gold
 import ./ranks { Rank }
+import ./regalia { Banner }
 
 pub view Reckoning(chapter: Chapter, folio: Folio) {
   live leaves = gold.total(folio)
@@ -35,6 +36,9 @@ pub view Reckoning(chapter: Chapter, folio: Folio) {
         subject = word.names else continue
         given = gold.given_by(folio, i)
         <li data-names={subject.name} class.giving={given > 0}>
+          if gold.is_sworn(folio, i) {
+            <svg viewBox="-6 -7 12 15" role="img" aria-label="sworn"><Banner/></svg>
+          }
           {chronicle.bare(word.text)}
           if given > 0 { <b>" {given}"</b> }
         </li>

@@ -25,17 +25,17 @@ pub table refusal(reason: Refusal) -> Str {
 
 pub fn leaves(count: Int) -> Text { count.with_noun("leaf", "leaves") }
 
-table cause(loss: Loss?) -> Str {
-  some(:picture_gone) => "That takes away a gilded picture, and"
-  some(:word_parted) => "That parts a picture from its word, and"
-  none => "That"
+table cause(loss: Loss) -> Str {
+  :picture_gone => "takes away a gilded picture"
+  :word_parted => "parts a picture from its word"
+  :less_tribute => "lessens the tribute"
 }
 
 pub fn change_in_gold(before: Folio, after: Folio) -> Text? {
   gain = gold.total(after) - gold.total(before)
   if gain > 0 { return "That earns {leaves(gain)} of gold." }
   if gain < 0 {
-    return "{cause(gold.loss_between(before, after))} costs {leaves(-gain)} of gold."
+    return "That {cause(gold.loss_between(before, after))}, and costs {leaves(-gain)} of gold."
   }
 
   none

@@ -37,7 +37,8 @@ test "a leaf that's doodled on until it's full agrees with a plain model" (
   writing = model.write(folio.words, folio.plots) else panic("the model accepted these pictures")
   expect folio.starts.map(start => (F64(start % 56 * 10), F64(start / 56 * 40)))
     == writing.map(it => (it.area.left, it.area.top))
-  for square, drawn in folio.plots {
-    expect gold.leaves_on(folio, square) == writing.sum(it => model.leaves(it, square, drawn))
+  accounts = model.accounts(writing, folio.plots)
+  for square in 0..210 {
+    expect gold.leaves_on(folio, square) == accounts.sum(given => given[square])
   }
 }
