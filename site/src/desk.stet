@@ -32,6 +32,9 @@ pub live can_redo = @history.can_redo(@chapter)
 // A stroke may cross many squares, but it's undone as one step.
 var is_stroke_recorded = false
 
+// What the stroke has done to the charter, which the rest of its squares mustn't talk over.
+var charter_news: Text? = none
+
 // Whatever has just happened, the leaf on the desk is the one in the book.
 tested claim saved_leaf().plots == @folio.plots
 tested claim saved_leaf().prints == @folio.prints
@@ -69,8 +72,13 @@ pub fn pick_up(chosen: Tool) {
   @remark = chosen.advice
 }
 
-pub fn begin_stroke(square: Square) {
+fn end_stroke() {
   @is_stroke_recorded = false
+  @charter_news = none
+}
+
+pub fn begin_stroke(square: Square) {
+  end_stroke()
   continue_stroke(square)
 }
 
@@ -78,7 +86,7 @@ pub fn continue_stroke(square: Square) {
   catch_up()
   before = copy @folio
   @tool.apply(edit @folio, square) catch reason {
-    @remark = remarks.refusal(reason)
+    @remark = remarks.with_news(remarks.refusal(reason), @charter_news)
     return
   }
 
@@ -91,11 +99,13 @@ pub fn continue_stroke(square: Square) {
 
   @is_stroke_recorded = true
   save_pictures()
-  announce_gold(before)
+  announce_change(before)
 }
 
-fn announce_gold(before: Folio) {
-  @remark = remarks.change_in_gold(before, @folio) else @tool.advice
+fn announce_change(before: Folio) {
+  if remarks.change_in_charter(@chapter, before, @folio) is some(news) { @charter_news = news }
+  note = remarks.change_in_gold(before, @folio) else @tool.advice
+  @remark = remarks.with_news(note, @charter_news)
   rank = ranks.rank_for(@chapter, gold.total(@folio))
   if rank.needs(@chapter) > gold.total(before) { announce_rank(rank) }
 }
@@ -136,9 +146,10 @@ pub fn step_forward() {
 }
 
 fn restore(plots: Plots, note: Str) {
+  before = copy @folio
   @folio.redraw(plots) catch _ { panic("these pictures fitted the leaf before") }
-  @is_stroke_recorded = false
-  @remark = note
+  end_stroke()
+  @remark = remarks.with_news(note, remarks.change_in_charter(@chapter, before, @folio))
   save_pictures()
 }
 
@@ -173,7 +184,7 @@ fn follow_other_tab() {
 
 fn reopen(note: Str) {
   @folio = saved_leaf()
-  @is_stroke_recorded = false
+  end_stroke()
   @aim = none
   @remark = note
 }

@@ -24,6 +24,9 @@ progress::-webkit-progress-bar { background: none }
 progress::-webkit-progress-value { background: #d9a42c }
 progress::-moz-progress-bar { background: #d9a42c }
 
+.charter { display: flex; align-items: center; gap: 0.5rem; margin-top: 0.6rem; padding-top: 0.5rem; border-top: 1px solid #8a5a2b44; font-size: 0.95rem }
+.charter :global(svg) { width: 2.2rem }
+
 .ledger { display: flex; flex-wrap: wrap; gap: 0.25rem; margin: 0.7rem 0 0; padding: 0; list-style: none }
 li { margin: 0; padding: 0 0.4rem; border: 1px solid #8a5a2b44; border-radius: 3px; font-size: 0.95rem }
 .giving { border-color: #b57c16; background: #fbe692 }

@@ -1,9 +1,11 @@
 // The account of the gold on this leaf.
+import ./charters
 import ./chronicle { Chapter }
 import ./folio { Folio }
 import ./gold
+import ./plot
 import ./ranks { Rank }
-import ./regalia { Banner }
+import ./regalia { Banner, Charter }
 
 pub view Reckoning(chapter: Chapter, folio: Folio) {
   live leaves = gold.total(folio)
@@ -31,6 +33,7 @@ pub view Reckoning(chapter: Chapter, folio: Folio) {
         "This page is a masterpiece."
       }
     </p>
+    <CharterProgress chapter={chapter} folio={folio}/>
     <ul class="ledger" aria-label="Gold from each word">
       for i, word in folio.words key i {
         subject = word.names else continue
@@ -45,4 +48,26 @@ pub view Reckoning(chapter: Chapter, folio: Folio) {
       }
     </ul>
   </section>
+}
+
+view CharterProgress(chapter: Chapter, folio: Folio) {
+  live sworn = charters.words_sworn(folio)
+  live needed = charters.words_needed(chapter)
+  live is_held = charters.is_held(chapter, folio)
+
+  <div class="charter">
+    <Charter is_held={@is_held}/>
+    <div>
+      <p><b>"{@sworn} of {@needed} words sworn"</b></p>
+      <p>
+        if @is_held {
+          "This page holds its charter."
+        } else if plot.capital(folio.plots) is none {
+          "Crown a tower to begin."
+        } else {
+          "{@needed - @sworn} more for the charter."
+        }
+      </p>
+    </div>
+  </div>
 }

@@ -8,3 +8,9 @@
 .frontier { fill: none; stroke: var(--violet); stroke-width: 1.5 }
 .hem { fill: none; stroke: var(--chalk); stroke-width: 2.4 }
 .cloth { fill: var(--violet); stroke: #4a1853; stroke-width: 1 }
+
+.deed { flex: none; fill: none; stroke: currentColor; stroke-linejoin: round }
+.deed:not(.held) { stroke-dasharray: 2.5 2; opacity: 0.75 }
+.held { stroke: var(--ink) }
+.held .sheet { fill: var(--chalk) }
+.wax { fill: var(--vermilion); stroke-width: 0.7 }

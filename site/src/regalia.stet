@@ -1,4 +1,4 @@
-// Draws the crown, and the marks of its realm.
+// Draws the crown, the marks of its realm, and its charter.
 import ./folio { Folio }
 import ./geometry
 import ./grid { Square }
@@ -51,4 +51,16 @@ pub view Crown() {
     <path class="ruby" d="M0 5.3 L2.4 7.2 L0 9.1 L-2.4 7.2 Z"/>
     <path class="sapphires" d="M-6.5 6.8 h0 M6.5 6.8 h0"/>
   </g>
+}
+
+// A sealed sheet, or just its outline until it's won.
+pub view Charter(is_held: Bool) {
+  <svg class="deed" class.held={is_held} viewBox="-11 -10 22 22" aria-hidden="true">
+    <path class="sheet" d="M-9.5 -8.5 H9.5 V5 H-9.5 Z"/>
+    if is_held {
+      <path d="M-6.5 -5.3 H6.5 M-6.5 -2.5 H6.5"/>
+      <path class="wax" d="M0 4 L-4.5 11 L0 9 L4.5 11 Z"/>
+      <circle class="wax" cy="4" r="4"/>
+    }
+  </svg>
 }

@@ -1,4 +1,5 @@
 // What the page says about a square, or about something that has happened.
+import ./charters
 import ./chronicle { Chapter }
 import ./folio { Folio, Refusal }
 import ./gold { Loss }
@@ -39,6 +40,18 @@ pub fn change_in_gold(before: Folio, after: Folio) -> Text? {
   }
 
   none
+}
+
+pub fn change_in_charter(chapter: Chapter, before: Folio, after: Folio) -> Text? {
+  match (charters.is_held(chapter, before), charters.is_held(chapter, after)) {
+    (false, true) => "Page {chapter.numeral} has won its charter!"
+    (true, false) => "Page {chapter.numeral} has lost its charter."
+    else => none
+  }
+}
+
+pub fn with_news(note: Str, news: Text?) -> Text {
+  if news is some(more) { "{note} {more}" } else { note }
 }
 
 fn picture(drawn: Plot) -> Text {

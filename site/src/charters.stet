@@ -1,0 +1,29 @@
+// A leaf holds its charter while enough of its words are sworn.
+import ./chronicle { Chapter }
+import ./folio { Folio }
+import ./gold
+
+pub table words_needed(chapter: Chapter) -> Int {
+  :founding => 6
+  :war      => 7
+  :damp     => 8
+  :garden   => 7
+  :cat      => 6
+}
+
+pub fn words_sworn(folio: Folio) -> Int {
+  claim result == range_list(0, folio.words.size).count(index => gold.is_sworn(folio, index))
+
+  var sworn = 0
+  for index in 0..folio.words.size {
+    if gold.is_sworn(folio, index) { sworn += 1 }
+  }
+
+  sworn
+}
+
+pub fn is_held(chapter: Chapter, folio: Folio) -> Bool {
+  claim result == (words_sworn(folio) >= [6, 7, 8, 7, 6][Int(chapter)])
+
+  words_sworn(folio) >= words_needed(chapter)
+}

@@ -1,0 +1,126 @@
+import json
+import test_tabs { BrowserTab, css, open_tab }
+import ./book { Book }
+import ./plot { Plots }
+import ./reading { gold_shown, remark, square, sworn, use_tool }
+import ./sketch
+
+with test_tabs
+
+// A separate program searched for the first four. Each has the crown on its first tower.
+const solutions: List<Text> = [
+  """
+    t............. r............. r..........trr r............r rtr..........r
+    r.........vvrr r............r r...r........r r........v...r r....v...rtrrr
+    rp...........r r...........tr r...........t. rt..........r. .rrrrrrrrrrrr.
+    """,
+  """
+    trtrt......... r...r......... r............. r............. r.............
+    r............. rv.........vr. r...........pr r...v.t......r r..r......vrtr
+    r..p.........r r....p..r....r rprp.rrtp....r ...rtt..rtttpr .....rrrr..rr.
+    """,
+  """
+    t............. rt............ .r..t.v....... .pr........... .p..v.p..v..pr
+    rp...........r r....p.......r r............r r.p.p.t.....tr r....t......t.
+    rv........t.r. rr........tttr .t..........pr .rtt...prrp.p. ...rrrrr..rrr.
+    """,
+  """
+    t............. r..........vvr r............r r.trrv.......r rrt..........r
+    r......v.....r r............r r............r rtrt.......vvr r....t.t.....r
+    r..........ppr rr...........r .p...........r .pr..........r ..rrrrrrrrrrrr
+    """,
+  """
+    rrrrrrrrrrrrrr t............r t............r r............r rp...p......tr
+    o............r r............r rppr....t....r r..........vrr r............r
+    rr...........r r............r r............r r..........oPr rrrrrrrrrrrrrr
+    """,
+]
+
+fn chartered(chapter: Chapter) -> Plots {
+  var plots = sketch.read(solutions[Int(chapter)])
+  plots[plots.find_where(it => it.shows(:tower)) else panic("there's no tower")].is_crowned = true
+  plots
+}
+
+fn open_chartered(chapters: [Chapter]) -> BrowserTab {
+  var saved = Book { bookmark: chapters[0] }
+  for chapter in chapters { saved.pictures[chapter] = chartered(chapter) }
+  tab = test_tabs.open_blank_tab()
+  tab.store(:local, "kingdom", json.encode(saved))
+  tab.visit("/")
+  tab
+}
+
+test "every charter can be won without a new island, and none is held at first" {
+  (chapter, needed, leaves) = each(
+    (Chapter.founding, 6, 12),
+    (Chapter.war, 7, 14),
+    (Chapter.damp, 8, 18),
+    (Chapter.garden, 7, 16),
+    (Chapter.cat, 6, 12),
+  )
+  opening = chapter.opening()
+  expect not is_held(chapter, opening)
+  for i, drawn in chartered(chapter) { expect opening.plots[i].is_island or not drawn.is_island }
+  tab = open_chartered([chapter])
+  expect tab.texts(css(".charter p"))
+    == ["{needed} of {needed} words sworn", "This page holds its charter."]
+  expect gold_shown(tab) == leaves and sworn(tab).size == needed
+}
+
+test "progress toward the charter is shown beside the gold" {
+  tab = open_tab("/")
+  expect tab.texts(css(".charter p")) == ["0 of 6 words sworn", "Crown a tower to begin."]
+  use_tool(tab, "Crown", 12, 2)
+  expect tab.texts(css(".charter p")) == ["1 of 6 words sworn", "5 more for the charter."]
+  use_tool(tab, "Vine", 2, 3)
+  expect tab.is_visible("0 of 6 words sworn")
+}
+
+test "a road round the last leaf wins its charter" {
+  set_time_limit(120s)
+  tab = open_tab("/")
+  tab.click("Page V")
+  tab.click("Snail road")
+  for i, drawn in Chapter.cat.opening().plots {
+    if drawn.is_blank() and (i % 14 is 0 | 13 or i / 14 is 0 | 14) {
+      tab.click(square(i % 14, i / 14))
+    }
+  }
+
+  for (x, y) in [(1, 4), (5, 4), (1, 7), (2, 7)] { use_tool(tab, "Pond", x, y) }
+  for (x, y) in [(12, 4), (8, 7)] { use_tool(tab, "Tower", x, y) }
+  use_tool(tab, "Vine", 11, 8)
+  for (x, y) in [(3, 7), (12, 8), (1, 10)] { use_tool(tab, "Snail road", x, y) }
+  expect gold_shown(tab) == 6
+  use_tool(tab, "Crown", 0, 1)
+  expect gold_shown(tab) == 12
+  expect sworn(tab) == ["lake 2", "tower 2", "road 2", "ivy 2", "pool 2", "snails 2"]
+  expect remark(tab) == "That earns 6 leaves of gold. Page V has won its charter!"
+}
+
+test "the scribe is told when a charter is lost or won, and only then" {
+  set_time_limit(120s)
+  tab = open_chartered([:cat])
+  use_tool(tab, "Knife", 1, 10)
+  expect remark(tab).ends_with("costs 2 leaves of gold. Page V has lost its charter.")
+  tab.click("Undo")
+  expect remark(tab) == "Undone. Page V has won its charter!"
+  use_tool(tab, "Vine", 1, 1)
+  expect not remark(tab).contains("charter")
+  reading.scrape_page(tab)
+  expect remark(tab).ends_with("Page V has lost its charter.")
+}
+
+test "news of a charter outlasts the rest of its drag, even where that's refused" {
+  set_time_limit(120s)
+  tab = open_chartered([:cat])
+  for (tool, news) in [("Knife", "lost its charter."), ("Crown", "won its charter!")] {
+    tab.click(tool)
+    tab.point_at(square(0, 1), 10.0, 10.0)
+    tab.pointer_down()
+    tab.point_at(square(0, 0), 10.0, 10.0)
+    tab.pointer_up()
+    expect remark(tab).ends_with(news)
+  }
+}
