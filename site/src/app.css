@@ -1,7 +1,7 @@
 /* The leaf is as large as the window's height allows, with the paints to one side of it and the
    reckoning to the other. */
 .desk {
-  --book-width: max(32rem, (100dvh - 4.5rem) / 1.1);
+  --book-width: max(32rem, (100dvh - 5.3rem) / 1.1);
   display: grid;
   grid-template:
     "title book reckoning" auto
@@ -24,14 +24,19 @@
 .remark::before { content: "¶ " / ""; color: var(--gold) }
 
 /* The tabs are ribbons, which stick out from the top of the book. */
-.book :global([role="tablist"]) { justify-content: center; gap: 0.3rem; margin: -0.5rem 0 3px; border: 0; box-shadow: none }
+.book :global([role="tablist"]) { justify-content: center; gap: min(0.3rem, 0.6vw); margin: -0.5rem 0 3px; border: 0; box-shadow: none }
 .book :global([role="tabpanel"]) { margin: 0; padding: 0 }
 
 .book :global([role="tab"]) {
-  height: 1.9rem;
+  /* A new rank mustn't change the height, or the leaf would move in the middle of a drag. */
+  flex: 1 1 0;
+  justify-content: center;
+  min-width: 0;
+  max-width: 7.2rem;
+  height: 2.7rem;
   min-height: 0;
   margin: 0;
-  padding: 0 min(0.65rem, 2vw);
+  padding: 0;
   border: 0;
   border-radius: 6px 6px 0 0;
   color: var(--vellum);

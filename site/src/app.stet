@@ -12,6 +12,7 @@ import ./keys
 import ./leaf { Leaf }
 import ./paints { Paints }
 import ./reckoning { Reckoning }
+import ./ribbon { Ribbon }
 import ./tools { Tool }
 import ./writing { Lettering }
 
@@ -47,7 +48,7 @@ view Page() {
         selected={desk.chapter}
         on.select={desk.turn_to(value)}
       >
-        view label(chapter) { "Page {chapter.numeral}" }
+        view label(chapter) { <Ribbon chapter={chapter} standing={desk.standings[Int(chapter)]}/> }
       </tabs.Tabs>
       <tabs.Panel id="leaves">
         <Leaf

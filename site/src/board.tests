@@ -1,5 +1,5 @@
 import test_tabs { BrowserTab, css, open_tab }
-import ./reading { drawn, square, use_tool }
+import ./reading { drawn, page, square, use_tool }
 
 with test_tabs
 
@@ -47,7 +47,7 @@ test "a stroke that's refused or changes nothing isn't a step to undo" {
 test "a knife that's dragged out and back scrapes each square just once" {
   set_time_limit(120s)
   tab = open_tab("/")
-  tab.click("Page III")
+  tab.click(page("III"))
   tab.click("Knife")
   move_to(tab, 13, 1)
   tab.pointer_down()

@@ -1,19 +1,19 @@
 import random
 import test_tabs { css, open_tab, wait }
 import ./plot { Plot }
-import ./reading { drawn, remark, scrape_page, square, use_tool }
+import ./reading { drawn, page, remark, scrape_page, square, use_tool }
 
 with test_tabs
 
 test "each leaf keeps its own pictures, and the book reopens where it was left" {
   tab = open_tab("/")
   use_tool(tab, "Tower", 7, 7)
-  tab.click("Page II")
+  tab.click(page("II"))
   expect drawn(tab, "tower") == 5 and tab.is_disabled("Undo")
   use_tool(tab, "Vine", 0, 0)
   tab.reload()
   expect drawn(tab, "vine") == 1 and tab.count(css("[data-word='owls.']")) == 1
-  tab.click("Page I")
+  tab.click(page("I"))
   expect drawn(tab, "tower") == 9 and tab.texts(css(".total")) == ["2"]
 }
 
@@ -31,10 +31,10 @@ test "turning the leaf ends the cat's visit, and her prints stay on their own le
   tab = open_tab("/")
   tab.click("Call the cat")
   wait(1.5s)
-  tab.click("Page II")
+  tab.click(page("II"))
   wait(3s)
   expect tab.count(css(".cat")) == 0 and drawn(tab, "print") == 0
-  tab.click("Page I")
+  tab.click(page("I"))
   expect drawn(tab, "print") == 2 and tab.is_enabled("Call the cat")
 }
 
@@ -82,9 +82,9 @@ test "if a save fails, the scribe is told, and the work goes in with the next on
   use_tool(tab, "Tower", 7, 7)
   expect tab.has_text(css("[role=alert]"), "couldn't be saved")
   use_tool(tab, "Tower", 0, 0)
-  tab.click("Page II")
+  tab.click(page("II"))
   tab.set_storage_full(false)
-  tab.click("Page I")
+  tab.click(page("I"))
   tab.reload()
   expect drawn(tab, "tower") == 10
 }
@@ -161,8 +161,8 @@ test "one stray press of “Start afresh” doesn't cost a kingdom" {
   use_tool(tab, "Tower", 7, 7)
   tab.click("Start afresh")
   tab.press("escape")
-  if each(true, false) { tab.reload() } else { tab.click("Page II") }
-  tab.click("Page I")
+  if each(true, false) { tab.reload() } else { tab.click(page("II")) }
+  tab.click(page("I"))
   expect drawn(tab, "tower") == 9
 }
 
@@ -207,7 +207,7 @@ test "the cat adds to the prints of an older save, and to those that this tab ha
   wait(500ms)
   tab.reload()
   expect drawn(tab, "print") == 2 and drawn(tab, "print='54'") == 1
-  tab.click("Page II")
+  tab.click(page("II"))
   expect drawn(tab, "print") == 3
 }
 
@@ -223,7 +223,7 @@ test "however crowded a save is, the greeting tells truly whether its pictures a
   tab.store(:local, "kingdom", json.encode(saved))
   tab.visit("/")
   for chapter in [Chapter.war, :founding, :damp, :garden, :cat] {
-    tab.click("Page {chapter.numeral}")
+    tab.click(page(chapter.numeral))
     plots = saved.pictures.get(chapter) else panic("every leaf was saved")
     is_back = drawn(tab, "tower") == 0 and drawn(tab, "island") == plots.count(it => it.is_island)
     expect remark(tab).contains("as you left it") == is_back

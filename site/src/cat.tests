@@ -4,7 +4,7 @@ import ./helpers { at }
 import ./measuring { doodled, open_still, squares }
 import ./model
 import ./plot { Plot }
-import ./reading { drawn, position, remark }
+import ./reading { drawn, page, position, remark }
 
 with test_tabs
 
@@ -90,7 +90,7 @@ test "she cuts no corner of a picture or a word on her way from one square to th
   chapter = each(Chapter.founding, Chapter.damp)
   folio = chapter.opening()
   tab = open_tab("/")
-  tab.click("Page {chapter.numeral}")
+  tab.click(page(chapter.numeral))
   tab.click("Call the cat")
   wait(step_time / 2)
 

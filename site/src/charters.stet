@@ -1,4 +1,5 @@
 // A leaf holds its charter while enough of its words are sworn.
+import ./book { Book, Tracks }
 import ./chronicle { Chapter }
 import ./folio { Folio }
 import ./gold
@@ -26,4 +27,14 @@ pub fn is_held(chapter: Chapter, folio: Folio) -> Bool {
   claim result == (words_sworn(folio) >= [6, 7, 8, 7, 6][Int(chapter)])
 
   words_sworn(folio) >= words_needed(chapter)
+}
+
+pub data Standing { leaves: Int, has_charter: Bool }
+
+// How each leaf would stand if it were opened, which the cat's prints have no part in.
+pub fn standings(book: Book) -> List<Standing> {
+  Chapter.all.map(chapter => {
+    folio = book.open_at(chapter, Tracks {})
+    Standing { leaves: gold.total(folio), has_charter: is_held(chapter, folio) }
+  })
 }

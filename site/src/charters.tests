@@ -2,7 +2,7 @@ import json
 import test_tabs { BrowserTab, css, open_tab }
 import ./book { Book }
 import ./plot { Plots }
-import ./reading { gold_shown, remark, square, sworn, use_tool }
+import ./reading { gold_shown, page, remark, square, sworn, use_tool }
 import ./sketch
 
 with test_tabs
@@ -80,7 +80,7 @@ test "progress toward the charter is shown beside the gold" {
 test "a road round the last leaf wins its charter" {
   set_time_limit(120s)
   tab = open_tab("/")
-  tab.click("Page V")
+  tab.click(page("V"))
   tab.click("Snail road")
   for i, drawn in Chapter.cat.opening().plots {
     if drawn.is_blank() and (i % 14 is 0 | 13 or i / 14 is 0 | 14) {
@@ -97,6 +97,13 @@ test "a road round the last leaf wins its charter" {
   expect gold_shown(tab) == 12
   expect sworn(tab) == ["lake 2", "tower 2", "road 2", "ivy 2", "pool 2", "snails 2"]
   expect remark(tab) == "That earns 6 leaves of gold. Page V has won its charter!"
+  expect tab.name_of(page("V")) == "Page V Doodler with its charter"
+  tab.click(page("I"))
+  expect tab.name_of(page("V")) == "Page V Doodler with its charter"
+  tab.reload()
+  expect tab.name_of(page("V")) == "Page V Doodler with its charter"
+  expect tab.name_of(page("I")) == "Page I Idle scribe with no charter"
+  expect tab.count(css("[role=tab] .held")) == 1 and tab.count(css("[data-page=V] .held")) == 1
 }
 
 test "the scribe is told when a charter is lost or won, and only then" {

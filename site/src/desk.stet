@@ -2,6 +2,7 @@
 import storage
 import widgets/toasts
 import ./book { Book, Tracks }
+import ./charters
 import ./chronicle { Chapter }
 import ./folio { Folio }
 import ./forecast
@@ -19,6 +20,8 @@ live tracks = storage.slot("tracks", Tracks {}, on.outside_change: follow_other_
 pub var chapter: Chapter = @saved.value.bookmark
 pub var folio: Folio = saved_leaf()
 pub var tool = Tool.tower
+
+pub live standings = charters.standings(@saved.value)
 
 // The square that the tool is held over.
 pub var aim: Square? = none

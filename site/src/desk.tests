@@ -3,7 +3,7 @@ import random
 import test_tabs { BrowserTab, css, open_tab }
 import ./model
 import ./plot { Plot, Subject }
-import ./reading { drawn }
+import ./reading { drawn, page }
 
 // A leaf's pictures after each stroke that one tab remembers.
 data Versions { all: List<List<Plot>>, now: Int = 0 }
@@ -77,7 +77,7 @@ fn act_at_random(tab: BrowserTab, who: Int, edit sitting: Sitting, edit rng: ran
     }
     1 | 16..=18 => {
       wanted = Chapter.all[rng.below(2)]
-      tab.click("Page {wanted.numeral}")
+      tab.click(page(wanted.numeral))
       sitting.turn(who, wanted)
     }
     2 => {

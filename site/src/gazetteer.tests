@@ -1,5 +1,5 @@
 import test_tabs { css, open_tab }
-import ./reading { square, use_tool }
+import ./reading { page, square, use_tool }
 
 with test_tabs
 
@@ -20,6 +20,6 @@ test "pictures that meet at a corner are separate places, and only seven are lis
 
 test "two islands don't share a name" {
   tab = open_tab("/")
-  tab.click("Page III")
+  tab.click(page("III"))
   expect tab.texts(css(".gazetteer [data-names=island]")) == ["Isle of Blot", "Isle of Yawning"]
 }

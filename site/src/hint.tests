@@ -8,7 +8,7 @@ import ./grid
 import ./measuring { doodled, open_still }
 import ./model
 import ./plot { Plots }
-import ./reading { drawn, remark, square }
+import ./reading { drawn, page, remark, square }
 import ./tools { Tool }
 
 with test_tabs
@@ -110,7 +110,7 @@ test "however a hint is asked for, it draws nothing, and Enter does just what it
   var rng = random.new(Int(asking)), saved = Book {}
   tab = open_tab("/")
   for chapter in Chapter.all {
-    tab.click("Page {chapter.numeral}")
+    tab.click(page(chapter.numeral))
     tab.click(Tool.all[rng.below(7)].label)
     if rng.below(3) > 0 { tab.focus(square(rng.below(14), rng.below(15))) }
     if rng.below(3) > 0 { tab.hover(square(rng.below(14), rng.below(15))) }

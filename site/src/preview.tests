@@ -1,5 +1,5 @@
 import test_tabs { css, open_tab }
-import ./reading { remark, square }
+import ./reading { page, remark, square }
 
 with test_tabs
 
@@ -60,7 +60,7 @@ test "however a touch ends, with whatever tool, only a refusal still shows after
   set_time_limit(120s)
   ending = each("lift", "slide", "cancel")
   tab = open_on_phone()
-  tab.click("Page III")
+  tab.click(page("III"))
 
   // These are a word, a tower on an island, bare vellum, and twice the initial.
   for (tool, x, y) in [("v", 5, 5), ("k", 13, 1), ("p", 0, 5), ("t", 2, 2), ("s", 2, 2)] {

@@ -52,6 +52,23 @@ test "notices of rank come one at a time, clear of the leaf, and soon go" with t
   expect tab.count(css(".toast")) == 0
 }
 
+test "every page's tab has room for its rank and its charter, on a phone too" with test_tabs {
+  set_time_limit(120s)
+  var folio = Chapter.damp.opening()
+  folio.redraw(sketch.read(damp_solution))
+  width = each(320, 360, 900, 1280)
+  tab = measuring.open_still(:damp, folio, window_width: width)
+  expect tab.texts(css("[role=tab] small")).join(", ")
+    == "Idle scribe, Idle scribe, Master Illuminator, Idle scribe, Idle scribe"
+  expect tab.bounding_boxes(css("[role=tab]"))
+    .all(it => 0.0 <= it.x and it.x + it.width <= F64(width))
+  ribbons = measuring.areas(tab, "[role=tab]")
+  for part in [".numeral", "small", "svg"] {
+    found = measuring.areas(tab, "[role=tab] {part}")
+    for i, ribbon in ribbons { expect ribbon.holds(found[i]) }
+  }
+}
+
 const founding_solution = """
   .............. ........v..... ........v..... ..t.......rr.. .t.......r..r.
   ..ttt.....rr.. .............. .....tttv..v.. .........vv.v. ...r...t......

@@ -4,6 +4,9 @@ import ./helpers { at }
 
 pub fn square(x: Int, y: Int) -> Text { css("#square-{at(x, y)}") }
 
+// A page's tab, whose whole name changes with its rank and its charter.
+pub fn page(numeral: Str) -> Text { css("[role=tab]:has([data-page={numeral}])") }
+
 pub fn use_tool(tab: BrowserTab, tool: Str, x: Int, y: Int) {
   tab.click(css(".tools button", text: tool))
   tab.click(square(x, y))

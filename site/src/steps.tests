@@ -1,6 +1,6 @@
 import json
 import test_tabs { BrowserTab, css, open_tab, wait }
-import ./reading { drawn, scrape_page, square, use_tool }
+import ./reading { drawn, page, scrape_page, square, use_tool }
 
 with test_tabs
 
@@ -12,18 +12,18 @@ test "each leaf keeps its steps while another is looked at or drawn on" {
   set_time_limit(120s)
   tab = open_tab("/")
   use_tool(tab, "Knife", 0, 14)
-  tab.click("Page II")
+  tab.click(page("II"))
   expect tab.is_disabled("Undo")
-  tab.click("Page I")
+  tab.click(page("I"))
   expect tab.is_enabled("Undo") and not has(tab, "tower", 0, 14)
   tab.click("Undo")
   expect has(tab, "tower", 0, 14)
-  tab.click("Page II")
+  tab.click(page("II"))
   use_tool(tab, "Pond", 0, 0)
-  tab.click("Page I")
+  tab.click(page("I"))
   tab.click("Redo")
   expect not has(tab, "tower", 0, 14)
-  tab.click("Page II")
+  tab.click(page("II"))
   expect has(tab, "pond", 0, 0)
 }
 
@@ -34,12 +34,12 @@ test "starting afresh can be undone after a turn of the leaf, but no step outlas
   expect tab.texts(css(".total")) == ["3"]
   scrape_page(tab)
   expect tab.texts(css(".total")) == ["1"]
-  for target in ["Page III", "Page I", "Undo"] { tab.click(target) }
+  for target in [page("III"), page("I"), "Undo"] { tab.click(target) }
   expect has(tab, "vine", 10, 7) and tab.texts(css(".total")) == ["3"]
   tab.reload()
   expect has(tab, "vine", 10, 7)
   for chapter in Chapter.all {
-    tab.click("Page {chapter.numeral}")
+    tab.click(page(chapter.numeral))
     expect tab.is_disabled("Undo") and tab.is_disabled("Redo")
   }
 }
@@ -56,7 +56,7 @@ test "the warning before starting afresh names just what would lose the work" {
 fn tab_with_steps_on_two_leaves() -> BrowserTab {
   tab = open_tab("/")
   use_tool(tab, "Tower", 13, 14)
-  tab.click("Page II")
+  tab.click(page("II"))
   use_tool(tab, "Pond", 0, 0)
   tab
 }
@@ -64,21 +64,21 @@ fn tab_with_steps_on_two_leaves() -> BrowserTab {
 test "when another tab draws on a closed leaf, just that leaf's steps are forgotten" {
   set_time_limit(120s)
   (first, second) = (tab_with_steps_on_two_leaves(), open_tab("/"))
-  second.click("Page I")
+  second.click(page("I"))
   use_tool(second, "Vine", 12, 14)
   first.click("Undo")
   expect not has(first, "pond", 0, 0)
-  first.click("Page I")
+  first.click(page("I"))
   expect first.is_disabled("Undo") and has(first, "tower", 13, 14) and has(first, "vine", 12, 14)
 }
 
 test "another tab's cat costs no steps, and Undo leaves her prints" {
   set_time_limit(120s)
   (first, second) = (tab_with_steps_on_two_leaves(), open_tab("/"))
-  second.click("Page I")
+  second.click(page("I"))
   second.click("Call the cat")
   wait(1.5s)
-  first.click("Page I")
+  first.click(page("I"))
   expect drawn(first, "print") == 2
   first.click("Undo")
   expect not has(first, "tower", 13, 14)
@@ -88,8 +88,8 @@ test "another tab's cat costs no steps, and Undo leaves her prints" {
 test "a closed leaf's steps are forgotten even if the other tab takes its stroke back" {
   set_time_limit(120s)
   (first, second) = (tab_with_steps_on_two_leaves(), open_tab("/"))
-  for target in ["Page I", square(12, 14), "Undo"] { second.click(target) }
-  first.click("Page I")
+  for target in [page("I"), square(12, 14), "Undo"] { second.click(target) }
+  first.click(page("I"))
   expect first.is_disabled("Undo") and has(first, "tower", 13, 14)
 }
 
@@ -101,7 +101,7 @@ test "a tab that slept through a change to one leaf forgets just that leaf's ste
   saved.pictures[changed][13].feature = :vine
   tab.store(:local, "kingdom", json.encode(saved), is_heard: false)
   for chapter in [Chapter.founding, :war] {
-    tab.click("Page {chapter.numeral}")
+    tab.click(page(chapter.numeral))
     expect tab.is_disabled("Undo") == (chapter == changed)
     tab.press("ctrl+z")
     expect has(tab, "vine", 13, 0) == (chapter == changed)
@@ -113,10 +113,10 @@ test "a step that couldn't be saved still outlasts a turn of the leaf, and a new
   tab = open_tab("/")
   tab.set_storage_full(true)
   use_tool(tab, "Knife", 0, 14)
-  tab.click("Page II")
+  tab.click(page("II"))
   tab.set_storage_full(false)
   tab.store(:local, "tracks", `{"prints":[["founding",[7]]]}`)
-  for target in ["Page I", "Undo"] { tab.click(target) }
+  for target in [page("I"), "Undo"] { tab.click(target) }
   expect has(tab, "tower", 0, 14) and drawn(tab, "print") == 1
 }
 

@@ -1,7 +1,7 @@
 import test_tabs { BrowserTab, css, open_tab }
 import ./chronicle { Chapter }
 import ./helpers { at }
-import ./reading { drawn, gold_shown, marked, remark, square, sworn, use_tool }
+import ./reading { drawn, gold_shown, marked, page, remark, square, sworn, use_tool }
 
 with test_tabs
 
@@ -54,7 +54,7 @@ test "tribute comes by road and water, but not through a vine or across a corner
 test "a crown on an island is paid double, once by each word, however it's spelled" {
   set_time_limit(120s)
   tab = open_tab("/")
-  tab.click("Page III")
+  tab.click(page("III"))
   use_tool(tab, "Crown", 13, 1)
   expect gold_shown(tab) == 0
   for y in [2, 3] { use_tool(tab, "Pond", 12, y) }
@@ -77,7 +77,7 @@ test "a crown on an island is paid double, once by each word, however it's spell
 test "an island that's raised beside the realm joins it" {
   tab = open_tab("/")
   tab.store(:local, "tracks", `{"prints":[["cat",[71]]]}`)
-  tab.click("Page V")
+  tab.click(page("V"))
   use_tool(tab, "Crown", 0, 1)
   use_tool(tab, "Island", 1, 5)
   expect sworn(tab) == ["island 2"] and gold_shown(tab) == 2

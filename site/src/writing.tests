@@ -1,13 +1,14 @@
 import test_tabs { css, open_tab }
 import ./chronicle { Chapter }
 import ./ink
+import ./reading { page }
 
 // hand.tests shows that such a path spells its text.
 test "the ink on each leaf spells out its whole chapter" with test_tabs {
   set_time_limit(120s)
   chapter = each(Chapter.all)
   tab = open_tab("/")
-  tab.click("Page {chapter.numeral}")
+  tab.click(page(chapter.numeral))
   words = chapter.prose.words().list()
   expect tab.attribute(css(".capital"), "d") == capital(words[0])
   expect tab.count(css(".pictures .pen")) == words.size - 1
