@@ -3,7 +3,9 @@ import widgets/dialog
 import widgets/tabs
 import widgets/toasts
 import ./book { Book }
+import ./charters
 import ./chronicle { Chapter }
+import ./colophon { Colophon }
 import ./desk
 import ./folio { Folio }
 import ./gazetteer { Gazetteer }
@@ -61,6 +63,7 @@ view Page() {
     </div>
     <aside class="reckoning">
       <Reckoning chapter={desk.chapter} folio={desk.folio}/>
+      <Colophon leaves={charters.colophon_gold(desk.standings)}/>
       <Gazetteer plots={desk.folio.plots}/>
       <div class="actions">
         <Help/>

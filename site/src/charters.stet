@@ -38,3 +38,12 @@ pub fn standings(book: Book) -> List<Standing> {
     Standing { leaves: gold.total(folio), has_charter: is_held(chapter, folio) }
   })
 }
+
+// The gold of the whole book, which has a colophon only while every leaf holds its charter.
+pub fn colophon_gold(all: [Standing]) -> Int? {
+  claim (result is not none) == every standing in all { standing.has_charter }
+  claim if result is some(leaves) { leaves == all.sum(standing => standing.leaves) }
+
+  if all.any(standing => not standing.has_charter) { return none }
+  all.sum(standing => standing.leaves)
+}

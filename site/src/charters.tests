@@ -131,3 +131,29 @@ test "news of a charter outlasts the rest of its drag, even where that's refused
     expect remark(tab).ends_with(news)
   }
 }
+
+test "four charters don't make a colophon, whichever is missing" {
+  missing = each(Chapter.all)
+  tab = open_chartered(Chapter.all.filter(chapter => chapter != missing))
+  expect tab.count(css("[role=tab] .held")) == 4 and tab.count(css(".colophon")) == 0
+}
+
+test "the colophon follows all five charters and their gold, in this tab and another" {
+  set_time_limit(120s)
+  (tab, other) = (open_chartered(Chapter.all), open_tab("/"))
+  expect tab.texts(css(".colophon b")) == ["72 leaves of gold"]
+  other.click(page("V"))
+  use_tool(other, "Knife", 1, 10)
+  expect gold_shown(other) == 10 and other.is_visible("5 of 6 words sworn")
+  expect tab.name_of(page("V")) == "Page V Doodler with no charter"
+  for it in [tab, other] { expect it.count(css(".colophon")) == 0 }
+  other.click("Undo")
+  expect tab.name_of(page("V")) == "Page V Doodler with its charter"
+  expect tab.texts(css(".colophon b")) == ["72 leaves of gold"]
+
+  // Play goes on. An island under the first leaf's crown doubles its six leaves of tribute.
+  tab.store(:local, "tracks", `{"prints":[["founding",[0]]]}`)
+  use_tool(tab, "Island", 0, 0)
+  for it in [tab, other] { expect it.texts(css(".colophon b")) == ["78 leaves of gold"] }
+  expect reading.drawn(tab, "word") == 63
+}
