@@ -50,7 +50,9 @@ view Page() {
         selected={desk.chapter}
         on.select={desk.turn_to(value)}
       >
-        view label(chapter) { <Ribbon chapter={chapter} standing={desk.standings[Int(chapter)]}/> }
+        view label(chapter) {
+          <Ribbon chapter={chapter} standing={desk.standings[Int(chapter)]}/>
+        }
       </tabs.Tabs>
       <tabs.Panel id="leaves">
         <Leaf

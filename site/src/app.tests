@@ -70,6 +70,15 @@ test "keys pick up tools and undo, but not while the rules are open" {
   expect drawn(tab, "vine") == 10
 }
 
+test "the rules give the words that each charter needs" {
+  tab = open_tab("/")
+  tab.click("How to play")
+  expect tab.has_text(
+    css(".rules"),
+    "6 on page I, 7 on page II, 8 on page III, 7 on page IV, 6 on page V.",
+  )
+}
+
 test "the page fits a phone, where a tap draws, and only the leaf is printed" {
   set_time_limit(120s)
   tab = test_tabs.open_blank_tab()

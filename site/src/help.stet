@@ -2,6 +2,8 @@
 import icons { Icon }
 import widgets/dialog
 import widgets/shortcuts
+import ./charters
+import ./chronicle { Chapter }
 import ./folio { max_prints }
 import ./keys
 
@@ -38,6 +40,29 @@ view Rules() {
     "A picture earns a leaf for each colored word that names it, in a square above, below or to "
     "either side. Corners don't count, and when a word moves away its gold goes too. "
     "It pays to work from the top."
+  </p>
+  <p>
+    <b>"Crown a tower. "</b>
+    "Each page has one crown. Move it as you please. The knife takes it before its tower, and a "
+    "vine, pond or road over that tower removes both."
+  </p>
+  <p>
+    <b>"Join up the realm. "</b>
+    "It spreads from the crown across sides, never corners: from any picture to its own kind, "
+    "from a road to anything, and from a tower or water to a road. So a vine leads only to vines. "
+    "Ponds and islands are both water, and a picture on an island is both kinds. The realm has a "
+    "line round it, and each of its pictures flies a banner."
+  </p>
+  <p>
+    <b>"Take tribute. "</b>
+    "A word is sworn while it gilds a picture in the realm, and has a banner in the ledger. Each "
+    "sworn word pays the crowned tower one more leaf, or two if that tower is on an island."
+  </p>
+  <p>
+    <b>"Win the charters. "</b>
+    "A page holds its charter while enough words are sworn: "
+    "{Chapter.all.map(it => "{charters.words_needed(it)} on page {it.numeral}").join(", ")}. "
+    "Its tab then shows a sealed sheet. Hold all five, and a colophon closes the book."
   </p>
   <p>
     <b>"Humor the cat. "</b>
