@@ -49,6 +49,7 @@
 
 /* A notice is no wider than the column beside the leaf. */
 .desk :global(.toasts) { --toasts-inset: auto 1.5rem 1rem auto; width: 16rem }
+.desk :global(.toast) { gap: 0.3rem; font-size: 0.9rem; line-height: 1.2 }
 
 h1 { margin: 0; color: var(--gold) }
 h1 :global(svg) { display: block; height: 2.9rem }

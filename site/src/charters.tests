@@ -1,6 +1,8 @@
 import json
 import test_tabs { BrowserTab, css, open_tab }
 import ./book { Book }
+import ./measuring
+import ./model
 import ./plot { Plots }
 import ./reading { gold_shown, page, remark, square, sworn, use_tool }
 import ./sketch
@@ -156,4 +158,22 @@ test "the colophon follows all five charters and their gold, in this tab and ano
   use_tool(tab, "Island", 0, 0)
   for it in [tab, other] { expect it.texts(css(".colophon b")) == ["78 leaves of gold"] }
   expect reading.drawn(tab, "word") == 63
+}
+
+test "a seal has room for two digits, and the crown and the banners keep to their squares" {
+  set_time_limit(120s)
+  var folio = Chapter.damp.opening()
+  folio.redraw(chartered(:damp))
+  folio.add_print(0)
+  folio.draw(0, :island)
+  tab = measuring.open_still(:damp, folio, window_width: each(360, 1280))
+  measuring.expect_realm(tab, folio.plots)
+  writing = model.write(folio.words, folio.plots) else panic("the words don't fit")
+  measuring.expect_gold(tab, writing, folio.plots)
+  expect tab.texts(css(".seal + text"))[0] == "16"
+  expect measuring.areas(tab, ".seal")[0].holds(measuring.areas(tab, ".seal + text")[0])
+
+  // Seals and words are painted last, so nothing of the realm's can cover one.
+  expect tab.count(css("[data-realm] ~ [data-crown] ~ .word")) == writing.size
+  expect tab.count(css("[data-realm] ~ [data-crown] ~ g .seal")) == tab.count(css(".seal"))
 }

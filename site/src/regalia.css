@@ -1,5 +1,5 @@
-.crown { stroke: var(--ink); stroke-width: 0.9 }
-.velvet { fill: var(--violet) }
+.crown { stroke: var(--ink); stroke-width: 0.6 }
+.velvet { fill: var(--violet); stroke: var(--chalk) }
 .metal { fill: #f7d354 }
 .ruby { fill: var(--vermilion); stroke-width: 0.4 }
 .sapphires { stroke: var(--lapis); stroke-width: 2.6 }

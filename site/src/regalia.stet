@@ -32,13 +32,14 @@ pub view Banner() {
 // It sits low on its tower, so that it's clear of the seal and of any word above.
 pub view Capital(plots: Plots) {
   if plot.capital(plots) is some(square) {
-    <g key={square} data-crown="{square}" transform="{geometry.placed(square)} translate(0 2)"><Crown/></g>
+    <g key={square} data-crown="{square}" transform="{geometry.placed(square)} translate(0 4) scale(0.9)"><Crown/></g>
   }
 }
 
 pub view Crown() {
   <g class="crown wet">
-    <path class="velvet" d="M-10 4 C-14 -10 14 -10 10 4 Z"/>
+    // The cap goes behind all of the metal, which would otherwise be lost on a gold ground.
+    <path class="velvet" d="M-12.5 9.5 L-13 3 C-23 -4 -14 -13 0 -12.5 C14 -13 23 -4 13 3 L12.5 9.5 Q0 13 -12.5 9.5 Z"/>
     <path class="metal" d="M-10 5 L-12.5 -4 Q-5 6 0 -6 Q5 6 12.5 -4 L10 5 Z"/>
     for (x, y) in [(-12, -2), (0, -5), (12, -2)] key x {
       <path
