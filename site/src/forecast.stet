@@ -17,20 +17,26 @@ pub fn of(folio: Folio, tool: Tool, square: Square) -> Forecast {
       and gain == gold.total(after) - gold.total(folio)
   }
 
+  against(gold.total(folio), folio, tool, square)
+}
+
+// A hint tries every move against the same gold, so it counts that only once.
+fn against(leaves: Int, folio: Folio, tool: Tool, square: Square) -> Forecast {
   var after = copy folio
   tool.apply(edit after, square) catch reason { return :refused(reason) }
   if after.plots[square] == folio.plots[square] { return :unchanged }
-  gain = gold.total(after) - gold.total(folio)
+  gain = gold.total(after) - leaves
   :changed(after, gain)
 }
 
 // The single move that gains the most gold, if any gains some. Of those that tie, it's the first
 // that pushes the words least.
 pub fn best_move(folio: Folio) -> (Tool, Square)? {
+  leaves = gold.total(folio)
   var best: (Tool, Square)? = none, best_merit = (0, 0)
   for square in grid.all_squares() {
     for tool in Tool.all {
-      :changed(after, gain) = of(folio, tool, square) else continue
+      :changed(after, gain) = against(leaves, folio, tool, square) else continue
       merit = (gain, -after.starts.sum(start => Int(start)))
       if merit > best_merit { (best, best_merit) = (some((tool, square)), merit) }
     }

@@ -79,7 +79,10 @@ pub fn leaves_on(folio: Folio, square: Square) -> Int {
   claim result >= 0 and if folio.plots[square].is_blank() { result == 0 }
 
   var leaves = 0
-  for index in 0..folio.words.size { leaves += payment(folio, square, index) }
+  for index, word in folio.words {
+    if word.names is not none { leaves += payment(folio, square, index) }
+  }
+
   leaves
 }
 

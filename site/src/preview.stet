@@ -25,7 +25,7 @@ pub view Wash(folio: Folio, subject: Subject) {
 table objection(reason: Refusal) -> Str {
   :no_room    => "no room"
   :no_print   => "no print"
-  :no_tower => "no tower"
+  :no_tower   => "no tower"
   :on_initial => "not here"
 }
 
