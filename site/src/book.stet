@@ -1,7 +1,7 @@
 // What's kept between visits. It has no gold and no word positions, since those follow from it.
 import json { Json }
 import ./chronicle { Chapter }
-import ./folio { Folio, leaves_room, max_prints, spares_initial }
+import ./folio { Folio, crowns_take_no_room, leaves_room, max_prints, spares_initial }
 import ./grid { Square }
 import ./plot { Plots }
 
@@ -32,7 +32,8 @@ pub fn Book.open_at(self, chapter: Chapter, tracks: Tracks) -> Folio {
   spec opening = chapter.opening()
   claim result.words == opening.words and result.cat is none
   claim result.plots == match @pictures.get(chapter) {
-    some(plots) if spares_initial(plots) and leaves_room(plots, opening.words) => plot.without_stray_crowns(plots)
+    some(plots) if spares_initial(plots) and leaves_room(plots, opening.words) =>
+      plot.without_stray_crowns(plots)
     else => opening.plots
   }
 
@@ -50,6 +51,7 @@ pub fn Book.open_at(self, chapter: Chapter, tracks: Tracks) -> Folio {
   }
 
   if @pictures.get(chapter) is some(plots) {
+    proof crowns_take_no_room(plots, plot.capital(plots), folio.words)
     folio.redraw(plot.without_stray_crowns(plots)) catch _ { return folio }
   }
 

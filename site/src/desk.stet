@@ -58,7 +58,11 @@ fn saved_leaf() -> Folio { @saved.value.open_at(@chapter, @tracks.value) }
 
 fn greeting() -> Text {
   remarks.greeting(@chapter, match @saved.value.pictures.get(@chapter) {
-    some(plots) => if plot.without_stray_crowns(plots) == saved_leaf().plots { :restored } else { :unfit }
+    some(plots) => if plot.without_stray_crowns(plots) == saved_leaf().plots {
+      :restored
+    } else {
+      :unfit
+    }
     none => if @saved.is_unreadable { :unreadable } else { :none_saved }
   })
 }

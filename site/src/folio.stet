@@ -272,6 +272,13 @@ pub fn Folio.add_print(edit self, square: Square) {
   @prints.push(square)
 }
 
+pub proof fn crowns_take_no_room(plots: Plots, seat: Square?, words: [Word]) {
+  claim leaves_room(plot.crowned_at(plots, seat), words) == leaves_room(plots, words)
+  claim spares_initial(plot.crowned_at(plots, seat)) == spares_initial(plots)
+
+  prove open_squares(plot.crowned_at(plots, seat)) == open_squares(plots)
+}
+
 // No picture ever hides part of a word, and no word strays into the margin or under the initial.
 pub proof fn no_word_is_hidden(folio: Folio, index: Size, square: Square) {
   require index < folio.words.size and folio.words[index].lies_in(folio.starts[index], square)

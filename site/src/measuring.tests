@@ -31,7 +31,10 @@ pub fn doodled(chapter: Chapter, strokes: Int) -> Folio {
 // The same leaf, with the crown on whichever tower has the widest realm.
 pub fn crowned(take folio: Folio) -> Folio {
   towers = joins.squares_with(folio.plots, :tower)
-  folio.crown(towers.max_by(it => model.realm(plot.crowned_at(folio.plots, it)).size) else panic("there's no tower"))
+  folio.crown(
+    towers.max_by(it => model.realm(plot.crowned_at(folio.plots, it)).size)
+      else panic("there's no tower")
+  )
   folio
 }
 
@@ -127,7 +130,8 @@ pub fn expect_gold(tab: BrowserTab, writing: [Written], plots: [Plot]) {
   expect tab.texts(css(".seal + text")) == gilded.map(square => "{earned[square]}")
   expect tab.texts(css(".total")) == ["{earned.sum()}"]
 
-  givers = List.filled_by(writing.size, i => (writing[i], accounts[i].sum()))
+  givers = List
+    .filled_by(writing.size, i => (writing[i], accounts[i].sum()))
     .filter(((_, given)) => given > 0)
   expect tab.texts(css(".ledger .giving"))
     == givers.map(((it, given)) => "{chronicle.bare(it.word.text)} {given}")

@@ -82,6 +82,7 @@ pub fn realm(plots: [Plot]) -> List<Int> {
       distance = (from % 14 - to % 14).abs() + (from / 14 - to / 14).abs()
       distance == 0 or (distance == 1 and spreads(plots[from], plots[to]))
     }))
+
     if wider == joined { return joined }
     joined = wider
   }

@@ -59,7 +59,8 @@ pub fn blank_page() -> Plots { List.filled(square_count, Plot {}) }
 pub fn is_lawful(plots: Plots) -> Bool {
   claim result == every square: Square {
     if plots[square].is_crowned {
-      plots[square].shows(:tower) and every other: Square { other == square or not plots[other].is_crowned }
+      plots[square].shows(:tower)
+        and every other: Square { other == square or not plots[other].is_crowned }
     }
   }
 

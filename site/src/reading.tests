@@ -27,7 +27,9 @@ pub fn marked(tab: BrowserTab, mark: Str) -> List<Int> {
   })
 }
 
-pub fn gold_shown(tab: BrowserTab) -> Int { tab.texts(css(".total")).join("").to_int() else panic("there's no total") }
+pub fn gold_shown(tab: BrowserTab) -> Int {
+  tab.texts(css(".total")).join("").to_int() else panic("there's no total")
+}
 
 // The ledger's lines for the words that are sworn.
 pub fn sworn(tab: BrowserTab) -> List<Text> { tab.texts(css(".ledger li:has([aria-label=sworn])")) }

@@ -5,7 +5,9 @@ import ./grid { Square }
 import ./outline
 import ./plot { Plots }
 
-fn realm_of(folio: Folio) -> List<Square> { grid.all_squares().filter(square => folio.in_realm[square]) }
+fn realm_of(folio: Folio) -> List<Square> {
+  grid.all_squares().filter(square => folio.in_realm[square])
+}
 
 // The tint that goes behind the realm's pictures.
 pub view Lands(folio: Folio) {
@@ -18,7 +20,9 @@ pub view Frontier(folio: Folio) {
 
   <path class="frontier" d={outline.frontier(@squares)}/>
   for square in @squares {
-    <g data-realm="{square}" transform="{geometry.placed(square)} translate(-12.5 -10.5)"><Banner/></g>
+    <g data-realm="{square}" transform="{geometry.placed(square)} translate(-12.5 -10.5)">
+      <Banner/>
+    </g>
   }
 }
 
@@ -32,14 +36,23 @@ pub view Banner() {
 // It sits low on its tower, so that it's clear of the seal and of any word above.
 pub view Capital(plots: Plots) {
   if plot.capital(plots) is some(square) {
-    <g key={square} data-crown="{square}" transform="{geometry.placed(square)} translate(0 4) scale(0.9)"><Crown/></g>
+    <g
+      key={square}
+      data-crown="{square}"
+      transform="{geometry.placed(square)} translate(0 4) scale(0.9)"
+    >
+      <Crown/>
+    </g>
   }
 }
 
 pub view Crown() {
   <g class="crown wet">
     // The cap goes behind all of the metal, which would otherwise be lost on a gold ground.
-    <path class="velvet" d="M-12.5 9.5 L-13 3 C-23 -4 -14 -13 0 -12.5 C14 -13 23 -4 13 3 L12.5 9.5 Q0 13 -12.5 9.5 Z"/>
+    <path
+      class="velvet"
+      d="M-12.5 9.5 L-13 3 C-23 -4 -14 -13 0 -12.5 C14 -13 23 -4 13 3 L12.5 9.5 Q0 13 -12.5 9.5 Z"
+    />
     <path class="metal" d="M-10 5 L-12.5 -4 Q-5 6 0 -6 Q5 6 12.5 -4 L10 5 Z"/>
     for (x, y) in [(-12, -2), (0, -5), (12, -2)] key x {
       <path

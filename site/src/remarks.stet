@@ -20,7 +20,7 @@ pub table greeting(chapter: Chapter, reopening: Reopening) -> Text {
 pub table refusal(reason: Refusal) -> Str {
   :no_room    => "No room! The last words would fall off the page. Scrape something, or use the margin."
   :no_print   => "An island can only rise from one of the cat's paw prints."
-  :no_tower => "Only a tower can wear the crown."
+  :no_tower   => "Only a tower can wear the crown."
   :on_initial => "Not on the great initial. The abbot painted that himself."
 }
 
@@ -28,7 +28,7 @@ pub fn leaves(count: Int) -> Text { count.with_noun("leaf", "leaves") }
 
 table cause(loss: Loss) -> Str {
   :picture_gone => "takes away a gilded picture"
-  :word_parted => "parts a picture from its word"
+  :word_parted  => "parts a picture from its word"
   :less_tribute => "lessens the tribute"
 }
 

@@ -24,7 +24,9 @@ pub view Towers(plots: Plots) {
 fn masonry(plots: Plots, square: Square) -> List<Side> {
   if plots[square].is_island { return [] }
   Side.all.filter(side => {
-    grid.neighbor(square, side) is some(other) and plots[other].shows(:tower) and not plots[other].is_island
+    grid.neighbor(square, side) is some(other)
+      and plots[other].shows(:tower)
+      and not plots[other].is_island
   })
 }
 
