@@ -169,3 +169,43 @@ pub proof fn gold_has_no_memory(one: Folio, other: Folio, square: Square, index:
   // An award looks only at the pictures and where the words lie, and the first settles the second.
   pictures_settle_the_words(one, other)
 }
+
+// Nor does it matter to the realm or its tribute in what order the pictures were drawn.
+pub proof fn tribute_has_no_memory(one: Folio, other: Folio, square: Square, index: Size) {
+  require one.words == other.words and one.plots == other.plots and index < one.words.size
+  claim one.in_realm[square] == other.in_realm[square]
+  claim is_sworn(one, index) == is_sworn(other, index)
+  claim payment(one, square, index) == payment(other, square, index)
+
+  pictures_settle_the_words(one, other)
+}
+
+// All that a word gives beyond its gilding is one tribute, and that just when it's sworn.
+pub proof fn no_word_pays_twice(folio: Folio, seat: Square, index: Size) {
+  require index < folio.words.size and folio.plots[seat].is_crowned
+
+  spec due = if folio.plots[seat].is_island { 2 } else { 1 }
+  claim given_by(folio, index)
+    == range_list(0, square_count).sum(square => award(folio, square, index))
+      + if is_sworn(folio, index) { due } else { 0 }
+
+  pays_once_so_far(folio, seat, index, square_count)
+}
+
+proof fn pays_once_so_far(folio: Folio, seat: Square, index: Size, squares: Size) {
+  require index < folio.words.size and folio.plots[seat].is_crowned and squares <= square_count
+  claim range_list(0, squares).sum(square => payment(folio, square, index))
+    == range_list(0, squares).sum(square => award(folio, square, index))
+      + if seat < squares { tribute(folio, seat, index) } else { 0 }
+
+  if squares > 0 { pays_once_so_far(folio, seat, index, squares - 1) }
+}
+
+// Without a crown there's no realm, and a square has just the gold that its picture earns.
+pub proof fn no_crown_no_tribute(folio: Folio, square: Square) {
+  require every other: Square { not folio.plots[other].is_crowned }
+  claim not folio.in_realm[square]
+  claim every index in 0..folio.words.size { not is_sworn(folio, index) }
+  claim leaves_on(folio, square)
+    == range_list(0, folio.words.size).sum(index => award(folio, square, index))
+}

@@ -92,5 +92,8 @@ pub fn without_stray_crowns(plots: Plots) -> Plots {
     result[square] == plots[square] or result[square] == Plot { ..plots[square], is_crowned: false }
   }
 
+  claim (any square: Square { result[square].is_crowned })
+    == any square: Square { plots[square].is_crowned and plots[square].shows(:tower) }
+
   crowned_at(plots, capital(plots))
 }
