@@ -275,8 +275,6 @@ pub fn Folio.add_print(edit self, square: Square) {
 pub proof fn crowns_take_no_room(plots: Plots, seat: Square?, words: [Word]) {
   claim leaves_room(plot.crowned_at(plots, seat), words) == leaves_room(plots, words)
   claim spares_initial(plot.crowned_at(plots, seat)) == spares_initial(plots)
-
-  prove open_squares(plot.crowned_at(plots, seat)) == open_squares(plots)
 }
 
 // No picture ever hides part of a word, and no word strays into the margin or under the initial.

@@ -177,6 +177,7 @@ pub proof fn tribute_has_no_memory(one: Folio, other: Folio, square: Square, ind
   claim is_sworn(one, index) == is_sworn(other, index)
   claim payment(one, square, index) == payment(other, square, index)
 
+  // The realm looks only at the pictures, and swearing also at where the words lie.
   pictures_settle_the_words(one, other)
 }
 

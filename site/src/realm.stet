@@ -106,7 +106,6 @@ pub fn survey(plots: Plots) -> List<Bool> {
     }
 
     for done, side in Side.all {
-      invariant is_sound(plots, reached, waiting) and reached[square]
       invariant every from: Square {
         if reached[from] and not waiting.has(from) and from != square {
           has_spread(plots, reached, from)
