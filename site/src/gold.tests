@@ -1,5 +1,10 @@
+import ./chronicle { Chapter }
 import ./folio { Word }
+import ./forecast
 import ./helpers { at, folio_of, word }
+import ./measuring { crowned, doodled }
+import ./model
+import ./tools { Tool }
 
 test "a picture earns a leaf above, below or after its word" {
   var folio = folio_of([word(2, names: :pond)])
@@ -39,4 +44,40 @@ test "an island earns one leaf for itself, and doubles what stands on it" {
   expect total(folio) == 1
   folio.draw(at(5, 1), :tower)
   expect total(folio) == 3
+}
+
+// By the plain model: what each word gilds each square with, and the tribute in all.
+fn gilding_and_tribute(folio: Folio) -> (List<List<Int>>, Int) {
+  writing = model.write(folio.words, folio.plots) else panic("the words don't fit")
+  gilding =
+    writing.map(it => List.filled_by(210, square => model.leaves(it, square, folio.plots[square])))
+  (gilding, model.accounts(writing, folio.plots).sum(it => it.sum()) - gilding.sum(it => it.sum()))
+}
+
+test "whatever stroke loses gold on a crowded leaf, the reason that's given is true" {
+  set_time_limit(120s)
+  var seen = Set<Loss>()
+  for chapter in Chapter.all {
+    before = crowned(doodled(chapter, 400))
+    (gilded, tribute_before) = gilding_and_tribute(before)
+    for move in 0..210 * 7 {
+      :changed(after, gain) = forecast.of(before, Tool.all[move % 7], move / 7) else continue
+      if gain >= 0 { continue }
+      (gilds, tribute_after) = gilding_and_tribute(after)
+      var truths = Set<Loss>()
+      if tribute_after < tribute_before { truths.add(:less_tribute) }
+      for i, written in before.words {
+        subject = written.names else continue
+        for square, drawn in after.plots {
+          if gilded[i][square] == 0 or gilds[i][square] > 0 { continue }
+          truths.add(if drawn.shows(subject) { :word_parted } else { :picture_gone })
+        }
+      }
+
+      expect truths.has(loss_between(before, after))
+      seen.add(loss_between(before, after))
+    }
+  }
+
+  expect seen.size == 3
 }

@@ -116,7 +116,8 @@ test "however a hint is asked for, it draws nothing, and Enter does just what it
     if rng.below(3) > 0 { tab.hover(square(rng.below(14), rng.below(15))) }
 
     // Another tab has been doodling, and this one may not have heard.
-    folio = doodled(chapter, 4 + rng.below(8))
+    var folio = doodled(chapter, 4 + rng.below(8))
+    if rng.below(2) == 0 { folio = measuring.crowned(folio) }
     saved.pictures[chapter] = folio.plots
     saved.prints[chapter] = folio.prints
     tab.store(:local, "kingdom", json.encode(saved), is_heard: rng.below(2) == 0)
