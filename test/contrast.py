@@ -29,6 +29,12 @@ KINGDOM = """
   ..ttt.....rr.. .............. .....tttv..V.. .........vv.v. ...r...t......
   .r..rpp....... ..rrP......... .....p........ .........poop. .........pppp.
 """
+# The same page, with roads in the margin that join most of it to the tower on the island.
+REALM = """
+  .............. ........v..... ........v..... ..t.......rR.. rT.......r..rr
+  rrttt.....rr.r r............r r....tttv..Vrr r........vv.vr r..r...t.....r
+  rr..rpp......r rrrrP........r r....p.......r r....r...poopr rrrrrrrrrppppr
+"""
 FEATURES = {"v": "vine", "t": "tower", "p": "pond", "r": "road"}
 
 # Gives each match's name, the greatest contrast between the two photographs within its box, and the
@@ -113,8 +119,10 @@ class Chromium:
         return self.call("Page.captureScreenshot", optimizeForSpeed=True)["data"]
 
 
-def open_leaf(tab, site, chapter, sketch=""):
+def open_leaf(tab, site, chapter, sketch="", crown=None):
     plots = [{"feature": FEATURES.get(it.lower()), "is_island": it in "oVTPR"} for it in "".join(sketch.split())]
+    if crown is not None:
+        plots[crown]["is_crowned"] = True
     book = json.dumps({"bookmark": chapter, "prints": [[chapter, [7, 111]]], "pictures": [[chapter, plots]] if plots else []})
     query = f"?{chapter}-{len(plots)}"
     tab.call("Page.addScriptToEvaluateOnNewDocument", source=f"localStorage.kingdom = {json.dumps(book)}")
@@ -160,6 +168,18 @@ def faint_things(tab, site):
         open_leaf(tab, site, "founding", KINGDOM)
         for fault in missing_gold(tab, LEAST_GOLD_BY_WATER, pictures=31, words=9):
             yield f"{theme}, a full leaf: {fault}"
+
+        # The realm is tried in the two themes that differ most, to keep this script under a minute.
+        if theme not in ("light", "dark high contrast"):
+            continue
+        open_leaf(tab, site, "founding", REALM, crown=57)
+        for selector in [".pictures .crown", ".pictures .banner", ".frontier"]:
+            hidden, shown = tab.photograph(selector, "hidden"), tab.photograph(selector, "")
+            contrast = min(contrast for _, contrast, _ in tab.run(MEASURE, selector, shown, hidden))
+            if contrast < LEAST_CONTRAST:
+                yield f"{theme}, a realm: {selector} has a contrast of {contrast:.1f}"
+        for fault in missing_gold(tab, LEAST_GOLD_BY_WATER, pictures=31, words=9):
+            yield f"{theme}, a realm: {fault}"
 
 
 def main():

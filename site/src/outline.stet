@@ -69,7 +69,7 @@ pub fn shore(squares: [Square]) -> Text {
     .join(" ")
 }
 
-// A ruled outline that runs just inside the squares, so that it touches no word.
+// A ruled outline that runs inside the squares, clear of the words and of any rim of gold.
 pub fn frontier(squares: [Square]) -> Text {
   rings(squares)
     .map(ring => "M{ring.filter_map(((edge, turn)) => frontier_post(edge, turn)).join(" L")} Z")
@@ -78,7 +78,7 @@ pub fn frontier(squares: [Square]) -> Text {
 
 fn frontier_post(edge: Edge, turn: Turn) -> Text? {
   if turn == :onward { return none }
-  (x, y) = edge.point(19, if turn == :outside_corner { 19 } else { 21 })
+  (x, y) = edge.point(18, if turn == :outside_corner { 18 } else { 22 })
   "{x} {y}"
 }
 
