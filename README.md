@@ -17,8 +17,12 @@ Pick a tool and press a square, or drag the mouse across several. Pointing at a 
 where the colored words would go, and what gold you'd gain or lose. The arrow keys and Enter work
 too, and "How to play" lists the other keys.
 
-Each of the five pages has three ranks to earn. Your work is kept in the browser. Its steps to undo
-aren't, so "Start afresh" asks first.
+Each of the five pages has three ranks to earn, and a charter. For that, crown a tower (key R) and join
+gilded pictures to it. The realm has a violet line round it and a banner on each picture, so a road is
+broken where the banners stop. A sworn word has the same banner in the ledger, and a page that holds
+its charter has a sealed sheet on its tab.
+
+Your work is kept in the browser. Its steps to undo aren't, so "Start afresh" asks first.
 
 ## The rules
 
@@ -79,6 +83,9 @@ aren't, so "Start afresh" asks first.
   browser has no lock on its storage.
 - **A tab whose save has failed doesn't follow other tabs.** If one of them saves before it can try
   again, it leaves that save alone, and can't save again until it's reloaded. It says that the save failed.
+- **A tab that still runs the version from before crowns drops them all when it saves.** It keeps the
+  pictures.
+- **A drag that takes the crown to another tower and back is still a step,** which Undo spends to no effect.
 - **An island may outlive its print.** Undo, a save and the first doodles can all bring one that has none.
 
 ## What's proved
@@ -89,9 +96,18 @@ For any words and any pictures:
   under no picture. None lies further along than it has to, so the same pictures always put the words
   in the same places.
 - **Tools.** A tool is refused just when it would draw on the initial, raise an island with no print,
-  or leave no way at all to fit the words. Then it gives that reason and changes nothing. So the
-  margin always has room, and the knife is never refused. Otherwise it draws its picture, or scrapes
-  the top one, and changes no other square's picture and no print.
+  crown anything but a tower, or leave no way at all to fit the words. Then it gives that reason and
+  changes nothing. So the margin always has room, and the knife is never refused. Otherwise it draws
+  its picture, or scrapes the top one, and changes no print and no other square, except that the crown
+  leaves its old tower.
+- **The crown.** There's one at most, and it's on a tower. Placing it moves no word.
+- **The realm** is just the squares that an unbroken way leads to from the crown, by the rules above.
+- **Tribute.** A word is sworn just when it gilds one of those squares. Then it pays one tribute, and
+  otherwise none. The same pictures always give the same realm and tribute. With no crown there's
+  neither, and each square has just the gold that its picture earns.
+- **Charters.** A page holds one just when enough words are sworn. Given how the pages stand, there's a
+  colophon just when all hold theirs, and its gold is their sum. Reading how they stand from the saved
+  book is only tested.
 - **Gold.** The gold for each square, for each word and in all follows the rules above from the words'
   present places. The ledger adds up to the total, and the rank is the highest that the total reaches.
 - **The cat** has no picture, initial or part of a word in the square that she's leaving, the one that
@@ -102,7 +118,8 @@ For any words and any pictures:
 - **Previews** foretell the refusal, or the pictures and the change in gold, that the tool would give.
 - **Saves.** A page reopens with the words that it first had. It has its saved pictures if they spare
   the initial and leave room for the words, and otherwise its first doodles. It has its saved prints,
-  unless there are more than 16 or two share a square, and never any others.
+  unless there are more than 16 or two share a square, and never any others. Dropping a stray crown changes no
+  other picture, and a crown is left just when one was saved on a tower.
 - **Steps.** Straight after a step is recorded, Undo gives the pictures from before it, and Redo then
   gives those from after it. Recording, undoing or redoing on one page changes no other page's steps.
   When they're held against a saved book, a page's steps are kept whole if its pictures are as this
@@ -110,10 +127,10 @@ For any words and any pictures:
   another tab gets that check, are only tested.
 - **Starting afresh** happens only after a yes in a dialog.
 
-The claims are in flow, plot, folio, tools, gold, ranks, forecast, book, steps and app. The compiler also
-checks that a print is added only under the cat or from a save, that a page is redrawn only by a tool,
-Undo, Redo, starting afresh or opening it (app.stet), and that the cat's visit uses none of those but the
-last (cat.stet).
+The claims are in flow, plot, folio, realm, tools, gold, ranks, charters, forecast, book, steps and
+app. The compiler also checks that a print is added only under the cat or from a save, that a page is
+redrawn only by a tool, Undo, Redo, starting afresh or opening it (app.stet), and that the cat's visit
+uses none of those but the last (cat.stet).
 
 **Where the proofs stop.** Most are about a `Folio`, the page as a value. They don't say what's
 drawn from it, that a press reaches its tool, or that anything gets saved. They take as given each
@@ -124,13 +141,15 @@ needs.
 
 - **The chronicle:** that each page has all of its chapter, which words name which pictures, and that
   every word's ink spells it, letter by letter.
-- **The drawing.** Chromium measures the ink, pictures, gold, prints and the cat's four paws against
-  the squares that you press, on crowded pages and in windows of several widths. How pictures join,
-  and where the red lines run, are read from the markup.
+- **The drawing.** Chromium measures the ink, pictures, gold, crown, banners, prints and the cat's
+  paws against the squares that you press, on crowded pages and in windows of several widths. How
+  pictures join, and where the red lines run, are read from the markup.
 - **That it can be seen:** on two of the pages, the words, the pictures and uncovered prints stand out
   from the vellum, in light, dark and high-contrast themes (test/contrast.py). So does each ground,
   seal and line of gold, which has to be gold in color, on a fresh first page and on one where every
-  kind of picture is gilded. A printed page fits one sheet.
+  kind of picture is gilded. In two of the themes, the crown, the banners and the realm's line stand
+  out too, and leave the gold in sight. Two digits fit their seal, a tab's words fit it on a phone, and
+  a printed page fits one sheet.
 - **The size and shape of the page,** by comparing the rules with a plain model that has its own
   numbers (model.tests).
 - **The cat's route,** when she comes, that she's drawn along it, and that every second step leaves a
@@ -143,11 +162,14 @@ needs.
   Pictures are written only when you change them or turn the page, or every ten seconds after a save
   has failed. The cat's prints are saved apart, so a cat in another window can't write over them.
 - **Hints:** that Enter follows the sketch, on every page and however the hint is asked for.
-- Place names, how previews are shown, and that the highest rank can be reached on every page without
-  an island.
+- **What's said:** the reason for a loss, for every losing stroke on five crowded pages, and by
+  examples the news of a charter, the notices of rank, the tabs and the colophon.
+- Place names, how previews are shown, and that on every page the highest rank can be reached without
+  an island, and the charter won without a new one.
 
 Nothing checks the color of anything but the gold, or that a letter's strokes look like that letter.
-Things are measured at rest, and not as a word slides or the cat moves between squares.
+Things are measured at rest, and not as a word slides or the cat moves between squares. Speed was only
+measured by hand: on a full page with a crown, a hint took about 90 ms and a preview under 20.
 
 ## What's checked as it runs
 
@@ -163,11 +185,11 @@ It's all in site/src.
 
 | | |
 |-|-|
-| The rules | grid, flow, plot, folio, gold, prowl, tools, forecast, ranks, places, book, steps |
+| The rules | grid, flow, plot, folio, realm, gold, prowl, tools, forecast, ranks, charters, places, book, steps |
 | The words | texts, sketch, chronicle, remarks, and hand, which is an alphabet of pen strokes in place of a font |
 | The state | desk, with board for the pointer, keys, and cat for her visits |
-| The drawing | leaf, which layers writing, vines, towers, waters, roads, gilding, tabby and preview, with help from geometry, joins and outline |
-| Around the page | app, paints, reckoning, gazetteer, help |
+| The drawing | leaf, which layers writing, vines, towers, waters, roads, regalia, gilding, tabby and preview, with help from geometry, joins and outline |
+| Around the page | app, paints, ribbon, reckoning, colophon, gazetteer, help |
 
 It uses Stet's look, icons, tabs, dialog, toasts, shortcuts and undo. Three parts that might have
 fitted were left out. The tag over a square isn't a tooltip, since it has to show at once, and also
