@@ -1,7 +1,7 @@
 // What the scribe can pick up.
 import ./folio { Folio, Refusal, cat_stays_if_she_can, objection, replaced }
 import ./grid { Square }
-import ./plot { Plots, Subject }
+import ./plot { Plot, Plots, Subject }
 
 pub table Tool | label: Str   | subject: Subject? | advice: Str {
   vine         | "Vine"       | :vine             | "Vines twine together, and climb any tower that they touch."
@@ -36,6 +36,13 @@ pub fn Tool.apply(self, edit folio: Folio, square: Square) {
   claim if fails reason { @objection(old folio, square) == reason }
   claim if fails { identical(folio, old folio) }
   claim if succeeds { folio.plots == @effect(old folio.plots, square) }
+  claim every other: Square {
+    other == square
+      or folio.plots[other] == (old folio.plots)[other]
+      or (self == :crown
+        and folio.plots[other] == Plot { ..(old folio.plots)[other], is_crowned: false })
+  }
+
   claim folio.words == old folio.words and folio.prints == old folio.prints
   claim cat_stays_if_she_can(old folio, folio)
 
