@@ -22,6 +22,9 @@ gilded pictures to it. The realm has a violet line round it and a banner on each
 broken where the banners stop. A sworn word has the same banner in the ledger, and a page that holds
 its charter has a sealed sheet on its tab.
 
+To choose where a print falls, put down the Saucer (key M) on a bare square. The cat comes for the milk,
+and leaves a print there that you can raise an island on.
+
 Your work is kept in the browser. Its steps to undo aren't, so "Start afresh" asks first.
 
 ## The rules
@@ -35,6 +38,20 @@ Your work is kept in the browser. Its steps to undo aren't, so "Start afresh" as
 - **The cat steps only on squares that are free of pictures and writing.** She may step diagonally,
   but not across the corner of either. If you draw on her, push a word under her or block her way,
   she leaps off the page.
+- **A saucer of milk brings the cat at once.** She comes in at the page's edge, or goes on from where she
+  stands, and walks to it at her usual pace in the fewest steps that the rule above allows. A diagonal
+  counts as one. She drinks, leaves a print and jumps down, and the saucer goes. If she's already in
+  mid-leap, she comes in anew.
+- **A saucer is refused where she couldn't drink it:** on a picture, a word or the initial, or where she
+  has no way to it. The page says which, and any saucer that's already down stays.
+- **There's one saucer at most.** A new one replaces it, so a drag carries it along. If you draw in her
+  way she goes round, and jumps down only if no way is left. The saucer goes, and leaves no print, when
+  a picture or a word comes into its square, or when her visit ends before she has drunk: as she leaps
+  clear, the page is turned or reloaded, or another tab changes its pictures.
+- **One saucer gives one print at most, in its own square, and only once the cat has got there.** It's
+  an ordinary print, and she leaves no other on her way.
+- **A saucer changes no picture, no word's place and no gold, and leaves the steps to undo and redo as
+  they were.** It isn't saved, and hints never offer it. Screen readers are told where it is.
 - **A paw print can become an island.** An island earns from "isle" and "island", and a picture on it
   earns double. Prints take no room from the words, and a page keeps only the latest 16.
 - **A page has one crown at most, always on a tower.** The Crown tool takes it from any other tower,
@@ -54,7 +71,9 @@ Your work is kept in the browser. Its steps to undo aren't, so "Start afresh" as
   to the total, which without a crown is just what the pictures earn.
 - **A page holds its charter while enough words are sworn:** 6, 7, 8, 7 and 6 on pages I to V. You're
   told when you win or lose one. Each page's tab shows its present rank and whether it holds its
-  charter. While all five do, a colophon gives the whole book's gold, and play goes on.
+  charter. While all five do, a colophon gives the whole book's gold, and play goes on. The leaf keeps
+  still as that comes and goes, in a window of 1280 by 800. Progress reads "6 of 6 words sworn" up to
+  the goal, and "7 words sworn (6 needed)" past it.
 - **The realm and its sworn words are marked by more than color,** and screen readers are told of
   both. No mark hides a word or a seal.
 - **What's said of a loss is true.** If it has several causes, one is named, with the whole cost.
