@@ -96,7 +96,7 @@ test "a road round the last leaf wins its charter" {
   for (x, y) in [(3, 7), (12, 8), (1, 10)] { use_tool(tab, "Snail road", x, y) }
   expect gold_shown(tab) == 6
   use_tool(tab, "Crown", 0, 1)
-  expect gold_shown(tab) == 12
+  expect gold_shown(tab) == 12 and tab.is_visible("6 of 6 words sworn")
   expect sworn(tab) == ["lake 2", "tower 2", "road 2", "ivy 2", "pool 2", "snails 2"]
   expect remark(tab) == "That earns 6 leaves of gold. Page V has won its charter!"
   expect tab.name_of(page("V")) == "Page V Doodler with its charter"
@@ -106,6 +106,17 @@ test "a road round the last leaf wins its charter" {
   expect tab.name_of(page("V")) == "Page V Doodler with its charter"
   expect tab.name_of(page("I")) == "Page I Idle scribe with no charter"
   expect tab.count(css("[role=tab] .held")) == 1 and tab.count(css("[data-page=V] .held")) == 1
+}
+
+test "past its goal, progress gives the words that are sworn and then those that are needed" {
+  set_time_limit(120s)
+  tab = open_chartered([:cat])
+  expect tab.texts(css(".charter b")) == ["6 of 6 words sworn"]
+  use_tool(tab, "Vine", 7, 11)
+  for y in [12, 13] { use_tool(tab, "Snail road", 7, y) }
+  expect tab.texts(css(".charter p"))
+    == ["7 words sworn (6 needed)", "This page holds its charter."]
+  expect gold_shown(tab) == 14
 }
 
 test "the scribe is told when a charter is lost or won, and only then" {

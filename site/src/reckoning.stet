@@ -58,7 +58,11 @@ view CharterProgress(chapter: Chapter, folio: Folio) {
   <div class="charter">
     <Charter is_held={@is_held}/>
     <div>
-      <p><b>"{@sworn} of {@needed} words sworn"</b></p>
+      if @sworn > @needed {
+        <p><b>"{@sworn} words sworn ({@needed} needed)"</b></p>
+      } else {
+        <p><b>"{@sworn} of {@needed} words sworn"</b></p>
+      }
       <p>
         if @is_held {
           "This page holds its charter."
