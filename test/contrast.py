@@ -1,7 +1,8 @@
 #!/usr/bin/env python3
 # Checks that what's on the leaf can be seen, by photographing the built site with and without it.
 # It's a script because a page test can neither read an SVG's pixels nor turn on high contrast.
-import fcntl, functools, http.server, json, os, shutil, signal, subprocess, sys, tempfile, threading, time
+import json, time
+from support import browser
 
 THEMES = {
     "light": {"prefers-color-scheme": "light"},
@@ -35,7 +36,6 @@ REALM = """
   rrttt.....rr.r r............r r....tttv..Vrr r........vv.vr r..r...t.....r
   rr..rpp......r rrrrP........r r....p.......r r....r...poopr rrrrrrrrrppppr
 """
-FEATURES = {"v": "vine", "t": "tower", "p": "pond", "r": "road"}
 
 # Gives each match's name, the greatest contrast between the two photographs within its box, and the
 # share of that box that's gold in just the first.
@@ -73,56 +73,13 @@ MEASURE = """async (selector, shown, hidden) => {
 }"""
 
 
-class QuietHandler(http.server.SimpleHTTPRequestHandler):
-    def log_message(self, *_):
-        pass
-
-
-class Chromium:
-    """One tab, which is driven by the DevTools protocol over descriptors 3 and 4."""
-
-    def __init__(self, program, profile):
-        (its_input, requests), (replies, its_output) = os.pipe(), os.pipe()
-        ends = [fcntl.fcntl(end, fcntl.F_DUPFD, 10) for end in (its_input, its_output)]
-        # It loads nothing but this site, and its sandbox won't start in most containers.
-        flags = ["--headless", "--no-sandbox", "--disable-background-networking", "--remote-debugging-pipe"]
-        self.process = subprocess.Popen(
-            ["bash", "-c", f'exec "$0" "$@" 3<&{ends[0]} 4>&{ends[1]}', program, *flags, f"--user-data-dir={profile}"],
-            pass_fds=ends, stdout=subprocess.DEVNULL, stderr=subprocess.DEVNULL)
-        for end in (its_input, its_output, *ends):
-            os.close(end)
-        self.requests, self.replies = open(requests, "wb"), open(replies, "rb")
-        self.unread, self.session = b"", {}
-        target = self.call("Target.createTarget", url="about:blank")
-        self.session = self.call("Target.attachToTarget", flatten=True, **target)
-
-    def call(self, method, **params):
-        self.requests.write(json.dumps({"id": 1, "method": method, "params": params, **self.session}).encode() + b"\0")
-        self.requests.flush()
-        while True:
-            while b"\0" not in self.unread:
-                self.unread += self.replies.read1(1 << 20) or sys.exit("Chromium has quit")
-            message, self.unread = self.unread.split(b"\0", 1)
-            reply = json.loads(message)
-            if "id" in reply:
-                assert "error" not in reply, reply
-                return reply["result"]
-
-    def run(self, function, *arguments):
-        expression = f"({function})(...{json.dumps(arguments)})"
-        reply = self.call("Runtime.evaluate", expression=expression, awaitPromise=True, returnByValue=True)
-        assert "exceptionDetails" not in reply, reply
-        return reply["result"].get("value")
-
-    def photograph(self, selector, visibility):
-        self.run("(all, how) => document.querySelectorAll(all).forEach(it => it.style.visibility = how)", selector, visibility)
-        return self.call("Page.captureScreenshot", optimizeForSpeed=True)["data"]
+def photograph(tab, selector, visibility):
+    tab.run("(all, how) => document.querySelectorAll(all).forEach(it => it.style.visibility = how)", selector, visibility)
+    return tab.call("Page.captureScreenshot", optimizeForSpeed=True)["data"]
 
 
 def open_leaf(tab, site, chapter, sketch="", crown=None):
-    plots = [{"feature": FEATURES.get(it.lower()), "is_island": it in "oVTPR"} for it in "".join(sketch.split())]
-    if crown is not None:
-        plots[crown]["is_crowned"] = True
+    plots = browser.plots_of(sketch, crown)
     book = json.dumps({"bookmark": chapter, "prints": [[chapter, [7, 111]]], "pictures": [[chapter, plots]] if plots else []})
     query = f"?{chapter}-{len(plots)}"
     tab.call("Page.addScriptToEvaluateOnNewDocument", source=f"localStorage.kingdom = {json.dumps(book)}")
@@ -134,7 +91,7 @@ def open_leaf(tab, site, chapter, sketch="", crown=None):
 def missing_gold(tab, least_gold, pictures, words):
     for part, count in {".ground": pictures, ".seal": pictures, ".underline": words}.items():
         # Each part is shown alone, so that it can't borrow another's gold.
-        hidden, shown = tab.photograph(", ".join(least_gold), "hidden"), tab.photograph(part, "")
+        hidden, shown = photograph(tab, ", ".join(least_gold), "hidden"), photograph(tab, part, "")
         shares = [gold for _, _, gold in tab.run(MEASURE, part, shown, hidden)]
         if len(shares) != count:
             yield f"there are {len(shares)} of {part}, and not {count}"
@@ -156,7 +113,7 @@ def faint_things(tab, site):
             selectors = [f".pictures {kind}" for kind in kinds]
             assert tab.run("all => all.every(it => document.querySelector(it))", selectors), f"{chapter} lacks one of {kinds}"
             everything = ", ".join(selectors)
-            hidden, shown = tab.photograph(everything, "hidden"), tab.photograph(everything, "")
+            hidden, shown = photograph(tab, everything, "hidden"), photograph(tab, everything, "")
             for selector in selectors:
                 for name, contrast, _ in tab.run(MEASURE, selector, shown, hidden):
                     if contrast < LEAST_CONTRAST:
@@ -174,7 +131,7 @@ def faint_things(tab, site):
             continue
         open_leaf(tab, site, "founding", REALM, crown=57)
         for selector in [".pictures .crown", ".pictures .banner", ".frontier"]:
-            hidden, shown = tab.photograph(selector, "hidden"), tab.photograph(selector, "")
+            hidden, shown = photograph(tab, selector, "hidden"), photograph(tab, selector, "")
             contrast = min(contrast for _, contrast, _ in tab.run(MEASURE, selector, shown, hidden))
             if contrast < LEAST_CONTRAST:
                 yield f"{theme}, a realm: {selector} has a contrast of {contrast:.1f}"
@@ -182,27 +139,4 @@ def faint_things(tab, site):
             yield f"{theme}, a realm: {fault}"
 
 
-def main():
-    names = [os.environ.get("CHROME"), os.environ.get("CHROME_PATH"), "chromium", "chromium-browser", "google-chrome"]
-    program = next((name for name in names if name and shutil.which(name)), None)
-    if program is None:
-        with open(os.environ["SKIP_FILE"], "w") as reason:
-            reason.write("there's no Chromium")
-        return
-
-    signal.signal(signal.SIGALRM, lambda *_: sys.exit("Chromium took over four minutes"))
-    signal.alarm(240)
-    server = http.server.ThreadingHTTPServer(("127.0.0.1", 0), functools.partial(QuietHandler, directory=os.environ["SITE"]))
-    threading.Thread(target=server.serve_forever, daemon=True).start()
-    with tempfile.TemporaryDirectory(ignore_cleanup_errors=True) as profile:
-        tab = Chromium(program, profile)
-        try:
-            faults = list(faint_things(tab, f"http://127.0.0.1:{server.server_port}"))
-        finally:
-            tab.process.terminate()
-            tab.process.wait()
-
-    sys.exit("\n".join(faults) or 0)
-
-
-main()
+browser.check(faint_things)
