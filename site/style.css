@@ -24,6 +24,11 @@
   --gold: #e9bd4c;
 }
 
+/* A scrollbar that came and went with the colophon would change the size of the leaf. */
+@media screen {
+  html { scrollbar-gutter: stable }
+}
+
 body {
   min-height: 100dvh;
   background: url(/oak.svg), radial-gradient(ellipse at 50% 35%, #553621, #24150c 85%) #24150c;

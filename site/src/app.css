@@ -20,6 +20,12 @@
 .reckoning { grid-area: reckoning; display: grid; gap: 1.1rem }
 .paints { grid-area: paints; display: grid; gap: 0.9rem }
 
+/* Where the whole leaf is in sight, it stays put as the reckoning scrolls by. Otherwise it would jump
+   when the colophon went, and left nothing to scroll. */
+@media screen and (width > 76rem) and (height > 44rem) {
+  .book { position: sticky; top: 1.25rem }
+}
+
 .remark { min-height: 3.9em; margin: 0; color: var(--chalk); line-height: 1.3 }
 .remark::before { content: "¶ " / ""; color: var(--gold) }
 
