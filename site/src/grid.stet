@@ -68,6 +68,13 @@ pub fn is_margin(square: Square) -> Bool {
   not (2 <= column(square) < columns - 2 and 1 <= row(square) < rows - 2)
 }
 
+pub fn is_edge(square: Square) -> Bool {
+  column(square) == 0
+    or column(square) == columns - 1
+    or row(square) == 0
+    or row(square) == rows - 1
+}
+
 expect neighbor(13, :east) is none and neighbor(14, :west) is none
 expect neighbor(15, :north) == 1 and neighbor(15, :south) == 29
 expect all_squares().filter(it => Stride { from: 16, to: 29 }.crosses(it)) == [15, 16, 29, 30]

@@ -106,6 +106,38 @@ pub fn accounts(writing: [Written], plots: [Plot]) -> List<List<Int>> {
   })
 }
 
+// Says of each square whether the cat may stand in it.
+pub fn bare_squares(words: [Word], plots: [Plot]) -> List<Bool> {
+  writing = write(words, plots) else panic("the words don't fit")
+  List.filled_by(210, square => {
+    area = area_of(square)
+    plots[square] == Plot {}
+      and not initial.overlaps(area)
+      and not writing.any(it => it.area.overlaps(area))
+  })
+}
+
+pub fn can_step(bare: [Bool], from: Int, to: Int) -> Bool {
+  max((from % 14 - to % 14).abs(), (from / 14 - to / 14).abs()) == 1
+    and [from % 14, to % 14].all(x => bare[from / 14 * 14 + x] and bare[to / 14 * 14 + x])
+}
+
+// The fewest steps to a square, from where the cat stands or else from the edge.
+pub fn steps_to(bare: [Bool], cat: Int?, goal: Int) -> Int? {
+  page = List.filled_by(210, square => Int(square)).filter(square => bare[square])
+  var reached =
+    page.filter(it => if cat is none { it % 14 is 0 | 13 or it / 14 is 0 | 14 } else { cat == it })
+  var steps = 0
+  while not reached.has(goal) {
+    wider = page.filter(to => reached.any(from => from == to or can_step(bare, from, to)))
+    if wider == reached { return none }
+    reached = wider
+    steps += 1
+  }
+
+  steps
+}
+
 // Uses a tool. Returns none if that's refused.
 pub fn press(words: [Word], plots: [Plot], prints: [Int], square: Int, tool: Tool) -> List<Plot>? {
   var after: List<Plot> = plots

@@ -1,7 +1,7 @@
 // Plans the cat's way across the page. It's only a plan: the player may draw while she walks, so
 // Folio.step_cat decides on each step as she takes it.
 import random { Rng }
-import ./folio { Folio }
+import ./folio { Folio, has_way_for }
 import ./grid { Side, Square, Stride, column, row, square_count }
 
 // She may start in a pocket that's walled in, so she considers a few ways and takes the longest.
@@ -45,9 +45,10 @@ fn explore(free: [Bool], start: Square, edit rng: Rng) -> List<Square?> {
   frontier.push((0, start), (a, b) => a < b)
   while frontier.pop((a, b) => a < b) is some((effort, square)) {
     for next in around(square) {
-      if not free[next] or next == start or came_from[next] is not none { continue }
-      stride = Stride { from: square, to: next }
-      if around(square).any(corner => stride.crosses(corner) and not free[corner]) { continue }
+      if next == start or came_from[next] is not none or not is_clear(free, square, next) {
+        continue
+      }
+
       came_from[next] = square
       frontier.push((effort + reluctance(next) + rng.below(5), next), (a, b) => a < b)
     }
@@ -62,8 +63,67 @@ fn reluctance(square: Square) -> Int {
   if around(square).all(other => grid.is_margin(other)) { 6 } else { 3 }
 }
 
+// She passes over both ends of a step, and any corner that it cuts.
+fn is_clear(free: [Bool], from: Square, to: Square) -> Bool {
+  free[from]
+    and free[to]
+    and free[row(from) * grid.columns + column(to)]
+    and free[row(to) * grid.columns + column(from)]
+}
+
 fn around(square: Square) -> List<Square> {
   [(-1, -1), (0, -1), (1, -1), (-1, 0), (1, 0), (-1, 1), (0, 1), (1, 1)].filter_map(
     ((across, down)) => grid.square_at(column(square) + across, row(square) + down)
   )
+}
+
+// She goes on from where she stands, or else comes in at the page's edge.
+fn can_set_out_from(folio: Folio, square: Square) -> Bool {
+  if folio.cat is some(stride) { return square == stride.to }
+  grid.is_edge(square) and folio.is_free(square)
+}
+
+spec fn is_step(folio: Folio, from: Square, to: Square) -> Bool {
+  max((column(from) - column(to)).abs(), (row(from) - row(to)).abs()) == 1
+    and has_way_for(folio, Stride { from, to })
+}
+
+spec data Walk { squares: List<Square> }
+
+spec fn is_walk(folio: Folio, squares: [Square], goal: Square) -> Bool {
+  squares.size > 0
+    and can_set_out_from(folio, squares[0])
+    and squares[squares.size - 1] == goal
+    and every i in 1..squares.size { is_step(folio, squares[i - 1], squares[i]) }
+}
+
+pub spec fn can_walk_to(folio: Folio, goal: Square) -> Bool {
+  any walk: Walk { is_walk(folio, walk.squares, goal) }
+}
+
+// The route begins with the square that she sets out from. It's empty if she can't get there.
+pub fn shortest_route(folio: Folio, goal: Square) -> List<Square> {
+  claim result.is_empty() != can_walk_to(folio, goal)
+  claim result.is_empty() or is_walk(folio, result, goal)
+  claim every other: Walk {
+    if is_walk(folio, other.squares, goal) { result.size <= other.squares.size }
+  }
+
+  free = List.filled_by(square_count, square => folio.is_free(square))
+  var waiting = grid.all_squares().filter(square => can_set_out_from(folio, square))
+  var routes: List<List<Square>> = List.filled_by(square_count, square => {
+    if waiting.has(square) { [square] } else { [] }
+  })
+
+  while not waiting.is_empty() {
+    square = waiting.remove(0)
+    for next in around(square) {
+      if not is_clear(free, square, next) { continue }
+      if 0 < routes[next].size <= routes[square].size + 1 { continue }
+      routes[next] = routes[square] + [next]
+      waiting.push(next)
+    }
+  }
+
+  routes[goal]
 }

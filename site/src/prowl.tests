@@ -1,6 +1,7 @@
 import ./chronicle { Chapter }
-import ./helpers { folio_of, word }
+import ./helpers { at, folio_of, word }
 import ./measuring { doodled }
+import ./model
 
 fn is_on_edge(square: Square) -> Bool { column(square) is 0 | 13 or row(square) is 0 | 14 }
 
@@ -61,4 +62,37 @@ test "among pictures, she starts as near one edge as she can, and gets as far as
 
 fn progress(square: Square, heading: Side) -> Int {
   square % 14 * heading.across + square / 14 * heading.down
+}
+
+test "her shortest route to each square is as long as a plain model's, from the edge or the page" {
+  set_time_limit(120s)
+  var folio = doodled(each(Chapter.all), each(0, 60))
+  bare = model.bare_squares(folio.words, folio.plots)
+  cat = each(none, grid.all_squares().last_where(it => bare[it] and not grid.is_margin(it)))
+  if cat is some(square) { expect folio.step_cat(Stride { from: square, to: square }) }
+  for goal in 0..210 by 3 {
+    route = shortest_route(folio, goal)
+    steps = model.steps_to(bare, cat.map(it => Int(it)), goal) else {
+      expect route.is_empty()
+      continue
+    }
+
+    expect route.size == steps + 1 and route.last() == goal
+    expect if cat is none { is_on_edge(route[0]) } else { cat == route[0] }
+    for i in 1..route.size { expect model.can_step(bare, route[i - 1], route[i]) }
+  }
+}
+
+test "no route squeezes between two corners, or leads in through a full border" {
+  var folio = folio_of([])
+  for square in 0..square_count {
+    if is_on_edge(square) and square != 0 { folio.draw(square, :vine) }
+  }
+
+  expect shortest_route(folio, 0) == [0] and shortest_route(folio, at(1, 1)).is_empty()
+
+  // Called, she may land inside it. Then it's the way out that's shut.
+  expect folio.step_cat(Stride { from: at(1, 1), to: at(1, 1) })
+  expect shortest_route(folio, at(1, 3)) == [at(1, 1), at(1, 2), at(1, 3)]
+  expect shortest_route(folio, 0).is_empty()
 }
