@@ -30,7 +30,7 @@ spec fn are_few_and_apart(prints: [Square]) -> Bool {
 // But a crown that's out of place costs nothing else.
 pub fn Book.open_at(self, chapter: Chapter, tracks: Tracks) -> Folio {
   spec opening = chapter.opening()
-  claim result.words == opening.words and result.cat is none
+  claim result.words == opening.words and result.cat is none and result.saucer is none
   claim result.plots == match @pictures.get(chapter) {
     some(plots) if spares_initial(plots) and leaves_room(plots, opening.words) =>
       plot.without_stray_crowns(plots)

@@ -1,5 +1,5 @@
-// One leaf of the book: its words, its pictures, the cat and her prints. Only this file can change
-// a Folio, so nothing that the page does can break the claims below.
+// One leaf of the book: its words, its pictures, the cat, her prints and her saucer. Only this file
+// can change a Folio, so nothing that the page does can break the claims below.
 import ./flow { Quarter, Width }
 import ./grid { Square, Stride, square_count }
 import ./plot { Plot, Plots, Subject }
@@ -10,7 +10,7 @@ pub const max_prints = 16
 
 pub data Word { text: Text, width: Width, names: Subject? = none }
 
-pub type Refusal = on_initial | no_print | no_room | no_tower
+pub type Refusal = on_initial | no_print | no_room | no_tower | not_bare
 
 pub type Folio {
   pub readonly words: List<Word>,
@@ -19,6 +19,7 @@ pub type Folio {
   pub readonly in_realm: List<Bool>,
   pub readonly prints: List<Square> = [],
   pub readonly cat: Stride? = none,
+  pub readonly saucer: Square? = none,
 }
   // Every word is on the page, whole and in order.
   claim flow.is_layout(@starts, widths(@words), open_squares(@plots))
@@ -40,6 +41,8 @@ pub type Folio {
   claim every square: Square {
     if @cat is some(stride) and stride.crosses(square) { is_free(square, @plots, @words, @starts) }
   }
+  // Nor is her saucer, so it hides nothing.
+  claim if @saucer is some(square) { is_free(square, @plots, @words, @starts) }
   // There are never too many prints, and no square has two.
   claim @prints.size <= max_prints
   claim every later in 0..@prints.size {
@@ -121,7 +124,9 @@ pub spec fn objection(folio: Folio, square: Square, subject: Subject) -> Refusal
 pub fn Folio.new(take words: List<Word>) -> Folio? {
   claim (result is not none) == leaves_room(plot.blank_page(), words)
   claim if result is some(made) { made.words == words and made.plots == plot.blank_page() }
-  claim if result is some(made) { made.prints.is_empty() and made.cat is none }
+  claim if result is some(made) {
+    made.prints.is_empty() and made.cat is none and made.saucer is none
+  }
 
   plots = plot.blank_page()
   starts = try flow.lay_out(widths(words), open_squares(plots))
@@ -141,12 +146,18 @@ pub spec fn cat_stays_if_she_can(before: Folio, after: Folio) -> Bool {
     == if before.cat is some(stride) and has_way_for(after, stride) { before.cat } else { none }
 }
 
+// The saucer stays too, unless something has come under it, or the cat has leapt off.
+pub spec fn saucer_stays_if_it_can(before: Folio, after: Folio) -> Bool {
+  is_safe = before.saucer is some(square) and after.is_free(square) and after.cat == before.cat
+  after.saucer == if is_safe { before.saucer } else { none }
+}
+
 // Replaces all the pictures, and flows the words around them.
 pub fn Folio.redraw(edit self, take plots: Plots) {
   require plot.is_lawful(plots)
   claim if fails { identical(self, old self) } else { @plots == plots }
   claim @words == old @words and @prints == old @prints
-  claim cat_stays_if_she_can(old self, self)
+  claim cat_stays_if_she_can(old self, self) and saucer_stays_if_it_can(old self, self)
 
   // Nothing is refused that spares the initial and leaves some way to fit the words.
   claim succeeds == (spares_initial(plots) and leaves_room(plots, old @words))
@@ -158,7 +169,10 @@ pub fn Folio.redraw(edit self, take plots: Plots) {
   @starts = flow.lay_out(widths(@words), open_squares(plots)) else fail Refusal.no_room
   @in_realm = realm.survey(plots)
   @plots = plots
-  if @cat is some(stride) and not is_way_free(stride, @plots, @words, @starts) { @cat = none }
+  if @saucer is some(square) and not is_free(square, @plots, @words, @starts) { @saucer = none }
+  if @cat is some(stride) and not is_way_free(stride, @plots, @words, @starts) {
+    (@cat, @saucer) = (none, none)
+  }
 }
 
 pub fn Folio.draw(edit self, square: Square, subject: Subject) {
@@ -236,9 +250,19 @@ pub fn Folio.step_cat(edit self, stride: Stride) -> Bool {
 }
 
 pub fn Folio.dismiss_cat(edit self) {
-  claim identical(self, Folio { ..old self, cat: none })
+  claim identical(self, Folio { ..old self, cat: none, saucer: none })
 
-  @cat = none
+  (@cat, @saucer) = (none, none)
+}
+
+// It replaces any other.
+pub fn Folio.put_saucer(edit self, square: Square) {
+  claim succeeds == (old self).is_free(square)
+  claim if fails reason { reason == Refusal.not_bare and identical(self, old self) }
+  claim if succeeds { identical(self, Folio { ..old self, saucer: square }) }
+
+  if not @is_free(square) { fail Refusal.not_bare }
+  @saucer = square
 }
 
 // Only the oldest print ever goes, and only when there'd be too many.
@@ -247,18 +271,27 @@ pub spec fn with_print(prints: [Square], square: Square) -> [Square] {
   (if others.size < max_prints { others } else { others[1..] }) + [square]
 }
 
+// While a saucer is down she leaves a print only there, and that uses it up.
 pub fn Folio.leave_print(edit self) {
-  claim if @cat is some(stride) {
-    @prints == with_print(old @prints, stride.to)
+  spec is_on_her_way = old @saucer is not none and old @saucer != (old @cat)?.to
+  claim if @cat is some(stride) and not is_on_her_way {
+    @prints == with_print(old @prints, stride.to) and @prints.has(stride.to) and @saucer is none
   } else {
-    @prints == old @prints
+    identical(self, old self)
   }
 
-  claim if @cat is some(stride) { @prints.has(stride.to) }
   claim every square in @prints { @cat?.to == square or (old @prints).has(square) }
-  claim identical(self, Folio { ..old self, prints: @prints })
+  claim identical(self, Folio { ..old self, prints: @prints, saucer: @saucer })
 
-  if @cat is some(stride) { @add_print(stride.to) }
+  // One saucer gives one print at most, in its own square, and only once the cat has got there.
+  claim if old @saucer is some(square) and @prints != old @prints {
+    @cat?.to == square and @prints == with_print(old @prints, square) and @saucer is none
+  }
+
+  stride = @cat else return
+  if @saucer is some(square) and square != stride.to { return }
+  @add_print(stride.to)
+  @saucer = none
 }
 
 // A print takes no room, so words and pictures may cover it later.

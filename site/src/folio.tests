@@ -68,3 +68,34 @@ test "the oldest print flakes off, and treading on one again makes it new" {
   folio.add_print(100)
   expect folio.prints.size == max_prints and folio.prints.has(0) and not folio.prints.has(1)
 }
+
+test "a saucer goes only on a bare square, and replaces any other" {
+  var folio = folio_of([Word { text: "tail", width: 5 }])
+  folio.draw(0, :vine)
+  folio.put_saucer(1)
+  folio.put_saucer(2)
+  expect folio.put_saucer(each(0, at(2, 1), at(4, 1), at(5, 1))) fails Refusal.not_bare
+  expect folio.saucer == 2
+}
+
+test "the saucer goes if a picture or a word comes under it, or under the cat" {
+  var folio = folio_of([word(1)])
+  folio.put_saucer(at(5, 1))
+  expect folio.step_cat(landing(5, 0))
+  folio.draw(0, :vine)
+  expect folio.saucer == at(5, 1)
+  folio.draw(each(at(4, 1), at(5, 1), at(5, 0)), :vine)
+  expect folio.saucer is none
+}
+
+test "while a saucer is down, the cat leaves a print only there" {
+  var folio = folio_of([])
+  folio.put_saucer(1)
+  folio.leave_print()
+  expect folio.step_cat(landing(0, 0))
+  folio.leave_print()
+  expect folio.prints.is_empty() and folio.saucer == 1
+  expect folio.step_cat(Stride { from: 0, to: 1 })
+  folio.leave_print()
+  expect folio.prints == [1] and folio.saucer is none
+}

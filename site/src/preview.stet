@@ -26,6 +26,7 @@ table objection(reason: Refusal) -> Str {
   :no_room    => "no room"
   :no_print   => "no print"
   :no_tower   => "no tower"
+  :not_bare   => "not bare"
   :on_initial => "not here"
 }
 

@@ -21,6 +21,7 @@ pub table refusal(reason: Refusal) -> Str {
   :no_room    => "No room! The last words would fall off the page. Scrape something, or use the margin."
   :no_print   => "An island can only rise from one of the cat's paw prints."
   :no_tower   => "Only a tower can wear the crown."
+  :not_bare   => "The saucer needs a bare square. The cat won't tread on pictures or writing."
   :on_initial => "Not on the great initial. The abbot painted that himself."
 }
 
