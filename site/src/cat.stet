@@ -5,7 +5,8 @@ import ./folio { Folio }
 import ./geometry
 import ./grid { Square, Stride }
 import ./prowl
-import ./tabby { Tabby }
+import ./remarks
+import ./tabby { Saucer, Tabby }
 
 const first_visit = 15s
 const least_nap = 45s
@@ -14,9 +15,18 @@ const least_nap = 45s
 const step_time = 420ms
 const leap_time = 500ms
 
+// A sip takes as long as a step.
+const sips_in_saucer = 2
+const blocked = "The cat finds her way blocked, and jumps down."
+const milk_gone = "The cat finds the milk gone, and jumps down."
+
 // Where she's drawn, which outlasts her place on the folio by the time that her leap takes.
 var seen_at: Square? = none
 var faces_west = false
+var sips = 0
+
+// Each visit is drawn anew, or she'd slide over the words from where the last one ended.
+var visits = 0
 
 tested claim if desk.folio.cat is some(stride) { @seen_at == stride.to }
 
@@ -28,6 +38,14 @@ task visit_now_and_then {
   }
 }
 
+// She comes at once, even if she has only just jumped down.
+task smell_milk {
+  run while desk.folio.saucer is not none and desk.folio.cat is none
+
+  cross.stop()
+  cross()
+}
+
 pub action cross() {
   skip if running
 
@@ -35,7 +53,15 @@ pub action cross() {
   // its leaf in the first place.
   claim never uses Folio.redraw except [Book.open_at]
 
-  desk.see_cat_off(await walk(prowl.plan(desk.folio, Random.below(1_000_000))))
+  (@seen_at, @sips) = (none, 0)
+  @visits += 1
+  note = if desk.folio.saucer is not none {
+    await go_for_milk()
+  } else {
+    await walk(prowl.plan(desk.folio, Random.below(1_000_000)))
+  }
+
+  desk.see_cat_off(note)
   await sleep(leap_time)
   @seen_at = none
 }
@@ -53,18 +79,42 @@ fn walk(route: List<Square>) -> Text {
   goal = route.last() else return "The cat looks for a bare square, finds none, and sulks."
   @faces_west = grid.column(goal) < grid.column(route[0])
   for i, square in route {
-    if not desk.step_cat(Stride { from: @seen_at else square, to: square }, i % 2 == 1) {
-      return "The cat finds her way blocked, and jumps down."
-    }
-
-    turn_toward(square)
-    @seen_at = square
-    await sleep(step_time)
-    if desk.folio.cat is none { return "The cat leaps clear, deeply offended." }
+    if await step_to(square, leaves_print: i % 2 == 1) is some(mishap) { return mishap }
+    if desk.folio.saucer is not none { return await go_for_milk() }
   }
 
   if route.size == 1 { return "The cat has no room to walk, and jumps down." }
   "The cat has been in the ink again. Each of her prints can become an island."
+}
+
+// She finds her way again at each step, since the saucer, the pictures and the words may all move.
+fn go_for_milk() -> Text {
+  loop {
+    goal = desk.folio.saucer else return milk_gone
+    is_there = @seen_at == goal
+    if is_there and @sips == sips_in_saucer {
+      if not desk.finish_milk() { return milk_gone }
+      return "The cat drinks the milk, leaves a print at {remarks.place(goal).lower_ascii()}, and jumps down."
+    }
+
+    @sips = if is_there { @sips + 1 } else { 0 }
+    route = prowl.shortest_route(desk.folio, goal)
+    next = route.get(if @seen_at is none or is_there { 0 } else { 1 }) else return blocked
+    if @seen_at is none { @faces_west = grid.column(goal) < grid.column(next) }
+    if await step_to(next) is some(mishap) { return mishap }
+  }
+}
+
+// Returns what there is to say, if the step ends her visit.
+fn step_to(square: Square, leaves_print: Bool = false) -> Text? {
+  if not desk.step_cat(Stride { from: @seen_at else square, to: square }, leaves_print) {
+    return blocked
+  }
+
+  turn_toward(square)
+  @seen_at = square
+  await sleep(step_time)
+  if desk.folio.cat is none { "The cat leaps clear, deeply offended." } else { none }
 }
 
 fn turn_toward(square: Square) {
@@ -79,9 +129,19 @@ pub view Cat() {
   if @seen_at is some(square) {
     (x, y) = geometry.center(square)
     <svg viewBox="0 0 {geometry.width} {geometry.height}" aria-hidden="true">
-      <g class="cat" class.leaping={desk.folio.cat is none} style.translate="{x}px {y}px">
-        <g class="body" class.west={@faces_west}><Tabby/></g>
+      <g
+        key={@visits}
+        class="cat"
+        class.leaping={desk.folio.cat is none}
+        style.translate="{x}px {y}px"
+      >
+        <g class="body" class.west={@faces_west}>
+          <Tabby is_drinking={@sips > 0 and desk.folio.cat is not none}/>
+        </g>
       </g>
+      if desk.folio.saucer is some(place) {
+        <g key={place} data-saucer="{place}" transform={geometry.placed(place)}><Saucer/></g>
+      }
     </svg>
   }
 }

@@ -97,6 +97,10 @@ pub fn continue_stroke(square: Square) {
     return
   }
 
+  if @tool == :saucer {
+    @remark = "{remarks.place(square)}: a saucer of milk. Here comes the cat."
+  }
+
   if @folio.plots == before.plots { return }
   if @is_stroke_recorded {
     @history.extend(@chapter, @folio.plots)
@@ -184,8 +188,12 @@ fn follow_other_tab() {
     return
   }
 
-  // At most the prints have changed, which needn't disturb the cat.
+  // At most the prints have changed, which needn't disturb the cat or her saucer.
   if @folio.cat is some(stride) { _ = latest.step_cat(stride) }
+  if @folio.saucer is some(square) {
+    latest.put_saucer(square) catch _ { panic("the same pictures leave the same squares bare") }
+  }
+
   @folio = latest
 }
 
@@ -205,13 +213,26 @@ fn save_pictures() {
 pub fn step_cat(stride: Stride, leaves_print: Bool) -> Bool {
   catch_up()
   if not @folio.step_cat(stride) { return false }
-  if leaves_print {
-    @folio.leave_print()
-    (open, prints) = (@chapter, @folio.prints)
-    @tracks.change(it => it.prints[open] = copy prints)
-  }
-
+  if leaves_print { leave_print() }
   true
+}
+
+// Returns false unless she's at the saucer.
+pub fn finish_milk() -> Bool {
+  catch_up()
+  square = @folio.saucer else return false
+  if @folio.cat?.to != square { return false }
+  leave_print()
+
+  // The pointer is often still there, and a sketch of the next saucer would hide the print.
+  if @tool == :saucer and @aim == square { @aim = none }
+  true
+}
+
+fn leave_print() {
+  @folio.leave_print()
+  (open, prints) = (@chapter, @folio.prints)
+  @tracks.change(it => it.prints[open] = copy prints)
 }
 
 pub fn see_cat_off(note: Str) {

@@ -93,7 +93,7 @@ fn act_at_random(tab: BrowserTab, who: Int, edit sitting: Sitting, edit rng: ran
       sitting.step(who, 1)
     }
     else => {
-      (chosen, square) = (Tool.all[rng.below(7)], haunts[rng.below(6)])
+      (chosen, square) = (Tool.all[rng.below(8)], haunts[rng.below(6)])
       reading.use_tool(tab, chosen.label, square % 14, square / 14)
       words = open.opening().words
       after = model.press(words, sitting.leaves[Int(open)], [], square, chosen)

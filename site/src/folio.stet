@@ -10,7 +10,7 @@ pub const max_prints = 16
 
 pub data Word { text: Text, width: Width, names: Subject? = none }
 
-pub type Refusal = on_initial | no_print | no_room | no_tower | not_bare
+pub type Refusal = on_initial | no_print | no_room | no_tower | not_bare | no_way
 
 pub type Folio {
   pub readonly words: List<Word>,

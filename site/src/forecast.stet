@@ -24,7 +24,10 @@ pub fn of(folio: Folio, tool: Tool, square: Square) -> Forecast {
 fn against(leaves: Int, folio: Folio, tool: Tool, square: Square) -> Forecast {
   var after = copy folio
   tool.apply(edit after, square) catch reason { return :refused(reason) }
-  if after.plots[square] == folio.plots[square] { return :unchanged }
+  if after.plots[square] == folio.plots[square] and after.saucer == folio.saucer {
+    return :unchanged
+  }
+
   gain = gold.total(after) - leaves
   :changed(after, gain)
 }
@@ -36,6 +39,7 @@ pub fn best_move(folio: Folio) -> (Tool, Square)? {
   var best: (Tool, Square)? = none, best_merit = (0, 0)
   for square in grid.all_squares() {
     for tool in Tool.all {
+      if tool == :saucer { continue }
       :changed(after, gain) = against(leaves, folio, tool, square) else continue
       merit = (gain, -after.starts.sum(start => Int(start)))
       if merit > best_merit { (best, best_merit) = (some((tool, square)), merit) }

@@ -111,7 +111,7 @@ test "however a hint is asked for, it draws nothing, and Enter does just what it
   tab = open_tab("/")
   for chapter in Chapter.all {
     tab.click(page(chapter.numeral))
-    tab.click(Tool.all[rng.below(7)].label)
+    tab.click(Tool.all[rng.below(8)].label)
     if rng.below(3) > 0 { tab.focus(square(rng.below(14), rng.below(15))) }
     if rng.below(3) > 0 { tab.hover(square(rng.below(14), rng.below(15))) }
 

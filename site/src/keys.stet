@@ -15,6 +15,7 @@ pub const commands: List<Command<Order>> = [
   Command { id: Order.pick_up(:island), label: "Island", keys: "i" },
   Command { id: Order.pick_up(:knife), label: "Knife", keys: "k" },
   Command { id: Order.pick_up(:crown), label: "Crown", keys: "r" },
+  Command { id: Order.pick_up(:saucer), label: "Saucer", keys: "m" },
   Command { id: Order.hint, label: "Hint", keys: "h" },
   Command { id: Order.call_cat, label: "Call the cat", keys: "c" },
   Command { id: Order.undo, label: "Undo", keys: "mod+z" },

@@ -138,7 +138,7 @@ pub fn steps_to(bare: [Bool], cat: Int?, goal: Int) -> Int? {
   steps
 }
 
-// Uses a tool. Returns none if that's refused.
+// Uses a tool while the cat is away. Returns none if that's refused.
 pub fn press(words: [Word], plots: [Plot], prints: [Int], square: Int, tool: Tool) -> List<Plot>? {
   var after: List<Plot> = plots
   match tool {
@@ -151,6 +151,8 @@ pub fn press(words: [Word], plots: [Plot], prints: [Int], square: Int, tool: Too
     :knife if plots[square].is_crowned => after[square].is_crowned = false
     :knife if plots[square].feature is none => after[square].is_island = false
     :knife => after[square].feature = none
+    :saucer if steps_to(bare_squares(words, plots), none, square) is none => return none
+    :saucer => {}
     :crown if plots[square].feature != :tower => return none
     :crown => for other in 0..210 { after[other].is_crowned = other == square }
   }

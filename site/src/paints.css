@@ -25,13 +25,7 @@
   rotate: -2deg;
 }
 
-svg { width: min(3.6rem, 85%); stroke-linecap: round; stroke-linejoin: round }
-
-/* The crown is the odd one out, so it has a low row of its own, except on a phone. */
-@media (width > 54rem) {
-  .tools button:last-child { display: flex; grid-column: 1 / -1; justify-content: center; align-items: center; gap: 0.4rem; padding: 0 }
-  .tools button:last-child svg { width: 2.8rem }
-}
+svg { width: min(2.9rem, 85%); stroke-linecap: round; stroke-linejoin: round }
 
 .knife { stroke: var(--ink); stroke-width: 0.9 }
 .blade { fill: #dde2e6 }
@@ -43,7 +37,8 @@ svg { width: min(3.6rem, 85%); stroke-linecap: round; stroke-linejoin: round }
 }
 
 @media (max-width: 54rem) {
-  .tools { grid-template-columns: repeat(7, minmax(0, 1fr)); gap: 0.3rem }
+  .tools { grid-template-columns: repeat(4, minmax(0, 1fr)); gap: 0.3rem }
+  .tools svg { width: 2.1rem }
   .tools button { font-size: 0.75rem; line-height: 1.05; white-space: normal }
   .actions { order: 1 }
 }

@@ -6,6 +6,7 @@ import ./cat
 import ./desk
 import ./regalia { Crown }
 import ./roads { Road, Snail }
+import ./tabby { Saucer }
 import ./tools { Tool }
 import ./towers { Tower }
 import ./vines { Vine }
@@ -62,6 +63,7 @@ pub view Sample(tool: Tool) {
     }
     :island => <Island is_bare={true}/>
     :crown => <g transform="scale(1.5)"><Crown/></g>
+    :saucer => <g transform="translate(0 -7)"><Saucer/></g>
     :knife => <g class="knife" transform="rotate(40)">
       <path class="blade" d="M-3 2 V-23 Q9 -12 4 2 Z"/>
       <path class="haft" d="M-3.5 2 H4.5 L3 5 V20 Q0 24 -3 20 Z M0 9 v0.5 M0 16 v0.5"/>

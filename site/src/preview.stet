@@ -27,6 +27,7 @@ table objection(reason: Refusal) -> Str {
   :no_print   => "no print"
   :no_tower   => "no tower"
   :not_bare   => "not bare"
+  :no_way     => "no way"
   :on_initial => "not here"
 }
 

@@ -22,6 +22,7 @@ pub table refusal(reason: Refusal) -> Str {
   :no_print   => "An island can only rise from one of the cat's paw prints."
   :no_tower   => "Only a tower can wear the crown."
   :not_bare   => "The saucer needs a bare square. The cat won't tread on pictures or writing."
+  :no_way     => "The cat has no way to that square. Scrape her a path, or put the saucer elsewhere."
   :on_initial => "Not on the great initial. The abbot painted that himself."
 }
 
@@ -76,6 +77,7 @@ fn contents(folio: Folio, square: Square) -> List<Text> {
   }
 
   if folio.prints.has(square) and not folio.plots[square].is_island { parts.push("a paw print") }
+  if folio.saucer == square { parts.push("a saucer of milk") }
   if folio.cat?.to == square { parts.push("the cat") }
   parts
 }

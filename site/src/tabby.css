@@ -16,6 +16,18 @@
 .offbeat { animation-direction: alternate-reverse }
 .tail { animation: stride 1100ms ease-in-out infinite alternate }
 
+.head { transition: translate 200ms, rotate 200ms }
+.drinking .head { translate: -7px 14px; rotate: 12deg; animation: lap 210ms ease-in-out infinite alternate }
+.drinking .leg { animation: none }
+
+.saucer { stroke: var(--ink); stroke-width: 0.8; stroke-linecap: round; stroke-linejoin: round }
+.dish, .foot { fill: var(--lapis) }
+.rim { fill: var(--vermilion) }
+.milk { fill: #fffdf7; stroke-width: 0.5 }
+.beading { fill: none; stroke: var(--chalk); stroke-width: 1.5; stroke-dasharray: 0 3.2 }
+.ripple { fill: none; stroke: var(--water); stroke-width: 0.6 }
+
 .print { fill: #2b2540; fill-opacity: 0.62 }
 
+@keyframes lap { to { transform: translateY(1.5px) } }
 @keyframes stride { from { rotate: -16deg } to { rotate: 16deg } }

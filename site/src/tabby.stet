@@ -1,11 +1,11 @@
-// The cat's portrait, and her prints.
+// The cat's portrait, her saucer and her prints.
 import ./folio { Folio }
 import ./geometry
 import ./joins
 
 // She faces east, with all four paws inside the square at the origin.
-pub view Tabby() {
-  <g class="tabby">
+pub view Tabby(is_drinking: Bool) {
+  <g class="tabby" class.drinking={is_drinking}>
     <ellipse class="shadow" cy="15" rx="20" ry="3.5"/>
     <g transform="translate(-17 -9)">
       <g class="tail"><Limb path="M0 0 C-14 -3 -3 -19 -8 -25 Q-12 -29 -15 -24"/></g>
@@ -23,7 +23,7 @@ pub view Tabby() {
       class="stripes"
       d="M-15 -13 q3 4 1 9 M-9 -15 q3 5 1 11 M-3 -14.5 q2.5 5 1 11 M3 -13.5 q2 4 1 8"
     />
-    <g transform="translate(16 -17)"><Face/></g>
+    <g transform="translate(16 -17)"><g class="head"><Face/></g></g>
   </g>
 }
 
@@ -47,6 +47,18 @@ view Face() {
     class="whiskers"
     d="M-3 5.5 Q0 6 0 3.5 Q0 6 3 5.5 M-6 3 l-9 -1 M-6 4.5 l-8 2 M6 3 l9 -1 M6 4.5 l8 2"
   />
+}
+
+// It sits low in its square, so that she can be seen behind it.
+pub view Saucer() {
+  <g class="saucer wet">
+    <path class="foot" d="M-8 14 L-9.5 17.5 Q0 20 9.5 17.5 L8 14 Z"/>
+    <path class="dish" d="M-18 5 C-15 20 15 20 18 5 Z"/>
+    <path class="beading" d="M-12.5 11.6 Q0 17.4 12.5 11.6"/>
+    <ellipse class="rim" cy="5" rx="18" ry="6.5"/>
+    <ellipse class="milk" cy="5.3" rx="14.5" ry="4.4"/>
+    <path class="ripple" d="M-8 5 q2 -1.6 4 0 t4 0 M2 6.6 q1.6 -1.3 3.2 0 t3.2 0"/>
+  </g>
 }
 
 // A print that's been covered is fainter, so that the words over it can still be read.

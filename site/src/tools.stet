@@ -1,7 +1,9 @@
 // What the scribe can pick up.
-import ./folio { Folio, Refusal, cat_stays_if_she_can, objection, replaced }
+import ./folio { Folio, Refusal, cat_stays_if_she_can, objection, replaced, saucer_stays_if_it_can }
+import ./gold
 import ./grid { Square }
 import ./plot { Plot, Plots, Subject }
+import ./prowl
 
 pub table Tool | label: Str   | subject: Subject? | advice: Str {
   vine         | "Vine"       | :vine             | "Vines twine together, and climb any tower that they touch."
@@ -11,17 +13,21 @@ pub table Tool | label: Str   | subject: Subject? | advice: Str {
   island       | "Island"     | :island           | "Raise an island on a paw print. What you build on it earns double."
   knife        | "Knife"      | none              | "Scrape a picture off, and the words flow back."
   crown        | "Crown"      | none              | "Crown a tower, and join gilded pictures to it. Their words pay tribute."
+  saucer       | "Saucer"     | none              | "Put milk on a bare square. The cat will come, and leave a print there."
 }
 
 // The knife is never refused.
 pub spec fn Tool.objection(self, folio: Folio, square: Square) -> Refusal? {
   if self == :crown and not folio.plots[square].shows(:tower) { return :no_tower }
+  if self == :saucer and not folio.is_free(square) { return :not_bare }
+  if self == :saucer and not prowl.can_walk_to(folio, square) { return :no_way }
   objection(folio, square, try @subject)
 }
 
 // Only the crown changes another square, by leaving it.
 pub spec fn Tool.effect(self, before: Plots, square: Square) -> Plots {
   if self == :crown { return plot.crowned_at(before, square) }
+  if self == :saucer { return before }
   drawn = before[square]
   replaced(
     before,
@@ -45,11 +51,29 @@ pub fn Tool.apply(self, edit folio: Folio, square: Square) {
 
   claim folio.words == old folio.words and folio.prints == old folio.prints
   claim cat_stays_if_she_can(old folio, folio)
+  claim if self != :saucer {
+    saucer_stays_if_it_can(old folio, folio)
+  } else {
+    fails or folio.saucer == square
+  }
+
+  // A saucer changes no picture, no word's place and no gold.
+  claim if self == :saucer {
+    folio.plots == old folio.plots
+      and folio.starts == old folio.starts
+      and gold.total(folio) == gold.total(old folio)
+  }
 
   if @subject is some(subject) {
     folio.draw(square, subject)
   } else if self == :crown {
     folio.crown(square)
+  } else if self == :saucer {
+    if folio.is_free(square) and prowl.shortest_route(folio, square).is_empty() {
+      fail Refusal.no_way
+    }
+
+    folio.put_saucer(square)
   } else {
     folio.scrape(square)
   }

@@ -10,10 +10,10 @@ test "a leaf that's doodled on until it's full agrees with a plain model" (
 ) {
   set_time_limit(120s)
   var folio = chapter.opening(), rng = random.new(seed), crowded_out = 0
-  for _ in 0..280 {
+  for _ in 0..320 {
     // Some strokes are aimed at towers, or the crown would seldom be placed or disturbed.
     towers = joins.squares_with(folio.plots, :tower)
-    tool = Tool.all[rng.below(7)]
+    tool = Tool.all[rng.below(8)]
     square: Square = match rng.below(8) {
       0 => plot.capital(folio.plots) else 0
       1 | 2 if not towers.is_empty() => towers[rng.below(towers.size)]
