@@ -1,6 +1,8 @@
 import json
 import test_tabs { BrowserTab, css, open_tab, wait }
-import ./book { Tracks }
+import ./book { Book, Tracks }
+import ./chronicle { Chapter }
+import ./measuring
 import ./reading { drawn, gold_shown, marked, page, remark, square, sworn }
 
 with test_tabs
@@ -60,6 +62,7 @@ fn watch(tab: BrowserTab) -> List<Place> {
 }
 
 test "the cat comes at once by the shortest way, and leaves one print where the saucer was" {
+  set_time_limit(120s)
   tab = open_page("II")
   press(tab, "Saucer", 13, 7)
   expect saucer_at(tab) == (13, 7) and tab.is_disabled("Call the cat")
@@ -106,6 +109,7 @@ test "a saucer leaves the steps to undo and redo as they were" {
 }
 
 test "a new saucer replaces the old, and she walks on from where she stands, at the same pace" {
+  set_time_limit(120s)
   tab = open_page("II")
   press(tab, "Saucer", 13, 7)
   wait(step_time + 10ms)
@@ -145,4 +149,173 @@ test "a saucer's print makes an old one the newest, or pushes out just the oldes
   expect watch(tab) == [(1, 1)] and prints(tab) == before[1..] + [(1, 1)]
   press(tab, "Saucer", 15, 7)
   expect watch(tab) == [(15, 7)] and prints(tab) == before[2..] + [(1, 1), (15, 7)]
+}
+
+test "a saucer is refused on a word, a picture or the initial, and the one that's down stays" {
+  set_time_limit(120s)
+  tab = open_page("II")
+  press(tab, "Saucer", 13, 7)
+  (row, column) = each((4, 8), (14, 3), (2, 3))
+  press(tab, "Saucer", row, column)
+  expect remark(tab).starts_with("The saucer needs a bare square.")
+  expect tab.texts(css(".tag")) == ["not bare"] and saucer_at(tab) == (13, 7)
+  expect watch(tab).size == 3 and prints(tab) == [(13, 7)]
+}
+
+test "a saucer is refused where she's walled out, and she doesn't come" {
+  set_time_limit(120s)
+  tab = open_page("II")
+  for (row, column) in [(13, 7), (14, 6), (14, 8), (15, 7)] { press(tab, "Vine", row, column) }
+  press(tab, "Saucer", 14, 7)
+  expect remark(tab).starts_with("The cat has no way") and tab.texts(css(".tag")) == ["no way"]
+  expect saucer_at(tab) is none and tab.count(css(".cat")) == 0
+}
+
+test "she goes round what's drawn in her way, and jumps down if no way is left" {
+  set_time_limit(120s)
+  tab = open_page("II")
+  press(tab, "Saucer", 1, 7)
+  press(tab, "Saucer", 1, 10)
+  is_shut = each(false, true)
+
+  // There are words just below, so a vine in row 1 leaves only the long way round.
+  press(tab, "Vine", 1, 9)
+  if is_shut { press(tab, "Vine", 1, 11) }
+  seen = watch(tab)
+  if is_shut {
+    expect seen == [(1, 7)] and prints(tab).is_empty()
+    expect remark(tab) == "The cat finds her way blocked, and jumps down."
+  } else {
+    expect seen.size > 30 and seen.any(((row, _)) => row == 12) and prints(tab) == [(1, 10)]
+  }
+}
+
+test "drawing on the saucer or on the cat ends her visit with no print" {
+  set_time_limit(120s)
+  tab = open_page("II")
+  press(tab, "Saucer", 13, 7)
+  cat = cat_at(tab) else panic("there's no cat")
+  ((row, column), said) = each(((13, 7), "finds the milk gone"), (cat, "leaps clear"))
+  press(tab, "Vine", row, column)
+  expect saucer_at(tab) is none
+  wait(5s)
+  expect tab.count(css(".cat")) == 0 and prints(tab).is_empty() and remark(tab).contains(said)
+}
+
+test "a saucer that's moved while she drinks gives no print" {
+  set_time_limit(120s)
+  tab = open_page("II")
+  press(tab, "Saucer", 1, 7)
+  wait(each(1, 2) * step_time + 10ms)
+  expect tab.count(css(".drinking")) == 1
+  press(tab, "Saucer", 1, 9)
+  expect watch(tab) == [(1, 7), (1, 8), (1, 9)] and prints(tab) == [(1, 9)]
+}
+
+test "a saucer turns her aside from a visit, and she leaves no more prints on her way" {
+  set_time_limit(120s)
+  tab = open_page("II")
+  tab.click("Call the cat")
+  wait(each(3, 4) * step_time + 10ms)
+  (here, before) = (cat_at(tab), prints(tab))
+  press(tab, "Saucer", 15, 7)
+  seen = watch(tab)
+  expect seen.first() == here and seen.last() == (15, 7)
+  expect before.size == 2 and prints(tab) == before + [(15, 7)]
+}
+
+test "she comes in anew for a saucer that's put down as she leaps" {
+  set_time_limit(120s)
+  tab = open_page("II")
+  press(tab, "Saucer", 1, 7)
+  if each(true, false) { wait(3 * step_time + 10ms) } else { press(tab, "Vine", 1, 7) }
+  expect tab.count(css(".cat.leaping")) == 1
+  press(tab, "Saucer", 13, 7)
+  expect watch(tab) is [(15, _), (14, _), (13, 7)] and prints(tab).last() == (13, 7)
+}
+
+test "neither a call nor her own hour takes her from the milk" {
+  set_time_limit(120s)
+  tab = open_page("II")
+  wait(14500ms)
+  press(tab, "Saucer", 13, 7)
+  tab.press("c")
+  expect watch(tab).size == 3 and prints(tab) == [(13, 7)]
+}
+
+test "two tabs' saucers each give their print" {
+  set_time_limit(120s)
+  (tab, other) = (open_page("II"), open_tab("/"))
+  press(tab, "Saucer", 13, 7)
+  expect saucer_at(other) is none
+  press(other, "Saucer", 1, 7)
+  wait(3 * step_time + 10ms)
+  expect prints(tab) == [(1, 7)] and saucer_at(tab) == (13, 7)
+  wait(3s)
+  for it in [tab, other] { expect prints(it) == [(1, 7), (13, 7)] }
+}
+
+test "the saucer goes when another tab draws on the page, even unheard and at the last sip" {
+  set_time_limit(120s)
+  tab = open_page("II")
+  press(tab, "Saucer", 1, 7)
+  wait(2 * step_time + 10ms)
+  var book = Book { bookmark: :war }
+  book.pictures[:war] = Chapter.war.opening().plots
+  edit plots = book.pictures.get(:war) else panic("it has just been added")
+  plots[6].feature = :vine
+  tab.store(:local, "kingdom", json.encode(book), is_heard: each(true, false))
+  wait(3s)
+  expect tab.count(css(".cat")) == 0 and saucer_at(tab) is none and prints(tab).is_empty()
+  expect drawn(tab, "vine") == 1 and not remark(tab).contains("drinks")
+}
+
+test "a hint never offers the saucer, even when it's in hand" {
+  set_time_limit(120s)
+  tab = open_page("II")
+  tab.press("m")
+  tab.press("h")
+  expect tab.texts(css(".tools [aria-pressed=true]")) != ["Saucer"] and tab.count(css(".tag")) == 1
+}
+
+test "a drag leaves one saucer, where it ends, and is no step to undo" {
+  set_time_limit(120s)
+  tab = open_page("II")
+  tab.click("Saucer")
+  tab.point_at(square(6, 12), 10.0, 10.0)
+  tab.pointer_down()
+  tab.point_at(square(9, 12), 10.0, 10.0)
+  tab.pointer_up()
+  expect saucer_at(tab) == (13, 10)
+  wait(6s)
+  expect prints(tab) == [(13, 10)] and tab.is_disabled("Undo")
+}
+
+test "the saucer and her paws are drawn in the square that was pressed" {
+  set_time_limit(120s)
+  tab = measuring.open_still(:war, Chapter.war.opening(), window_width: each(360, 1280))
+  press(tab, "Saucer", 13, 7)
+  expect measuring.squares(tab, ".leaf .saucer") == [174]
+  wait(3 * step_time + 10ms)
+  expect measuring.squares(tab, ".drinking .leg") == [174; 4]
+}
+
+test "all eight tools fit a phone, where a tap puts down the saucer" {
+  set_time_limit(120s)
+  width = each(320, 390)
+  tab = test_tabs.open_blank_tab()
+  tab.add_touch_screen()
+  tab.resize(width, 640)
+  tab.visit("/")
+  tools = tab.bounding_boxes(css(".tools button"))
+  expect tools.size == 8 and not tab.overflows_horizontally(css("html"))
+  for i, tool in tools {
+    expect min(tool.width, tool.height) >= 44.0 and tool.y + tool.height <= 640.0
+    expect not tab.overflows_horizontally(css(".tools button:nth-child({i + 1})"))
+  }
+
+  tab.tap("Saucer")
+  tab.tap(square(6, 0))
+  expect saucer_at(tab) == (1, 7) and tab.count(css(".cursor")) == 0
+  expect watch(tab) == [(1, 7)] and prints(tab) == [(1, 7)]
 }
