@@ -79,6 +79,12 @@ test "the rules give the words that each charter needs" {
   )
 }
 
+test "the rules explain the saucer" {
+  tab = open_tab("/")
+  tab.click("How to play")
+  expect tab.has_text(css(".rules"), "Put the saucer on a bare square that she can walk to.")
+}
+
 test "the page fits a phone, where a tap draws, and only the leaf is printed" {
   set_time_limit(120s)
   tab = test_tabs.open_blank_tab()

@@ -69,4 +69,10 @@ view Rules() {
     "She steps only where there's no picture or writing, so leave her a way in. Raise an island "
     "on a print, and what you build there earns double. Only her last {max_prints} prints stay."
   </p>
+  <p>
+    <b>"Tempt her with milk. "</b>
+    "Put the saucer on a bare square that she can walk to. She comes at once from the page's edge, "
+    "drinks, and leaves one print there. A new saucer replaces the old, and turning the page takes "
+    "it away."
+  </p>
 }
