@@ -24,8 +24,9 @@
   --gold: #e9bd4c;
 }
 
-/* A scrollbar that came and went with the colophon would change the size of the leaf. */
-@media screen {
+/* A scrollbar that came and went with the colophon would change the size of the leaf. In one
+   column the page always scrolls, and there's no room to spare. */
+@media screen and (width > 54rem) {
   html { scrollbar-gutter: stable }
 }
 
