@@ -71,7 +71,13 @@ fn is_clear(free: [Bool], from: Square, to: Square) -> Bool {
     and free[row(to) * grid.columns + column(from)]
 }
 
+spec fn touch(a: Square, b: Square) -> Bool {
+  max((column(a) - column(b)).abs(), (row(a) - row(b)).abs()) == 1
+}
+
 fn around(square: Square) -> List<Square> {
+  claim every other: Square { result.has(other) == touch(square, other) }
+
   [(-1, -1), (0, -1), (1, -1), (-1, 0), (1, 0), (-1, 1), (0, 1), (1, 1)].filter_map(
     ((across, down)) => grid.square_at(column(square) + across, row(square) + down)
   )
@@ -84,8 +90,7 @@ fn can_set_out_from(folio: Folio, square: Square) -> Bool {
 }
 
 spec fn is_step(folio: Folio, from: Square, to: Square) -> Bool {
-  max((column(from) - column(to)).abs(), (row(from) - row(to)).abs()) == 1
-    and has_way_for(folio, Stride { from, to })
+  touch(from, to) and has_way_for(folio, Stride { from, to })
 }
 
 spec data Walk { squares: List<Square> }
@@ -99,6 +104,68 @@ spec fn is_walk(folio: Folio, squares: [Square], goal: Square) -> Bool {
 
 pub spec fn can_walk_to(folio: Folio, goal: Square) -> Bool {
   any walk: Walk { is_walk(folio, walk.squares, goal) }
+}
+
+// The squares that she can step to. `free` is passed in since it's slow to work out.
+fn steps_from(folio: Folio, free: [Bool], from: Square) -> List<Square> {
+  proved require free.size == square_count
+    and every square: Square { free[square] == folio.is_free(square) }
+  claim every to: Square { result.has(to) == is_step(folio, from, to) }
+
+  prove every to: Square {
+    if touch(from, to) {
+      is_clear(free, from, to) == has_way_for(folio, Stride { from, to })
+    }
+  } by {
+    corners_are_enough(folio, free, from, to)
+  }
+
+  around(from).filter(to => is_clear(free, from, to))
+}
+
+proof fn corners_are_enough(folio: Folio, free: [Bool], from: Square, to: Square) {
+  require free.size == square_count and touch(from, to)
+  require every square: Square { free[square] == folio.is_free(square) }
+  claim is_clear(free, from, to) == has_way_for(folio, Stride { from, to })
+
+  spec stride = Stride { from, to }
+  spec one: Square = row(from) * grid.columns + column(to)
+  spec other: Square = row(to) * grid.columns + column(from)
+  prove stride.crosses(from)
+    and stride.crosses(to)
+    and stride.crosses(one)
+    and stride.crosses(other)
+  prove every square: Square {
+    if stride.crosses(square) {
+      square == from or square == to or square == one or square == other
+    }
+  }
+}
+
+// Every route that's been found can be walked, and she needs no steps to where she sets out.
+spec fn are_sound(folio: Folio, routes: [List<Square>]) -> Bool {
+  routes.size == square_count and every square: Square {
+    (routes[square].is_empty() or is_walk(folio, routes[square], square))
+      and if can_set_out_from(folio, square) { routes[square].size == 1 }
+  }
+}
+
+spec fn has_no_shortcut(folio: Folio, routes: [List<Square>], from: Square) -> Bool {
+  require routes.size == square_count
+
+  routes[from].is_empty() or every to: Square {
+    if is_step(folio, from, to) { 0 < routes[to].size <= routes[from].size + 1 }
+  }
+}
+
+proof fn no_walk_is_shorter(folio: Folio, routes: [List<Square>], squares: [Square], goal: Square) {
+  require are_sound(folio, routes) and is_walk(folio, squares, goal)
+  require every from: Square { has_no_shortcut(folio, routes, from) }
+  claim 0 < routes[goal].size <= squares.size
+
+  if squares.size > 1 {
+    no_walk_is_shorter(folio, routes, squares[..squares.size - 1], squares[squares.size - 2])
+  }
 }
 
 // The route begins with the square that she sets out from. It's empty if she can't get there.
@@ -116,14 +183,33 @@ pub fn shortest_route(folio: Folio, goal: Square) -> List<Square> {
   })
 
   while not waiting.is_empty() {
+    invariant are_sound(folio, routes)
+    invariant every square in waiting { not routes[square].is_empty() }
+    invariant every from: Square { waiting.has(from) or has_no_shortcut(folio, routes, from) }
+
     square = waiting.remove(0)
-    for next in around(square) {
-      if not is_clear(free, square, next) { continue }
+    steps = steps_from(folio, free, square)
+    for done, next in steps {
+      invariant are_sound(folio, routes) and not routes[square].is_empty()
+      invariant every other in waiting { not routes[other].is_empty() }
+      invariant every from: Square {
+        from == square or waiting.has(from) or has_no_shortcut(folio, routes, from)
+      }
+
+      invariant every to in steps[..done] { 0 < routes[to].size <= routes[square].size + 1 }
+
       if 0 < routes[next].size <= routes[square].size + 1 { continue }
       routes[next] = routes[square] + [next]
       waiting.push(next)
     }
   }
 
+  prove every walk: Walk {
+    if is_walk(folio, walk.squares, goal) { 0 < routes[goal].size <= walk.squares.size }
+  } by {
+    no_walk_is_shorter(folio, routes, walk.squares, goal)
+  }
+
+  prove routes[goal].is_empty() or is_walk(folio, Walk { squares: routes[goal] }.squares, goal)
   routes[goal]
 }
