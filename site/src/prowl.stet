@@ -116,30 +116,9 @@ fn steps_from(folio: Folio, free: [Bool], from: Square) -> List<Square> {
     if touch(from, to) {
       is_clear(free, from, to) == has_way_for(folio, Stride { from, to })
     }
-  } by {
-    corners_are_enough(folio, free, from, to)
   }
 
   around(from).filter(to => is_clear(free, from, to))
-}
-
-proof fn corners_are_enough(folio: Folio, free: [Bool], from: Square, to: Square) {
-  require free.size == square_count and touch(from, to)
-  require every square: Square { free[square] == folio.is_free(square) }
-  claim is_clear(free, from, to) == has_way_for(folio, Stride { from, to })
-
-  spec stride = Stride { from, to }
-  spec one: Square = row(from) * grid.columns + column(to)
-  spec other: Square = row(to) * grid.columns + column(from)
-  prove stride.crosses(from)
-    and stride.crosses(to)
-    and stride.crosses(one)
-    and stride.crosses(other)
-  prove every square: Square {
-    if stride.crosses(square) {
-      square == from or square == to or square == one or square == other
-    }
-  }
 }
 
 // Every route that's been found can be walked, and she needs no steps to where she sets out.
