@@ -7,7 +7,7 @@ It's a web page of HTML and SVG, written in Stet. Stet's pages are experimental,
 only been tried in Chromium.
 
     stet run --watch    # serves it, and prints the address (needs Node 22.15 or later)
-    stet test --scripts # runs the tests, some of them in Chromium (the script needs Python 3.10)
+    stet test --scripts # runs the tests, some of them in Chromium (the scripts need Python 3.10)
     stet prove          # proves the claims
     stet release        # writes the site to site/dist
 
@@ -44,10 +44,11 @@ Your work is kept in the browser. Its steps to undo aren't, so "Start afresh" as
   mid-leap, she comes in anew.
 - **A saucer is refused where she couldn't drink it:** on a picture, a word or the initial, or where she
   has no way to it. The page says which, and any saucer that's already down stays.
-- **There's one saucer at most.** A new one replaces it, so a drag carries it along. If you draw in her
-  way she goes round, and jumps down only if no way is left. The saucer goes, and leaves no print, when
-  a picture or a word comes into its square, or when her visit ends before she has drunk: as she leaps
-  clear, the page is turned or reloaded, or another tab changes its pictures.
+- **There's one saucer at most.** A new one replaces it, so a drag leaves it on the last new square that
+  takes it. If you draw in her way to it she goes round, and jumps down only if no way is left. The
+  saucer goes, and leaves no print, when a picture or a word comes into its square, or when her visit
+  ends before she has drunk: as she leaps clear, the page is turned or reloaded, or another tab changes
+  its pictures.
 - **One saucer gives one print at most, in its own square, and only once the cat has got there.** It's
   an ordinary print, and she leaves no other on her way.
 - **A saucer changes no picture, no word's place and no gold, and leaves the steps to undo and redo as
@@ -115,10 +116,10 @@ For any words and any pictures:
   under no picture. None lies further along than it has to, so the same pictures always put the words
   in the same places.
 - **Tools.** A tool is refused just when it would draw on the initial, raise an island with no print,
-  crown anything but a tower, or leave no way at all to fit the words. Then it gives that reason and
-  changes nothing. So the margin always has room, and the knife is never refused. Otherwise it draws
-  its picture, or scrapes the top one, and changes no print and no other square, except that the crown
-  leaves its old tower.
+  crown anything but a tower, leave no way at all to fit the words, or put the saucer where the cat
+  can't stand or get to. Then it gives that reason and changes nothing. So the margin always has room,
+  and the knife is never refused. Otherwise it draws its picture, scrapes the top one or puts down the
+  saucer, and changes no print and no other square, except that the crown leaves its old tower.
 - **The crown.** There's one at most, and it's on a tower. Placing it moves no word.
 - **The realm** is just the squares that an unbroken way leads to from the crown, by the rules above.
 - **Tribute.** A word is sworn just when it gilds one of those squares. Then it pays one tribute, and
@@ -132,6 +133,12 @@ For any words and any pictures:
 - **The cat** has no picture, initial or part of a word in the square that she's leaving, the one that
   she's entering, or a corner between them. A tool makes her leap just when it puts one there. Her
   steps, her prints and her leaving move none of them.
+- **The saucer** is never on a picture, the initial or a word, and putting it down changes no picture,
+  no word's place and no gold. Drawing takes it away just when something comes into its square or makes
+  the cat leap, and it goes when she does. While it's down she can leave a print only in its square,
+  when she's there, and that uses it up.
+- **Her route to it** is found whenever there is one. It starts where she stands, or else at the edge,
+  each step is one that she may take, and no other is shorter. That she follows it is only tested.
 - **Prints.** A new print goes only where she stands. There are never more than 16, and one goes only
   if it's the oldest and there would be too many.
 - **Previews** foretell the refusal, or the pictures and the change in gold, that the tool would give.
@@ -146,21 +153,21 @@ For any words and any pictures:
   another tab gets that check, are only tested.
 - **Starting afresh** happens only after a yes in a dialog.
 
-The claims are in flow, plot, folio, realm, tools, gold, ranks, charters, forecast, book, steps and
-app. The compiler also checks that a print is added only under the cat or from a save, that a page is
+The claims are in flow, plot, folio, realm, prowl, tools, gold, ranks, charters, forecast, book, steps
+and app. The compiler also checks that a print is added only under the cat or from a save, that a page is
 redrawn only by a tool, Undo, Redo, starting afresh or opening it (app.stet), and that the cat's visit
 uses none of those but the last (cat.stet).
 
 **Where the proofs stop.** Most are about a `Folio`, the page as a value. They don't say what's
 drawn from it, that a press reaches its tool, or that anything gets saved. They take as given each
-word's width and what it names, where the margin and the initial are, and the gold that each rank
-needs.
+word's width and what it names, where the margin, the edge and the initial are, and the gold that
+each rank needs.
 
 ## What's only tested
 
 - **The chronicle:** that each page has all of its chapter, which words name which pictures, and that
   every word's ink spells it, letter by letter.
-- **The drawing.** Chromium measures the ink, pictures, gold, crown, banners, prints and the cat's
+- **The drawing.** Chromium measures the ink, pictures, gold, crown, banners, prints, saucer and the cat's
   paws against the squares that you press, on crowded pages and in windows of several widths. How
   pictures join, and where the red lines run, are read from the markup.
 - **That it can be seen:** on two of the pages, the words, the pictures and uncovered prints stand out
@@ -168,11 +175,16 @@ needs.
   seal and line of gold, which has to be gold in color, on a fresh first page and on one where every
   kind of picture is gilded. In two of the themes, the crown, the banners and the realm's line stand
   out too, and leave the gold in sight. Two digits fit their seal, a tab's words fit it on a phone, and
-  a printed page fits one sheet.
+  a printed page fits one sheet. All eight tools fit a phone.
+- **That the leaf keeps still** as the colophon goes and comes, with scrollbars that take room
+  (test/still_leaf.py).
 - **The size and shape of the page,** by comparing the rules with a plain model that has its own
   numbers (model.tests).
-- **The cat's route,** when she comes, that she's drawn along it, and that every second step leaves a
-  print.
+- **The cat's route** when there's no saucer, when she comes, that she's drawn along it, and that every
+  second step leaves a print.
+- **Her visit to a saucer,** by examples: that she comes at once, keeps her pace and drinks, and how the
+  visit may end. So too that a saucer isn't saved or hinted at, and that screen readers are told of it.
+  That it leaves the steps to undo and redo alone is also in the random sittings below.
 - **Presses, undo, redo, starting afresh and turning pages,** by long random sittings against that
   model, in one tab and in two. Dragging, touch and keys have examples.
 - **Saving.** After every event of every page test, the page has to match its save, and so does
@@ -186,9 +198,11 @@ needs.
 - Place names, how previews are shown, and that on every page the highest rank can be reached without
   an island, and the charter won without a new one.
 
-Nothing checks the color of anything but the gold, or that a letter's strokes look like that letter.
+Nothing checks the color of anything but the gold, that the saucer stands out, or that a letter's
+strokes look like that letter.
 Things are measured at rest, and not as a word slides or the cat moves between squares. Speed was only
-measured by hand: on a full page with a crown, a hint took about 90 ms and a preview under 20.
+measured by hand: on a full page with a crown, a hint took 50 to 90 ms, and a preview or a saucer
+under 20.
 
 ## What's checked as it runs
 
@@ -206,7 +220,7 @@ It's all in site/src.
 |-|-|
 | The rules | grid, flow, plot, folio, realm, gold, prowl, tools, forecast, ranks, charters, places, book, steps |
 | The words | texts, sketch, chronicle, remarks, and hand, which is an alphabet of pen strokes in place of a font |
-| The state | desk, with board for the pointer, keys, and cat for her visits |
+| The state | desk, with board for the pointer, keys, and cat for her visits, called or tempted |
 | The drawing | leaf, which layers writing, vines, towers, waters, roads, regalia, gilding, tabby and preview, with help from geometry, joins and outline |
 | Around the page | app, paints, ribbon, reckoning, colophon, gazetteer, help |
 
