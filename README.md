@@ -115,53 +115,56 @@ For any words and any pictures:
 - **Words.** Every word has a place on one line, out of the margin, after the words before it, and
   under no picture. None lies further along than it has to, so the same pictures always put the words
   in the same places.
-- **Tools.** A tool is refused just when it would draw on the initial, raise an island with no print,
+- **Refusals.** A tool is refused just when it would draw on the initial, raise an island with no print,
   crown anything but a tower, leave no way at all to fit the words, or put the saucer where the cat
   can't stand or get to. Then it gives that reason and changes nothing. So the margin always has room,
-  and the knife is never refused. Otherwise it draws its picture, scrapes the top one or puts down the
-  saucer, and changes no print and no other square, except that the crown leaves its old tower.
-- **The crown.** There's one at most, and it's on a tower. Placing it moves no word.
+  and the knife is never refused.
+- **Tools.** A tool that isn't refused draws its picture, scrapes the top one or puts down the saucer.
+  It changes no print, and no other square's picture, except that the crown leaves its old tower.
+- **The crown.** There's one at most, and it's on a tower. Placing it moves no word. That it goes to the
+  tower that you press is only tested.
 - **The realm** is just the squares that an unbroken way leads to from the crown, by the rules above.
-- **Tribute.** A word is sworn just when it gilds one of those squares. Then it pays one tribute, and
+- **Tribute.** A word is sworn just when it gilds a picture in the realm. Then it pays one tribute, and
   otherwise none. The same pictures always give the same realm and tribute. With no crown there's
   neither, and each square has just the gold that its picture earns.
-- **Charters.** A page holds one just when enough words are sworn. Given how the pages stand, there's a
-  colophon just when all hold theirs, and its gold is their sum. Reading how they stand from the saved
-  book is only tested.
+- **Charters.** A page holds one just when enough words are sworn. There's a colophon just when all the
+  pages hold theirs, and its gold is the sum of theirs. That the colophon and the tabs are given each
+  page's true gold and charter is only tested.
 - **Gold.** The gold for each square, for each word and in all follows the rules above from the words'
   present places. The ledger adds up to the total, and the rank is the highest that the total reaches.
-- **The cat** has no picture, initial or part of a word in the square that she's leaving, the one that
-  she's entering, or a corner between them. A tool makes her leap just when it puts one there. Her
-  steps, her prints and her leaving move none of them.
-- **The saucer** is never on a picture, the initial or a word, and putting it down changes no picture,
-  no word's place and no gold. Drawing takes it away just when something comes into its square or makes
+- **The cat** is never on a picture, the initial or a word. That holds for the square that she's
+  leaving, the one that she's entering, and any corner between them. A tool makes her leap just when it
+  puts a picture or a word there. She herself never changes a picture or moves a word.
+- **The saucer** is never on a picture, the initial or a word. Putting it down changes no picture, no
+  word's place and no gold. Drawing takes it away just when something comes into its square or makes
   the cat leap, and it goes when she does. While it's down she can leave a print only in its square,
   when she's there, and that uses it up.
-- **Her route to it** is found whenever there is one. It starts where she stands, or else at the edge,
-  each step is one that she may take, and no other is shorter. That she follows it is only tested.
-- **Prints.** A new print goes only where she stands. There are never more than 16, and one goes only
-  if it's the oldest and there would be too many.
-- **Previews** foretell the refusal, or the pictures and the change in gold, that the tool would give.
-- **Saves.** A page reopens with the words that it first had. It has its saved pictures if they spare
-  the initial and leave room for the words, and otherwise its first doodles. It has its saved prints,
-  unless there are more than 16 or two share a square, and never any others. Dropping a stray crown changes no
-  other picture, and a crown is left just when one was saved on a tower.
-- **Steps.** Straight after a step is recorded, Undo gives the pictures from before it, and Redo then
-  gives those from after it. Recording, undoing or redoing on one page changes no other page's steps.
-  When they're held against a saved book, a page's steps are kept whole if its pictures are as this
-  tab left them, and otherwise none is left. Longer runs of steps, drags, and that every save from
-  another tab gets that check, are only tested.
+- **Her route to it** is found whenever there is one. Each step is one that she may take, and no other
+  route is shorter. That she sets out from the edge or from where she stands, and that she follows the
+  route, are only tested.
+- **Prints.** A new print goes only where she stands. There are never more than the limit, and one goes
+  only if it's the oldest and there would be too many.
+- **Previews** foretell what one press would give: the refusal, or the pictures and the change in gold.
+- **Saves.** Once a save has been read, a page reopens with all its words. It has its saved pictures if
+  they spare the initial and leave room for the words, and otherwise its first doodles. If any crown was
+  saved on a tower, one stays, and dropping the others changes no picture. It has no print that wasn't
+  saved, and all that were, unless there are too many or two share a square.
+- **Undo and Redo.** Straight after a step is recorded, Undo gives the pictures from before it, and Redo
+  then gives those from after it. Nothing that's recorded, undone or redone on one page changes another
+  page's steps. When this tab checks for another's changes, it keeps all of a page's steps if the saved
+  pictures are as it left them, and otherwise none. It's only tested that each press or drag records the
+  right step, that longer runs of steps work, and that every save from another tab gets that check.
 - **Starting afresh** happens only after a yes in a dialog.
 
 The claims are in flow, plot, folio, realm, prowl, tools, gold, ranks, charters, forecast, book, steps
-and app. The compiler also checks that a print is added only under the cat or from a save, that a page is
-redrawn only by a tool, Undo, Redo, starting afresh or opening it (app.stet), and that the cat's visit
-uses none of those but the last (cat.stet).
+and app. The compiler also checks that a print comes only from the cat or a save, and that pictures
+change only by a tool, Undo, Redo, starting afresh or opening a page (app.stet). The cat's visit does
+none of those but the last (cat.stet).
 
-**Where the proofs stop.** Most are about a `Folio`, the page as a value. They don't say what's
-drawn from it, that a press reaches its tool, or that anything gets saved. They take as given each
-word's width and what it names, where the margin, the edge and the initial are, and the gold that
-each rank needs.
+**Where the proofs stop.** Most are about the page as a value (a `Folio`), and not about the screen. They
+don't cover what's drawn or said, that a press reaches its tool, or writing and reading a save. They take
+these as given: each word's width and what it names, which picture each tool draws, where the margin and
+the initial are, the gold that each rank needs, and that the limit on prints is 16.
 
 ## What's only tested
 
@@ -193,7 +196,7 @@ each rank needs.
   Pictures are written only when you change them or turn the page, or every ten seconds after a save
   has failed. The cat's prints are saved apart, so a cat in another window can't write over them.
 - **Hints:** that Enter follows the sketch, on every page and however the hint is asked for.
-- **What's said:** the reason for a loss, for every losing stroke on five crowded pages, and by
+- **What's said:** the reason for a loss, for every losing press on five crowded pages, and by
   examples the news of a charter, the notices of rank, the tabs and the colophon.
 - Place names, how previews are shown, and that on every page the highest rank can be reached without
   an island, and the charter won without a new one.
