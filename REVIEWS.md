@@ -45,3 +45,48 @@ The first three are at or near limits that README.md names.
 
 Two other limits are as README.md says, and do little harm. Two windows' cats that were timed to drink at
 the same instant lost 5 prints in 8 tries, and a crown that's dragged away and back costs an empty Undo.
+
+## 2027-01-08, a second look, at 226de44
+
+The code hasn't changed, so the findings above still stand. This too was all seen in the built site, in
+Chromium. Sizes are those of the window's inside.
+
+**Tried.** Whether the leaf keeps still, in eleven sizes of window, scrolled and not. The ticket's cases 1
+to 7. The previews and the list of places, over 1,300 random presses. Hints, followed to the end on
+every page. Four idle hours on a fast clock, in which the cat took 6,300 lawful steps and memory stayed
+level. By hand: a stylus, keys in mid-drag and after the focus is lost, the tree that a screen reader
+gets, large type, printing on three papers, a crowded margin's ornament, and a processor six times
+slower (a hint took 0.6 s).
+
+### Bug
+
+**In a short window the leaf can jump in mid-drag, and the drag then scrapes or draws over pictures that
+the player never aimed at.** One Undo brings them back, if it comes before a reload.
+
+- Input: at 1366 by 650, which is about what a laptop of 1366 by 768 shows, hold all five charters, with
+  the pictures of test/still_leaf.py. On page V, where the gold is 12, scroll to the bottom, as you would
+  to reach "How to play". Take the Knife, and drag slowly one square to the left, from (11, 2) to (11, 1).
+- Right answer: those two squares are scraped and the gold is 10, as happens at 1280 by 800. The ticket
+  asks for a still leaf only at that size, but at no size should a level drag of one square scrape a column.
+- What it did: as the colophon went, the leaf dropped 236 px under the mouse. Nine squares were scraped,
+  (11, 2) and all of (4, 1) to (11, 1), and the gold fell to 7. The Vine draws over the same nine.
+- At 1280 by 690, about what a *screen* of 1280 by 800 shows, seven squares go. So they do at 1280 by 704,
+  but at 1280 by 705 the answer is right.
+- A smaller jump needs no colophon. At 1366 by 650, with only page V's pictures, scroll to the bottom and
+  scrape the crown at (2, 1). The leaf drops 16 px, which is nearly half a square.
+
+### For the owner to decide
+
+6. **Should a drag go on after it slips off the squares?** On page II, drag a road along row 1, and stray
+   2 px above the row at column 5, with the button still down. Only columns 1 to 4 get a road, though the
+   mouse comes straight back and goes on to column 14. Roads to a charter often run along the edge.
+7. **Should a quick drag follow a straight line?** On page II, one move of the mouse from (12, 4) to
+   (15, 10) draws along row 12 as far as (12, 8), and only then goes down. The line between the two ends
+   crosses neither (12, 7) nor (12, 8).
+8. **May the cat spoil a hint?** On page III, have 16 prints, the oldest at (9, 2), under a crowned tower.
+   Call the cat, and press H: "Row 9, column 2: try the island." A second later her new print has pushed
+   that one out, the sketch turns to "no print", and Enter is refused. README.md says that Enter, straight
+   after a hint, does what it sketched.
+
+One more limit that README.md names does little harm: at 1024 by 768 a notice of rank covers (15, 10) to
+(15, 14) while it lasts.
