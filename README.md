@@ -58,8 +58,8 @@ Your work is kept in the browser. Its steps to undo aren't, so "Start afresh" as
 - **A page has one crown at most, always on a tower.** The Crown tool takes it from any other tower,
   moves no word, and is refused anywhere else. The knife takes the crown before its tower. A vine,
   pond or road over that tower removes it too, and an island under it doesn't. It counts as a picture
-  for saving, Undo, Redo, Start afresh and other tabs. A saved crown with no tower is dropped, as is
-  any after the first that has one, and the pictures are kept.
+  for saving, Undo, Redo, Start afresh and other tabs, except a tab from before crowns (see Limits). A
+  saved crown with no tower is dropped, as is any after the first that has one, and the pictures are kept.
 - **The realm spreads from the crowned tower,** across sides and never corners: from any picture to
   another of its kind, from a road to any picture, and from a tower or water to a road. Ponds and
   islands are both water, and a square with a picture on an island is both kinds. So a vine leads only
@@ -80,9 +80,10 @@ Your work is kept in the browser. Its steps to undo aren't, so "Start afresh" as
 - **What's said of a loss is true.** If it has several causes, one is named, with the whole cost.
 - **Notices of rank come one at a time,** and are clear of the leaf in a window of 1280 by 800.
 - **Enter, straight after a hint, does just what the hint sketched,** for just the gold that it
-  promised. A hint, by its key or its button, moves the focus to its square, and the arrow keys go on
-  from there. Asking draws nothing, even if Enter is held down on the button, and the sketch stays
-  though the leaf scrolls under a resting mouse. With no hint to give, the focus stays where it was.
+  promised, unless the cat has since pushed out the print that it needs. A hint, by its key or its
+  button, moves the focus to its square, and the arrow keys go on from there. Asking draws nothing, even
+  if Enter is held down on the button, and the sketch stays though the leaf scrolls under a resting
+  mouse. But a second press there draws (see Limits). With no hint to give, the focus stays where it was.
 - **Each page keeps its own steps to undo and redo,** Start afresh among them, until the tab is
   reloaded or closed. Undo and Redo act only on the open page, and drawing on one page leaves the
   other pages' steps alone.
@@ -103,8 +104,13 @@ Your work is kept in the browser. Its steps to undo aren't, so "Start afresh" as
   browser has no lock on its storage.
 - **A tab whose save has failed doesn't follow other tabs.** If one of them saves before it can try
   again, it leaves that save alone, and can't save again until it's reloaded. It says that the save failed.
-- **A tab that still runs the version from before crowns drops them all when it saves.** It keeps the
-  pictures.
+- **A tab that still runs the version from before crowns drops them all when it saves,** even if it only
+  turns a page. It keeps the pictures.
+- **One malformed page sets aside the whole book.** Damaged prints are dropped, and go unmentioned.
+- **A hint can scroll a square under the pointer,** in a small window. A second press, meant for the Hint
+  button, then draws there.
+- **The cat can push out the print that a hint points to,** and Enter is then refused.
+- **A very quick drag joins its squares by a way that may not be straight.**
 - **A drag that takes the crown to another tower and back is still a step,** which Undo spends to no effect.
 - **An island may outlive its print.** Undo, a save and the first doodles can all bring one that has none.
 
@@ -209,8 +215,8 @@ under 20.
 
 ## What's checked as it runs
 
-A save is checked as it's read. A malformed book is set aside, pictures that don't fit their page are
-left out, and the greeting says so.
+A save is checked as it's read. A book with any malformed page is set aside whole, pictures that don't
+fit their page are left out, and the greeting says so. It says nothing of damaged prints.
 
 The page panics if a chapter has a letter that the hand lacks or is too long for its leaf and doodles,
 or if pictures that Undo brings back no longer fit. The tests open every chapter.
