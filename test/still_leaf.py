@@ -1,5 +1,5 @@
 #!/usr/bin/env python3
-# Checks that the leaf keeps still as the colophon goes and comes back, in a window of 1280 by 800.
+# Checks that the leaf keeps still under the pen.
 # It's a script because a page test's scrollbars take no room.
 import json, time
 from support import browser
@@ -39,40 +39,96 @@ SQUARES = """() => [...document.querySelectorAll(".board button")].map(square =>
 })"""
 
 
+def settle(tab):
+    tab.run("async () => { for (const _ of [1, 2]) await new Promise(requestAnimationFrame) }")
+
+
+def open_book(tab, site, width, height, chartered=SKETCHES):
+    """Opens page V, with the knife in hand."""
+    tab.call("Page.navigate", url=f"{site}/paw.svg")
+    while tab.run("() => location.pathname") != "/paw.svg":
+        time.sleep(0.05)
+
+    sketches = [(chapter, "".join(SKETCHES[chapter].split())) for chapter in chartered]
+    pictures = [[chapter, browser.plots_of(it, it.index("t"))] for chapter, it in sketches]
+    tab.run("book => { localStorage.kingdom = book }", json.dumps({"bookmark": "cat", "pictures": pictures}))
+    tab.call("Emulation.setDeviceMetricsOverride", width=width, height=height, deviceScaleFactor=1, mobile=False)
+    tab.call("Page.navigate", url=site)
+    while len(tab.run(SQUARES)) != 210:
+        time.sleep(0.05)
+
+    press(tab, "Knife")
+
+
 def press(tab, name):
-    tab.run("""async name => {
+    tab.run("""name =>
       [...document.querySelectorAll("button")].find(it => (it.ariaLabel ?? it.textContent).startsWith(name)).click()
-      for (const _ of [1, 2]) await new Promise(requestAnimationFrame)
-    }""", name)
+    """, name)
+    settle(tab)
+
+
+def undo_by_key(tab):
+    for kind in ["keyDown", "keyUp"]:
+        tab.call("Input.dispatchKeyEvent", type=kind, key="z", code="KeyZ", modifiers=2)
+    settle(tab)
+
+
+def scroll(tab, share):
+    tab.run("share => scrollTo(0, share * (document.documentElement.scrollHeight - innerHeight))", share)
+    settle(tab)
+
+
+def mouse(tab, kind, x, y):
+    tab.call("Input.dispatchMouseEvent", type=kind, x=x, y=y, button="left", clickCount=1)
+    settle(tab)
+
+
+def gold(tab):
+    return int(tab.run("() => document.querySelector('.total').textContent"))
 
 
 def has_colophon(tab):
     return tab.run("() => !!document.querySelector('.colophon')")
 
 
-def movements(tab, site):
-    pictures = [[chapter, browser.plots_of(it, "".join(it.split()).index("t"))] for chapter, it in SKETCHES.items()]
-    book = json.dumps({"bookmark": "cat", "pictures": pictures})
-    tab.call("Page.enable")
-    tab.call("Page.addScriptToEvaluateOnNewDocument", source=f"localStorage.kingdom = {json.dumps(book)}")
-    tab.call("Emulation.setDeviceMetricsOverride", width=1280, height=800, deviceScaleFactor=1, mobile=False)
-    tab.call("Page.navigate", url=site)
-    while not has_colophon(tab):
-        time.sleep(0.1)
+def blank_squares(tab):
+    return set(tab.run("() => [...document.querySelectorAll('.board [aria-label$=blank]')].map(it => it.ariaLabel)"))
 
-    assert tab.run("() => document.documentElement.clientWidth") < 1280, "there's no scrollbar that takes room"
-    press(tab, "Knife")
 
-    # A window that's scrolled down springs back when the page gets shorter.
-    for where, scroll in [("at the top", 0), ("scrolled down", 800)]:
-        tab.run("y => scrollTo({ top: y, behavior: 'instant' })", scroll)
-        squares = tab.run(SQUARES)
-        assert len(squares) == 210
-        for name, is_held in [("Row 11, column 2:", False), ("Undo", True)]:
-            press(tab, name)
-            assert has_colophon(tab) == is_held
+def drag_that_ends_the_colophon(tab, site):
+    for width, height, share in [(1366, 650, 1), (1280, 690, 1), (1280, 704, 1), (1280, 800, 1), (1280, 800, 0)]:
+        open_book(tab, site, width, height)
+        assert tab.run("() => document.documentElement.clientWidth") < width, "there's no scrollbar that takes room"
+        scroll(tab, share)
+        where, squares, blanks = f"at {width} by {height}", tab.run(SQUARES), blank_squares(tab)
+        left, top, side, _ = squares[10 * 14 + 1]
+        for kind, across in [("mousePressed", 0), *[("mouseMoved", it / 4) for it in range(1, 5)], ("mouseReleased", 1)]:
+            mouse(tab, kind, left + side * (0.5 - across), top + side / 2)
             if tab.run(SQUARES) != squares:
-                yield f"{where}, the leaf moves as the colophon {'comes back' if is_held else 'goes'}"
+                yield f"{where}, the leaf has moved at {kind}, {across} of the way"
+
+        scraped = sorted(blank_squares(tab) - blanks)
+        if (scraped, gold(tab), has_colophon(tab)) != (["Row 11, column 1: blank", "Row 11, column 2: blank"], 10, False):
+            yield f"{where}, the drag leaves {gold(tab)} gold, and {scraped}"
+        undo_by_key(tab)
+        assert blank_squares(tab) == blanks and has_colophon(tab)
+        if tab.run(SQUARES) != squares:
+            yield f"{where}, the leaf isn't where it was after Undo"
+
+
+def scraping_the_crown(tab, site):
+    open_book(tab, site, 1366, 650, chartered=["cat"])
+    scroll(tab, 1)
+    squares = tab.run(SQUARES)
+    press(tab, "Row 2, column 1:")
+    assert gold(tab) == 6
+    if tab.run(SQUARES) != squares:
+        yield "with no colophon, the leaf moves as the crown is scraped"
+
+
+def movements(tab, site):
+    yield from drag_that_ends_the_colophon(tab, site)
+    yield from scraping_the_crown(tab, site)
 
 
 browser.check(movements)
