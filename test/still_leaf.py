@@ -1,7 +1,7 @@
 #!/usr/bin/env python3
 # Checks that the leaf keeps still under the pen.
 # It's a script because a page test's scrollbars take no room.
-import json, time
+import json, random, time
 from support import browser
 
 # These hold all five charters, as in charters.tests. Each has the crown on its first tower.
@@ -126,9 +126,34 @@ def scraping_the_crown(tab, site):
         yield "with no colophon, the leaf moves as the crown is scraped"
 
 
+# Between them these change all that lies beside or below the leaf: the colophon, the ledger, the list
+# of places, and the length of the remark. The third is refused.
+STROKES = [("Knife", 11, 2), ("Knife", 2, 1), ("Vine", 2, 3), ("Vine", 4, 3), ("Pond", 13, 7), ("Crown", 5, 13)]
+
+
+def strokes_in_any_window(tab, site):
+    rng = random.Random(0)
+    # There are two widths for each of the three layouts.
+    for width in [rng.randint(*span) for span in [(320, 480), (481, 864), (865, 1040), (1041, 1216), (1217, 1500), (1501, 2600)]]:
+        open_book(tab, site, width, 800)
+        whole = tab.run("() => document.documentElement.scrollHeight")
+        # In the last, the page only just scrolls, so its scrollbar may go.
+        for height, share in [(rng.randint(280, 700), 1), (rng.randint(280, 700), rng.random()), (rng.randint(701, 1200), 1), (whole - 5, 0)]:
+            open_book(tab, site, width, height)
+            scroll(tab, share)
+            squares = tab.run(SQUARES)
+            names = [name for tool, row, column in rng.sample(STROKES, 3) for name in [tool, f"Row {row}, column {column}:"]]
+            for name in ["Row 11, column 2:", *names, "Undo", "Undo", "Redo", "Undo", "Undo", "Undo"]:
+                press(tab, name)
+                if tab.run(SQUARES) != squares:
+                    yield f"at {width} by {height}, scrolled {share:.0%} of the way, the leaf moves at {name}"
+                    break
+
+
 def movements(tab, site):
     yield from drag_that_ends_the_colophon(tab, site)
     yield from scraping_the_crown(tab, site)
+    yield from strokes_in_any_window(tab, site)
 
 
 browser.check(movements)
