@@ -72,9 +72,11 @@ Your work is kept in the browser. Its steps to undo aren't, so "Start afresh" as
   to the total, which without a crown is just what the pictures earn.
 - **A page holds its charter while enough words are sworn:** 6, 7, 8, 7 and 6 on pages I to V. You're
   told when you win or lose one. Each page's tab shows its present rank and whether it holds its
-  charter. While all five do, a colophon gives the whole book's gold, and play goes on. The leaf keeps
-  still as that comes and goes, in a window of 1280 by 800. Progress reads "6 of 6 words sworn" up to
-  the goal, and "7 words sworn (6 needed)" past it.
+  charter. While all five do, a colophon gives the whole book's gold, and play goes on. Progress reads
+  "6 of 6 words sworn" up to the goal, and "7 words sworn (6 needed)" past it.
+- **No stroke, Undo or Redo moves or resizes the leaf,** at any size of window and any scroll. If the
+  page would get too short for its scroll, it keeps bare desk at its foot until you scroll up. A hint may
+  still scroll to its square.
 - **The realm and its sworn words are marked by more than color,** and screen readers are told of
   both. No mark hides a word or a seal.
 - **What's said of a loss is true.** If it has several causes, one is named, with the whole cost.
@@ -185,8 +187,8 @@ the initial are, the gold that each rank needs, and that the limit on prints is 
   kind of picture is gilded. In two of the themes, the crown, the banners and the realm's line stand
   out too, and leave the gold in sight. Two digits fit their seal, a tab's words fit it on a phone, and
   a printed page fits one sheet. All eight tools fit a phone.
-- **That the leaf keeps still** as the colophon goes and comes, with scrollbars that take room
-  (test/still_leaf.py).
+- **That the leaf keeps still** through strokes, Undo and Redo, in about 30 windows of all three layouts,
+  scrolled and not, with scrollbars that take room (test/still_leaf.py).
 - **The size and shape of the page,** by comparing the rules with a plain model that has its own
   numbers (model.tests).
 - **The cat's route** when there's no saucer, when she comes, that she's drawn along it, and that every
@@ -231,7 +233,7 @@ It's all in site/src.
 | The words | texts, sketch, chronicle, remarks, and hand, which is an alphabet of pen strokes in place of a font |
 | The state | desk, with board for the pointer, keys, and cat for her visits, called or tempted |
 | The drawing | leaf, which layers writing, vines, towers, waters, roads, regalia, gilding, tabby and preview, with help from geometry, joins and outline |
-| Around the page | app, paints, ribbon, reckoning, colophon, gazetteer, help |
+| Around the page | app, paints, ribbon, reckoning, colophon, gazetteer, help, and scrolling, which keeps the leaf still |
 
 It uses Stet's look, icons, tabs, dialog, toasts, shortcuts and undo. Three parts that might have
 fitted were left out. The tag over a square isn't a tooltip, since it has to show at once, and also

@@ -24,10 +24,17 @@
   --gold: #e9bd4c;
 }
 
-/* A scrollbar that came and went with the colophon would change the size of the leaf. In one
-   column the page always scrolls, and there's no room to spare. */
+/* The leaf would move if the browser scrolled to keep something below the remark in its place. */
+html { overflow-anchor: none }
+
+/* So it would if a scrollbar came and went with the colophon. In one column the page nearly always
+   scrolls, and there's no room to spare for a gutter. */
 @media screen and (width > 54rem) {
   html { scrollbar-gutter: stable }
+}
+
+@media screen and (width <= 54rem) {
+  html { overflow-y: scroll }
 }
 
 body {

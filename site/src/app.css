@@ -7,7 +7,7 @@
     "title book reckoning" auto
     "paints book reckoning" 1fr
     / 16rem minmax(0, var(--book-width)) 16rem;
-  justify-content: center;
+  place-content: start center;
   align-items: start;
   gap: 1rem 2.25rem;
   padding: 1.25rem 1.5rem;
@@ -20,8 +20,7 @@
 .reckoning { grid-area: reckoning; display: grid; gap: 1.1rem }
 .paints { grid-area: paints; display: grid; gap: 0.9rem }
 
-/* Where the whole leaf is in sight, it stays put as the reckoning scrolls by. Otherwise it would jump
-   when the colophon went, and left nothing to scroll. */
+/* Where the whole leaf is in sight, it stays put as the reckoning scrolls by. */
 @media screen and (width > 76rem) and (height > 44rem) {
   .book { position: sticky; top: 1.25rem }
 }
@@ -84,7 +83,7 @@ h1 :global(svg) { display: block; height: 2.9rem }
 }
 
 @media print {
-  .desk { display: block; padding: 1rem }
+  .desk { display: block; min-height: 0 !important; padding: 1rem }
   .title, .paints, .reckoning, .book :global([role="tablist"]) { display: none }
   .book { max-width: calc((100vh - 2rem) / 1.1); margin-inline: auto; print-color-adjust: exact }
 }

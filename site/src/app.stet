@@ -15,6 +15,7 @@ import ./leaf { Leaf }
 import ./paints { Paints }
 import ./reckoning { Reckoning }
 import ./ribbon { Ribbon }
+import ./scrolling
 import ./tools { Tool }
 import ./writing { Lettering }
 
@@ -33,7 +34,11 @@ claim never uses Folio.redraw except [
 ]
 
 view Page() {
-  <main class="dark desk" on.keydown={keys.press(event)}>
+  <main
+    class="dark desk"
+    style.min-height="{scrolling.least_desk_height}px"
+    on.keydown={keys.press(event)}
+  >
     <header class="title">
       <h1><Lettering text="The Kingdom"/> <Lettering text="in the Margin"/></h1>
       <p>"You were told to copy the chronicle. Nobody said that you couldn't draw it."</p>
