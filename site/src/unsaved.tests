@@ -1,5 +1,9 @@
+import json
+import random
 import test_tabs { BrowserTab, css, open_tab, wait }
-import ./reading { drawn, page, use_tool }
+import ./book { Book, Tracks }
+import ./chronicle { Chapter }
+import ./reading { drawn, marked, page, square, use_tool }
 
 with test_tabs
 
@@ -57,4 +61,83 @@ test "a tab that can't save until it's reloaded says so, through further strokes
   first.reload()
   use_tool(first, "Vine", 0, 0)
   expect warning(first) == ""
+}
+
+// These squares of the first row are bare on pages II and III, so vines are drawn just there.
+const haunts = [0, 1, 2]
+
+data Work { vines: List<Int>, prints: List<Int> }
+
+fn open_chapter(tab: BrowserTab) -> Chapter {
+  if tab.count(css("[aria-selected=true] [data-page=II]")) == 1 { :war } else { :damp }
+}
+
+fn shown(tab: BrowserTab) -> Work {
+  Work {
+    vines: haunts.filter(x => tab.name_of(square(x, 0)).contains("a vine")),
+    prints: marked(tab, "print"),
+  }
+}
+
+fn after_reload(tab: BrowserTab, chapter: Chapter) -> Work {
+  tracks = json.decode<Tracks>(tab.stored(:local, "tracks") else "\{}")
+  folio = json.decode<Book>(tab.stored(:local, "kingdom") else "\{}").open_at(chapter, tracks)
+  Work {
+    vines: haunts.filter(x => folio.plots[x].shows(:vine)),
+    prints: folio.prints.map(it => Int(it)),
+  }
+}
+
+fn act_at_random(tab: BrowserTab, edit rng: random.Rng) {
+  match rng.below(12) {
+    0 | 1 => tab.set_storage_full(true)
+    2 => tab.set_storage_full(false)
+    3 => tab.click(page(["II", "III"][rng.below(2)]))
+    4 => tab.press("ctrl+z")
+    5 => tab.press("ctrl+shift+z")
+    6 => wait(6s)
+    7 => {
+      use_tool(tab, "Saucer", 5 + rng.below(2), 0)
+      wait(2s)
+    }
+    else => use_tool(tab, ["Vine", "Knife"][rng.below(2)], haunts[rng.below(3)], 0)
+  }
+
+  dismiss_notices(tab)
+}
+
+test "whatever is done and whenever storage is full, there's a warning just when a reload would lose something" {
+  set_time_limit(120s)
+  var rng = random.new(each(0..3)), seen = Map<Chapter, Work>()
+  tab = open_second_page()
+  for _ in 0..40 {
+    act_at_random(tab, edit rng)
+    seen[open_chapter(tab)] = shown(tab)
+    would_lose = seen.any((chapter, work) => work != after_reload(tab, chapter))
+    expect warning(tab) == if would_lose { not_yet } else { "" }
+  }
+}
+
+test "with two tabs, unsaved work always has a warning, and in the end it's saved or said to be past saving" {
+  set_time_limit(120s)
+  var rng = random.new(each(0..3))
+  tabs = [open_second_page(), open_tab("/")]
+  for _ in 0..25 {
+    act_at_random(tabs[rng.below(2)], edit rng)
+    for tab in tabs {
+      expect shown(tab) == after_reload(tab, open_chapter(tab)) or warning(tab) != ""
+    }
+  }
+
+  for tab in tabs { tab.set_storage_full(false) }
+  wait(20s)
+  for i, tab in tabs {
+    // A new vine and a new print show whether it can really save.
+    said = warning(tab)
+    use_tool(tab, if shown(tab).vines.has(i) { "Knife" } else { "Vine" }, i, 0)
+    use_tool(tab, "Saucer", 7 + i, 0)
+    expect test_tabs.becomes_true(30s, () => tab.count(css("[data-saucer]")) == 0)
+    expect said == "" or said.contains("until it's reloaded")
+    expect (said == "") == (shown(tab) == after_reload(tab, open_chapter(tab)))
+  }
 }
