@@ -92,6 +92,11 @@ Your work is kept in the browser. Its steps to undo aren't, so "Start afresh" as
 - **Undo and Redo bring back only pictures that the open page once had,** and never wipe out what
   another tab has drawn since. When another tab changes a page's pictures, this tab forgets that
   page's steps, open or not, and keeps the rest. New prints make it forget nothing.
+- **Whenever a reload would lose a picture or a print, a warning says so,** on whichever page it is. It
+  can't be dismissed, covers and moves no square, and is told to screen readers. A failed save is tried
+  again every ten seconds, and the warning goes once everything is saved. If this tab can't save until
+  it's reloaded, the warning says so, and that reloading loses the unsaved work. There's none if all that
+  failed to save is which page is open.
 
 ## Limits
 
@@ -105,7 +110,10 @@ Your work is kept in the browser. Its steps to undo aren't, so "Start afresh" as
 - **Two windows' cats may lose one print between them,** if they step at the same instant, since a
   browser has no lock on its storage.
 - **A tab whose save has failed doesn't follow other tabs.** If one of them saves before it can try
-  again, it leaves that save alone, and can't save again until it's reloaded. It says that the save failed.
+  again, it leaves that save alone, and can't save again until it's reloaded, or all its unsaved changes
+  are taken back. Pictures and prints are saved apart, so this can befall just one of them.
+- **The warning of unsaved work lies over the title,** and over the tools as they scroll by. In one column
+  it stays at the top of the page, and only a flag that says "Not saved" is always in sight.
 - **A tab that still runs the version from before crowns drops them all when it saves,** even if it only
   turns a page. It keeps the pictures.
 - **One malformed page sets aside the whole book.** Damaged prints are dropped, and go unmentioned.
@@ -203,6 +211,8 @@ the initial are, the gold that each rank needs, and that the limit on prints is 
   saves, full storage and two tabs at once.
   Pictures are written only when you change them or turn the page, or every ten seconds after a save
   has failed. The cat's prints are saved apart, so a cat in another window can't write over them.
+- **The warning of unsaved work,** by random sittings in one tab and in two, which fill and free the
+  storage and compare what's shown with what's stored. Where it lies is measured in six windows.
 - **Hints:** that Enter follows the sketch, on every page and however the hint is asked for.
 - **What's said:** the reason for a loss, for every losing press on five crowded pages, and by
   examples the news of a charter, the notices of rank, the tabs and the colophon.
@@ -231,11 +241,12 @@ It's all in site/src.
 |-|-|
 | The rules | grid, flow, plot, folio, realm, gold, prowl, tools, forecast, ranks, charters, places, book, steps |
 | The words | texts, sketch, chronicle, remarks, and hand, which is an alphabet of pen strokes in place of a font |
-| The state | desk, with board for the pointer, keys, and cat for her visits, called or tempted |
+| The state | desk, with board for the pointer, keys, saving for saves that fail, and cat for her visits, called or tempted |
 | The drawing | leaf, which layers writing, vines, towers, waters, roads, regalia, gilding, tabby and preview, with help from geometry, joins and outline |
-| Around the page | app, paints, ribbon, reckoning, colophon, gazetteer, help, and scrolling, which keeps the leaf still |
+| Around the page | app, paints, ribbon, reckoning, colophon, gazetteer, help, unsaved, and scrolling, which keeps the leaf still |
 
-It uses Stet's look, icons, tabs, dialog, toasts, shortcuts and undo. Three parts that might have
-fitted were left out. The tag over a square isn't a tooltip, since it has to show at once, and also
+It uses Stet's look, icons, tabs, dialog, toasts, shortcuts and undo. Four parts that might have
+fitted were left out. The warning of unsaved work isn't a toast, which can be dismissed and may cover
+squares. The tag over a square isn't a tooltip, since it has to show at once, and also
 where a hint points. widgets/list_keys moves along one axis, and the squares have two. extra/zoomable
 takes the drags and arrow keys that drawing needs.

@@ -17,6 +17,7 @@ import ./reckoning { Reckoning }
 import ./ribbon { Ribbon }
 import ./scrolling
 import ./tools { Tool }
+import ./unsaved { Unsaved }
 import ./writing { Lettering }
 
 // Whatever handler or task asks for it, a new print is left only where the cat stands.
@@ -43,6 +44,7 @@ view Page() {
       <h1><Lettering text="The Kingdom"/> <Lettering text="in the Margin"/></h1>
       <p>"You were told to copy the chronicle. Nobody said that you couldn't draw it."</p>
     </header>
+    if desk.trouble is some(trouble) { <Unsaved trouble={trouble}/> }
     <div class="paints">
       <Paints/>
       <p class="remark" role="status">{desk.remark}</p>

@@ -11,11 +11,15 @@ import ./grid { Square, Stride }
 import ./plot { Plots }
 import ./ranks { Rank }
 import ./remarks
+import ./saving
 import ./steps { Steps }
 import ./tools { Tool }
+import ./unsaved { Trouble }
 
-live saved = storage.slot("kingdom", Book {}, on.outside_change: follow_other_tab())
-live tracks = storage.slot("tracks", Tracks {}, on.outside_change: follow_other_tab())
+live saved = storage.slot("kingdom", Book {}, shows_notice: false, on.outside_change: follow_other_tab())
+live tracks = storage.slot("tracks", Tracks {}, shows_notice: false, on.outside_change: follow_other_tab())
+live book_saves = saving.outcome("kingdom", Book {}, @saved.value)
+live track_saves = saving.outcome("tracks", Tracks {}, @tracks.value)
 
 pub var chapter: Chapter = @saved.value.bookmark
 pub var folio: Folio = saved_leaf()
@@ -45,13 +49,47 @@ tested claim saved_leaf().prints == @folio.prints
 // No leaf, open or not, has steps that would write over another tab's pictures.
 tested claim @history.lead_from(@saved.value)
 
-task retry_failed_save {
-  run while @saved.has_failed
+// No save fails, or mends, without the warning's hearing of it.
+tested claim @book_saves.has_failed == @saved.has_failed
+tested claim @track_saves.has_failed == @tracks.has_failed
+
+live has_save_failed = @saved.has_failed or @tracks.has_failed
+
+pub live trouble: Trouble? = if @book_saves.is_stranded {
+  :stranded
+} else if @track_saves.is_stranded {
+  :prints_stranded
+} else if @has_save_failed and Chapter.all.any(it => has_unsaved_work(it)) {
+  :failing
+} else {
+  none
+}
+
+task retry_failed_saves {
+  run while @has_save_failed
 
   loop {
     await sleep(10s)
-    @saved.change(_ => {})
+    if @saved.has_failed { change_book(_ => {}) }
+    if @tracks.has_failed { change_tracks(_ => {}) }
   }
+}
+
+fn change_book(make_change: pure fn(edit Book)) {
+  @saved.change(make_change)
+  @book_saves.note_save(@saved.has_failed)
+}
+
+fn change_tracks(make_change: pure fn(edit Tracks)) {
+  @tracks.change(make_change)
+  @track_saves.note_save(@tracks.has_failed)
+}
+
+// A failed save may have missed only the bookmark, or a stroke that has since been undone.
+fn has_unsaved_work(leaf: Chapter) -> Bool {
+  kept = @book_saves.last_saved.open_at(leaf, @track_saves.last_saved)
+  latest = @saved.value.open_at(leaf, @tracks.value)
+  latest.plots != kept.plots or latest.prints != kept.prints
 }
 
 fn saved_leaf() -> Folio { @saved.value.open_at(@chapter, @tracks.value) }
@@ -176,7 +214,7 @@ pub fn turn_to(wanted: Chapter) {
   if wanted == @chapter { return }
   catch_up()
   @chapter = wanted
-  @saved.change(it => it.bookmark = wanted)
+  change_book(it => it.bookmark = wanted)
   reopen(greeting())
 }
 
@@ -206,7 +244,7 @@ fn reopen(note: Str) {
 
 fn save_pictures() {
   (open, plots) = (@chapter, @folio.plots)
-  @saved.change(it => it.pictures[open] = copy plots)
+  change_book(it => it.pictures[open] = copy plots)
 }
 
 // Returns false if her way is no longer free.
@@ -232,7 +270,7 @@ pub fn finish_milk() -> Bool {
 fn leave_print() {
   @folio.leave_print()
   (open, prints) = (@chapter, @folio.prints)
-  @tracks.change(it => it.prints[open] = copy prints)
+  change_tracks(it => it.prints[open] = copy prints)
 }
 
 pub fn see_cat_off(note: Str) {

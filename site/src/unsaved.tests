@@ -63,8 +63,74 @@ test "a tab that can't save until it's reloaded says so, through further strokes
   expect warning(first) == ""
 }
 
+test "such a tab follows the other again if all its unsaved work is taken back" {
+  set_time_limit(120s)
+  (first, second) = (open_second_page(), open_tab("/"))
+  use_tool(first, "Vine", 0, 0)
+  first.set_storage_full(true)
+  use_tool(first, "Vine", 1, 0)
+  first.set_storage_full(false)
+  use_tool(second, "Vine", 2, 0)
+  expect warning(first) == not_until_reloaded
+  first.click("Undo")
+  expect warning(first) == "" and shown(first).vines == [0, 2]
+  use_tool(first, "Vine", 3, 0)
+  expect shown(second).vines == [0, 2, 3]
+}
+
+test "a tab whose print another tab's cat has overtaken says that it can't save prints" {
+  set_time_limit(120s)
+  tab = open_second_page()
+  tab.set_storage_full(true)
+  use_tool(tab, "Saucer", 6, 0)
+  wait(2s)
+  tab.set_storage_full(false)
+  tab.store(:local, "tracks", `{"prints":[["war",[3]]]}`, is_heard: each(true, false))
+  wait(10s)
+  use_tool(tab, "Vine", 0, 0)
+  expect warning(tab) == not_until_reloaded.replace("can't save", "can't save prints")
+  tab.reload()
+  expect drawn(tab, "vine") == 1 and marked(tab, "print") == [3]
+}
+
+// A test has no newer version, so full storage stands in for the slot's refusal to erase its work.
+test "what a newer version has saved strands a tab that was open then, but not one opened since" {
+  set_time_limit(120s)
+  is_opened_since = each(false, true)
+  tab = open_second_page()
+  tab.store(:local, "kingdom", `{"bookmark":"war","dragons":3}`)
+  if is_opened_since { tab.reload() }
+  tab.set_storage_full(true)
+  use_tool(tab, "Vine", 0, 0)
+  expect warning(tab) == if is_opened_since { not_yet } else { not_until_reloaded }
+}
+
+test "in any window and at any scroll, the warning is in sight, and covers and moves no square" {
+  set_time_limit(120s)
+  (width, height) = each((320, 640), (700, 300), (864, 600), (865, 600), (1366, 650), (1280, 800))
+  tab = open_second_page()
+  tab.resize(width, height)
+  tab.set_storage_full(true)
+  tab.focus(square(0, 0))
+  at_first = tab.bounding_box(css(".board"))
+  tab.press("enter")
+
+  // This makes it as long as it gets.
+  tab.store(:local, "kingdom", `{"bookmark":"damp"}`)
+  expect warning(tab) == not_until_reloaded and tab.bounding_box(css(".board")) == at_first
+  for target in [square(0, 0), square(0, 14), "Undo", "How to play"] {
+    tab.focus(target)
+    (board, parts) = (tab.bounding_box(css(".board")), tab.bounding_boxes(css(".unsaved, .flag")))
+    expect not parts.any(it => it.overlaps(board))
+    expect parts.any(it => 0.0 <= it.y and it.y + it.height <= F64(height))
+  }
+
+  tab.set_printing(true)
+  expect not tab.is_visible(css(".unsaved, .flag"))
+}
+
 // These squares of the first row are bare on pages II and III, so vines are drawn just there.
-const haunts = [0, 1, 2]
+const haunts = [0, 1, 2, 3, 4]
 
 data Work { vines: List<Int>, prints: List<Int> }
 
@@ -134,7 +200,7 @@ test "with two tabs, unsaved work always has a warning, and in the end it's save
   for i, tab in tabs {
     // A new vine and a new print show whether it can really save.
     said = warning(tab)
-    use_tool(tab, if shown(tab).vines.has(i) { "Knife" } else { "Vine" }, i, 0)
+    use_tool(tab, "Vine", haunts[3 + i], 0)
     use_tool(tab, "Saucer", 7 + i, 0)
     expect test_tabs.becomes_true(30s, () => tab.count(css("[data-saucer]")) == 0)
     expect said == "" or said.contains("until it's reloaded")
