@@ -12,6 +12,15 @@ pub fn use_tool(tab: BrowserTab, tool: Str, x: Int, y: Int) {
   tab.click(square(x, y))
 }
 
+// Drags the mouse from one square to another, in one move.
+pub fn drag_tool(tab: BrowserTab, tool: Str, from: (Int, Int), to: (Int, Int)) {
+  tab.click(css(".tools button", text: tool))
+  tab.point_at(square(from.0, from.1), 10.0, 10.0)
+  tab.pointer_down()
+  tab.point_at(square(to.0, to.1), 10.0, 10.0)
+  tab.pointer_up()
+}
+
 pub fn scrape_page(tab: BrowserTab) {
   tab.click("Start afresh")
   tab.click("Scrape it")
