@@ -38,13 +38,13 @@ const solutions: List<Text> = [
     """,
 ]
 
-fn chartered(chapter: Chapter) -> Plots {
+pub fn chartered(chapter: Chapter) -> Plots {
   var plots = sketch.read(solutions[Int(chapter)])
   plots[plots.find_where(it => it.shows(:tower)) else panic("there's no tower")].is_crowned = true
   plots
 }
 
-fn open_chartered(chapters: [Chapter]) -> BrowserTab {
+pub fn open_chartered(chapters: [Chapter]) -> BrowserTab {
   var saved = Book { bookmark: chapters[0] }
   for chapter in chapters { saved.pictures[chapter] = chartered(chapter) }
   tab = test_tabs.open_blank_tab()
