@@ -79,7 +79,10 @@ Your work is kept in the browser. Its steps to undo aren't, so "Start afresh" as
   still scroll to its square.
 - **The realm and its sworn words are marked by more than color,** and screen readers are told of
   both. No mark hides a word or a seal.
-- **What's said of a loss is true.** If it has several causes, one is named, with the whole cost.
+- **What's said of a stroke's gold and charter is true of the whole stroke.** It compares the page now with
+  the page before the press or drag, and claims no change where there's none. So does a notice of rank.
+  Any refused square is told of first. If a loss has several causes, one is named, with the whole cost. A
+  stroke that changes nothing clears the last one's news, unless it's the second half of a double click.
 - **Notices of rank come one at a time,** and are clear of the leaf in a window of 1280 by 800.
 - **Enter, straight after a hint, does just what the hint sketched,** for just the gold that it
   promised, unless the cat has since pushed out the print that it needs. A hint, by its key or its
@@ -214,8 +217,9 @@ the initial are, the gold that each rank needs, and that the limit on prints is 
 - **The warning of unsaved work,** by random sittings in one tab and in two, which fill and free the
   storage and compare what's shown with what's stored. Where it lies is measured in six windows.
 - **Hints:** that Enter follows the sketch, on every page and however the hint is asked for.
-- **What's said:** the reason for a loss, for every losing press on five crowded pages, and by
-  examples the news of a charter, the notices of rank, the tabs and the colophon.
+- **What's said:** the reason for a loss, for every losing press on five crowded pages; the gold, the
+  charter and the refusals at each square of 80 random strokes, against the model; and by examples the
+  notices of rank, the tabs and the colophon.
 - Place names, how previews are shown, and that on every page the highest rank can be reached without
   an island, and the charter won without a new one.
 
@@ -241,7 +245,7 @@ It's all in site/src.
 |-|-|
 | The rules | grid, flow, plot, folio, realm, gold, prowl, tools, forecast, ranks, charters, places, book, steps |
 | The words | texts, sketch, chronicle, remarks, and hand, which is an alphabet of pen strokes in place of a font |
-| The state | desk, with board for the pointer, keys, saving for saves that fail, and cat for her visits, called or tempted |
+| The state | desk, with stroke for a press or drag, board for the pointer, keys, saving for saves that fail, and cat for her visits, called or tempted |
 | The drawing | leaf, which layers writing, vines, towers, waters, roads, regalia, gilding, tabby and preview, with help from geometry, joins and outline |
 | Around the page | app, paints, ribbon, reckoning, colophon, gazetteer, help, unsaved, and scrolling, which keeps the leaf still |
 

@@ -56,7 +56,12 @@ fn enter(square: Square) {
 
 // A drag that ends where it began also counts as a click, but its work is already done.
 fn click(event: PointerEvent, square: Square) {
-  if event.click_count == 0 or @trail.size <= 1 { desk.begin_stroke(square) }
+  is_done = event.click_count > 0 and @trail.size > 1
+
+  // The second half of a double click mustn't wipe out the first's news for nothing.
+  is_idle = event.click_count > 1
+    and forecast.of(desk.folio, desk.tool, square) is :unchanged
+  if not is_done and not is_idle { desk.begin_stroke(square) }
 
   // A finger has gone by now, so there's nothing to preview. But it should see why it was refused.
   if event.touch {

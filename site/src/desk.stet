@@ -6,13 +6,13 @@ import ./charters
 import ./chronicle { Chapter }
 import ./folio { Folio }
 import ./forecast
-import ./gold
 import ./grid { Square, Stride }
 import ./plot { Plots }
 import ./ranks { Rank }
 import ./remarks
 import ./saving
 import ./steps { Steps }
+import ./stroke { Stroke }
 import ./tools { Tool }
 import ./unsaved { Trouble }
 
@@ -32,15 +32,14 @@ pub var aim: Square? = none
 
 pub var remark = greeting()
 
+// Whether the remark tells of a change in gold or a charter.
+var is_remark_news = false
+
 var history = Steps()
 pub live can_undo = @history.can_undo(@chapter)
 pub live can_redo = @history.can_redo(@chapter)
 
-// A stroke may cross many squares, but it's undone as one step.
-var is_stroke_recorded = false
-
-// What the stroke has done to the charter, which the rest of its squares mustn't talk over.
-var charter_news: Text? = none
+var latest_stroke: Stroke? = none
 
 // Whatever has just happened, the leaf on the desk is the one in the book.
 tested claim saved_leaf().plots == @folio.plots
@@ -114,49 +113,55 @@ fn catch_up() {
 
 pub fn pick_up(chosen: Tool) {
   @tool = chosen
-  @remark = chosen.advice
+  say(chosen.advice)
 }
 
-fn end_stroke() {
-  @is_stroke_recorded = false
-  @charter_news = none
+fn say(note: Str, is_news: Bool = false) {
+  @remark = note
+  @is_remark_news = is_news
 }
 
 pub fn begin_stroke(square: Square) {
-  end_stroke()
+  @latest_stroke = none
   continue_stroke(square)
 }
 
 pub fn continue_stroke(square: Square) {
   catch_up()
-  before = copy @folio
-  @tool.apply(edit @folio, square) catch reason {
-    @remark = remarks.with_news(remarks.refusal(reason), @charter_news)
-    return
-  }
 
-  if @tool == :saucer {
-    @remark = "{remarks.place(square)}: a saucer of milk. Here comes the cat."
-  }
+  // An earlier stroke's news would be untrue of this one, even if it changes nothing.
+  has_stale_news = @latest_stroke is none and @is_remark_news
+  var stroke = @latest_stroke.take() else Stroke { before: copy @folio }
+  last = copy @folio
+  if stroke.press(@tool, edit @folio, square) or has_stale_news { announce(stroke, last) }
 
-  if @folio.plots == before.plots { return }
-  if @is_stroke_recorded {
+  has_drawn = @folio.plots != last.plots
+  if has_drawn and stroke.is_recorded {
     @history.extend(@chapter, @folio.plots)
-  } else {
-    @history.record(@chapter, before.plots, @folio.plots)
+  } else if has_drawn {
+    @history.record(@chapter, last.plots, @folio.plots)
+    stroke.is_recorded = true
   }
 
-  @is_stroke_recorded = true
-  save_pictures()
-  announce_change(before)
+  @latest_stroke = stroke
+  if has_drawn { save_pictures() }
 }
 
-fn announce_change(before: Folio) {
-  if remarks.change_in_charter(@chapter, before, @folio) is some(news) { @charter_news = news }
-  note = remarks.change_in_gold(before, @folio) else @tool.advice
-  @remark = remarks.with_news(note, @charter_news)
-  rank = ranks.rank_for(@chapter, gold.total(@folio))
-  if rank.needs(@chapter) > gold.total(before) { announce_rank(rank) }
+// `last` is the leaf before the stroke's latest square.
+fn announce(stroke: Stroke, last: Folio) {
+  var notes = stroke.notes()
+  gold_news = remarks.change_in_gold(stroke.before, @folio)
+  charter_news = remarks.change_in_charter(@chapter, stroke.before, @folio)
+  if gold_news is some(news) { notes.push(news) }
+  if notes.is_empty() { notes.push(@tool.advice) }
+  say(
+    remarks.with_news(notes.join(" "), charter_news),
+    is_news: gold_news is not none or charter_news is not none,
+  )
+
+  promotion = stroke.promotion(@chapter, @folio)
+  if promotion == stroke.promotion(@chapter, last) { return }
+  if promotion is some(rank) { announce_rank(rank) } else { announce_rank.stop() }
 }
 
 // Only a toast with a button goes when its action is stopped, and that's how one replaces another.
@@ -173,14 +178,13 @@ pub fn aim_at(square: Square?) { @aim = square }
 pub fn hint() -> Square? {
   catch_up()
   (best_tool, square) = forecast.best_move(@folio) else {
-    @remark =
-      "No single stroke earns more. Scrape something and try another way, or wait for the cat."
+    say("No single stroke earns more. Scrape something and try another way, or wait for the cat.")
     return none
   }
 
   @tool = best_tool
   @aim = square
-  @remark = "{remarks.place(square)}: try the {best_tool.label.lower_ascii()}."
+  say("{remarks.place(square)}: try the {best_tool.label.lower_ascii()}.")
   square
 }
 
@@ -197,8 +201,9 @@ pub fn step_forward() {
 fn restore(plots: Plots, note: Str) {
   before = copy @folio
   @folio.redraw(plots) catch _ { panic("these pictures fitted the leaf before") }
-  end_stroke()
-  @remark = remarks.with_news(note, remarks.change_in_charter(@chapter, before, @folio))
+  @latest_stroke = none
+  news = remarks.change_in_charter(@chapter, before, @folio)
+  say(remarks.with_news(note, news), is_news: news is not none)
   save_pictures()
 }
 
@@ -237,9 +242,9 @@ fn follow_other_tab() {
 
 fn reopen(note: Str) {
   @folio = saved_leaf()
-  end_stroke()
+  @latest_stroke = none
   @aim = none
-  @remark = note
+  say(note)
 }
 
 fn save_pictures() {
@@ -275,5 +280,5 @@ fn leave_print() {
 
 pub fn see_cat_off(note: Str) {
   @folio.dismiss_cat()
-  @remark = note
+  say(note)
 }

@@ -34,6 +34,15 @@ test "a gain outlasts the rest of its drag, and a loss that's made good isn't to
   tab.click(page("II"))
   drag_tool(tab, "Vine", (1, 6), (1, 7))
   expect remark(tab) == "That earns 1 leaf of gold."
+
+  // The pond parts the upper vine from “roses”, but brings “briars” to the lower one.
+  drag_tool(tab, "Pond", (4, 5), (5, 5))
+  expect gold_shown(tab) == 2 and remark(tab) == "That earns 1 leaf of gold."
+  tab.click("Undo")
+  use_tool(tab, "Knife", 1, 7)
+  tab.click("Pond")
+  tab.point_at(square(4, 5), 10.0, 10.0)
+  expect gold_shown(tab) == 1 and tab.texts(css(".tag")) == ["−1 gold"]
   drag_tool(tab, "Pond", (4, 5), (5, 5))
   expect gold_shown(tab) == 1 and remark(tab) == Tool.pond.advice
 }
@@ -45,6 +54,15 @@ test "a refused square is told of beside the gold, wherever in the drag it comes
   drag_tool(tab, "Vine", from, to)
   expect remark(tab)
     == "Not on the great initial. The abbot painted that himself. That parts a picture from its word, and costs 1 leaf of gold."
+}
+
+test "a press that changes nothing claims nothing, but a double click keeps its news" {
+  set_time_limit(120s)
+  tab = open_tab("/")
+  tab.double_click(square(7, 7))
+  expect remark(tab) == "That earns 1 leaf of gold."
+  tab.click(square(12, 3))
+  expect gold_shown(tab) == 2 and remark(tab) == Tool.tower.advice
 }
 
 // By the plain model.
