@@ -59,8 +59,7 @@ fn click(event: PointerEvent, square: Square) {
   is_done = event.click_count > 0 and @trail.size > 1
 
   // The second half of a double click mustn't wipe out the first's news for nothing.
-  is_idle = event.click_count > 1
-    and forecast.of(desk.folio, desk.tool, square) is :unchanged
+  is_idle = event.click_count > 1 and forecast.of(desk.folio, desk.tool, square) is :unchanged
   if not is_done and not is_idle { desk.begin_stroke(square) }
 
   // A finger has gone by now, so there's nothing to preview. But it should see why it was refused.

@@ -56,3 +56,29 @@ test "a knife that's dragged out and back scrapes each square just once" {
   tab.pointer_up()
   expect tab.name_of(square(13, 1)) == "Row 2, column 14: an island"
 }
+
+test "a drag goes on though it strays just above the squares, until it's let go there" {
+  set_time_limit(120s)
+  tab = open_tab("/")
+  tab.click(page("II"))
+  tab.click("Snail road")
+  roads = drawn(tab, "road")
+  move_to(tab, 0, 0)
+  tab.pointer_down()
+  for x in 1..14 {
+    tab.point_at(square(x, 0), 10.0, if 4 <= x <= 6 { -2.0 } else { 10.0 })
+  }
+
+  tab.pointer_up()
+  expect drawn(tab, "road") == roads + 14
+  tab.click("Undo")
+  expect drawn(tab, "road") == roads and tab.is_disabled("Undo")
+
+  move_to(tab, 0, 0)
+  tab.pointer_down()
+  move_to(tab, 3, 0)
+  tab.point_at(square(3, 0), 10.0, -2.0)
+  tab.pointer_up()
+  move_to(tab, 13, 0)
+  expect drawn(tab, "road") == roads + 4 and tab.name_of(square(3, 0)).ends_with("a road")
+}
