@@ -74,6 +74,8 @@ Your work is kept in the browser. Its steps to undo aren't, so "Start afresh" as
   told when you win or lose one. Each page's tab shows its present rank and whether it holds its
   charter. While all five do, a colophon gives the whole book's gold, and play goes on. Progress reads
   "6 of 6 words sworn" up to the goal, and "7 words sworn (6 needed)" past it.
+- **In mid-drag, a mouse up to half a square outside the squares counts as on the nearest one.** Further
+  out, the drag ends. Letting go anywhere ends it, and a press that begins outside draws nothing.
 - **No stroke, Undo or Redo moves or resizes the leaf,** at any size of window and any scroll. If the
   page would get too short for its scroll, it keeps bare desk at its foot until you scroll up. A hint may
   still scroll to its square.
@@ -208,7 +210,8 @@ the initial are, the gold that each rank needs, and that the limit on prints is 
   visit may end. So too that a saucer isn't saved or hinted at, and that screen readers are told of it.
   That it leaves the steps to undo and redo alone is also in the random sittings below.
 - **Presses, undo, redo, starting afresh and turning pages,** by long random sittings against that
-  model, in one tab and in two. Dragging, touch and keys have examples.
+  model, in one tab and in two. Drags wander at random on and off every edge. Touch and keys have
+  examples.
 - **Saving.** After every event of every page test, the page has to match its save, and so does
   any other that has steps (the `tested claim`s in desk.stet). There are examples of reloads, damaged
   saves, full storage and two tabs at once.

@@ -1,4 +1,6 @@
 // The clear buttons that lie over the leaf, one to each square.
+import browser
+import page
 import ./desk
 import ./forecast
 import ./geometry
@@ -13,6 +15,9 @@ var tab_stop: Square = 0
 var trail: List<Square> = []
 var is_pressed = false
 
+// Whether the mouse is off the squares in mid-drag.
+var is_astray = false
+
 // A hint moves the focus, which can bring a square under a resting mouse, or under an Enter that's
 // still held. Neither was meant for that square, so each is ignored until it's used anew.
 var is_pointer_stale = false
@@ -21,9 +26,48 @@ var is_key_stale = false
 // A button that's let go in another window is never reported.
 task release_on_blur {
   loop {
-    await Window.wait_for(["blur"])
-    @is_pressed = false
+    await Window.wait_for(["blur", "pointercancel"])
+    end_drag()
   }
+}
+
+task release_anywhere {
+  loop {
+    await Window.wait_for(["pointerup"])
+
+    // No click comes to a square that's let go outside it.
+    if @is_astray and @trail is [square] { desk.begin_stroke(square) }
+    end_drag()
+  }
+}
+
+// Off the squares, the mouse may be over anything, or outside the window.
+task follow_stray_mouse {
+  run while @is_astray
+
+  window.on_pointermove(event => {
+    @is_pointer_stale = false
+    stray_to(event.client_x, event.client_y)
+  })
+}
+
+fn stray_to(x: F64, y: F64) {
+  if not @is_pressed { return }
+  board = page.rect(".board") else return
+  across = (x - board.x) / board.width * F64(grid.columns)
+  down = (y - board.y) / board.height * F64(grid.rows)
+  square = grid.square_near(across, down) else {
+    end_drag()
+    return
+  }
+
+  @is_astray = true
+  enter(square)
+}
+
+fn end_drag() {
+  if @is_astray and not @is_pointer_stale { desk.aim_at(none) }
+  (@is_pressed, @is_astray) = (false, false)
 }
 
 // A finger only taps, so that it can still scroll the page.
@@ -110,9 +154,8 @@ pub view Board() {
     class="board"
     role="group"
     aria-label="The squares of the page. Use the arrow keys to move."
-    on.pointerup={@is_pressed = false}
-    on.pointercancel={@is_pressed = false}
-    on.pointerleave={@is_pressed = false}
+    on.pointerleave={stray_to(event.client_x, event.client_y)}
+    on.pointerenter={@is_astray = false}
   >
     for square in grid.all_squares() {
       <button

@@ -81,7 +81,7 @@ test "a drag goes on though it strays just above the squares, until it's let go 
   tab.point_at(square(3, 0), 10.0, -2.0)
   tab.pointer_up()
   move_to(tab, 13, 0)
-  expect drawn(tab, "road") == roads + 4 and tab.name_of(square(3, 0)).ends_with("a road")
+  expect drawn(tab, "road") == roads + 4 and tab.name_of(square(3, 0)).ends_with("a snail road")
 }
 
 // The squares of the page's edge, clockwise from the top left corner.

@@ -28,6 +28,13 @@ pub fn square_at(x: Int, y: Int) -> Square? {
   if 0 <= x < columns and 0 <= y < rows { y * columns + x } else { none }
 }
 
+// The square that's nearest to a point, unless that's over half a square off the page. The point is
+// measured in squares, from the top left corner.
+pub fn square_near(x: F64, y: F64) -> Square? {
+  if not (-0.5 <= x <= F64(columns) + 0.5 and -0.5 <= y <= F64(rows) + 0.5) { return none }
+  square_at(x.floor().to_int_clamped(0, columns - 1), y.floor().to_int_clamped(0, rows - 1))
+}
+
 pub spec fn share_a_side(a: Square, b: Square) -> Bool {
   (column(a) - column(b)).abs() + (row(a) - row(b)).abs() == 1
 }
@@ -78,4 +85,6 @@ pub fn is_edge(square: Square) -> Bool {
 expect neighbor(13, :east) is none and neighbor(14, :west) is none
 expect neighbor(15, :north) == 1 and neighbor(15, :south) == 29
 expect all_squares().filter(it => Stride { from: 16, to: 29 }.crosses(it)) == [15, 16, 29, 30]
+expect square_near(-0.5, -0.5) == 0 and square_near(14.5, 15.5) == 209
+expect square_near(4.99, -0.1) == 4 and square_near(4.0, -0.51) is none
 expect way_between(30, 0) == [29, 15, 14, 0] and way_between(5, 5).is_empty()
