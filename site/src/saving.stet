@@ -31,11 +31,13 @@ pub helper outcome<T: Json + Copy + Owned>(key: Str, default: T, value: T) {
     // A slot won't erase what another tab has saved since it began to fail, or what a newer version
     // of the page has saved since this one opened.
     @is_stranded = @has_failed
-      and (text != @text_at_failure or (text != @text_at_opening and is_foreign<T>(text)))
+      and (text != @text_at_failure or (text != @text_at_opening and is_newer<T>(text)))
   }
 }
 
-fn is_foreign<T: Json + Owned>(text: Str?) -> Bool {
-  _ = json.decode_strict<T>(text else return false) catch _ { return true }
-  false
+// Whether the text has more in it than this version can read and write back.
+fn is_newer<T: Json + Owned>(text: Str?) -> Bool {
+  stored = text else return false
+  known = json.try_decode<T>(stored) else return true
+  json.encode(known).size < stored.size
 }

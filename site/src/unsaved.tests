@@ -98,7 +98,7 @@ test "what a newer version has saved strands a tab that was open then, but not o
   set_time_limit(120s)
   is_opened_since = each(false, true)
   tab = open_second_page()
-  tab.store(:local, "kingdom", `{"bookmark":"war","dragons":3}`)
+  tab.store(:local, "kingdom", `{"bookmark":"war","pictures":[],"prints":[],"dragons":3}`)
   if is_opened_since { tab.reload() }
   tab.set_storage_full(true)
   use_tool(tab, "Vine", 0, 0)
