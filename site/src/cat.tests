@@ -1,10 +1,11 @@
 import test_tabs { BrowserTab, css, open_tab, wait }
+import ./charters { open_chartered }
 import ./chronicle { Chapter }
 import ./helpers { at }
 import ./measuring { doodled, open_still, squares }
 import ./model
 import ./plot { Plot }
-import ./reading { drawn, page, position, remark }
+import ./reading { drawn, page, position, remark, use_tool }
 
 with test_tabs
 
@@ -113,4 +114,18 @@ test "she leaps if you draw on the square that she has only begun to leave" {
   wait(step_time + 10ms)
   tab.click(reading.square(x / 40, y / 40))
   expect drawn(tab, "tower") == 9 and tab.count(css(".cat.leaping")) == 1
+}
+
+test "her remark comes after the news of a charter that was lost as she drank" {
+  set_time_limit(120s)
+  tab = open_chartered([:cat])
+  use_tool(tab, "Knife", 6, 0)
+  use_tool(tab, "Saucer", 6, 0)
+  wait(step_time + 10ms)
+  expect tab.count(css(".drinking")) == 1
+  use_tool(tab, "Knife", 0, 1)
+  wait(2s)
+  expect tab.count(css(".cat")) == 0
+  expect remark(tab)
+    == "That lessens the tribute, and costs 6 leaves of gold. Page V has lost its charter. The cat drinks the milk, leaves a print at row 1, column 7, and jumps down."
 }
