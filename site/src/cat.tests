@@ -129,3 +129,35 @@ test "her remark comes after the news of a charter that was lost as she drank" {
   expect remark(tab)
     == "That lessens the tribute, and costs 6 leaves of gold. Page V has lost its charter. The cat drinks the milk, leaves a print at row 1, column 7, and jumps down."
 }
+
+test "she replaces whatever is showing, unless it's news of gold or a charter under five seconds old" {
+  set_time_limit(120s)
+  (crown, initial) = (reading.square(0, 0), reading.square(2, 1))
+  (presses, age, is_kept) = each(
+    ("Knife;{crown}", 4990ms, true),
+    ("Knife;{crown}", 5010ms, false),
+    ("Knife;{crown};Crown;{crown}", 1s, true),
+    ("Knife;{crown};{reading.square(1, 6)}", 1s, true),
+    ("Knife;{crown};Undo", 4990ms, true),
+    ("Knife;{crown};Undo", 5010ms, false),
+    ("Knife;{crown};{crown}", 1s, false),
+    ("Knife;{crown};{crown};Undo", 1s, false),
+    ("Vine;{crown};{initial}", 1s, false),
+    ("Knife;{crown};Pond", 1s, false),
+    ("Knife;{crown};Hint", 1s, false),
+  )
+  tab = open_chartered([:war])
+
+  // She comes in at the first saucer and goes round the margin to the second, which takes this
+  // long.
+  visit = 14 * step_time
+  for (x, y) in [(5, 0), (13, 4)] { use_tool(tab, "Saucer", x, y) }
+  wait(visit - age)
+  for target in presses.split(';') { tab.click(target) }
+  showing = remark(tab)
+  wait(age - 5ms)
+  expect remark(tab) == showing
+  wait(10ms)
+  hers = "The cat drinks the milk, leaves a print at row 5, column 14, and jumps down."
+  expect remark(tab) == if is_kept { "{showing} {hers}" } else { hers }
+}
