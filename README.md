@@ -85,6 +85,8 @@ Your work is kept in the browser. Its steps to undo aren't, so "Start afresh" as
   the page before the press or drag, and claims no change where there's none. So does a notice of rank.
   Any refused square is told of first. If a loss has several causes, one is named, with the whole cost. A
   stroke that changes nothing clears the last one's news, unless it's the second half of a double click.
+- **The cat doesn't talk over fresh news.** If news of gold or a charter is showing, and is under five
+  seconds old, her remark comes after it. Otherwise hers replaces what's there.
 - **Notices of rank come one at a time,** and are clear of the leaf in a window of 1280 by 800.
 - **Enter, straight after a hint, does just what the hint sketched,** for just the gold that it
   promised, unless the cat has since pushed out the print that it needs. A hint, by its key or its
@@ -222,7 +224,7 @@ the initial are, the gold that each rank needs, and that the limit on prints is 
 - **Hints:** that Enter follows the sketch, on every page and however the hint is asked for.
 - **What's said:** the reason for a loss, for every losing press on five crowded pages; the gold, the
   charter and the refusals at each square of 80 random strokes, against the model; and by examples the
-  notices of rank, the tabs and the colophon.
+  cat's remarks, the notices of rank, the tabs and the colophon.
 - Place names, how previews are shown, and that on every page the highest rank can be reached without
   an island, and the charter won without a new one.
 

@@ -32,8 +32,12 @@ pub var aim: Square? = none
 
 pub var remark = greeting()
 
-// Whether the remark tells of a change in gold or a charter.
-var is_remark_news = false
+// The remark as it was first made, for as long as it tells of a change in gold or a charter.
+data News { text: Text, told_at: MonotonicTime }
+var news_showing: News? = none
+
+// The cat doesn't talk over news until it's this old.
+const time_to_read = 5s
 
 var history = Steps()
 pub live can_undo = @history.can_undo(@chapter)
@@ -118,7 +122,7 @@ pub fn pick_up(chosen: Tool) {
 
 fn say(note: Str, is_news: Bool = false) {
   @remark = note
-  @is_remark_news = is_news
+  @news_showing = if is_news { News { text: note, told_at: Clock.monotonic() } } else { none }
 }
 
 pub fn begin_stroke(square: Square) {
@@ -130,7 +134,7 @@ pub fn continue_stroke(square: Square) {
   catch_up()
 
   // An earlier stroke's news would be untrue of this one, even if it changes nothing.
-  has_stale_news = @latest_stroke is none and @is_remark_news
+  has_stale_news = @latest_stroke is none and @news_showing is not none
   var stroke = @latest_stroke.take() else Stroke { before: copy @folio }
   last = copy @folio
   if stroke.press(@tool, edit @folio, square) or has_stale_news { announce(stroke, last) }
@@ -280,5 +284,9 @@ fn leave_print() {
 
 pub fn see_cat_off(note: Str) {
   @folio.dismiss_cat()
-  say(note)
+  if @news_showing is some(news) and Clock.monotonic() - news.told_at < time_to_read {
+    @remark = "{news.text} {note}"
+  } else {
+    say(note)
+  }
 }
