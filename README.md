@@ -118,7 +118,8 @@ Your work is kept in the browser. Its steps to undo aren't, so "Start afresh" as
   browser has no lock on its storage.
 - **A tab whose save has failed doesn't follow other tabs.** If one of them saves before it can try
   again, it leaves that save alone, and can't save again until it's reloaded, or all its unsaved changes
-  are taken back. Pictures and prints are saved apart, so this can befall just one of them.
+  are taken back. Pictures and prints are saved apart, so this can befall just one of them. Nor can a tab
+  save once a newer version of the page has saved something that it would erase.
 - **The warning of unsaved work lies over the title,** and over the tools as they scroll by. In one column
   it stays at the top of the page, and only a flag that says "Not saved" is always in sight.
 - **A tab that still runs the version from before crowns drops them all when it saves,** even if it only

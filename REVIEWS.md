@@ -1,5 +1,8 @@
 # Reviews
 
+Everything below is settled. Both bugs are mended, and the program changed for questions 1, 5 and 6.
+README.md gives the other five as limits.
+
 ## 2027-01-08, at ff632fb
 
 Squares are (row, column), from 1. Everything here was seen in the built site, in Chromium.
