@@ -16,8 +16,12 @@ import ./stroke { Stroke }
 import ./tools { Tool }
 import ./unsaved { Trouble }
 
-live saved = storage.slot("kingdom", Book {}, shows_notice: false, on.outside_change: follow_other_tab())
-live tracks = storage.slot("tracks", Tracks {}, shows_notice: false, on.outside_change: follow_other_tab())
+live saved =
+  storage.slot("kingdom", Book {}, shows_notice: false, on.outside_change: follow_other_tab())
+
+live tracks =
+  storage.slot("tracks", Tracks {}, shows_notice: false, on.outside_change: follow_other_tab())
+
 live book_saves = saving.outcome("kingdom", Book {}, @saved.value)
 live track_saves = saving.outcome("tracks", Tracks {}, @tracks.value)
 
@@ -73,8 +77,13 @@ task retry_failed_saves {
 
   loop {
     await sleep(10s)
-    if @saved.has_failed { change_book(_ => {}) }
-    if @tracks.has_failed { change_tracks(_ => {}) }
+    if @saved.has_failed {
+      change_book(_ => {})
+    }
+
+    if @tracks.has_failed {
+      change_tracks(_ => {})
+    }
   }
 }
 

@@ -30,8 +30,8 @@ pub helper outcome<T: Json + Copy + Owned>(key: Str, default: T, value: T) {
 
     // A slot won't erase what another tab has saved since it began to fail, or what a newer version
     // of the page has saved since this one opened.
-    @is_stranded = @has_failed
-      and (text != @text_at_failure or (text != @text_at_opening and is_newer<T>(text)))
+    @is_stranded =
+      @has_failed and (text != @text_at_failure or (text != @text_at_opening and is_newer<T>(text)))
   }
 }
 
