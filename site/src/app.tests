@@ -1,5 +1,5 @@
 import test_tabs { css, open_tab }
-import ./reading { drawn, remark, square, use_tool, word_position }
+import ./reading { drawn, gold_shown, page, remark, scrape_page, square, use_tool, word_position }
 
 with test_tabs
 
@@ -138,4 +138,23 @@ test "the leaf is printed whole on a sheet of letter paper that's turned sideway
 test "the leaf fills one sheet, whatever the shape of the paper" {
   set_time_limit(120s)
   expect_one_sheet(each(480, 720, 1500), each(480, 720, 1050))
+}
+
+test "the page greets the scribe, and tells of Undo, Redo and starting afresh" {
+  set_time_limit(120s)
+  tab = open_tab("/")
+  expect remark(tab)
+    == "The tower beside “tower” has earned gold. Draw another just after “castle”."
+  tab.click(page("II"))
+  expect remark(tab)
+    == "A fresh page. Each colored word gilds the pictures of it that stand beside it."
+  use_tool(tab, "Vine", 1, 6)
+  expect gold_shown(tab) == 1
+  tab.click("Undo")
+  expect remark(tab) == "Undone." and gold_shown(tab) == 0
+  tab.click("Redo")
+  expect remark(tab) == "Redone." and gold_shown(tab) == 1
+  scrape_page(tab)
+  expect remark(tab) == "Scraped back to the first doodles. To get your work back, undo it now."
+  expect gold_shown(tab) == 0
 }

@@ -230,3 +230,28 @@ test "however crowded a save is, the greeting tells truly whether its pictures a
     expect remark(tab).contains("couldn't be opened") != is_back
   }
 }
+
+test "the scribe is told when another tab draws on the open page" {
+  first = open_tab("/")
+  first.click(page("II"))
+  use_tool(open_tab("/"), "Vine", 1, 6)
+  expect reading.gold_shown(first) == 1 and remark(first) == "This page was changed in another tab."
+}
+
+test "damaged prints cost no picture and bring no warning, and the next print is saved" {
+  set_time_limit(120s)
+  var saved = Book { bookmark: :war }
+  saved.pictures[:war] = Chapter.war.opening().plots
+  saved.pictures[:war][85].feature = :vine
+  tab = test_tabs.open_blank_tab()
+  tab.store(:local, "kingdom", json.encode(saved))
+  tab.store(:local, "tracks", "[blot")
+  tab.visit("/")
+  expect tab.name_of(square(1, 6)) == "Row 7, column 2: a vine, 1 leaf of gold"
+  expect remark(tab) == "The ink has dried, and the kingdom is as you left it."
+  expect reading.gold_shown(tab) == 1 and tab.count(css(".unsaved")) == 0
+  use_tool(tab, "Saucer", 6, 0)
+  wait(2s)
+  tab.reload()
+  expect reading.marked(tab, "print") == [6]
+}

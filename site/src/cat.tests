@@ -161,3 +161,17 @@ test "she replaces whatever is showing, unless it's news of gold or a charter un
   hers = "The cat drinks the milk, leaves a print at row 5, column 14, and jumps down."
   expect remark(tab) == if is_kept { "{showing} {hers}" } else { hers }
 }
+
+test "with no bare square she sulks, and with just one she jumps down and leaves no print" {
+  set_time_limit(120s)
+  var folio = Chapter.war.opening()
+  for square in grid.all_squares().filter(it => folio.is_free(it)) { folio.draw(square, :vine) }
+  tab = open_still(:war, folio)
+  tab.click("Call the cat")
+  expect remark(tab) == "The cat looks for a bare square, finds none, and sulks."
+  wait(leap_time + 10ms)
+  use_tool(tab, "Knife", 0, 0)
+  tab.click("Call the cat")
+  wait(step_time + 10ms)
+  expect remark(tab) == "The cat has no room to walk, and jumps down." and drawn(tab, "print") == 0
+}

@@ -1,4 +1,6 @@
 import test_tabs { css, open_tab }
+import ./chronicle { Chapter }
+import ./grid
 import ./reading { page, square, use_tool }
 
 with test_tabs
@@ -22,4 +24,15 @@ test "two islands don't share a name" {
   tab = open_tab("/")
   tab.click(page("III"))
   expect tab.texts(css(".gazetteer [data-names=island]")) == ["Isle of Blot", "Isle of Yawning"]
+}
+
+test "a page with no pictures has no places" {
+  set_time_limit(120s)
+  tab = open_tab("/")
+  tab.click(page("II"))
+  plots = Chapter.war.opening().plots
+  doodles = grid.all_squares().filter(it => not plots[it].is_blank())
+  for doodle in doodles { use_tool(tab, "Knife", doodle % 14, doodle / 14) }
+  expect doodles.size == 15 and tab.count(css(".gazetteer li")) == 0
+  expect tab.texts(css(".gazetteer p")) == ["Nothing but words. The abbot would be pleased."]
 }

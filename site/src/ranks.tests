@@ -27,6 +27,15 @@ test "every leaf can be mastered without an island" {
   expect gold_for(chapter, pictures) == leaves and rank_for(chapter, leaves) == :master
 }
 
+test "a page with the highest rank is called a masterpiece" with test_tabs {
+  set_time_limit(120s)
+  var folio = Chapter.cat.opening()
+  folio.redraw(sketch.read(cat_solution))
+  tab = measuring.open_still(:cat, folio)
+  expect reading.gold_shown(tab) == 28
+  expect tab.texts(css(".rank, .goal")) == ["Master Illuminator", "This page is a masterpiece."]
+}
+
 test "notices of rank come one at a time, clear of the leaf, and soon go" with test_tabs {
   set_time_limit(120s)
   var folio = Chapter.founding.opening()

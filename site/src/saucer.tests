@@ -319,3 +319,12 @@ test "all eight tools fit a phone, where a tap puts down the saucer" {
   expect saucer_at(tab) == (1, 7) and tab.count(css(".cursor")) == 0
   expect watch(tab) == [(1, 7)] and prints(tab) == [(1, 7)]
 }
+
+test "a drag that ends on words leaves the saucer on the last square that took it" {
+  set_time_limit(120s)
+  tab = open_page("II")
+  reading.drag_tool(tab, "Saucer", (6, 0), (6, 2))
+  expect remark(tab)
+    == "The saucer needs a bare square. The cat won't tread on pictures or writing. Row 1, column 7: a saucer of milk. Here comes the cat."
+  expect watch(tab) == [(1, 7)] and prints(tab) == [(1, 7)]
+}
