@@ -1,8 +1,7 @@
 #!/usr/bin/env python3
 # Checks that what's on the leaf can be seen, by photographing the built site with and without it.
 # It's a script because a page test can neither read an SVG's pixels nor turn on high contrast.
-import json, time
-from support import browser
+from support import books, browser
 
 THEMES = {
     "light": {"prefers-color-scheme": "light"},
@@ -24,7 +23,7 @@ LEAST_GOLD = {".ground": 0.2, ".seal": 0.15, ".underline": 0.15}
 LEAST_GOLD_BY_WATER = {**LEAST_GOLD, ".ground": 0.02}
 
 # On this first page every kind of picture earns gold, on an island and off. It's written as in
-# sketch.stet, so a capital stands on an island, and "o" is a bare one.
+# sketch.stet, so a capital letter stands on an island, and "o" is a bare one.
 KINGDOM = """
   .............. ........v..... ........v..... ..t.......rR.. .T.......r..r.
   ..ttt.....rr.. .............. .....tttv..V.. .........vv.v. ...r...t......
@@ -78,14 +77,9 @@ def photograph(tab, selector, visibility):
     return tab.call("Page.captureScreenshot", optimizeForSpeed=True)["data"]
 
 
-def open_leaf(tab, site, chapter, sketch="", crown=None):
-    plots = browser.plots_of(sketch, crown)
-    book = json.dumps({"bookmark": chapter, "prints": [[chapter, [7, 111]]], "pictures": [[chapter, plots]] if plots else []})
-    query = f"?{chapter}-{len(plots)}"
-    tab.call("Page.addScriptToEvaluateOnNewDocument", source=f"localStorage.kingdom = {json.dumps(book)}")
-    tab.call("Page.navigate", url=f"{site}/{query}")
-    while not tab.run("query => location.search == query && !!document.querySelector('.print')", query):
-        time.sleep(0.1)
+def open_leaf(tab, site, chapter, sketch=None, crown=None):
+    pictures = {chapter: books.plots_of(sketch, crown)} if sketch else {}
+    books.open_book(tab, site, chapter, pictures, prints={chapter: [books.at(1, 8), books.at(8, 14)]})
 
 
 def missing_gold(tab, least_gold, pictures, words):
@@ -104,7 +98,7 @@ def faint_things(tab, site):
     # Long timers never fire, so that the cat can't add a print between two photographs.
     no_naps = "{ const soon = setTimeout; setTimeout = (run, wait, ...rest) => wait > 5000 ? 0 : soon(run, wait, ...rest) }"
     tab.call("Page.addScriptToEvaluateOnNewDocument", source=no_naps)
-    tab.call("Emulation.setDeviceMetricsOverride", width=860, height=900, deviceScaleFactor=1, mobile=False)
+    tab.resize(860, 900)
     for theme, features in THEMES.items():
         still = {**features, "prefers-reduced-motion": "reduce"}
         tab.call("Emulation.setEmulatedMedia", features=[{"name": name, "value": value} for name, value in still.items()])
@@ -129,7 +123,7 @@ def faint_things(tab, site):
         # The realm is tried in the two themes that differ most, to keep this script under a minute.
         if theme not in ("light", "dark high contrast"):
             continue
-        open_leaf(tab, site, "founding", REALM, crown=57)
+        open_leaf(tab, site, "founding", REALM, crown=books.at(5, 2))
         for selector in [".pictures .crown", ".pictures .banner", ".frontier"]:
             hidden, shown = photograph(tab, selector, "hidden"), photograph(tab, selector, "")
             contrast = min(contrast for _, contrast, _ in tab.run(MEASURE, selector, shown, hidden))

@@ -1,37 +1,8 @@
 #!/usr/bin/env python3
 # Checks that the leaf keeps still under the pen.
 # It's a script because a page test's scrollbars take no room.
-import json, random, time
-from support import browser
-
-# These hold all five charters, as in charters.tests. Each has the crown on its first tower.
-SKETCHES = {
-    "founding": """
-      t............. r............. r..........trr r............r rtr..........r
-      r.........vvrr r............r r...r........r r........v...r r....v...rtrrr
-      rp...........r r...........tr r...........t. rt..........r. .rrrrrrrrrrrr.
-    """,
-    "war": """
-      trtrt......... r...r......... r............. r............. r.............
-      r............. rv.........vr. r...........pr r...v.t......r r..r......vrtr
-      r..p.........r r....p..r....r rprp.rrtp....r ...rtt..rtttpr .....rrrr..rr.
-    """,
-    "damp": """
-      t............. rt............ .r..t.v....... .pr........... .p..v.p..v..pr
-      rp...........r r....p.......r r............r r.p.p.t.....tr r....t......t.
-      rv........t.r. rr........tttr .t..........pr .rtt...prrp.p. ...rrrrr..rrr.
-    """,
-    "garden": """
-      t............. r..........vvr r............r r.trrv.......r rrt..........r
-      r......v.....r r............r r............r rtrt.......vvr r....t.t.....r
-      r..........ppr rr...........r .p...........r .pr..........r ..rrrrrrrrrrrr
-    """,
-    "cat": """
-      rrrrrrrrrrrrrr t............r t............r r............r rp...p......tr
-      o............r r............r rppr....t....r r..........vrr r............r
-      rr...........r r............r r............r r..........oPr rrrrrrrrrrrrrr
-    """,
-}
+import random
+from support import books, browser
 
 SQUARES = """() => [...document.querySelectorAll(".board button")].map(square => {
   const { x, y, width, height } = square.getBoundingClientRect()
@@ -39,48 +10,22 @@ SQUARES = """() => [...document.querySelectorAll(".board button")].map(square =>
 })"""
 
 
-def settle(tab):
-    tab.run("async () => { for (const _ of [1, 2]) await new Promise(requestAnimationFrame) }")
-
-
-def open_book(tab, site, width, height, chartered=SKETCHES):
+def open_last_page(tab, site, width, height, chartered=books.SKETCHES):
     """Opens page V, with the knife in hand."""
-    tab.call("Page.navigate", url=f"{site}/paw.svg")
-    while tab.run("() => location.pathname") != "/paw.svg":
-        time.sleep(0.05)
-
-    sketches = [(chapter, "".join(SKETCHES[chapter].split())) for chapter in chartered]
-    pictures = [[chapter, browser.plots_of(it, it.index("t"))] for chapter, it in sketches]
-    tab.run("book => { localStorage.kingdom = book }", json.dumps({"bookmark": "cat", "pictures": pictures}))
-    tab.call("Emulation.setDeviceMetricsOverride", width=width, height=height, deviceScaleFactor=1, mobile=False)
-    tab.call("Page.navigate", url=site)
-    while len(tab.run(SQUARES)) != 210:
-        time.sleep(0.05)
-
-    press(tab, "Knife")
-
-
-def press(tab, name):
-    tab.run("""name =>
-      [...document.querySelectorAll("button")].find(it => (it.ariaLabel ?? it.textContent).startsWith(name)).click()
-    """, name)
-    settle(tab)
+    tab.resize(width, height)
+    books.open_book(tab, site, "cat", pictures={chapter: books.chartered(chapter) for chapter in chartered})
+    tab.press("Knife")
 
 
 def undo_by_key(tab):
     for kind in ["keyDown", "keyUp"]:
         tab.call("Input.dispatchKeyEvent", type=kind, key="z", code="KeyZ", modifiers=2)
-    settle(tab)
+    tab.settle()
 
 
 def scroll(tab, share):
     tab.run("share => scrollTo(0, share * (document.documentElement.scrollHeight - innerHeight))", share)
-    settle(tab)
-
-
-def mouse(tab, kind, x, y):
-    tab.call("Input.dispatchMouseEvent", type=kind, x=x, y=y, button="left", clickCount=1)
-    settle(tab)
+    tab.settle()
 
 
 def gold(tab):
@@ -97,13 +42,13 @@ def blank_squares(tab):
 
 def drag_that_ends_the_colophon(tab, site):
     for width, height, share in [(1366, 650, 1), (1280, 690, 1), (1280, 704, 1), (1280, 800, 1), (1280, 800, 0)]:
-        open_book(tab, site, width, height)
+        open_last_page(tab, site, width, height)
         assert tab.run("() => document.documentElement.clientWidth") < width, "there's no scrollbar that takes room"
         scroll(tab, share)
         where, squares, blanks = f"at {width} by {height}", tab.run(SQUARES), blank_squares(tab)
         left, top, side, _ = squares[10 * 14 + 1]
         for kind, across in [("mousePressed", 0), *[("mouseMoved", it / 4) for it in range(1, 5)], ("mouseReleased", 1)]:
-            mouse(tab, kind, left + side * (0.5 - across), top + side / 2)
+            tab.mouse(kind, left + side * (0.5 - across), top + side / 2)
             if tab.run(SQUARES) != squares:
                 yield f"{where}, the leaf has moved at {kind}, {across} of the way"
 
@@ -117,10 +62,10 @@ def drag_that_ends_the_colophon(tab, site):
 
 
 def scraping_the_crown(tab, site):
-    open_book(tab, site, 1366, 650, chartered=["cat"])
+    open_last_page(tab, site, 1366, 650, chartered=["cat"])
     scroll(tab, 1)
     squares = tab.run(SQUARES)
-    press(tab, "Row 2, column 1:")
+    tab.press("Row 2, column 1:")
     assert gold(tab) == 6
     if tab.run(SQUARES) != squares:
         yield "with no colophon, the leaf moves as the crown is scraped"
@@ -135,16 +80,16 @@ def strokes_in_any_window(tab, site):
     rng = random.Random(0)
     # There are two widths for each of the three layouts.
     for width in [rng.randint(*span) for span in [(320, 480), (481, 864), (865, 1040), (1041, 1216), (1217, 1500), (1501, 2600)]]:
-        open_book(tab, site, width, 800)
+        open_last_page(tab, site, width, 800)
         whole = tab.run("() => document.documentElement.scrollHeight")
         # In the last, the page only just scrolls, so its scrollbar may go.
         for height, share in [(rng.randint(280, 700), 1), (rng.randint(280, 700), rng.random()), (rng.randint(701, 1200), 1), (whole - 5, 0)]:
-            open_book(tab, site, width, height)
+            open_last_page(tab, site, width, height)
             scroll(tab, share)
             squares = tab.run(SQUARES)
             names = [name for tool, row, column in rng.sample(STROKES, 3) for name in [tool, f"Row {row}, column {column}:"]]
             for name in ["Row 11, column 2:", *names, "Undo", "Undo", "Redo", "Undo", "Undo", "Undo"]:
-                press(tab, name)
+                tab.press(name)
                 if tab.run(SQUARES) != squares:
                     yield f"at {width} by {height}, scrolled {share:.0%} of the way, the leaf moves at {name}"
                     break

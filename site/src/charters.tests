@@ -9,37 +9,15 @@ import ./sketch
 
 with test_tabs
 
-// A separate program searched for the first four. Each has the crown on its first tower.
-const solutions: List<Text> = [
-  """
-    t............. r............. r..........trr r............r rtr..........r
-    r.........vvrr r............r r...r........r r........v...r r....v...rtrrr
-    rp...........r r...........tr r...........t. rt..........r. .rrrrrrrrrrrr.
-    """,
-  """
-    trtrt......... r...r......... r............. r............. r.............
-    r............. rv.........vr. r...........pr r...v.t......r r..r......vrtr
-    r..p.........r r....p..r....r rprp.rrtp....r ...rtt..rtttpr .....rrrr..rr.
-    """,
-  """
-    t............. rt............ .r..t.v....... .pr........... .p..v.p..v..pr
-    rp...........r r....p.......r r............r r.p.p.t.....tr r....t......t.
-    rv........t.r. rr........tttr .t..........pr .rtt...prrp.p. ...rrrrr..rrr.
-    """,
-  """
-    t............. r..........vvr r............r r.trrv.......r rrt..........r
-    r......v.....r r............r r............r rtrt.......vvr r....t.t.....r
-    r..........ppr rr...........r .p...........r .pr..........r ..rrrrrrrrrrrr
-    """,
-  """
-    rrrrrrrrrrrrrr t............r t............r r............r rp...p......tr
-    o............r r............r rppr....t....r r..........vrr r............r
-    rr...........r r............r r............r r..........oPr rrrrrrrrrrrrrr
-    """,
-]
+// Each paragraph is a chapter's name, and then a sketch. A separate program searched for the first
+// four. The scripts in test/ read them too.
+const solutions: Str = embed "support/chartered.txt"
 
+// Pictures that win the chapter's charter, with the crown on their first tower.
 pub fn chartered(chapter: Chapter) -> Plots {
-  var plots = sketch.read(solutions[Int(chapter)])
+  [drawing] = solutions.split_text("\n\n").list().filter_map(it => it.strip_prefix(chapter.name))
+    else panic("the chapter has no sketch")
+  var plots = sketch.read(drawing)
   plots[plots.find_where(it => it.shows(:tower)) else panic("there's no tower")].is_crowned = true
   plots
 }

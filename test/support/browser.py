@@ -1,7 +1,5 @@
 # Serves the built site, and drives Chromium, for the scripts in test/.
-import fcntl, functools, http.server, json, os, shutil, signal, subprocess, sys, tempfile, threading
-
-FEATURES = {"v": "vine", "t": "tower", "p": "pond", "r": "road"}
+import fcntl, functools, http.server, json, os, shutil, signal, subprocess, sys, tempfile, threading, time
 
 
 class QuietHandler(http.server.SimpleHTTPRequestHandler):
@@ -45,13 +43,29 @@ class Chromium:
         assert "exceptionDetails" not in reply, reply
         return reply["result"].get("value")
 
+    def resize(self, width, height):
+        self.call("Emulation.setDeviceMetricsOverride", width=width, height=height, deviceScaleFactor=1, mobile=False)
 
-def plots_of(sketch, crown=None):
-    """A page's pictures as they're saved, from a sketch that's written as in sketch.stet."""
-    plots = [{"feature": FEATURES.get(it.lower()), "is_island": it in "oVTPR"} for it in "".join(sketch.split())]
-    if crown is not None:
-        plots[crown]["is_crowned"] = True
-    return plots
+    def visit(self, address, selector):
+        """Loads the address afresh, and waits until something there matches the selector."""
+        self.run("() => { window.isOld = true }")
+        self.call("Page.navigate", url=address)
+        while not self.run("selector => !window.isOld && !!document.querySelector(selector)", selector):
+            time.sleep(0.05)
+
+    def settle(self):
+        self.run("async () => { for (const _ of [1, 2]) await new Promise(requestAnimationFrame) }")
+
+    def press(self, name):
+        """Presses the first button whose name begins like this, without scrolling to it."""
+        self.run("""name =>
+          [...document.querySelectorAll("button")].find(it => (it.ariaLabel ?? it.textContent).startsWith(name)).click()
+        """, name)
+        self.settle()
+
+    def mouse(self, kind, x, y, button="left"):
+        self.call("Input.dispatchMouseEvent", type=kind, x=x, y=y, button=button, clickCount=1)
+        self.settle()
 
 
 def check(find_faults):
