@@ -32,6 +32,10 @@ def gold(tab):
     return int(tab.run("() => document.querySelector('.total').textContent"))
 
 
+def page_height(tab):
+    return tab.run("() => document.documentElement.scrollHeight")
+
+
 def has_colophon(tab):
     return tab.run("() => !!document.querySelector('.colophon')")
 
@@ -71,6 +75,22 @@ def scraping_the_crown(tab, site):
         yield "with no colophon, the leaf moves as the crown is scraped"
 
 
+def bare_desk(tab, site):
+    open_last_page(tab, site, 1366, 650)
+    scroll(tab, 1)
+    with_colophon = page_height(tab)
+    tab.press("Row 11, column 2:")
+    assert not has_colophon(tab)
+    if page_height(tab) != with_colophon:
+        yield f"the page was {with_colophon} px tall, and is {page_height(tab)} once the colophon has gone"
+
+    scroll(tab, 0)
+    at_the_top = page_height(tab)
+    books.reload(tab, site)
+    if not at_the_top == page_height(tab) < with_colophon:
+        yield f"scrolled back to the top, the page is {at_the_top} px tall, and {page_height(tab)} after a reload"
+
+
 # Between them these change all that lies beside or below the leaf: the colophon, the ledger, the list
 # of places, and the length of the remark. The third is refused.
 STROKES = [("Knife", 11, 2), ("Knife", 2, 1), ("Vine", 2, 3), ("Vine", 4, 3), ("Pond", 13, 7), ("Crown", 5, 13)]
@@ -81,7 +101,7 @@ def strokes_in_any_window(tab, site):
     # There are two widths for each of the three layouts.
     for width in [rng.randint(*span) for span in [(320, 480), (481, 864), (865, 1040), (1041, 1216), (1217, 1500), (1501, 2600)]]:
         open_last_page(tab, site, width, 800)
-        whole = tab.run("() => document.documentElement.scrollHeight")
+        whole = page_height(tab)
         # In the last, the page only just scrolls, so its scrollbar may go.
         for height, share in [(rng.randint(280, 700), 1), (rng.randint(280, 700), rng.random()), (rng.randint(701, 1200), 1), (whole - 5, 0)]:
             open_last_page(tab, site, width, height)
@@ -98,6 +118,7 @@ def strokes_in_any_window(tab, site):
 def movements(tab, site):
     yield from drag_that_ends_the_colophon(tab, site)
     yield from scraping_the_crown(tab, site)
+    yield from bare_desk(tab, site)
     yield from strokes_in_any_window(tab, site)
 
 
