@@ -15,6 +15,7 @@ import ./leaf { Leaf }
 import ./paints { Paints }
 import ./reckoning { Reckoning }
 import ./ribbon { Ribbon }
+import ./saves
 import ./scrolling
 import ./tools { Tool }
 import ./unsaved { Unsaved }
@@ -44,7 +45,7 @@ view Page() {
       <h1><Lettering text="The Kingdom"/> <Lettering text="in the Margin"/></h1>
       <p>"You were told to copy the chronicle. Nobody said that you couldn't draw it."</p>
     </header>
-    if desk.trouble is some(trouble) { <Unsaved trouble={trouble}/> }
+    if saves.trouble is some(trouble) { <Unsaved trouble={trouble}/> }
     <div class="paints">
       <Paints/>
       <p class="remark" role="status">{desk.remark}</p>

@@ -1,7 +1,5 @@
 // The state of the scribe's desk, and everything that changes it.
-import storage
 import widgets/toasts
-import ./book { Book, Tracks }
 import ./charters
 import ./chronicle { Chapter }
 import ./folio { Folio }
@@ -10,26 +8,16 @@ import ./grid { Square, Stride }
 import ./plot { Plots }
 import ./ranks { Rank }
 import ./remarks
-import ./saving
+import ./saves
 import ./steps { Steps }
 import ./stroke { Stroke }
 import ./tools { Tool }
-import ./unsaved { Trouble }
 
-live saved =
-  storage.slot("kingdom", Book {}, shows_notice: false, on.outside_change: follow_other_tab())
-
-live tracks =
-  storage.slot("tracks", Tracks {}, shows_notice: false, on.outside_change: follow_other_tab())
-
-live book_saves = saving.outcome("kingdom", Book {}, @saved.value)
-live track_saves = saving.outcome("tracks", Tracks {}, @tracks.value)
-
-pub var chapter: Chapter = @saved.value.bookmark
-pub var folio: Folio = saved_leaf()
+pub var chapter: Chapter = saves.book.bookmark
+pub var folio: Folio = saves.open_leaf(@chapter)
 pub var tool = Tool.tower
 
-pub live standings = charters.standings(@saved.value)
+pub live standings = charters.standings(saves.book)
 
 // The square that the tool is held over.
 pub var aim: Square? = none
@@ -50,79 +38,13 @@ pub live can_redo = @history.can_redo(@chapter)
 var latest_stroke: Stroke? = none
 
 // Whatever has just happened, the leaf on the desk is the one in the book.
-tested claim saved_leaf().plots == @folio.plots
-tested claim saved_leaf().prints == @folio.prints
+tested claim saves.open_leaf(@chapter).plots == @folio.plots
+tested claim saves.open_leaf(@chapter).prints == @folio.prints
 
 // No leaf, open or not, has steps that would write over another tab's pictures.
-tested claim @history.lead_from(@saved.value)
+tested claim @history.lead_from(saves.book)
 
-// No save fails, or mends, without the warning's hearing of it.
-tested claim @book_saves.has_failed == @saved.has_failed
-tested claim @track_saves.has_failed == @tracks.has_failed
-
-live has_save_failed = @saved.has_failed or @tracks.has_failed
-
-pub live trouble: Trouble? = if @book_saves.is_stranded {
-  :stranded
-} else if @track_saves.is_stranded {
-  :prints_stranded
-} else if @has_save_failed and Chapter.all.any(it => has_unsaved_work(it)) {
-  :failing
-} else {
-  none
-}
-
-task retry_failed_saves {
-  run while @has_save_failed
-
-  loop {
-    await sleep(10s)
-    if @saved.has_failed {
-      change_book(_ => {})
-    }
-
-    if @tracks.has_failed {
-      change_tracks(_ => {})
-    }
-  }
-}
-
-fn change_book(make_change: pure fn(edit Book)) {
-  @saved.change(make_change)
-  @book_saves.note_save(@saved.has_failed)
-}
-
-fn change_tracks(make_change: pure fn(edit Tracks)) {
-  @tracks.change(make_change)
-  @track_saves.note_save(@tracks.has_failed)
-}
-
-// A failed save may have missed only the bookmark, or a stroke that has since been undone.
-fn has_unsaved_work(leaf: Chapter) -> Bool {
-  kept = @book_saves.last_saved.open_at(leaf, @track_saves.last_saved)
-  latest = @saved.value.open_at(leaf, @tracks.value)
-  latest.plots != kept.plots or latest.prints != kept.prints
-}
-
-fn saved_leaf() -> Folio { @saved.value.open_at(@chapter, @tracks.value) }
-
-fn greeting() -> Text {
-  remarks.greeting(@chapter, match @saved.value.pictures.get(@chapter) {
-    some(plots) => if plot.without_stray_crowns(plots) == saved_leaf().plots {
-      :restored
-    } else {
-      :unfit
-    }
-    none => if @saved.is_unreadable { :unreadable } else { :none_saved }
-  })
-}
-
-// A save replaces all of a leaf's pictures or prints. So each change or hint begins with this, in
-// case another tab has saved and this one hasn't heard yet.
-fn catch_up() {
-  @saved.read_again()
-  @tracks.read_again()
-}
+fn greeting() -> Text { remarks.greeting(@chapter, saves.reopening(@chapter)) }
 
 pub fn pick_up(chosen: Tool) {
   @tool = chosen
@@ -140,7 +62,7 @@ pub fn begin_stroke(square: Square) {
 }
 
 pub fn continue_stroke(square: Square) {
-  catch_up()
+  saves.catch_up()
 
   // An earlier stroke's news would be untrue of this one, even if it changes nothing.
   has_stale_news = @latest_stroke is none and @news_showing is not none
@@ -189,7 +111,7 @@ pub fn aim_at(square: Square?) { @aim = square }
 
 // Returns the square that it points to, if there's a hint to give.
 pub fn hint() -> Square? {
-  catch_up()
+  saves.catch_up()
   (best_tool, square) = forecast.best_move(@folio) else {
     say("No single stroke earns more. Scrape something and try another way, or wait for the cat.")
     return none
@@ -202,12 +124,12 @@ pub fn hint() -> Square? {
 }
 
 pub fn step_back() {
-  catch_up()
+  saves.catch_up()
   if @history.undo(@chapter) is some(plots) { restore(plots, "Undone.") }
 }
 
 pub fn step_forward() {
-  catch_up()
+  saves.catch_up()
   if @history.redo(@chapter) is some(plots) { restore(plots, "Redone.") }
 }
 
@@ -221,7 +143,7 @@ fn restore(plots: Plots, note: Str) {
 }
 
 pub fn start_afresh() {
-  catch_up()
+  saves.catch_up()
   doodles = @chapter.opening().plots
   if doodles == @folio.plots { return }
   @history.record(@chapter, @folio.plots, doodles)
@@ -230,15 +152,15 @@ pub fn start_afresh() {
 
 pub fn turn_to(wanted: Chapter) {
   if wanted == @chapter { return }
-  catch_up()
+  saves.catch_up()
   @chapter = wanted
-  change_book(it => it.bookmark = wanted)
+  saves.keep_bookmark(wanted)
   reopen(greeting())
 }
 
-fn follow_other_tab() {
-  @history.forget_changed(@saved.value)
-  var latest = saved_leaf()
+pub fn follow_other_tab() {
+  @history.forget_changed(saves.book)
+  var latest = saves.open_leaf(@chapter)
   if latest.plots != @folio.plots {
     reopen("This page was changed in another tab.")
     return
@@ -254,20 +176,17 @@ fn follow_other_tab() {
 }
 
 fn reopen(note: Str) {
-  @folio = saved_leaf()
+  @folio = saves.open_leaf(@chapter)
   @latest_stroke = none
   @aim = none
   say(note)
 }
 
-fn save_pictures() {
-  (open, plots) = (@chapter, @folio.plots)
-  change_book(it => it.pictures[open] = copy plots)
-}
+fn save_pictures() { saves.keep_pictures(@chapter, @folio.plots) }
 
 // Returns false if her way is no longer free.
 pub fn step_cat(stride: Stride, leaves_print: Bool) -> Bool {
-  catch_up()
+  saves.catch_up()
   if not @folio.step_cat(stride) { return false }
   if leaves_print { leave_print() }
   true
@@ -275,7 +194,7 @@ pub fn step_cat(stride: Stride, leaves_print: Bool) -> Bool {
 
 // Returns false unless she's at the saucer.
 pub fn finish_milk() -> Bool {
-  catch_up()
+  saves.catch_up()
   square = @folio.saucer else return false
   if @folio.cat?.to != square { return false }
   leave_print()
@@ -287,8 +206,7 @@ pub fn finish_milk() -> Bool {
 
 fn leave_print() {
   @folio.leave_print()
-  (open, prints) = (@chapter, @folio.prints)
-  change_tracks(it => it.prints[open] = copy prints)
+  saves.keep_prints(@chapter, @folio.prints)
 }
 
 pub fn see_cat_off(note: Str) {

@@ -1,6 +1,7 @@
 import json
 import random
 import test_tabs { BrowserTab, css, open_tab }
+import ./book { Book, Tracks }
 import ./model
 import ./plot { Plot, Subject }
 import ./reading { drawn, page }

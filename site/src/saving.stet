@@ -2,36 +2,48 @@
 import json { Json }
 import storage
 
-// The arguments are the slot's own. Call `note_save` after each change to it.
-pub helper outcome<T: Json + Copy + Owned>(key: Str, default: T, value: T) {
+// Make every change to the slot that has this key through `change`.
+//
+// It neither makes the slot nor holds it. Stet guards a saved key only where storage.slot is given
+// a constant, and the claim in cat.stet can't see through a helper that holds another.
+pub helper watch<T: Json + Copy + Owned>(key: Str) {
   var text_at_opening = Storage.get(:local, key)
   var text_at_failure: Text? = none
 
-  pub var has_failed = false
+  // While saves are failing, this is the slot's value from before the first of them.
+  pub var last_saved: T? = none
 
   // Whether saves will go on failing until the tab is reloaded, however much room there is.
   pub var is_stranded = false
 
-  // The value without any changes that haven't been saved.
-  pub live last_saved: T = if not @has_failed {
-    value
-  } else if @text_at_failure is some(text) {
-    json.try_decode<T>(text) else default
-  } else {
-    default
+  live other_tabs = storage.watch(key, on.outside_change: look_at_storage())
+
+  pub fn change(slot: storage.slot<T>, make_change: pure fn(edit T)) {
+    before = copy slot.value
+    slot.change(make_change)
+    if not slot.has_failed {
+      @last_saved = none
+    } else if @last_saved is none {
+      (@last_saved, @text_at_failure) = (some(before), Storage.get(:local, key))
+    }
+
+    look_at_storage()
   }
 
-  live other_tabs = storage.watch(key, on.outside_change: note_save(@has_failed))
+  // A slot keeps the changes that it couldn't save, and writes them with the next. So an empty
+  // change is how to try again.
+  pub fn retry(slot: storage.slot<T>) {
+    if slot.has_failed {
+      change(slot, _ => {})
+    }
+  }
 
-  pub fn note_save(has_failed_now: Bool) {
+  // A slot won't erase what another tab has saved since it began to fail, or what a newer version
+  // of the page has saved since this one opened.
+  fn look_at_storage() {
     text = Storage.get(:local, key)
-    if not @has_failed { @text_at_failure = text }
-    @has_failed = has_failed_now
-
-    // A slot won't erase what another tab has saved since it began to fail, or what a newer version
-    // of the page has saved since this one opened.
-    @is_stranded =
-      @has_failed and (text != @text_at_failure or (text != @text_at_opening and is_newer<T>(text)))
+    @is_stranded = @last_saved is not none
+      and (text != @text_at_failure or (text != @text_at_opening and is_newer<T>(text)))
   }
 }
 
