@@ -17,6 +17,7 @@ import ./reckoning { Reckoning }
 import ./ribbon { Ribbon }
 import ./saves
 import ./scrolling
+import ./speech
 import ./tools { Tool }
 import ./unsaved { Unsaved }
 import ./writing { Lettering }
@@ -48,7 +49,7 @@ view Page() {
     if saves.trouble is some(trouble) { <Unsaved trouble={trouble}/> }
     <div class="paints">
       <Paints/>
-      <p class="remark" role="status">{desk.remark}</p>
+      <p class="remark" role="status">{speech.remark}</p>
     </div>
     <div class="book">
       <tabs.Tabs

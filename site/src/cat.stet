@@ -6,6 +6,7 @@ import ./geometry
 import ./grid { Square, Stride }
 import ./prowl
 import ./remarks
+import ./speech
 import ./tabby { Saucer, Tabby }
 
 const first_visit = 15s
@@ -61,7 +62,8 @@ pub action cross() {
     await walk(prowl.plan(desk.folio, Random.below(1_000_000)))
   }
 
-  desk.see_cat_off(note)
+  desk.dismiss_cat()
+  speech.say_after_fresh_news(note)
   await sleep(leap_time)
   @seen_at = none
 }

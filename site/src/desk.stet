@@ -1,14 +1,13 @@
 // The state of the scribe's desk, and everything that changes it.
-import widgets/toasts
 import ./charters
 import ./chronicle { Chapter }
 import ./folio { Folio }
 import ./forecast
 import ./grid { Square, Stride }
 import ./plot { Plots }
-import ./ranks { Rank }
 import ./remarks
 import ./saves
+import ./speech
 import ./steps { Steps }
 import ./stroke { Stroke }
 import ./tools { Tool }
@@ -21,15 +20,6 @@ pub live standings = charters.standings(saves.book)
 
 // The square that the tool is held over.
 pub var aim: Square? = none
-
-pub var remark = greeting()
-
-// The remark as it was first made, for as long as it tells of a change in gold or a charter.
-data News { text: Text, told_at: MonotonicTime }
-var news_showing: News? = none
-
-// The cat doesn't talk over news until it's this old.
-const time_to_read = 5s
 
 var history = Steps()
 pub live can_undo = @history.can_undo(@chapter)
@@ -44,16 +34,9 @@ tested claim saves.open_leaf(@chapter).prints == @folio.prints
 // No leaf, open or not, has steps that would write over another tab's pictures.
 tested claim @history.lead_from(saves.book)
 
-fn greeting() -> Text { remarks.greeting(@chapter, saves.reopening(@chapter)) }
-
 pub fn pick_up(chosen: Tool) {
   @tool = chosen
-  say(chosen.advice)
-}
-
-fn say(note: Str, is_news: Bool = false) {
-  @remark = note
-  @news_showing = if is_news { News { text: note, told_at: Clock.monotonic() } } else { none }
+  speech.say(chosen.advice)
 }
 
 pub fn begin_stroke(square: Square) {
@@ -65,7 +48,7 @@ pub fn continue_stroke(square: Square) {
   saves.catch_up()
 
   // An earlier stroke's news would be untrue of this one, even if it changes nothing.
-  has_stale_news = @latest_stroke is none and @news_showing is not none
+  has_stale_news = @latest_stroke is none and speech.is_showing_news
   var stroke = @latest_stroke.take() else Stroke { before: copy @folio }
   last = copy @folio
   if stroke.press(@tool, edit @folio, square) or has_stale_news { announce(stroke, last) }
@@ -89,22 +72,13 @@ fn announce(stroke: Stroke, last: Folio) {
   charter_news = remarks.change_in_charter(@chapter, stroke.before, @folio)
   if gold_news is some(news) { notes.push(news) }
   if notes.is_empty() { notes.push(@tool.advice) }
-  say(
-    remarks.with_news(notes.join(" "), charter_news),
+  speech.say(
+    remarks.followed_by(notes.join(" "), charter_news),
     is_news: gold_news is not none or charter_news is not none,
   )
 
   promotion = stroke.promotion(@chapter, @folio)
-  if promotion == stroke.promotion(@chapter, last) { return }
-  if promotion is some(rank) { announce_rank(rank) } else { announce_rank.stop() }
-}
-
-// Only a toast with a button goes when its action is stopped, and that's how one replaces another.
-action announce_rank(rank: Rank) {
-  restart if running
-
-  notice = "The abbot names you {rank.title}."
-  _ = await toasts.show_with_button(notice, "Amen", kind: :success, duration: 5s)
+  if promotion != stroke.promotion(@chapter, last) { speech.name_rank(promotion) }
 }
 
 pub fn aim_at(square: Square?) { @aim = square }
@@ -113,13 +87,15 @@ pub fn aim_at(square: Square?) { @aim = square }
 pub fn hint() -> Square? {
   saves.catch_up()
   (best_tool, square) = forecast.best_move(@folio) else {
-    say("No single stroke earns more. Scrape something and try another way, or wait for the cat.")
+    speech.say(
+      "No single stroke earns more. Scrape something and try another way, or wait for the cat."
+    )
     return none
   }
 
   @tool = best_tool
   @aim = square
-  say("{remarks.place(square)}: try the {best_tool.label.lower_ascii()}.")
+  speech.say("{remarks.place(square)}: try the {best_tool.label.lower_ascii()}.")
   square
 }
 
@@ -138,7 +114,7 @@ fn restore(plots: Plots, note: Str) {
   @folio.redraw(plots) catch _ { panic("these pictures fitted the leaf before") }
   @latest_stroke = none
   news = remarks.change_in_charter(@chapter, before, @folio)
-  say(remarks.with_news(note, news), is_news: news is not none)
+  speech.say(remarks.followed_by(note, news), is_news: news is not none)
   save_pictures()
 }
 
@@ -155,7 +131,7 @@ pub fn turn_to(wanted: Chapter) {
   saves.catch_up()
   @chapter = wanted
   saves.keep_bookmark(wanted)
-  reopen(greeting())
+  reopen(speech.greeting(wanted))
 }
 
 pub fn follow_other_tab() {
@@ -179,7 +155,7 @@ fn reopen(note: Str) {
   @folio = saves.open_leaf(@chapter)
   @latest_stroke = none
   @aim = none
-  say(note)
+  speech.say(note)
 }
 
 fn save_pictures() { saves.keep_pictures(@chapter, @folio.plots) }
@@ -209,11 +185,4 @@ fn leave_print() {
   saves.keep_prints(@chapter, @folio.prints)
 }
 
-pub fn see_cat_off(note: Str) {
-  @folio.dismiss_cat()
-  if @news_showing is some(news) and Clock.monotonic() - news.told_at < time_to_read {
-    @remark = "{news.text} {note}"
-  } else {
-    say(note)
-  }
-}
+pub fn dismiss_cat() { @folio.dismiss_cat() }

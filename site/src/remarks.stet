@@ -52,8 +52,8 @@ pub fn change_in_charter(chapter: Chapter, before: Folio, after: Folio) -> Text?
   }
 }
 
-pub fn with_news(note: Str, news: Text?) -> Text {
-  if news is some(more) { "{note} {more}" } else { note }
+pub fn followed_by(note: Str, more: Text?) -> Text {
+  if more is some(text) { "{note} {text}" } else { note }
 }
 
 fn picture(drawn: Plot) -> Text {
