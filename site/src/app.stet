@@ -13,6 +13,7 @@ import ./help { Help }
 import ./keys
 import ./leaf { Leaf }
 import ./paints { Paints }
+import ./pen
 import ./reckoning { Reckoning }
 import ./ribbon { Ribbon }
 import ./saves
@@ -37,6 +38,8 @@ claim never uses Folio.redraw except [
 ]
 
 view Page() {
+  live standings = charters.standings(saves.book)
+
   <main
     class="dark desk"
     style.min-height="{scrolling.least_desk_height}px"
@@ -60,7 +63,7 @@ view Page() {
         on.select={desk.turn_to(value)}
       >
         view label(chapter) {
-          <Ribbon chapter={chapter} standing={desk.standings[Int(chapter)]}/>
+          <Ribbon chapter={chapter} standing={@standings[Int(chapter)]}/>
         }
       </tabs.Tabs>
       <tabs.Panel id="leaves">
@@ -68,13 +71,13 @@ view Page() {
           key={desk.chapter}
           chapter={desk.chapter}
           folio={desk.folio}
-          sought={desk.tool.subject}
+          sought={pen.tool.subject}
         />
       </tabs.Panel>
     </div>
     <aside class="reckoning">
       <Reckoning chapter={desk.chapter} folio={desk.folio}/>
-      <Colophon leaves={charters.colophon_gold(desk.standings)}/>
+      <Colophon leaves={charters.colophon_gold(@standings)}/>
       <Gazetteer plots={desk.folio.plots}/>
       <div class="actions">
         <Help/>

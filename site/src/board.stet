@@ -5,6 +5,8 @@ import ./desk
 import ./forecast
 import ./geometry
 import ./grid { Side, Square }
+import ./hint
+import ./pen
 import ./preview { Preview }
 import ./remarks
 
@@ -17,11 +19,6 @@ var is_pressed = false
 
 // Whether the mouse is off the squares in mid-drag.
 var is_astray = false
-
-// A hint moves the focus, which can bring a square under a resting mouse, or under an Enter that's
-// still held. Neither was meant for that square, so each is ignored until it's used anew.
-var is_pointer_stale = false
-var is_key_stale = false
 
 // A button that's let go in another window is never reported.
 task release_on_blur {
@@ -46,7 +43,7 @@ task follow_stray_mouse {
   run while @is_astray
 
   window.on_pointermove(event => {
-    @is_pointer_stale = false
+    hint.trust_pointer()
     stray_to(event.client_x, event.client_y)
   })
 }
@@ -66,7 +63,7 @@ fn stray_to(x: F64, y: F64) {
 }
 
 fn end_drag() {
-  if @is_astray and not @is_pointer_stale { desk.aim_at(none) }
+  if @is_astray and not hint.is_pointer_stale { pen.aim_at(none) }
   (@is_pressed, @is_astray) = (false, false)
 }
 
@@ -79,14 +76,14 @@ fn press(event: PointerEvent, square: Square) {
 
 // This hears mousemove, since a square that heard pointermove would keep a whole drag to itself.
 fn wake_pointer(square: Square) {
-  if not @is_pointer_stale { return }
-  @is_pointer_stale = false
+  if not hint.is_pointer_stale { return }
+  hint.trust_pointer()
   enter(square)
 }
 
 fn enter(square: Square) {
-  if @is_pointer_stale { return }
-  desk.aim_at(square)
+  if hint.is_pointer_stale { return }
+  pen.aim_at(square)
   if not @is_pressed { return }
   last = @trail.last() else return
 
@@ -103,13 +100,13 @@ fn click(event: PointerEvent, square: Square) {
   is_done = event.click_count > 0 and @trail.size > 1
 
   // The second half of a double click mustn't wipe out the first's news for nothing.
-  is_idle = event.click_count > 1 and forecast.of(desk.folio, desk.tool, square) is :unchanged
+  is_idle = event.click_count > 1 and forecast.of(desk.folio, pen.tool, square) is :unchanged
   if not is_done and not is_idle { desk.begin_stroke(square) }
 
   // A finger has gone by now, so there's nothing to preview. But it should see why it was refused.
   if event.touch {
-    is_refused = forecast.of(desk.folio, desk.tool, square) is :refused(_)
-    desk.aim_at(if is_refused { square } else { none })
+    is_refused = forecast.of(desk.folio, pen.tool, square) is :refused(_)
+    pen.aim_at(if is_refused { square } else { none })
   }
 }
 
@@ -122,8 +119,8 @@ table side_for(key: Str) -> Side? {
 }
 
 fn press_key(event: KeyEvent, from: Square) {
-  if not event.repeat { @is_key_stale = false }
-  if @is_key_stale and event.key == "Enter" { event.prevent_default() }
+  if not event.repeat { hint.trust_keys() }
+  if hint.is_key_stale and event.key == "Enter" { event.prevent_default() }
 
   side = side_for(event.key) else return
   event.prevent_default()
@@ -134,20 +131,14 @@ fn focus_on(square: Square) { Window.focus("square-{square}") }
 
 // The focus goes with the sketch, so that Enter draws it.
 pub fn show_hint() {
-  square = desk.hint() else return
-  @is_pointer_stale = true
-  @is_key_stale = true
+  square = hint.give() else return
   focus_on(square)
-}
-
-fn look_away(square: Square) {
-  if desk.aim == square { desk.aim_at(none) }
 }
 
 pub view Board() {
   <svg viewBox="0 0 {geometry.width} {geometry.height}" aria-hidden="true">
-    if desk.aim is some(square) {
-      <Preview folio={desk.folio} tool={desk.tool} square={square}/>
+    if pen.aim is some(square) {
+      <Preview folio={desk.folio} tool={pen.tool} square={square}/>
     }
   </svg>
   <div
@@ -166,12 +157,12 @@ pub view Board() {
         on.pointerdown={press(event, square)}
         on.pointerenter={enter(square)}
         on.mousemove={wake_pointer(square)}
-        on.pointerleave={if not @is_pointer_stale { look_away(square) }}
+        on.pointerleave={if not hint.is_pointer_stale { pen.look_away_from(square) }}
         on.focus={
           @tab_stop = square
-          desk.aim_at(square)
+          pen.aim_at(square)
         }
-        on.blur={look_away(square)}
+        on.blur={pen.look_away_from(square)}
         on.keydown={press_key(event, square)}
       ></button>
     }

@@ -4,8 +4,10 @@ import ./desk
 import ./folio { Folio }
 import ./geometry
 import ./grid { Square, Stride }
+import ./pen
 import ./prowl
 import ./remarks
+import ./saves
 import ./speech
 import ./tabby { Saucer, Tabby }
 
@@ -95,7 +97,7 @@ fn go_for_milk() -> Text {
     goal = desk.folio.saucer else return milk_gone
     is_there = @seen_at == goal
     if is_there and @sips == sips_in_saucer {
-      if not desk.finish_milk() { return milk_gone }
+      if not finish_milk() { return milk_gone }
       return "The cat drinks the milk, leaves a print at {remarks.place(goal).lower_ascii()}, and jumps down."
     }
 
@@ -107,12 +109,23 @@ fn go_for_milk() -> Text {
   }
 }
 
+// Returns false unless she's at the saucer.
+fn finish_milk() -> Bool {
+  saves.catch_up()
+  square = desk.folio.saucer else return false
+  if desk.folio.cat?.to != square { return false }
+  desk.leave_print()
+
+  // The pointer is often still there, and a sketch of the next saucer would hide the print.
+  if pen.tool == :saucer { pen.look_away_from(square) }
+  true
+}
+
 // Returns what there is to say, if the step ends her visit.
 fn step_to(square: Square, leaves_print: Bool = false) -> Text? {
-  if not desk.step_cat(Stride { from: @seen_at else square, to: square }, leaves_print) {
-    return blocked
-  }
-
+  saves.catch_up()
+  if not desk.step_cat(Stride { from: @seen_at else square, to: square }) { return blocked }
+  if leaves_print { desk.leave_print() }
   turn_toward(square)
   @seen_at = square
   await sleep(step_time)

@@ -1,25 +1,18 @@
-// The state of the scribe's desk, and everything that changes it.
-import ./charters
+// The leaf that lies open on the desk. Every change to it is made here, so that it's kept in step
+// with its save and with what Undo would bring back.
 import ./chronicle { Chapter }
 import ./folio { Folio }
-import ./forecast
 import ./grid { Square, Stride }
+import ./pen
 import ./plot { Plots }
 import ./remarks
 import ./saves
 import ./speech
 import ./steps { Steps }
 import ./stroke { Stroke }
-import ./tools { Tool }
 
 pub var chapter: Chapter = saves.book.bookmark
 pub var folio: Folio = saves.open_leaf(@chapter)
-pub var tool = Tool.tower
-
-pub live standings = charters.standings(saves.book)
-
-// The square that the tool is held over.
-pub var aim: Square? = none
 
 var history = Steps()
 pub live can_undo = @history.can_undo(@chapter)
@@ -34,11 +27,6 @@ tested claim saves.open_leaf(@chapter).prints == @folio.prints
 // No leaf, open or not, has steps that would write over another tab's pictures.
 tested claim @history.lead_from(saves.book)
 
-pub fn pick_up(chosen: Tool) {
-  @tool = chosen
-  speech.say(chosen.advice)
-}
-
 pub fn begin_stroke(square: Square) {
   @latest_stroke = none
   continue_stroke(square)
@@ -51,7 +39,7 @@ pub fn continue_stroke(square: Square) {
   has_stale_news = @latest_stroke is none and speech.is_showing_news
   var stroke = @latest_stroke.take() else Stroke { before: copy @folio }
   last = copy @folio
-  if stroke.press(@tool, edit @folio, square) or has_stale_news { announce(stroke, last) }
+  if stroke.press(pen.tool, edit @folio, square) or has_stale_news { announce(stroke, last) }
 
   has_drawn = @folio.plots != last.plots
   if has_drawn and stroke.is_recorded {
@@ -71,7 +59,7 @@ fn announce(stroke: Stroke, last: Folio) {
   gold_news = remarks.change_in_gold(stroke.before, @folio)
   charter_news = remarks.change_in_charter(@chapter, stroke.before, @folio)
   if gold_news is some(news) { notes.push(news) }
-  if notes.is_empty() { notes.push(@tool.advice) }
+  if notes.is_empty() { notes.push(pen.tool.advice) }
   speech.say(
     remarks.followed_by(notes.join(" "), charter_news),
     is_news: gold_news is not none or charter_news is not none,
@@ -79,24 +67,6 @@ fn announce(stroke: Stroke, last: Folio) {
 
   promotion = stroke.promotion(@chapter, @folio)
   if promotion != stroke.promotion(@chapter, last) { speech.name_rank(promotion) }
-}
-
-pub fn aim_at(square: Square?) { @aim = square }
-
-// Returns the square that it points to, if there's a hint to give.
-pub fn hint() -> Square? {
-  saves.catch_up()
-  (best_tool, square) = forecast.best_move(@folio) else {
-    speech.say(
-      "No single stroke earns more. Scrape something and try another way, or wait for the cat."
-    )
-    return none
-  }
-
-  @tool = best_tool
-  @aim = square
-  speech.say("{remarks.place(square)}: try the {best_tool.label.lower_ascii()}.")
-  square
 }
 
 pub fn step_back() {
@@ -154,33 +124,17 @@ pub fn follow_other_tab() {
 fn reopen(note: Str) {
   @folio = saves.open_leaf(@chapter)
   @latest_stroke = none
-  @aim = none
+  pen.aim_at(none)
   speech.say(note)
 }
 
 fn save_pictures() { saves.keep_pictures(@chapter, @folio.plots) }
 
-// Returns false if her way is no longer free.
-pub fn step_cat(stride: Stride, leaves_print: Bool) -> Bool {
-  saves.catch_up()
-  if not @folio.step_cat(stride) { return false }
-  if leaves_print { leave_print() }
-  true
-}
+// A print replaces the leaf's saved ones, so the cat calls `saves.catch_up` before each of her
+// steps.
+pub fn step_cat(stride: Stride) -> Bool { @folio.step_cat(stride) }
 
-// Returns false unless she's at the saucer.
-pub fn finish_milk() -> Bool {
-  saves.catch_up()
-  square = @folio.saucer else return false
-  if @folio.cat?.to != square { return false }
-  leave_print()
-
-  // The pointer is often still there, and a sketch of the next saucer would hide the print.
-  if @tool == :saucer and @aim == square { @aim = none }
-  true
-}
-
-fn leave_print() {
+pub fn leave_print() {
   @folio.leave_print()
   saves.keep_prints(@chapter, @folio.prints)
 }

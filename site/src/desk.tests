@@ -5,6 +5,7 @@ import ./book { Book, Tracks }
 import ./model
 import ./plot { Plot, Subject }
 import ./reading { drawn, page }
+import ./tools { Tool }
 
 // A leaf's pictures after each stroke that one tab remembers.
 data Versions { all: List<List<Plot>>, now: Int = 0 }

@@ -3,6 +3,7 @@ import widgets/shortcuts { Command }
 import ./board
 import ./cat
 import ./desk
+import ./pen
 import ./tools { Tool }
 
 pub type Order = pick_up(Tool) | undo | redo | hint | call_cat
@@ -27,7 +28,7 @@ var listener = shortcuts.Listener()
 pub fn press(event: KeyEvent) {
   order = @listener.press(event, commands) else return
   match order {
-    :pick_up(tool) => desk.pick_up(tool)
+    :pick_up(tool) => pen.pick_up(tool)
     :undo => desk.step_back()
     :redo => desk.step_forward()
     :hint => board.show_hint()

@@ -4,6 +4,7 @@ import widgets/dialog
 import ./board
 import ./cat
 import ./desk
+import ./pen
 import ./regalia { Crown }
 import ./roads { Road, Snail }
 import ./tabby { Saucer }
@@ -27,7 +28,7 @@ action offer_fresh_start() {
 pub view Paints() {
   <div class="tools" role="group" aria-label="Tools">
     for tool in Tool.all {
-      <button class="plain" aria-pressed={tool == desk.tool} on.click={desk.pick_up(tool)}>
+      <button class="plain" aria-pressed={tool == pen.tool} on.click={pen.pick_up(tool)}>
         <svg viewBox="-24 -24 48 48" aria-hidden="true"><Sample tool={tool}/></svg>
         {tool.label}
       </button>
