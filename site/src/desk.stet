@@ -18,6 +18,7 @@ var history = Steps()
 pub live can_undo = @history.can_undo(@chapter)
 pub live can_redo = @history.can_redo(@chapter)
 
+// It's none once anything else has changed the pictures, so the rest of a drag is a new stroke.
 var latest_stroke: Stroke? = none
 
 // Whatever has just happened, the leaf on the desk is the one in the book.
@@ -34,39 +35,28 @@ pub fn begin_stroke(square: Square) {
 
 pub fn continue_stroke(square: Square) {
   saves.catch_up()
-
-  // An earlier stroke's news would be untrue of this one, even if it changes nothing.
-  has_stale_news = @latest_stroke is none and speech.is_showing_news
-  var stroke = @latest_stroke.take() else Stroke { before: copy @folio }
-  last = copy @folio
-  if stroke.press(pen.tool, edit @folio, square) or has_stale_news { announce(stroke, last) }
-
-  has_drawn = @folio.plots != last.plots
-  if has_drawn and stroke.is_recorded {
-    @history.extend(@chapter, @folio.plots)
-  } else if has_drawn {
-    @history.record(@chapter, last.plots, @folio.plots)
-    stroke.is_recorded = true
-  }
-
+  var stroke = @latest_stroke.take() else new_stroke()
+  has_drawn = press(edit stroke, square)
   @latest_stroke = stroke
   if has_drawn { save_pictures() }
 }
 
-// `last` is the leaf before the stroke's latest square.
-fn announce(stroke: Stroke, last: Folio) {
-  var notes = stroke.notes()
-  gold_news = remarks.change_in_gold(stroke.before, @folio)
-  charter_news = remarks.change_in_charter(@chapter, stroke.before, @folio)
-  if gold_news is some(news) { notes.push(news) }
-  if notes.is_empty() { notes.push(pen.tool.advice) }
-  speech.say(
-    remarks.followed_by(notes.join(" "), charter_news),
-    is_news: gold_news is not none or charter_news is not none,
-  )
+fn new_stroke() -> Stroke {
+  // An earlier stroke's news would be untrue of this one, even if it changes nothing.
+  if speech.is_showing_news { speech.say(pen.tool.advice) }
+  Stroke { chapter: @chapter, before: copy @folio }
+}
 
-  promotion = stroke.promotion(@chapter, @folio)
-  if promotion != stroke.promotion(@chapter, last) { speech.name_rank(promotion) }
+// Returns whether it changed a picture.
+fn press(edit stroke: Stroke, square: Square) -> Bool {
+  last = copy @folio
+  if stroke.press(pen.tool, edit @folio, square) {
+    speech.tell_of_stroke(stroke, pen.tool, last, @folio)
+  }
+
+  if @folio.plots == last.plots { return false }
+  stroke.record(edit @history, @folio.plots)
+  true
 }
 
 pub fn step_back() {
@@ -128,6 +118,7 @@ fn reopen(note: Str) {
   speech.say(note)
 }
 
+// This comes last in any change, since a tab that couldn't save may now take in another's pictures.
 fn save_pictures() { saves.keep_pictures(@chapter, @folio.plots) }
 
 // A print replaces the leaf's saved ones, so the cat calls `saves.catch_up` before each of her

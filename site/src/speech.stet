@@ -1,9 +1,12 @@
 // What the page is saying: the remark under the tools, and the abbot's notice of rank.
 import widgets/toasts
 import ./chronicle { Chapter }
+import ./folio { Folio }
 import ./ranks { Rank }
 import ./remarks
 import ./saves
+import ./stroke { Stroke }
+import ./tools { Tool }
 
 // News is a note that tells of a change in gold or a charter. Only news gets a postscript.
 data Remark { note: Text, news_told_at: MonotonicTime? = none, postscript: Text? = none }
@@ -28,13 +31,25 @@ pub fn say_after_fresh_news(note: Str) {
   if is_fresh { @latest.postscript = note } else { say(note) }
 }
 
-// Replaces the notice of rank, or with none takes it away.
-pub fn name_rank(rank: Rank?) {
-  if rank is some(earned) { show_notice(earned) } else { show_notice.stop() }
+// `last` is the leaf before the stroke's latest square, and `now` is the leaf after it.
+pub fn tell_of_stroke(stroke: Stroke, tool: Tool, last: Folio, now: Folio) {
+  var notes = stroke.notes()
+  gold_news = remarks.change_in_gold(stroke.before, now)
+  charter_news = remarks.change_in_charter(stroke.chapter, stroke.before, now)
+  if gold_news is some(news) { notes.push(news) }
+  if notes.is_empty() { notes.push(tool.advice) }
+  say(
+    remarks.followed_by(notes.join(" "), charter_news),
+    is_news: gold_news is not none or charter_news is not none,
+  )
+
+  promotion = stroke.promotion(now)
+  if promotion == stroke.promotion(last) { return }
+  if promotion is some(rank) { announce_rank(rank) } else { announce_rank.stop() }
 }
 
 // Only a toast with a button goes when its action is stopped, and that's how one replaces another.
-action show_notice(rank: Rank) {
+action announce_rank(rank: Rank) {
   restart if running
 
   notice = "The abbot names you {rank.title}."
