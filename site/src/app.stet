@@ -32,8 +32,8 @@ claim before desk.start_afresh() { dialog.confirm returned true }
 claim never uses Folio.redraw except [
   Tool.apply,
   Book.open_at,
-  desk.step_back,
-  desk.step_forward,
+  desk.undo,
+  desk.redo,
   desk.start_afresh,
 ]
 
@@ -56,7 +56,7 @@ view Page() {
     </div>
     <div class="book">
       <tabs.Tabs
-        id="leaves"
+        id="pages"
         aria-label="Pages"
         items={Chapter.all}
         selected={desk.chapter}
@@ -66,7 +66,7 @@ view Page() {
           <Ribbon chapter={chapter} standing={@standings[Int(chapter)]}/>
         }
       </tabs.Tabs>
-      <tabs.Panel id="leaves">
+      <tabs.Panel id="pages">
         <Leaf
           key={desk.chapter}
           chapter={desk.chapter}

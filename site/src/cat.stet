@@ -36,7 +36,7 @@ tested claim if desk.folio.cat is some(stride) { @seen_at == stride.to }
 task visit_now_and_then {
   await sleep(first_visit)
   loop {
-    if Window.is_visible() { cross() }
+    if Window.is_visible() { visit() }
     await sleep(least_nap + 1s * Random.below(30))
   }
 }
@@ -45,11 +45,11 @@ task visit_now_and_then {
 task smell_milk {
   run while desk.folio.saucer is not none and desk.folio.cat is none
 
-  cross.stop()
-  cross()
+  visit.stop()
+  visit()
 }
 
-pub action cross() {
+pub action visit() {
   skip if running
 
   // From her coming to her going, no picture is drawn or scraped. The exception is how the desk got
@@ -74,7 +74,7 @@ pub action cross() {
 task leave_with_the_leaf {
   restart on desk.chapter
 
-  cross.stop()
+  visit.stop()
   @seen_at = none
 }
 
@@ -83,7 +83,7 @@ fn walk(route: List<Square>) -> Text {
   goal = route.last() else return "The cat looks for a bare square, finds none, and sulks."
   @faces_west = grid.column(goal) < grid.column(route[0])
   for i, square in route {
-    if await step_to(square, leaves_print: i % 2 == 1) is some(mishap) { return mishap }
+    if await step_to(square, is_inky: i % 2 == 1) is some(mishap) { return mishap }
     if desk.folio.saucer is not none { return await go_for_milk() }
   }
 
@@ -122,10 +122,10 @@ fn finish_milk() -> Bool {
 }
 
 // Returns what there is to say, if the step ends her visit.
-fn step_to(square: Square, leaves_print: Bool = false) -> Text? {
+fn step_to(square: Square, is_inky: Bool = false) -> Text? {
   saves.catch_up()
-  if not desk.step_cat(Stride { from: @seen_at else square, to: square }) { return blocked }
-  if leaves_print { desk.leave_print() }
+  if not desk.move_cat(Stride { from: @seen_at else square, to: square }) { return blocked }
+  if is_inky { desk.leave_print() }
   turn_toward(square)
   @seen_at = square
   await sleep(step_time)

@@ -29,21 +29,21 @@ pub fn is_held(chapter: Chapter, folio: Folio) -> Bool {
   words_sworn(folio) >= words_needed(chapter)
 }
 
-pub data Standing { leaves: Int, has_charter: Bool }
+pub data Standing { gold: Int, has_charter: Bool }
 
 // How each leaf would stand if it were opened, which the cat's prints have no part in.
 pub fn standings(book: Book) -> List<Standing> {
   Chapter.all.map(chapter => {
     folio = book.open_at(chapter, Tracks {})
-    Standing { leaves: gold.total(folio), has_charter: is_held(chapter, folio) }
+    Standing { gold: gold.total(folio), has_charter: is_held(chapter, folio) }
   })
 }
 
 // The gold of the whole book, which has a colophon only while every leaf holds its charter.
 pub fn colophon_gold(all: [Standing]) -> Int? {
   claim (result is not none) == every standing in all { standing.has_charter }
-  claim if result is some(leaves) { leaves == all.sum(standing => standing.leaves) }
+  claim if result is some(leaves) { leaves == all.sum(standing => standing.gold) }
 
   if all.any(standing => not standing.has_charter) { return none }
-  all.sum(standing => standing.leaves)
+  all.sum(standing => standing.gold)
 }

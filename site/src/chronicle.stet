@@ -30,7 +30,7 @@ table subject_named(word: Str) -> Subject? {
   else               => none
 }
 
-// The word without its capital or its punctuation.
+// The word in lower case, and without its punctuation.
 pub fn bare(text: Str) -> Text { text.lower_ascii().replace(",", "").replace(".", "") }
 
 fn word_for(text: Str) -> Word {

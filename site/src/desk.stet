@@ -59,12 +59,12 @@ fn press(edit stroke: Stroke, square: Square) -> Bool {
   true
 }
 
-pub fn step_back() {
+pub fn undo() {
   saves.catch_up()
   if @history.undo(@chapter) is some(plots) { restore(plots, "Undone.") }
 }
 
-pub fn step_forward() {
+pub fn redo() {
   saves.catch_up()
   if @history.redo(@chapter) is some(plots) { restore(plots, "Redone.") }
 }
@@ -103,7 +103,7 @@ pub fn follow_other_tab() {
   }
 
   // At most the prints have changed, which needn't disturb the cat or her saucer.
-  if @folio.cat is some(stride) { _ = latest.step_cat(stride) }
+  if @folio.cat is some(stride) { _ = latest.move_cat(stride) }
   if @folio.saucer is some(square) {
     latest.put_saucer(square) catch _ { panic("the same pictures leave the same squares bare") }
   }
@@ -123,7 +123,7 @@ fn save_pictures() { saves.keep_pictures(@chapter, @folio.plots) }
 
 // A print replaces the leaf's saved ones, so the cat calls `saves.catch_up` before each of her
 // steps.
-pub fn step_cat(stride: Stride) -> Bool { @folio.step_cat(stride) }
+pub fn move_cat(stride: Stride) -> Bool { @folio.move_cat(stride) }
 
 pub fn leave_print() {
   @folio.leave_print()

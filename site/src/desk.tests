@@ -13,10 +13,10 @@ data Versions { all: List<List<Plot>>, now: Int = 0 }
 data Seat { open: Chapter, versions: List<Versions> }
 
 // A plain model of the book, with a seat for each tab that has it open.
-data Sitting { bookmark: Chapter, leaves: List<List<Plot>>, seats: List<Seat> = [] }
+data Sitting { bookmark: Chapter, pictures: List<List<Plot>>, seats: List<Seat> = [] }
 
 fn Sitting.new_seat(self) -> Seat {
-  Seat { open: @bookmark, versions: @leaves.map(plots => Versions { all: [plots] }) }
+  Seat { open: @bookmark, versions: @pictures.map(plots => Versions { all: [plots] }) }
 }
 
 fn Sitting.turn(edit self, who: Int, wanted: Chapter) {
@@ -29,7 +29,7 @@ fn Sitting.step(edit self, who: Int, by: Int) {
   edit versions = @seats[who].versions[leaf]
   plots = copy versions.all.get(versions.now + by) else return
   versions.now += by
-  @leaves[leaf] = plots
+  @pictures[leaf] = plots
   for other in 0..@seats.size {
     if other != who { @seats[other].versions[leaf] = Versions { all: [plots] } }
   }
@@ -37,7 +37,7 @@ fn Sitting.step(edit self, who: Int, by: Int) {
 
 fn Sitting.change(edit self, who: Int, plots: List<Plot>) {
   leaf = Int(@seats[who].open)
-  if plots == @leaves[leaf] { return }
+  if plots == @pictures[leaf] { return }
   edit versions = @seats[who].versions[leaf]
   versions.all.truncate(versions.now + 1)
   versions.all.push(plots)
@@ -47,7 +47,7 @@ fn Sitting.change(edit self, who: Int, plots: List<Plot>) {
 fn expect_saved(tab: BrowserTab, sitting: Sitting) {
   kept = json.decode<Book>(tab.stored(:local, "kingdom") else "\{}")
   for i, leaf in Chapter.all {
-    expect kept.open_at(leaf, Tracks {}).plots == sitting.leaves[i]
+    expect kept.open_at(leaf, Tracks {}).plots == sitting.pictures[i]
   }
 }
 
@@ -98,7 +98,7 @@ fn act_at_random(tab: BrowserTab, who: Int, edit sitting: Sitting, edit rng: ran
       (chosen, square) = (Tool.all[rng.below(8)], haunts[rng.below(6)])
       reading.use_tool(tab, chosen.label, square % 14, square / 14)
       words = open.opening().words
-      after = model.press(words, sitting.leaves[Int(open)], [], square, chosen)
+      after = model.press(words, sitting.pictures[Int(open)], [], square, chosen)
       if after is some(plots) { sitting.change(who, plots) }
     }
   }
@@ -108,7 +108,7 @@ test "a long sitting of strokes, undos and reloads agrees with a plain model" wi
   set_time_limit(120s)
   tabs = List.filled_by(each(1, 2), _ => open_tab("/"))
   var rng = random.new(each(0..3)), who = 0
-  var sitting = Sitting { bookmark: :founding, leaves: Chapter.all.map(it => it.opening().plots) }
+  var sitting = Sitting { bookmark: :founding, pictures: Chapter.all.map(it => it.opening().plots) }
   sitting.seats = List.filled(tabs.size, sitting.new_seat())
   for _ in 0..60 {
     // Each tab is used for a while, so that it has steps to keep or to lose.

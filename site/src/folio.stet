@@ -237,7 +237,7 @@ pub fn Folio.crown(edit self, square: Square) {
 }
 
 // Returns false, and leaves the cat where she is, if her way isn't free.
-pub fn Folio.step_cat(edit self, stride: Stride) -> Bool {
+pub fn Folio.move_cat(edit self, stride: Stride) -> Bool {
   claim result == has_way_for(old self, stride)
   claim @cat == if result { some(stride) } else { old @cat }
 

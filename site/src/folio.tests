@@ -48,13 +48,13 @@ test "the cat keeps off pictures, the initial and even the tail of a word" {
   var folio = folio_of([Word { text: "tail", width: 5 }])
   folio.draw(0, :vine)
   expect [0, at(2, 1), at(4, 1), at(5, 1)].all(square => not folio.is_free(square))
-  expect not folio.step_cat(landing(5, 1))
-  expect folio.step_cat(landing(6, 1))
+  expect not folio.move_cat(landing(5, 1))
+  expect folio.move_cat(landing(6, 1))
 }
 
 test "the cat leaps off if she's drawn on, or a word is pushed under her" {
   var folio = folio_of([word(1)])
-  expect folio.step_cat(landing(5, 1))
+  expect folio.move_cat(landing(5, 1))
   folio.draw(0, :vine)
   expect folio.cat == landing(5, 1)
   folio.draw(each(at(4, 1), at(5, 1)), :vine)
@@ -81,7 +81,7 @@ test "a saucer goes only on a bare square, and replaces any other" {
 test "the saucer goes if a picture or a word comes under it, or under the cat" {
   var folio = folio_of([word(1)])
   folio.put_saucer(at(5, 1))
-  expect folio.step_cat(landing(5, 0))
+  expect folio.move_cat(landing(5, 0))
   folio.draw(0, :vine)
   expect folio.saucer == at(5, 1)
   folio.draw(each(at(4, 1), at(5, 1), at(5, 0)), :vine)
@@ -92,10 +92,10 @@ test "while a saucer is down, the cat leaves a print only there" {
   var folio = folio_of([])
   folio.put_saucer(1)
   folio.leave_print()
-  expect folio.step_cat(landing(0, 0))
+  expect folio.move_cat(landing(0, 0))
   folio.leave_print()
   expect folio.prints.is_empty() and folio.saucer == 1
-  expect folio.step_cat(Stride { from: 0, to: 1 })
+  expect folio.move_cat(Stride { from: 0, to: 1 })
   folio.leave_print()
   expect folio.prints == [1] and folio.saucer is none
 }

@@ -29,9 +29,9 @@ pub fn press(event: KeyEvent) {
   order = @listener.press(event, commands) else return
   match order {
     :pick_up(tool) => pen.pick_up(tool)
-    :undo => desk.step_back()
-    :redo => desk.step_forward()
+    :undo => desk.undo()
+    :redo => desk.redo()
     :hint => board.show_hint()
-    :call_cat => cat.cross()
+    :call_cat => cat.visit()
   }
 }

@@ -82,7 +82,7 @@ pub fn squares(tab: BrowserTab, selector: Str, overhang: F64 = 0.0) -> List<Int>
 }
 
 pub fn expect_writing(tab: BrowserTab, writing: [Written]) {
-  expect areas(tab, ".initial, .capital").map(it => model.initial.holds(it)) == [true, true]
+  expect areas(tab, ".initial, .letter").map(it => model.initial.holds(it)) == [true, true]
   reported = areas(tab, ".pictures .pen")
   expect reported.size == writing.size
   for i, written in writing {

@@ -35,14 +35,14 @@ pub view Paints() {
     }
   </div>
   <div class="actions">
-    <button disabled={not desk.can_undo} on.click={desk.step_back()}>
+    <button disabled={not desk.can_undo} on.click={desk.undo()}>
       <Icon name={icons.undo_2}/>"Undo"
     </button>
-    <button disabled={not desk.can_redo} on.click={desk.step_forward()}>
+    <button disabled={not desk.can_redo} on.click={desk.redo()}>
       <Icon name={icons.redo_2}/>"Redo"
     </button>
     <button on.click={board.show_hint()}><Icon name={icons.sparkles}/>"Hint"</button>
-    <button disabled={cat.cross.running} on.click={cat.cross()}>
+    <button disabled={cat.visit.running} on.click={cat.visit()}>
       <Icon name={icons.cat}/>"Call the cat"
     </button>
     <button on.click={offer_fresh_start()}><Icon name={icons.eraser}/>"Start afresh"</button>

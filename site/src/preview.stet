@@ -22,7 +22,7 @@ pub view Wash(folio: Folio, subject: Subject) {
   }
 }
 
-table objection(reason: Refusal) -> Str {
+table tag_for(reason: Refusal) -> Str {
   :no_room    => "no room"
   :no_print   => "no print"
   :no_tower   => "no tower"
@@ -40,7 +40,7 @@ pub view Preview(folio: Folio, tool: Tool, square: Square) {
       :unchanged => {}
       :refused(reason) => {
         <path class="cross" d="M-13 -13 L13 13 M13 -13 L-13 13"/>
-        <Tag text={objection(reason)} is_bad={true}/>
+        <Tag text={tag_for(reason)} is_bad={true}/>
       }
       :changed(_, gain) => {
         <rect class="tracing" x="-20" y="-20" width="40" height="40" rx="3"/>

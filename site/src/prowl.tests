@@ -22,7 +22,7 @@ test "she goes one free square at a time" (seed: u16, pictures: List<Square>) {
     across = column(route[i]) - column(route[i - 1])
     down = row(route[i]) - row(route[i - 1])
     expect max(across.abs(), down.abs()) == 1
-    expect folio.step_cat(Stride { from: route[i - 1], to: route[i] })
+    expect folio.move_cat(Stride { from: route[i - 1], to: route[i] })
   }
 }
 
@@ -69,7 +69,7 @@ test "her shortest route to each square is as long as a plain model's, from the 
   var folio = doodled(each(Chapter.all), each(0, 60))
   bare = model.bare_squares(folio.words, folio.plots)
   cat = each(none, grid.all_squares().last_where(it => bare[it] and not grid.is_margin(it)))
-  if cat is some(square) { expect folio.step_cat(Stride { from: square, to: square }) }
+  if cat is some(square) { expect folio.move_cat(Stride { from: square, to: square }) }
   for goal in 0..210 by 3 {
     route = shortest_route(folio, goal)
     steps = model.steps_to(bare, cat.map(it => Int(it)), goal) else {
@@ -92,7 +92,7 @@ test "no route squeezes between two corners, or leads in through a full border" 
   expect shortest_route(folio, 0) == [0] and shortest_route(folio, at(1, 1)).is_empty()
 
   // Called, she may land inside it. Then it's the way out that's shut.
-  expect folio.step_cat(Stride { from: at(1, 1), to: at(1, 1) })
+  expect folio.move_cat(Stride { from: at(1, 1), to: at(1, 1) })
   expect shortest_route(folio, at(1, 3)) == [at(1, 1), at(1, 2), at(1, 3)]
   expect shortest_route(folio, 0).is_empty()
 }

@@ -1,5 +1,5 @@
-// A page's pictures as text, with a letter for each square. A capital stands on an island, and "o"
-// is an island with nothing on it.
+// A page's pictures as text, with a letter for each square. A capital letter stands on an island,
+// and "o" is an island with nothing on it.
 import ./grid
 import ./plot { Plot, Plots }
 

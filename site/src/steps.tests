@@ -53,7 +53,7 @@ test "the warning before starting afresh names just what would lose the work" {
 }
 
 // It has drawn a tower on the first leaf, and a pond on the second, which is open.
-fn tab_with_steps_on_two_leaves() -> BrowserTab {
+fn tab_with_steps_on_two_pages() -> BrowserTab {
   tab = open_tab("/")
   use_tool(tab, "Tower", 13, 14)
   tab.click(page("II"))
@@ -63,7 +63,7 @@ fn tab_with_steps_on_two_leaves() -> BrowserTab {
 
 test "when another tab draws on a closed leaf, just that leaf's steps are forgotten" {
   set_time_limit(120s)
-  (first, second) = (tab_with_steps_on_two_leaves(), open_tab("/"))
+  (first, second) = (tab_with_steps_on_two_pages(), open_tab("/"))
   second.click(page("I"))
   use_tool(second, "Vine", 12, 14)
   first.click("Undo")
@@ -74,7 +74,7 @@ test "when another tab draws on a closed leaf, just that leaf's steps are forgot
 
 test "another tab's cat costs no steps, and Undo leaves her prints" {
   set_time_limit(120s)
-  (first, second) = (tab_with_steps_on_two_leaves(), open_tab("/"))
+  (first, second) = (tab_with_steps_on_two_pages(), open_tab("/"))
   second.click(page("I"))
   second.click("Call the cat")
   wait(1.5s)
@@ -87,7 +87,7 @@ test "another tab's cat costs no steps, and Undo leaves her prints" {
 
 test "a closed leaf's steps are forgotten even if the other tab takes its stroke back" {
   set_time_limit(120s)
-  (first, second) = (tab_with_steps_on_two_leaves(), open_tab("/"))
+  (first, second) = (tab_with_steps_on_two_pages(), open_tab("/"))
   for target in [page("I"), square(12, 14), "Undo"] { second.click(target) }
   first.click(page("I"))
   expect first.is_disabled("Undo") and has(first, "tower", 13, 14)
@@ -96,7 +96,7 @@ test "a closed leaf's steps are forgotten even if the other tab takes its stroke
 test "a tab that slept through a change to one leaf forgets just that leaf's steps" {
   set_time_limit(120s)
   changed = each(Chapter.founding, Chapter.war)
-  tab = tab_with_steps_on_two_leaves()
+  tab = tab_with_steps_on_two_pages()
   var saved = json.decode<Book>(tab.stored(:local, "kingdom") else panic("nothing is saved"))
   saved.pictures[changed][13].feature = :vine
   tab.store(:local, "kingdom", json.encode(saved), is_heard: false)

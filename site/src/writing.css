@@ -14,4 +14,4 @@
 .beads { fill: none; stroke: var(--chalk); stroke-width: 1.6; stroke-dasharray: 0 4.1875 }
 .field { fill: var(--lapis) }
 .filigree { fill: none; stroke: #a9c1ee; stroke-width: 0.8 }
-.capital { fill: var(--chalk); fill-rule: evenodd }
+.letter { fill: var(--chalk); fill-rule: evenodd }

@@ -54,7 +54,7 @@ pub view Lettering(text: Str) {
   </svg>
 }
 
-table capital(letter: Str) -> Str {
+table initial_shape(letter: Str) -> Str {
   "A"  => "M-22 -25 Q-12 -21 16 -25 Q12 -21 14 -12 L19 16 Q20 22 26 25 H3 Q9 22 8 16 L7 7 H-9 Q-9 19 -4 25 H-27 Q-18 19 -18 8 Q-17 -8 -5 -20 Q-16 -20 -22 -16 Z M-8 3 H6 L1 -19 Q-6 -10 -8 3 Z"
   "I"  => "M-18 -26 Q0 -23 18 -26 V-22 Q7 -22 7 -12 V-4 Q13 0 7 4 V12 Q7 22 18 22 V26 Q0 23 -18 26 V22 Q-7 22 -7 12 V4 Q-13 0 -7 -4 V-12 Q-7 -22 -18 -22 Z"
   else => "M0 -26 C36 -26 36 26 0 26 C-36 26 -36 -26 0 -26 Z M0 -22 C-19 -19 -19 19 0 22 C19 19 19 -19 0 -22 Z"
@@ -72,6 +72,6 @@ pub view Initial(letter: Str) {
         d="M0 0 Q2 -24 18 -28 C30 -30 31 -15 22 -15 C16 -15 16 -23 22 -22 M0 0 Q-2 -12 -8 -12 C-13 -11 -11 -5 -7 -7 M8 -22 Q2 -31 -6 -28"
       />
     }
-    <path class="capital" d={capital(letter)}/>
+    <path class="letter" d={initial_shape(letter)}/>
   </g>
 }

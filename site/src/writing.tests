@@ -10,7 +10,7 @@ test "the ink on each leaf spells out its whole chapter" with test_tabs {
   tab = open_tab("/")
   tab.click(page(chapter.numeral))
   words = chapter.prose.words().list()
-  expect tab.attribute(css(".capital"), "d") == capital(words[0])
+  expect tab.attribute(css(".letter"), "d") == initial_shape(words[0])
   expect tab.count(css(".pictures .pen")) == words.size - 1
   for i in 1..words.size {
     pen = css(".pictures :nth-child({i} of .word) .pen")
@@ -24,8 +24,8 @@ test "the ink on each leaf spells out its whole chapter" with test_tabs {
 
 test "no initial is drawn as an O for want of its own shape" {
   for chapter in Chapter.all {
-    expect (capital(chapter.initial()) == capital("O")) == (chapter.initial() == "O")
+    expect (initial_shape(chapter.initial()) == initial_shape("O")) == (chapter.initial() == "O")
   }
 
-  expect capital("A") != capital("I")
+  expect initial_shape("A") != initial_shape("I")
 }
