@@ -24,6 +24,9 @@ pub fn of(folio: Folio, tool: Tool, square: Square) -> Forecast {
 fn against(leaves: Int, folio: Folio, tool: Tool, square: Square) -> Forecast {
   var after = copy folio
   tool.apply(edit after, square) catch reason { return :refused(reason) }
+
+  // One square is enough to compare. The crown alone changes another, and it leaves its old tower
+  // only as it comes to this one. The claim in `of` proves that.
   if after.plots[square] == folio.plots[square] and after.saucer == folio.saucer {
     return :unchanged
   }

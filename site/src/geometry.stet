@@ -7,6 +7,11 @@ pub const quarter_size = square_size / 4
 pub const width = grid.columns * square_size
 pub const height = grid.rows * square_size
 
+pub const initial_center = (
+  grid.left_line * square_size + grid.initial_size * square_size / 2,
+  grid.top_line * square_size + grid.initial_size * square_size / 2,
+)
+
 pub fn center(square: Square) -> (Int, Int) {
   half = square_size / 2
   (grid.column(square) * square_size + half, grid.row(square) * square_size + half)

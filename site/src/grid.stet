@@ -68,11 +68,23 @@ pub fn Stride.crosses(self, square: Square) -> Bool {
     and min(row(@from), row(@to)) <= row(square) <= max(row(@from), row(@to))
 }
 
-// The chronicle's first word is one great letter, which fills four squares and never moves.
-pub fn is_initial(square: Square) -> Bool { 2 <= column(square) <= 3 and 1 <= row(square) <= 2 }
+// The red lines lie so many squares from the page's top left corner. Outside them is the margin.
+pub const left_line = 2
+pub const right_line = columns - 2
+pub const top_line = 1
+pub const bottom_line = rows - 2
+
+// The chronicle's first word is one great letter, which never moves. It's so many squares each way,
+// in the corner where the writing begins.
+pub const initial_size = 2
+
+pub fn is_initial(square: Square) -> Bool {
+  left_line <= column(square) < left_line + initial_size
+    and top_line <= row(square) < top_line + initial_size
+}
 
 pub fn is_margin(square: Square) -> Bool {
-  not (2 <= column(square) < columns - 2 and 1 <= row(square) < rows - 2)
+  not (left_line <= column(square) < right_line and top_line <= row(square) < bottom_line)
 }
 
 pub fn is_edge(square: Square) -> Bool {

@@ -43,8 +43,16 @@ pub view Leaf(chapter: Chapter, folio: Folio, sought: Subject?) {
   </article>
 }
 
+fn upright(column: Int) -> Text { "M{column * square_size} 0 V{height}" }
+
+fn level(row: Int) -> Text { "M0 {row * square_size} H{width}" }
+
 view Ruling() {
-  for x in 0..=grid.columns { <path class="rule" d="M{x * square_size} 0 V{height}"/> }
-  for y in 0..=grid.rows { <path class="rule" d="M0 {y * square_size} H{width}"/> }
-  <path class="rule margin" d="M80 0 V600 M480 0 V600 M0 40 H560 M0 520 H560"/>
+  for x in 0..=grid.columns { <path class="rule" d={upright(x)}/> }
+  for y in 0..=grid.rows { <path class="rule" d={level(y)}/> }
+
+  uprights = [grid.left_line, grid.right_line].map(x => upright(x))
+  levels = [grid.top_line, grid.bottom_line].map(y => level(y))
+
+  <path class="rule margin" d={(uprights + levels).join(" ")}/>
 }

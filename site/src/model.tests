@@ -1,5 +1,6 @@
-// A slow, plain version of the rules in README.md. It calls none of the code that it checks, and
-// has its own numbers for the size of the page. Places are in the drawing's units, 40 to a square.
+// A slow, plain version of the rules in README.md. It calls none of the code that it checks. It
+// also has its own numbers for the page, the margin and the initial, so that a slip in grid.stet
+// can't change both. Places are in the drawing's units, 40 to a square.
 import ./folio { Word }
 import ./plot { Plot }
 import ./tools { Tool }

@@ -61,7 +61,9 @@ table initial_shape(letter: Str) -> Str {
 }
 
 pub view Initial(letter: Str) {
-  <g class="initial" data-word={letter} transform="translate(120 80)">
+  (x, y) = geometry.initial_center
+
+  <g class="initial" data-word={letter} transform="translate({x} {y})">
     <rect class="frame" x="-36" y="-36" width="72" height="72" rx="2"/>
     <rect class="beads" x="-33.5" y="-33.5" width="67" height="67"/>
     <rect class="field" x="-31" y="-31" width="62" height="62"/>
