@@ -1,5 +1,7 @@
-import test_tabs { css, open_tab }
-import ./reading { drawn, gold_shown, page, remark, scrape_page, square, use_tool, word_position }
+import test_tabs { css, open_blank_tab, open_tab }
+import ./support/reading {
+  drawn, gold_shown, page, position, remark, scrape_page, square, use_tool, word_position,
+}
 
 with test_tabs
 
@@ -87,13 +89,13 @@ test "the rules explain the saucer" {
 
 test "the page fits a phone, where a tap draws, and only the leaf is printed" {
   set_time_limit(120s)
-  tab = test_tabs.open_blank_tab()
+  tab = open_blank_tab()
   tab.add_touch_screen()
   tab.resize(360, 740)
   tab.visit("/")
   expect not tab.overflows_horizontally(css("html"))
   tab.tap(square(7, 7))
-  expect tab.texts(css(".total")) == ["2"] and tab.is_visible("Hint")
+  expect gold_shown(tab) == 2 and tab.is_visible("Hint")
   tab.set_printing(true)
   expect tab.is_visible(css(".leaf")) and not tab.is_visible("Hint")
 }
@@ -112,7 +114,7 @@ test "after heavy doodling, every word is drawn in order and clear of the pictur
 
   var last_end = (0, 0)
   for i, word in Chapter.founding.opening().words {
-    (left, top) = reading.position(tab, ":nth-child({i + 1} of .word)[data-word='{word.text}']")
+    (left, top) = position(tab, ":nth-child({i + 1} of .word)[data-word='{word.text}']")
     right = left + word.width * 10
     expect last_end <= (top, left) and 80 <= left and right <= 480 and top < 520
     expect not towers.any(((x, y)) => y * 40 == top and left < x * 40 + 40 and x * 40 < right)

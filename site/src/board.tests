@@ -1,6 +1,6 @@
 import random
 import test_tabs { BrowserTab, css, open_tab }
-import ./reading { drawn, page, square, use_tool }
+import ./support/reading { drawn, gold_shown, page, square, use_tool }
 
 with test_tabs
 
@@ -40,9 +40,9 @@ test "a stroke that's refused or changes nothing isn't a step to undo" {
   use_tool(tab, "Vine", 2, 3)
   use_tool(tab, "Vine", 2, 3)
   use_tool(tab, "Vine", 2, 2)
-  expect tab.texts(css(".total")) == ["0"]
+  expect gold_shown(tab) == 0
   tab.click("Undo")
-  expect tab.texts(css(".total")) == ["1"] and tab.is_disabled("Undo")
+  expect gold_shown(tab) == 1 and tab.is_disabled("Undo")
 }
 
 test "a knife that's dragged out and back scrapes each square just once" {

@@ -1,7 +1,7 @@
 import random
-import test_tabs { css, open_tab, wait }
+import test_tabs { BrowserTab, css, open_blank_tab, open_tab, wait }
 import ./plot { Plot }
-import ./reading { drawn, page, remark, scrape_page, square, use_tool }
+import ./support/reading { drawn, gold_shown, marked, page, remark, scrape_page, square, use_tool }
 
 with test_tabs
 
@@ -14,7 +14,7 @@ test "each leaf keeps its own pictures, and the book reopens where it was left" 
   tab.reload()
   expect drawn(tab, "vine") == 1 and tab.count(css("[data-word='owls.']")) == 1
   tab.click(page("I"))
-  expect drawn(tab, "tower") == 9 and tab.texts(css(".total")) == ["2"]
+  expect drawn(tab, "tower") == 9 and gold_shown(tab) == 2
 }
 
 test "starting afresh can be undone, even if it's pressed twice" {
@@ -44,7 +44,7 @@ test "two tabs build on each other's work, even while a cat crosses one" {
   use_tool(first, "Tower", 7, 7)
   use_tool(second, "Snail road", 1, 5)
   wait(3s)
-  for tab in [first, second] { expect tab.texts(css(".total")) == ["3"] }
+  for tab in [first, second] { expect gold_shown(tab) == 3 }
   expect first.is_disabled("Undo") and second.is_enabled("Undo")
 }
 
@@ -143,7 +143,7 @@ test "if such a tab starts afresh, Undo brings back the other's work too" {
 }
 
 // It shows nine towers, with a step to undo and one to redo. The save has ten, and a sixth pond.
-fn tab_that_missed_a_save() -> test_tabs.BrowserTab {
+fn tab_that_missed_a_save() -> BrowserTab {
   (tab, other) = (open_tab("/"), open_tab("/", browser: "other"))
   for x in [0, 1] {
     tab.click(square(x, 7))
@@ -219,7 +219,7 @@ test "however crowded a save is, the greeting tells truly whether its pictures a
     saved.pictures[chapter] = List.filled_by(210, _ => Plot { is_island: rng.below(100) < share })
   }
 
-  tab = test_tabs.open_blank_tab()
+  tab = open_blank_tab()
   tab.store(:local, "kingdom", json.encode(saved))
   tab.visit("/")
   for chapter in [Chapter.war, :founding, :damp, :garden, :cat] {
@@ -235,7 +235,7 @@ test "the scribe is told when another tab draws on the open page" {
   first = open_tab("/")
   first.click(page("II"))
   use_tool(open_tab("/"), "Vine", 1, 6)
-  expect reading.gold_shown(first) == 1 and remark(first) == "This page was changed in another tab."
+  expect gold_shown(first) == 1 and remark(first) == "This page was changed in another tab."
 }
 
 test "damaged prints cost no picture and bring no warning, and the next print is saved" {
@@ -243,15 +243,15 @@ test "damaged prints cost no picture and bring no warning, and the next print is
   var saved = Book { bookmark: :war }
   saved.pictures[:war] = Chapter.war.opening().plots
   saved.pictures[:war][85].feature = :vine
-  tab = test_tabs.open_blank_tab()
+  tab = open_blank_tab()
   tab.store(:local, "kingdom", json.encode(saved))
   tab.store(:local, "tracks", "[blot")
   tab.visit("/")
   expect tab.name_of(square(1, 6)) == "Row 7, column 2: a vine, 1 leaf of gold"
   expect remark(tab) == "The ink has dried, and the kingdom is as you left it."
-  expect reading.gold_shown(tab) == 1 and tab.count(css(".unsaved")) == 0
+  expect gold_shown(tab) == 1 and tab.count(css(".unsaved")) == 0
   use_tool(tab, "Saucer", 6, 0)
   wait(2s)
   tab.reload()
-  expect reading.marked(tab, "print") == [6]
+  expect marked(tab, "print") == [6]
 }

@@ -1,11 +1,11 @@
-import test_tabs { BrowserTab, css, open_tab, wait }
-import ./charters { open_chartered }
+import test_tabs { css, open_tab, wait }
 import ./chronicle { Chapter }
-import ./helpers { at }
-import ./measuring { doodled, open_still, squares }
-import ./model
 import ./plot { Plot }
-import ./reading { drawn, page, position, remark, use_tool }
+import ./support/folios { at, doodled }
+import ./support/measuring { squares }
+import ./support/model
+import ./support/opening { open_chartered, open_still }
+import ./support/reading { drawn, page, position, remark, square, use_tool }
 
 with test_tabs
 
@@ -29,7 +29,7 @@ test "she's drawn only on squares that have no picture or word" {
   tab.click("Call the cat")
   for _ in 0..12 {
     (x, y) = position(tab, ".cat")
-    (_, contents) = tab.name_of(reading.square(x / 40, y / 40)).cut_text(": ")
+    (_, contents) = tab.name_of(square(x / 40, y / 40)).cut_text(": ")
     expect contents == "the cat" or contents == "a paw print, the cat"
     wait(step_time)
   }
@@ -52,7 +52,7 @@ test "all four paws go in one free square after another, and only her prints are
   set_time_limit(120s)
   (chapter, window_width) = each((Chapter.founding, 1280), (Chapter.damp, 360))
   folio = doodled(chapter, 40)
-  writing = model.write(folio.words, folio.plots) else panic("the words don't fit")
+  writing = model.write(folio.words, folio.plots)
   tab = open_still(chapter, folio, window_width: window_width)
   tab.click("Call the cat")
   wait(step_time / 2)
@@ -112,7 +112,7 @@ test "she leaps if you draw on the square that she has only begun to leave" {
   tab.click("Call the cat")
   (x, y) = position(tab, ".cat")
   wait(step_time + 10ms)
-  tab.click(reading.square(x / 40, y / 40))
+  tab.click(square(x / 40, y / 40))
   expect drawn(tab, "tower") == 9 and tab.count(css(".cat.leaping")) == 1
 }
 
@@ -132,12 +132,12 @@ test "her remark comes after the news of a charter that was lost as she drank" {
 
 test "she replaces whatever is showing, unless it's news of gold or a charter under five seconds old" {
   set_time_limit(120s)
-  (crown, initial) = (reading.square(0, 0), reading.square(2, 1))
+  (crown, initial) = (square(0, 0), square(2, 1))
   (presses, age, is_kept) = each(
     ("Knife;{crown}", 4990ms, true),
     ("Knife;{crown}", 5010ms, false),
     ("Knife;{crown};Crown;{crown}", 1s, true),
-    ("Knife;{crown};{reading.square(1, 6)}", 1s, true),
+    ("Knife;{crown};{square(1, 6)}", 1s, true),
     ("Knife;{crown};Undo", 4990ms, true),
     ("Knife;{crown};Undo", 5010ms, false),
     ("Knife;{crown};{crown}", 1s, false),

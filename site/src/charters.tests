@@ -1,35 +1,11 @@
-import json
-import test_tabs { BrowserTab, css, open_tab }
-import ./book { Book }
-import ./measuring
-import ./model
-import ./plot { Plots }
-import ./reading { gold_shown, page, remark, square, sworn, use_tool }
-import ./sketch
+import test_tabs { css, open_tab }
+import ./support/folios { chartered }
+import ./support/measuring
+import ./support/model
+import ./support/opening { open_chartered, open_still }
+import ./support/reading { drawn, gold_shown, page, remark, scrape_page, square, sworn, use_tool }
 
 with test_tabs
-
-// Each paragraph is a chapter's name, and then a sketch. A separate program searched for the first
-// four. The scripts in test/ read them too.
-const solutions: Str = embed "support/chartered.txt"
-
-// Pictures that win the chapter's charter, with the crown on their first tower.
-pub fn chartered(chapter: Chapter) -> Plots {
-  [drawing] = solutions.split_text("\n\n").list().filter_map(it => it.strip_prefix(chapter.name))
-    else panic("the chapter has no sketch")
-  var plots = sketch.read(drawing)
-  plots[plots.find_where(it => it.shows(:tower)) else panic("there's no tower")].is_crowned = true
-  plots
-}
-
-pub fn open_chartered(chapters: [Chapter]) -> BrowserTab {
-  var saved = Book { bookmark: chapters[0] }
-  for chapter in chapters { saved.pictures[chapter] = chartered(chapter) }
-  tab = test_tabs.open_blank_tab()
-  tab.store(:local, "kingdom", json.encode(saved))
-  tab.visit("/")
-  tab
-}
 
 test "every charter can be won without a new island, and none is held at first" {
   (chapter, needed, leaves) = each(
@@ -106,7 +82,7 @@ test "the scribe is told when a charter is lost or won, and only then" {
   expect remark(tab) == "Undone. Page V has won its charter!"
   use_tool(tab, "Vine", 1, 1)
   expect not remark(tab).contains("charter")
-  reading.scrape_page(tab)
+  scrape_page(tab)
   expect remark(tab).ends_with("Page V has lost its charter.")
 }
 
@@ -146,7 +122,7 @@ test "the colophon follows all five charters and their gold, in this tab and ano
   tab.store(:local, "tracks", `{"prints":[["founding",[0]]]}`)
   use_tool(tab, "Island", 0, 0)
   for it in [tab, other] { expect it.texts(css(".colophon b")) == ["78 leaves of gold"] }
-  expect reading.drawn(tab, "word") == 63
+  expect drawn(tab, "word") == 63
 }
 
 test "a seal has room for two digits, and the crown and the banners keep to their squares" {
@@ -155,9 +131,9 @@ test "a seal has room for two digits, and the crown and the banners keep to thei
   folio.redraw(chartered(:damp))
   folio.add_print(0)
   folio.draw(0, :island)
-  tab = measuring.open_still(:damp, folio, window_width: each(360, 1280))
+  tab = open_still(:damp, folio, window_width: each(360, 1280))
   measuring.expect_realm(tab, folio.plots)
-  writing = model.write(folio.words, folio.plots) else panic("the words don't fit")
+  writing = model.write(folio.words, folio.plots)
   measuring.expect_gold(tab, writing, folio.plots)
   expect tab.texts(css(".seal + text"))[0] == "16"
   expect measuring.areas(tab, ".seal")[0].holds(measuring.areas(tab, ".seal + text")[0])

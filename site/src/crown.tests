@@ -1,9 +1,9 @@
 import json
-import test_tabs { css, open_tab }
+import test_tabs { css, open_blank_tab, open_tab }
 import ./book { Book }
 import ./chronicle { Chapter }
-import ./helpers { at }
-import ./reading { drawn, marked, remark, scrape_page, square, use_tool }
+import ./support/folios { at }
+import ./support/reading { drawn, marked, remark, scrape_page, square, use_tool }
 
 with test_tabs
 
@@ -73,7 +73,7 @@ test "a saved crown with no tower is dropped, as a second one is, and the pictur
   plots[stray].is_crowned = true
   plots[at(12, 2)].is_crowned = has_capital
   saved.pictures[:founding] = plots
-  tab = test_tabs.open_blank_tab()
+  tab = open_blank_tab()
   tab.store(:local, "kingdom", json.encode(saved))
   tab.visit("/")
   expect drawn(tab, "vine") == 11 and remark(tab).contains("as you left it")

@@ -1,11 +1,11 @@
 import json
 import random
-import test_tabs { BrowserTab, css, open_tab }
+import test_tabs { BrowserTab, css, open_blank_tab, open_tab }
 import ./book { Book, Tracks }
-import ./model
 import ./plot { Plot, Subject }
-import ./reading { drawn, page }
 import ./tools { Tool }
+import ./support/model
+import ./support/reading { drawn, gold_shown, marked, page, scrape_page, use_tool }
 
 // A leaf's pictures after each stroke that one tab remembers.
 data Versions { all: List<List<Plot>>, now: Int = 0 }
@@ -58,11 +58,11 @@ fn expect_shown(tab: BrowserTab, seat: Seat) {
     expect drawn(tab, subject.name) == plots.count(it => it.shows(subject))
   }
 
-  expect reading.marked(tab, "crown") == grid.all_squares().filter(it => plots[it].is_crowned)
+  expect marked(tab, "crown") == grid.all_squares().filter(it => plots[it].is_crowned)
 
-  writing = model.write(seat.open.opening().words, plots) else panic("the words don't fit")
+  writing = model.write(seat.open.opening().words, plots)
   total = model.accounts(writing, plots).sum(given => given.sum())
-  expect tab.texts(css(".total")) == ["{total}"]
+  expect gold_shown(tab) == total
   expect tab.is_enabled("Undo") == (versions.now > 0)
   expect tab.is_enabled("Redo") == (versions.now < versions.all.size - 1)
 }
@@ -83,7 +83,7 @@ fn act_at_random(tab: BrowserTab, who: Int, edit sitting: Sitting, edit rng: ran
       sitting.turn(who, wanted)
     }
     2 => {
-      reading.scrape_page(tab)
+      scrape_page(tab)
       sitting.change(who, open.opening().plots)
     }
     3..=5 => {
@@ -96,7 +96,7 @@ fn act_at_random(tab: BrowserTab, who: Int, edit sitting: Sitting, edit rng: ran
     }
     else => {
       (chosen, square) = (Tool.all[rng.below(8)], haunts[rng.below(6)])
-      reading.use_tool(tab, chosen.label, square % 14, square / 14)
+      use_tool(tab, chosen.label, square % 14, square / 14)
       words = open.opening().words
       after = model.press(words, sitting.pictures[Int(open)], [], square, chosen)
       if after is some(plots) { sitting.change(who, plots) }
@@ -128,7 +128,7 @@ test "every tool draws in every row and every column" with test_tabs {
   var book = Book {}
   book.pictures[:founding] = plot.blank_page()
   book.prints[:founding] = path
-  tab = test_tabs.open_blank_tab()
+  tab = open_blank_tab()
   tab.store(:local, "kingdom", json.encode(book))
   tab.visit("/")
   tab.click(Tool.all[Int(subject)].label)

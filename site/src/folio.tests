@@ -1,4 +1,4 @@
-import ./helpers { at, folio_of, word }
+import ./support/folios { at, folio_of, word }
 
 // Ten columns by twelve lines, less the initial.
 const writing_squares = 116

@@ -1,7 +1,7 @@
 import test_tabs { css, open_tab }
 import ./chronicle { Chapter }
 import ./grid
-import ./reading { page, square, use_tool }
+import ./support/reading { page, square, use_tool }
 
 with test_tabs
 

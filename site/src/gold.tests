@@ -1,10 +1,9 @@
 import ./chronicle { Chapter }
 import ./folio { Word }
 import ./forecast
-import ./helpers { at, folio_of, word }
-import ./measuring { crowned, doodled }
-import ./model
 import ./tools { Tool }
+import ./support/folios { at, crowned, doodled, folio_of, word }
+import ./support/model
 
 test "a picture earns a leaf above, below or after its word" {
   var folio = folio_of([word(2, names: :pond)])
@@ -48,7 +47,7 @@ test "an island earns one leaf for itself, and doubles what stands on it" {
 
 // By the plain model: what each word gilds each square with, and the tribute in all.
 fn gilding_and_tribute(folio: Folio) -> (List<List<Int>>, Int) {
-  writing = model.write(folio.words, folio.plots) else panic("the words don't fit")
+  writing = model.write(folio.words, folio.plots)
   gilding =
     writing.map(it => List.filled_by(210, square => model.leaves(it, square, folio.plots[square])))
   (gilding, model.accounts(writing, folio.plots).sum(it => it.sum()) - gilding.sum(it => it.sum()))

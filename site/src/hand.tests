@@ -1,4 +1,4 @@
-import ./ink { Mark }
+import ./support/ink { Mark }
 
 fn alphabet() -> List<Char> {
   List.filled_by(128, code => Char(u8(code))).filter(letter => strokes(letter) is not none)

@@ -1,15 +1,15 @@
 import json
 import random
-import test_tabs { BrowserTab, css, open_tab, wait }
+import test_tabs { BrowserTab, css, open_blank_tab, open_tab, wait }
 import ./book { Book }
 import ./chronicle { Chapter }
 import ./geometry
-import ./grid
-import ./measuring { doodled, open_still }
-import ./model
 import ./plot { Plots }
-import ./reading { drawn, page, remark, square }
 import ./tools { Tool }
+import ./support/folios { crowned, doodled }
+import ./support/model
+import ./support/opening { open_still }
+import ./support/reading { drawn, gold_shown, page, remark, square }
 
 with test_tabs
 
@@ -24,16 +24,16 @@ test "Enter draws where the hint is, and not where the focus was" {
   follow_hint(tab)
   expect tab.name_of(square(10, 7)) == "Row 8, column 11: a vine, 2 leaves of gold"
   expect tab.name_of(square(12, 14)) == "Row 15, column 13: blank"
-  expect tab.texts(css(".total")) == ["3"]
+  expect gold_shown(tab) == 3
   follow_hint(tab)
   expect tab.name_of(square(9, 6)).starts_with("Row 7, column 10: a vine")
-  expect tab.texts(css(".total")) == ["5"]
+  expect gold_shown(tab) == 5
 }
 
 test "the Hint button draws nothing, and the arrow keys go on from its square" {
   tab = open_tab("/")
   tab.press_in("Hint", "enter")
-  expect drawn(tab, "vine") == 10 and tab.texts(css(".total")) == ["1"] and tab.is_disabled("Undo")
+  expect drawn(tab, "vine") == 10 and gold_shown(tab) == 1 and tab.is_disabled("Undo")
   expect tab.is_focused(square(10, 7))
   tab.press("right")
   expect tab.is_focused(square(11, 7))
@@ -52,7 +52,7 @@ test "when the hints run out, the focus stays where it was" {
   set_time_limit(120s)
   tab = open_tab("/")
   for _ in 0..16 { follow_hint(tab) }
-  expect tab.texts(css(".total")) == ["19"] and tab.is_focused(square(8, 9))
+  expect gold_shown(tab) == 19 and tab.is_focused(square(8, 9))
   expect tab.name_of(square(8, 9)).starts_with("Row 10, column 9: a pond")
   for (target, key) in [(square(8, 9), "h"), (square(0, 0), "h"), ("Hint", "enter")] {
     tab.press_in(target, key)
@@ -82,8 +82,8 @@ fn saved_pictures(tab: BrowserTab, chapter: Chapter) -> Plots {
   saved.pictures.get(chapter) else panic("the leaf isn't saved")
 }
 
-fn number_in(tab: BrowserTab, selector: Str) -> Int {
-  tab.texts(css(selector)).join("").replace(" gold", "").to_int() else panic("it has no number")
+fn gold_promised(tab: BrowserTab) -> Int {
+  tab.texts(css(".tag")).join("").replace(" gold", "").to_int() else panic("it has no number")
 }
 
 // Reads the sketch off the page, and holds Enter to its square, its picture and its gold.
@@ -95,13 +95,13 @@ fn expect_enter_to_follow_sketch(tab: BrowserTab, chapter: Chapter, prints: [Int
     else panic("no tool is picked up")
   expect remark(tab)
     == "Row {sketched / 14 + 1}, column {sketched % 14 + 1}: try the {tool.label.lower_ascii()}."
-  (before, total) = (saved_pictures(tab, chapter), number_in(tab, ".total"))
-  promised = number_in(tab, ".tag")
+  (before, total) = (saved_pictures(tab, chapter), gold_shown(tab))
+  promised = gold_promised(tab)
 
   tab.press("enter")
   expect model.press(chapter.opening().words, before, prints, sketched, tool)
     == saved_pictures(tab, chapter)
-  expect promised > 0 and number_in(tab, ".total") == total + promised
+  expect promised > 0 and gold_shown(tab) == total + promised
 }
 
 test "however a hint is asked for, it draws nothing, and Enter does just what it sketched" {
@@ -117,7 +117,7 @@ test "however a hint is asked for, it draws nothing, and Enter does just what it
 
     // Another tab has been doodling, and this one may not have heard.
     var folio = doodled(chapter, 4 + rng.below(8))
-    if rng.below(2) == 0 { folio = measuring.crowned(folio) }
+    if rng.below(2) == 0 { folio = crowned(folio) }
     saved.pictures[chapter] = folio.plots
     saved.prints[chapter] = folio.prints
     tab.store(:local, "kingdom", json.encode(saved), is_heard: rng.below(2) == 0)
@@ -142,7 +142,7 @@ test "a hint's sketch stays put when the leaf scrolls under a mouse that's at re
 
 test "after a hint, the mouse or a finger takes the sketch back as soon as it's used" {
   set_time_limit(120s)
-  tab = test_tabs.open_blank_tab()
+  tab = open_blank_tab()
   tab.add_touch_screen()
   tab.visit("/")
   tab.click("Hint")

@@ -1,7 +1,9 @@
 import test_tabs { css, open_tab }
-import ./measuring { doodled, open_still, squares }
-import ./model
-import ./reading { use_tool }
+import ./support/folios { crowned, doodled }
+import ./support/measuring { squares }
+import ./support/model
+import ./support/opening { open_still }
+import ./support/reading { use_tool }
 
 with test_tabs
 
@@ -33,8 +35,8 @@ test "on a crowded leaf, every word, picture, seal and print is where the rules 
     (Chapter.garden, 800),
     (Chapter.cat, 360),
   )
-  folio = each(doodled(chapter, 150), measuring.crowned(doodled(chapter, 150)))
-  written = model.write(folio.words, folio.plots) else panic("the words don't fit")
+  folio = each(doodled(chapter, 150), crowned(doodled(chapter, 150)))
+  written = model.write(folio.words, folio.plots)
   tab = open_still(chapter, folio, window_width: window_width)
   expect squares(tab, ".board button", overhang: 0.1) == List.filled_by(210, square => Int(square))
   measuring.expect_writing(tab, written)
@@ -52,7 +54,7 @@ test "a pond's water fills the square that was pressed, and the ink moves out of
   use_tool(tab, "Pond", 6, 2)
   folio.draw(34, :pond)
   expect squares(tab, ".pictures .water, .pictures .bank", overhang: 0.1) == [34, 34]
-  written = model.write(folio.words, folio.plots) else panic("the words don't fit")
+  written = model.write(folio.words, folio.plots)
   measuring.expect_writing(tab, written)
 }
 

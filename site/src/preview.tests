@@ -1,5 +1,5 @@
-import test_tabs { css, open_tab }
-import ./reading { page, remark, square }
+import test_tabs { BrowserTab, css, open_blank_tab, open_tab }
+import ./support/reading { drawn, gold_shown, page, remark, square }
 
 with test_tabs
 
@@ -8,7 +8,7 @@ test "pointing at a square foretells the gold, and changes nothing" {
   tab.hover(square(7, 7))
   expect tab.texts(css(".tag")) == ["+1 gold"]
   tab.hover(square(10, 3))
-  expect tab.texts(css(".tag, .total")) == ["−1 gold", "1"]
+  expect tab.texts(css(".tag")) == ["−1 gold"] and gold_shown(tab) == 1
 
   // The word “tower” would begin the next line.
   expect tab.count(css(".landing[data-names=tower][x='80'][y='165']")) == 1
@@ -36,7 +36,7 @@ test "a hint picks up the tool, and points to a square that earns gold" {
   expect remark(tab) == "Row 8, column 11: try the vine."
   expect tab.texts(css(".tag")) == ["+2 gold"]
   tab.click(square(10, 7))
-  expect tab.texts(css(".total")) == ["3"]
+  expect gold_shown(tab) == 3
 }
 
 test "scrolling with a finger leaves no sketch over the words" {
@@ -45,11 +45,11 @@ test "scrolling with a finger leaves no sketch over the words" {
   tab.finger_down(square(5, 8), 10.0, 10.0)
   tab.finger_move(square(5, 8), 10.0, -60.0)
   tab.finger_up()
-  expect tab.count(css(".cursor")) == 0 and reading.drawn(tab, "tower") == 8
+  expect tab.count(css(".cursor")) == 0 and drawn(tab, "tower") == 8
 }
 
-fn open_on_phone() -> test_tabs.BrowserTab {
-  tab = test_tabs.open_blank_tab()
+fn open_on_phone() -> BrowserTab {
+  tab = open_blank_tab()
   tab.add_touch_screen()
   tab.resize(360, 640)
   tab.visit("/")

@@ -1,7 +1,6 @@
 import ./chronicle { Chapter }
-import ./helpers { at, folio_of, word }
-import ./measuring { doodled }
-import ./model
+import ./support/folios { at, doodled, folio_of, word }
+import ./support/model
 
 fn is_on_edge(square: Square) -> Bool { column(square) is 0 | 13 or row(square) is 0 | 14 }
 

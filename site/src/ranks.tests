@@ -1,10 +1,11 @@
 import test_tabs { css, wait }
 import ./gold
-import ./measuring
 import ./plot
-import ./reading { use_tool }
 import ./sketch
 import ./tools { Tool }
+import ./support/measuring
+import ./support/opening { open_still }
+import ./support/reading { gold_shown, use_tool }
 
 expect rank_for(:founding, 7) == :idler and rank_for(:founding, 8) == :doodler
 expect rank_for(:founding, 999) == :master
@@ -31,8 +32,8 @@ test "a page with the highest rank is called a masterpiece" with test_tabs {
   set_time_limit(120s)
   var folio = Chapter.cat.opening()
   folio.redraw(sketch.read(cat_solution))
-  tab = measuring.open_still(:cat, folio)
-  expect reading.gold_shown(tab) == 28
+  tab = open_still(:cat, folio)
+  expect gold_shown(tab) == 28
   expect tab.texts(css(".rank, .goal")) == ["Master Illuminator", "This page is a masterpiece."]
 }
 
@@ -40,7 +41,7 @@ test "notices of rank come one at a time, clear of the leaf, and soon go" with t
   set_time_limit(120s)
   var folio = Chapter.founding.opening()
   folio.redraw(plot.blank_page())
-  tab = measuring.open_still(:founding, folio)
+  tab = open_still(:founding, folio)
   var seen = Set<Text>()
   for at, picture in sketch.read(founding_solution) {
     feature = picture.feature else continue
@@ -66,7 +67,7 @@ test "every page's tab has room for its rank and its charter, on a phone too" wi
   var folio = Chapter.damp.opening()
   folio.redraw(sketch.read(damp_solution))
   width = each(320, 360, 900, 1280)
-  tab = measuring.open_still(:damp, folio, window_width: width)
+  tab = open_still(:damp, folio, window_width: width)
   expect tab.texts(css("[role=tab] small")).join(", ")
     == "Idle scribe, Idle scribe, Master Illuminator, Idle scribe, Idle scribe"
   expect tab.bounding_boxes(css("[role=tab]"))

@@ -1,6 +1,6 @@
 import random
-import ./model
 import ./sketch
+import ./support/model
 
 // The sketch is the start of a page, with the crown in its first square.
 fn realm_of(start: Str) -> List<Square> {

@@ -1,9 +1,13 @@
 import json
-import test_tabs { BrowserTab, css, open_tab, wait }
+import test_tabs { BrowserTab, css, open_blank_tab, open_tab, wait }
 import ./book { Book, Tracks }
 import ./chronicle { Chapter }
-import ./measuring
-import ./reading { drawn, gold_shown, marked, page, remark, square, sworn }
+import ./tools
+import ./support/measuring
+import ./support/opening { open_still }
+import ./support/reading {
+  drag_tool, drawn, gold_shown, marked, page, remark, square, sworn, use_tool,
+}
 
 with test_tabs
 
@@ -21,7 +25,7 @@ fn open_page(numeral: Str) -> BrowserTab {
 }
 
 fn press(tab: BrowserTab, tool: Str, row: Int, column: Int) {
-  reading.use_tool(tab, tool, column - 1, row - 1)
+  use_tool(tab, tool, column - 1, row - 1)
 }
 
 fn prints(tab: BrowserTab) -> List<Place> { marked(tab, "print").map(place_of) }
@@ -293,7 +297,7 @@ test "a drag leaves one saucer, where it ends, and is no step to undo" {
 
 test "the saucer and her paws are drawn in the square that was pressed" {
   set_time_limit(120s)
-  tab = measuring.open_still(:war, Chapter.war.opening(), window_width: each(360, 1280))
+  tab = open_still(:war, Chapter.war.opening(), window_width: each(360, 1280))
   press(tab, "Saucer", 13, 7)
   expect measuring.squares(tab, ".leaf .saucer") == [174]
   wait(3 * step_time + 10ms)
@@ -303,7 +307,7 @@ test "the saucer and her paws are drawn in the square that was pressed" {
 test "all eight tools fit a phone, where a tap puts down the saucer" {
   set_time_limit(120s)
   width = each(320, 390)
-  tab = test_tabs.open_blank_tab()
+  tab = open_blank_tab()
   tab.add_touch_screen()
   tab.resize(width, 640)
   tab.visit("/")
@@ -323,7 +327,7 @@ test "all eight tools fit a phone, where a tap puts down the saucer" {
 test "a drag that ends on words leaves the saucer on the last square that took it" {
   set_time_limit(120s)
   tab = open_page("II")
-  reading.drag_tool(tab, "Saucer", (6, 0), (6, 2))
+  drag_tool(tab, "Saucer", (6, 0), (6, 2))
   expect remark(tab)
     == "The saucer needs a bare square. The cat won't tread on pictures or writing. Row 1, column 7: a saucer of milk. Here comes the cat."
   expect watch(tab) == [(1, 7)] and prints(tab) == [(1, 7)]

@@ -1,6 +1,6 @@
 import json
 import test_tabs { BrowserTab, css, open_tab, wait }
-import ./reading { drawn, page, scrape_page, square, use_tool }
+import ./support/reading { drawn, gold_shown, page, scrape_page, square, use_tool }
 
 with test_tabs
 
@@ -31,11 +31,11 @@ test "starting afresh can be undone after a turn of the leaf, but no step outlas
   set_time_limit(120s)
   tab = open_tab("/")
   use_tool(tab, "Vine", 10, 7)
-  expect tab.texts(css(".total")) == ["3"]
+  expect gold_shown(tab) == 3
   scrape_page(tab)
-  expect tab.texts(css(".total")) == ["1"]
+  expect gold_shown(tab) == 1
   for target in [page("III"), page("I"), "Undo"] { tab.click(target) }
-  expect has(tab, "vine", 10, 7) and tab.texts(css(".total")) == ["3"]
+  expect has(tab, "vine", 10, 7) and gold_shown(tab) == 3
   tab.reload()
   expect has(tab, "vine", 10, 7)
   for chapter in Chapter.all {

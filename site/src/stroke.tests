@@ -1,14 +1,14 @@
 import random
 import test_tabs { BrowserTab, css, open_tab }
-import ./charters { chartered, open_chartered }
 import ./chronicle { Chapter }
 import ./folio { Refusal }
 import ./grid { Side, Square }
-import ./model
 import ./plot { Plot }
-import ./reading { drag_tool, gold_shown, page, remark, square, use_tool }
-import ./remarks
 import ./tools { Tool }
+import ./support/folios { chartered }
+import ./support/model
+import ./support/opening { open_chartered }
+import ./support/reading { drag_tool, gold_shown, page, remark, square, use_tool }
 
 with test_tabs
 
@@ -67,7 +67,7 @@ test "a press that changes nothing claims nothing, but a double click keeps its 
 
 // By the plain model.
 fn gold_and_charter(chapter: Chapter, plots: [Plot]) -> (Int, Bool) {
-  writing = model.write(chapter.opening().words, plots) else panic("the words don't fit")
+  writing = model.write(chapter.opening().words, plots)
   realm = model.realm(plots)
   sworn = writing.count(it => model.is_sworn(it, plots, realm))
   (model.accounts(writing, plots).sum(it => it.sum()), sworn >= [6, 7, 8, 7, 6][Int(chapter)])

@@ -1,8 +1,7 @@
 import random
 import ./chronicle { Chapter }
-import ./gold
 import ./joins
-import ./model
+import ./support/model
 
 test "a leaf that's doodled on until it's full agrees with a plain model" (
   chapter: Chapter,
@@ -34,7 +33,7 @@ test "a leaf that's doodled on until it's full agrees with a plain model" (
 
   expect crowded_out > 0
   expect grid.all_squares().filter(it => folio.in_realm[it]) == model.realm(folio.plots)
-  writing = model.write(folio.words, folio.plots) else panic("the model accepted these pictures")
+  writing = model.write(folio.words, folio.plots)
   expect folio.starts.map(start => (F64(start % 56 * 10), F64(start / 56 * 40)))
     == writing.map(it => (it.area.left, it.area.top))
   accounts = model.accounts(writing, folio.plots)

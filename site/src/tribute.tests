@@ -1,7 +1,7 @@
-import test_tabs { BrowserTab, css, open_tab }
+import test_tabs { BrowserTab, css, open_blank_tab, open_tab }
 import ./chronicle { Chapter }
-import ./helpers { at }
-import ./reading { drawn, gold_shown, marked, page, remark, square, sworn, use_tool }
+import ./support/folios { at }
+import ./support/reading { drawn, gold_shown, marked, page, remark, square, sworn, use_tool }
 
 with test_tabs
 
@@ -97,7 +97,7 @@ fn older_save() -> Text {
 
 test "an older book opens whole and uncrowned, and takes a crown from another tab" {
   set_time_limit(120s)
-  tab = test_tabs.open_blank_tab()
+  tab = open_blank_tab()
   tab.store(:local, "kingdom", older_save())
   tab.store(:local, "tracks", `{"prints":[["founding",[7,111]]]}`)
   tab.visit("/")

@@ -1,9 +1,9 @@
 import json
 import random
-import test_tabs { BrowserTab, css, open_tab, wait }
+import test_tabs { BrowserTab, becomes_true, css, open_tab, wait }
 import ./book { Book, Tracks }
 import ./chronicle { Chapter }
-import ./reading { drawn, marked, page, square, use_tool }
+import ./support/reading { drawn, marked, page, square, use_tool }
 
 with test_tabs
 
@@ -202,7 +202,7 @@ test "with two tabs, unsaved work always has a warning, and in the end it's save
     said = warning(tab)
     use_tool(tab, "Vine", haunts[3 + i], 0)
     use_tool(tab, "Saucer", 7 + i, 0)
-    expect test_tabs.becomes_true(30s, () => tab.count(css("[data-saucer]")) == 0)
+    expect becomes_true(30s, () => tab.count(css("[data-saucer]")) == 0)
     expect said == "" or said.contains("until it's reloaded")
     expect (said == "") == (shown(tab) == after_reload(tab, open_chapter(tab)))
   }

@@ -1,7 +1,7 @@
 import test_tabs { css, open_tab }
 import ./chronicle { Chapter }
-import ./ink
-import ./reading { page }
+import ./support/ink
+import ./support/reading { page }
 
 // hand.tests shows that such a path spells its text.
 test "the ink on each leaf spells out its whole chapter" with test_tabs {

@@ -1,55 +1,12 @@
 // Measures where Chromium has really put things, after every transform and style, and holds that
 // against the plain model.
-import json
-import random
 import test_tabs { BrowserTab, css }
-import ./book { Book }
-import ./chronicle { Chapter }
-import ./folio { Folio }
-import ./hand
+import ../chronicle
+import ../hand
+import ../plot { Plot, Subject }
 import ./ink
-import ./joins
 import ./model { Area, Written, area_of }
-import ./plot { Plot, Subject }
-
-// A leaf with pictures, islands and prints scattered over it.
-pub fn doodled(chapter: Chapter, strokes: Int) -> Folio {
-  var folio = chapter.opening(), rng = random.new(Int(chapter))
-  for _ in 0..strokes {
-    square = rng.below(210)
-    folio.add_print(square)
-    if rng.below(4) == 0 {
-      folio.draw(square, :island) catch _ { continue }
-    }
-
-    folio.draw(square, Subject.all[rng.below(5)]) catch _ { continue }
-  }
-
-  folio
-}
-
-// The same leaf, with the crown on whichever tower has the widest realm.
-pub fn crowned(take folio: Folio) -> Folio {
-  towers = joins.squares_with(folio.plots, :tower)
-  folio.crown(
-    towers.max_by(it => model.realm(plot.crowned_at(folio.plots, it)).size)
-      else panic("there's no tower")
-  )
-  folio
-}
-
-// Motion is turned off, so that things are measured where they come to rest.
-pub fn open_still(chapter: Chapter, folio: Folio, window_width: Int = 1280) -> BrowserTab {
-  var book = Book { bookmark: chapter }
-  book.pictures[chapter] = folio.plots
-  book.prints[chapter] = folio.prints
-  tab = test_tabs.open_blank_tab()
-  tab.resize(window_width, 800)
-  tab.set_reduced_motion(true)
-  tab.store(:local, "kingdom", json.encode(book))
-  tab.visit("/")
-  tab
-}
+import ./reading { gold_shown }
 
 // They're measured against the squares that a player presses, in the drawing's units.
 pub fn areas(tab: BrowserTab, selector: Str) -> List<Area> {
@@ -128,7 +85,7 @@ pub fn expect_gold(tab: BrowserTab, writing: [Written], plots: [Plot]) {
   }
 
   expect tab.texts(css(".seal + text")) == gilded.map(square => "{earned[square]}")
-  expect tab.texts(css(".total")) == ["{earned.sum()}"]
+  expect gold_shown(tab) == earned.sum()
 
   givers = List
     .filled_by(writing.size, i => (writing[i], accounts[i].sum()))

@@ -1,9 +1,9 @@
 // A slow, plain version of the rules in README.md. It calls none of the code that it checks. It
 // also has its own numbers for the page, the margin and the initial, so that a slip in grid.stet
 // can't change both. Places are in the drawing's units, 40 to a square.
-import ./folio { Word }
-import ./plot { Plot }
-import ./tools { Tool }
+import ../folio { Word }
+import ../plot { Plot }
+import ../tools { Tool }
 
 pub data Area { left: F64, top: F64, right: F64, bottom: F64 }
 
@@ -26,7 +26,7 @@ pub const initial = Area { left: 80.0, top: 40.0, right: 160.0, bottom: 120.0 }
 pub data Written { word: Word, area: Area }
 
 // Slides each word along until it's clear of everything. Returns none if one slides off the end.
-pub fn write(words: [Word], plots: [Plot]) -> List<Written>? {
+fn try_to_write(words: [Word], plots: [Plot]) -> List<Written>? {
   var obstacles: List<Area> = [initial]
   for square, drawn in plots {
     if drawn != Plot {} { obstacles.push(area_of(square)) }
@@ -45,6 +45,10 @@ pub fn write(words: [Word], plots: [Plot]) -> List<Written>? {
   }
 
   writing
+}
+
+pub fn write(words: [Word], plots: [Plot]) -> List<Written> {
+  try_to_write(words, plots) else panic("the words don't fit")
 }
 
 // The gold that one word gives to one square.
@@ -109,7 +113,7 @@ pub fn accounts(writing: [Written], plots: [Plot]) -> List<List<Int>> {
 
 // Says of each square whether the cat may stand in it.
 pub fn bare_squares(words: [Word], plots: [Plot]) -> List<Bool> {
-  writing = write(words, plots) else panic("the words don't fit")
+  writing = write(words, plots)
   List.filled_by(210, square => {
     area = area_of(square)
     plots[square] == Plot {}
@@ -160,5 +164,5 @@ pub fn press(words: [Word], plots: [Plot], prints: [Int], square: Int, tool: Too
 
   if tool is :vine | :pond | :road { after[square].is_crowned = false }
   if tool != :knife and initial.overlaps(area_of(square)) { return none }
-  if write(words, after) is none { none } else { after }
+  if try_to_write(words, after) is none { none } else { after }
 }

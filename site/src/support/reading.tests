@@ -1,6 +1,6 @@
 // Reads the page back as a person would see it, for the page tests.
 import test_tabs { BrowserTab, css }
-import ./helpers { at }
+import ./folios { at }
 
 pub fn square(x: Int, y: Int) -> Text { css("#square-{at(x, y)}") }
 
@@ -37,7 +37,8 @@ pub fn marked(tab: BrowserTab, mark: Str) -> List<Int> {
 }
 
 pub fn gold_shown(tab: BrowserTab) -> Int {
-  tab.texts(css(".total")).join("").to_int() else panic("there's no total")
+  [total] = tab.texts(css(".total")) else panic("there isn't just one total")
+  total.to_int() else panic("the total isn't a number")
 }
 
 // The ledger's lines for the words that are sworn.
