@@ -1,7 +1,7 @@
-import test_tabs { css, open_blank_tab, open_tab }
-import ./support/reading {
-  drawn, gold_shown, page, position, remark, scrape_page, square, use_tool, word_position,
-}
+import test_tabs { css, open_tab }
+import ./support/acting { scrape_page, turn_page }
+import ./support/opening { open_touch_screen }
+import ./support/reading { drawn, gold_shown, position, remark, square, use_tool, word_position }
 
 with test_tabs
 
@@ -89,10 +89,7 @@ test "the rules explain the saucer" {
 
 test "the page fits a phone, where a tap draws, and only the leaf is printed" {
   set_time_limit(120s)
-  tab = open_blank_tab()
-  tab.add_touch_screen()
-  tab.resize(360, 740)
-  tab.visit("/")
+  tab = open_touch_screen(width: 360, height: 740)
   expect not tab.overflows_horizontally(css("html"))
   tab.tap(square(7, 7))
   expect gold_shown(tab) == 2 and tab.is_visible("Hint")
@@ -147,7 +144,7 @@ test "the page greets the scribe, and tells of Undo, Redo and starting afresh" {
   tab = open_tab("/")
   expect remark(tab)
     == "The tower beside “tower” has earned gold. Draw another just after “castle”."
-  tab.click(page("II"))
+  turn_page(tab, :war)
   expect remark(tab)
     == "A fresh page. Each colored word gilds the pictures of it that stand beside it."
   use_tool(tab, "Vine", 1, 6)

@@ -1,6 +1,8 @@
 import random
 import test_tabs { BrowserTab, css, open_tab }
-import ./support/reading { drawn, gold_shown, page, square, use_tool }
+import ./support/acting { turn_page }
+import ./support/opening { open_page }
+import ./support/reading { drawn, gold_shown, square, use_tool }
 
 with test_tabs
 
@@ -47,8 +49,7 @@ test "a stroke that's refused or changes nothing isn't a step to undo" {
 
 test "a knife that's dragged out and back scrapes each square just once" {
   set_time_limit(120s)
-  tab = open_tab("/")
-  tab.click(page("III"))
+  tab = open_page(:damp)
   tab.click("Knife")
   move_to(tab, 13, 1)
   tab.pointer_down()
@@ -60,8 +61,7 @@ test "a knife that's dragged out and back scrapes each square just once" {
 
 test "a drag goes on though it strays just above the squares, until it's let go there" {
   set_time_limit(120s)
-  tab = open_tab("/")
-  tab.click(page("II"))
+  tab = open_page(:war)
   tab.click("Snail road")
   roads = drawn(tab, "road")
   move_to(tab, 0, 0)
@@ -109,7 +109,7 @@ test "along any edge, a drag draws on the nearest squares until it's over half a
   var rng = random.new(width)
   tab = open_tab("/")
   tab.resize(width, 800)
-  tab.click(page("II"))
+  turn_page(tab, :war)
   tab.click("Vine")
 
   // Four of these drags go round a corner.
@@ -136,8 +136,7 @@ test "along any edge, a drag draws on the nearest squares until it's over half a
 test "a press that slips just off its square draws once, but not if it goes further or begins outside" {
   set_time_limit(120s)
   (last_distance, vines) = each((0.4, 1), (-0.5, 1), (0.7, 0))
-  tab = open_tab("/")
-  tab.click(page("II"))
+  tab = open_page(:war)
   tab.click("Vine")
   move_beyond(tab, 4, -0.5)
   tab.pointer_down()

@@ -1,19 +1,22 @@
 import random
-import test_tabs { BrowserTab, css, open_blank_tab, open_tab, wait }
+import test_tabs { BrowserTab, css, open_tab, wait }
 import ./plot { Plot }
-import ./support/reading { drawn, gold_shown, marked, page, remark, scrape_page, square, use_tool }
+import ./support/acting { scrape_page, turn_page }
+import ./support/opening { open_book, open_page, open_texts }
+import ./support/reading { drawn, gold_shown, marked, remark, square, use_tool }
+import ./support/storing { book_with, store_book, stored_book }
 
 with test_tabs
 
 test "each leaf keeps its own pictures, and the book reopens where it was left" {
   tab = open_tab("/")
   use_tool(tab, "Tower", 7, 7)
-  tab.click(page("II"))
+  turn_page(tab, :war)
   expect drawn(tab, "tower") == 5 and tab.is_disabled("Undo")
   use_tool(tab, "Vine", 0, 0)
   tab.reload()
   expect drawn(tab, "vine") == 1 and tab.count(css("[data-word='owls.']")) == 1
-  tab.click(page("I"))
+  turn_page(tab, :founding)
   expect drawn(tab, "tower") == 9 and gold_shown(tab) == 2
 }
 
@@ -31,10 +34,10 @@ test "turning the leaf ends the cat's visit, and her prints stay on their own le
   tab = open_tab("/")
   tab.click("Call the cat")
   wait(1.5s)
-  tab.click(page("II"))
+  turn_page(tab, :war)
   wait(3s)
   expect tab.count(css(".cat")) == 0 and drawn(tab, "print") == 0
-  tab.click(page("I"))
+  turn_page(tab, :founding)
   expect drawn(tab, "print") == 2 and tab.is_enabled("Call the cat")
 }
 
@@ -49,11 +52,8 @@ test "two tabs build on each other's work, even while a cat crosses one" {
 }
 
 test "a save that's damaged, or that would crowd out the words, is left out, and the scribe is told" {
-  var crowded = Book {}
-  crowded.pictures[:founding] = List.filled_by(210, i => Plot { is_island: i > 70 })
-  tab = open_tab("/")
-  tab.store(:local, "kingdom", each(json.encode(crowded), "[blot"))
-  tab.reload()
+  crowded = book_with(:founding, List.filled_by(210, i => Plot { is_island: i > 70 }))
+  tab = open_texts(each(json.encode(crowded), "[blot"))
   expect drawn(tab, "word") == 63 and drawn(tab, "island") == 0 and drawn(tab, "tower") == 8
   expect remark(tab).contains("couldn't be opened")
 }
@@ -82,9 +82,9 @@ test "if a save fails, the scribe is told, and the work goes in with the next on
   use_tool(tab, "Tower", 7, 7)
   expect tab.has_text(css("[role=alert]"), "couldn't be saved")
   use_tool(tab, "Tower", 0, 0)
-  tab.click(page("II"))
+  turn_page(tab, :war)
   tab.set_storage_full(false)
-  tab.click(page("I"))
+  turn_page(tab, :founding)
   tab.reload()
   expect drawn(tab, "tower") == 10
 }
@@ -152,7 +152,7 @@ fn tab_that_missed_a_save() -> BrowserTab {
 
   tab.click("Undo")
   use_tool(other, "Pond", 13, 8)
-  tab.store(:local, "kingdom", other.stored(:local, "kingdom"), is_heard: false)
+  store_book(tab, stored_book(other), is_heard: false)
   tab
 }
 
@@ -161,8 +161,8 @@ test "one stray press of “Start afresh” doesn't cost a kingdom" {
   use_tool(tab, "Tower", 7, 7)
   tab.click("Start afresh")
   tab.press("escape")
-  if each(true, false) { tab.reload() } else { tab.click(page("II")) }
-  tab.click(page("I"))
+  if each(true, false) { tab.reload() } else { turn_page(tab, :war) }
+  turn_page(tab, :founding)
   expect drawn(tab, "tower") == 9
 }
 
@@ -199,6 +199,13 @@ test "the saved pictures are written only when the scribe draws or turns the lea
   expect drawn(tab, "print") > 0
 }
 
+test "the prints of an older save are shown, and can become islands" {
+  tab = open_texts(`{"prints":[["founding",[54]]]}`)
+  expect marked(tab, "print") == [54]
+  use_tool(tab, "Island", 12, 3)
+  expect drawn(tab, "island") == 1 and gold_shown(tab) == 2
+}
+
 test "the cat adds to the prints of an older save, and to those that this tab hasn't heard of" {
   (key, is_heard) = each(("kingdom", true), ("tracks", false))
   tab = open_tab("/")
@@ -207,7 +214,7 @@ test "the cat adds to the prints of an older save, and to those that this tab ha
   wait(500ms)
   tab.reload()
   expect drawn(tab, "print") == 2 and drawn(tab, "print='54'") == 1
-  tab.click(page("II"))
+  turn_page(tab, :war)
   expect drawn(tab, "print") == 3
 }
 
@@ -219,11 +226,9 @@ test "however crowded a save is, the greeting tells truly whether its pictures a
     saved.pictures[chapter] = List.filled_by(210, _ => Plot { is_island: rng.below(100) < share })
   }
 
-  tab = open_blank_tab()
-  tab.store(:local, "kingdom", json.encode(saved))
-  tab.visit("/")
+  tab = open_book(saved)
   for chapter in [Chapter.war, :founding, :damp, :garden, :cat] {
-    tab.click(page(chapter.numeral))
+    turn_page(tab, chapter)
     plots = saved.pictures.get(chapter) else panic("every leaf was saved")
     is_back = drawn(tab, "tower") == 0 and drawn(tab, "island") == plots.count(it => it.is_island)
     expect remark(tab).contains("as you left it") == is_back
@@ -232,21 +237,16 @@ test "however crowded a save is, the greeting tells truly whether its pictures a
 }
 
 test "the scribe is told when another tab draws on the open page" {
-  first = open_tab("/")
-  first.click(page("II"))
+  first = open_page(:war)
   use_tool(open_tab("/"), "Vine", 1, 6)
   expect gold_shown(first) == 1 and remark(first) == "This page was changed in another tab."
 }
 
 test "damaged prints cost no picture and bring no warning, and the next print is saved" {
   set_time_limit(120s)
-  var saved = Book { bookmark: :war }
-  saved.pictures[:war] = Chapter.war.opening().plots
-  saved.pictures[:war][85].feature = :vine
-  tab = open_blank_tab()
-  tab.store(:local, "kingdom", json.encode(saved))
-  tab.store(:local, "tracks", "[blot")
-  tab.visit("/")
+  var plots = Chapter.war.opening().plots
+  plots[85].feature = :vine
+  tab = open_texts(json.encode(book_with(:war, plots)), tracks: "[blot")
   expect tab.name_of(square(1, 6)) == "Row 7, column 2: a vine, 1 leaf of gold"
   expect remark(tab) == "The ink has dried, and the kingdom is as you left it."
   expect gold_shown(tab) == 1 and tab.count(css(".unsaved")) == 0

@@ -4,8 +4,8 @@ import ./plot { Plot }
 import ./support/folios { at, doodled }
 import ./support/measuring { squares }
 import ./support/model
-import ./support/opening { open_chartered, open_still }
-import ./support/reading { drawn, page, position, remark, square, use_tool }
+import ./support/opening { open_chartered, open_page, open_still }
+import ./support/reading { drawn, position, remark, square, use_tool }
 
 with test_tabs
 
@@ -90,8 +90,7 @@ test "she cuts no corner of a picture or a word on her way from one square to th
   set_time_limit(120s)
   chapter = each(Chapter.founding, Chapter.damp)
   folio = chapter.opening()
-  tab = open_tab("/")
-  tab.click(page(chapter.numeral))
+  tab = open_page(chapter)
   tab.click("Call the cat")
   wait(step_time / 2)
 

@@ -1,9 +1,11 @@
 import test_tabs { css, open_tab }
+import ./support/acting { scrape_page, turn_page }
 import ./support/folios { chartered }
 import ./support/measuring
 import ./support/model
-import ./support/opening { open_chartered, open_still }
-import ./support/reading { drawn, gold_shown, page, remark, scrape_page, square, sworn, use_tool }
+import ./support/opening { open_chartered, open_page, open_still }
+import ./support/reading { drawn, gold_shown, page, remark, square, sworn, use_tool }
+import ./support/storing { store_prints }
 
 with test_tabs
 
@@ -35,8 +37,7 @@ test "progress toward the charter is shown beside the gold" {
 
 test "a road round the last leaf wins its charter" {
   set_time_limit(120s)
-  tab = open_tab("/")
-  tab.click(page("V"))
+  tab = open_page(:cat)
   tab.click("Snail road")
   for i, drawn in Chapter.cat.opening().plots {
     if drawn.is_blank() and (i % 14 is 0 | 13 or i / 14 is 0 | 14) {
@@ -53,12 +54,12 @@ test "a road round the last leaf wins its charter" {
   expect gold_shown(tab) == 12 and tab.is_visible("6 of 6 words sworn")
   expect sworn(tab) == ["lake 2", "tower 2", "road 2", "ivy 2", "pool 2", "snails 2"]
   expect remark(tab) == "That earns 6 leaves of gold. Page V has won its charter!"
-  expect tab.name_of(page("V")) == "Page V Doodler with its charter"
-  tab.click(page("I"))
-  expect tab.name_of(page("V")) == "Page V Doodler with its charter"
+  expect tab.name_of(page(:cat)) == "Page V Doodler with its charter"
+  turn_page(tab, :founding)
+  expect tab.name_of(page(:cat)) == "Page V Doodler with its charter"
   tab.reload()
-  expect tab.name_of(page("V")) == "Page V Doodler with its charter"
-  expect tab.name_of(page("I")) == "Page I Idle scribe with no charter"
+  expect tab.name_of(page(:cat)) == "Page V Doodler with its charter"
+  expect tab.name_of(page(:founding)) == "Page I Idle scribe with no charter"
   expect tab.count(css("[role=tab] .held")) == 1 and tab.count(css("[data-page=V] .held")) == 1
 }
 
@@ -109,17 +110,17 @@ test "the colophon follows all five charters and their gold, in this tab and ano
   set_time_limit(120s)
   (tab, other) = (open_chartered(Chapter.all), open_tab("/"))
   expect tab.texts(css(".colophon b")) == ["72 leaves of gold"]
-  other.click(page("V"))
+  turn_page(other, :cat)
   use_tool(other, "Knife", 1, 10)
   expect gold_shown(other) == 10 and other.is_visible("5 of 6 words sworn")
-  expect tab.name_of(page("V")) == "Page V Doodler with no charter"
+  expect tab.name_of(page(:cat)) == "Page V Doodler with no charter"
   for it in [tab, other] { expect it.count(css(".colophon")) == 0 }
   other.click("Undo")
-  expect tab.name_of(page("V")) == "Page V Doodler with its charter"
+  expect tab.name_of(page(:cat)) == "Page V Doodler with its charter"
   expect tab.texts(css(".colophon b")) == ["72 leaves of gold"]
 
   // Play goes on. An island under the first leaf's crown doubles its six leaves of tribute.
-  tab.store(:local, "tracks", `{"prints":[["founding",[0]]]}`)
+  store_prints(tab, :founding, [0])
   use_tool(tab, "Island", 0, 0)
   for it in [tab, other] { expect it.texts(css(".colophon b")) == ["78 leaves of gold"] }
   expect drawn(tab, "word") == 63

@@ -1,9 +1,10 @@
-import json
-import test_tabs { css, open_blank_tab, open_tab }
-import ./book { Book }
+import test_tabs { css, open_tab }
 import ./chronicle { Chapter }
+import ./support/acting { scrape_page }
 import ./support/folios { at }
-import ./support/reading { drawn, marked, remark, scrape_page, square, use_tool }
+import ./support/opening { open_book }
+import ./support/reading { drawn, marked, remark, square, use_tool }
+import ./support/storing { book_with, store_prints }
 
 with test_tabs
 
@@ -55,7 +56,7 @@ test "the crown outlasts an island or a second tower in its square, and nothing 
     ("Snail road", 0, 7),
   )
   tab = open_tab("/")
-  tab.store(:local, "tracks", `{"prints":[["founding",[40]]]}`)
+  store_prints(tab, :founding, [40])
   use_tool(tab, "Crown", 12, 2)
   use_tool(tab, tool, 12, 2)
   expect drawn(tab, "crown") == crowns and drawn(tab, "tower") == towers
@@ -68,14 +69,11 @@ test "a saved crown with no tower is dropped, as a second one is, and the pictur
   // These are a vine, a blank, a word, the initial and a later tower.
   (stray, has_capital) =
     (each(at(1, 0), at(13, 0), at(5, 1), at(2, 1), at(0, 14)), each(true, false))
-  var plots = Chapter.founding.opening().plots, saved = Book {}
+  var plots = Chapter.founding.opening().plots
   plots[at(10, 7)].feature = :vine
   plots[stray].is_crowned = true
   plots[at(12, 2)].is_crowned = has_capital
-  saved.pictures[:founding] = plots
-  tab = open_blank_tab()
-  tab.store(:local, "kingdom", json.encode(saved))
-  tab.visit("/")
+  tab = open_book(book_with(:founding, plots))
   expect drawn(tab, "vine") == 11 and remark(tab).contains("as you left it")
   expected: List<Int> = if has_capital {
     [at(12, 2)]

@@ -1,11 +1,13 @@
-import json
 import random
-import test_tabs { BrowserTab, css, open_blank_tab, open_tab }
-import ./book { Book, Tracks }
+import test_tabs { BrowserTab, css, open_tab }
+import ./book { Tracks }
 import ./plot { Plot, Subject }
 import ./tools { Tool }
+import ./support/acting { scrape_page, turn_page }
 import ./support/model
-import ./support/reading { drawn, gold_shown, marked, page, scrape_page, use_tool }
+import ./support/opening { open_book }
+import ./support/reading { drawn, gold_shown, marked, use_tool }
+import ./support/storing { book_with, stored_book, tracks_with }
 
 // A leaf's pictures after each stroke that one tab remembers.
 data Versions { all: List<List<Plot>>, now: Int = 0 }
@@ -45,7 +47,7 @@ fn Sitting.change(edit self, who: Int, plots: List<Plot>) {
 }
 
 fn expect_saved(tab: BrowserTab, sitting: Sitting) {
-  kept = json.decode<Book>(tab.stored(:local, "kingdom") else "\{}")
+  kept = stored_book(tab)
   for i, leaf in Chapter.all {
     expect kept.open_at(leaf, Tracks {}).plots == sitting.pictures[i]
   }
@@ -79,7 +81,7 @@ fn act_at_random(tab: BrowserTab, who: Int, edit sitting: Sitting, edit rng: ran
     }
     1 | 16..=18 => {
       wanted = Chapter.all[rng.below(2)]
-      tab.click(page(wanted.numeral))
+      turn_page(tab, wanted)
       sitting.turn(who, wanted)
     }
     2 => {
@@ -125,12 +127,7 @@ test "every tool draws in every row and every column" with test_tabs {
 
   // This path goes around the initial, and the cat has been all along it.
   path: List<Square> = List.filled_by(15, y => y * 14 + (y + 8) % 14)
-  var book = Book {}
-  book.pictures[:founding] = plot.blank_page()
-  book.prints[:founding] = path
-  tab = open_blank_tab()
-  tab.store(:local, "kingdom", json.encode(book))
-  tab.visit("/")
+  tab = open_book(book_with(:founding, plot.blank_page()), tracks: tracks_with(:founding, path))
   tab.click(Tool.all[Int(subject)].label)
   for square in path {
     tab.click(css("#square-{square}"))

@@ -1,7 +1,8 @@
 import test_tabs { css, open_tab }
 import ./chronicle { Chapter }
 import ./grid
-import ./support/reading { page, square, use_tool }
+import ./support/opening { open_page }
+import ./support/reading { square, use_tool }
 
 with test_tabs
 
@@ -21,15 +22,13 @@ test "pictures that meet at a corner are separate places, and only seven are lis
 }
 
 test "two islands don't share a name" {
-  tab = open_tab("/")
-  tab.click(page("III"))
+  tab = open_page(:damp)
   expect tab.texts(css(".gazetteer [data-names=island]")) == ["Isle of Blot", "Isle of Yawning"]
 }
 
 test "a page with no pictures has no places" {
   set_time_limit(120s)
-  tab = open_tab("/")
-  tab.click(page("II"))
+  tab = open_page(:war)
   plots = Chapter.war.opening().plots
   doodles = grid.all_squares().filter(it => not plots[it].is_blank())
   for doodle in doodles { use_tool(tab, "Knife", doodle % 14, doodle / 14) }

@@ -1,15 +1,16 @@
-import json
 import random
-import test_tabs { BrowserTab, css, open_blank_tab, open_tab, wait }
+import test_tabs { BrowserTab, css, open_tab, wait }
 import ./book { Book }
 import ./chronicle { Chapter }
 import ./geometry
 import ./plot { Plots }
 import ./tools { Tool }
+import ./support/acting { turn_page }
 import ./support/folios { crowned, doodled }
 import ./support/model
-import ./support/opening { open_still }
-import ./support/reading { drawn, gold_shown, page, remark, square }
+import ./support/opening { open_still, open_touch_screen }
+import ./support/reading { drawn, gold_shown, remark, square }
+import ./support/storing { store_book, store_prints, stored_book }
 
 with test_tabs
 
@@ -78,8 +79,7 @@ fn ask(tab: BrowserTab, asking: Asking) {
 }
 
 fn saved_pictures(tab: BrowserTab, chapter: Chapter) -> Plots {
-  saved = json.decode<Book>(tab.stored(:local, "kingdom") else panic("nothing is saved"))
-  saved.pictures.get(chapter) else panic("the leaf isn't saved")
+  stored_book(tab).pictures.get(chapter) else panic("the leaf isn't saved")
 }
 
 fn gold_promised(tab: BrowserTab) -> Int {
@@ -110,7 +110,7 @@ test "however a hint is asked for, it draws nothing, and Enter does just what it
   var rng = random.new(Int(asking)), saved = Book {}
   tab = open_tab("/")
   for chapter in Chapter.all {
-    tab.click(page(chapter.numeral))
+    turn_page(tab, chapter)
     tab.click(Tool.all[rng.below(8)].label)
     if rng.below(3) > 0 { tab.focus(square(rng.below(14), rng.below(15))) }
     if rng.below(3) > 0 { tab.hover(square(rng.below(14), rng.below(15))) }
@@ -119,8 +119,9 @@ test "however a hint is asked for, it draws nothing, and Enter does just what it
     var folio = doodled(chapter, 4 + rng.below(8))
     if rng.below(2) == 0 { folio = crowned(folio) }
     saved.pictures[chapter] = folio.plots
-    saved.prints[chapter] = folio.prints
-    tab.store(:local, "kingdom", json.encode(saved), is_heard: rng.below(2) == 0)
+    is_heard = rng.below(2) == 0
+    store_book(tab, saved, is_heard: is_heard)
+    store_prints(tab, chapter, folio.prints, is_heard: is_heard)
     for _ in 0..=rng.below(2) { ask(tab, asking) }
     expect saved_pictures(tab, chapter) == folio.plots
     expect_enter_to_follow_sketch(tab, chapter, folio.prints)
@@ -142,9 +143,7 @@ test "a hint's sketch stays put when the leaf scrolls under a mouse that's at re
 
 test "after a hint, the mouse or a finger takes the sketch back as soon as it's used" {
   set_time_limit(120s)
-  tab = open_blank_tab()
-  tab.add_touch_screen()
-  tab.visit("/")
+  tab = open_touch_screen()
   tab.click("Hint")
   if each(true, false) {
     tab.hover(square(7, 7))

@@ -1,5 +1,7 @@
-import test_tabs { BrowserTab, css, open_blank_tab, open_tab }
-import ./support/reading { drawn, gold_shown, page, remark, square }
+import test_tabs { css, open_tab }
+import ./support/acting { turn_page }
+import ./support/opening { open_touch_screen }
+import ./support/reading { drawn, gold_shown, remark, square }
 
 with test_tabs
 
@@ -41,26 +43,18 @@ test "a hint picks up the tool, and points to a square that earns gold" {
 
 test "scrolling with a finger leaves no sketch over the words" {
   set_time_limit(120s)
-  tab = open_on_phone()
+  tab = open_touch_screen(width: 360, height: 640)
   tab.finger_down(square(5, 8), 10.0, 10.0)
   tab.finger_move(square(5, 8), 10.0, -60.0)
   tab.finger_up()
   expect tab.count(css(".cursor")) == 0 and drawn(tab, "tower") == 8
 }
 
-fn open_on_phone() -> BrowserTab {
-  tab = open_blank_tab()
-  tab.add_touch_screen()
-  tab.resize(360, 640)
-  tab.visit("/")
-  tab
-}
-
 test "however a touch ends, with whatever tool, only a refusal still shows afterward" {
   set_time_limit(120s)
   ending = each("lift", "slide", "cancel")
-  tab = open_on_phone()
-  tab.click(page("III"))
+  tab = open_touch_screen(width: 360, height: 640)
+  turn_page(tab, :damp)
 
   // These are a word, a tower on an island, bare vellum, and twice the initial.
   for (tool, x, y) in [("v", 5, 5), ("k", 13, 1), ("p", 0, 5), ("t", 2, 2), ("s", 2, 2)] {

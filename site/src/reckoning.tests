@@ -1,5 +1,6 @@
 import test_tabs { css, open_tab }
 import ./support/reading { drawn, gold_shown, remark, square, use_tool }
+import ./support/storing { store_prints }
 
 with test_tabs
 
@@ -62,7 +63,7 @@ test "the eighth leaf of gold earns a rank" {
 
 test "an island raised under a gilded tower doubles its gold" {
   tab = open_tab("/")
-  tab.store(:local, "kingdom", `{"prints":[["founding",[54]]]}`)
+  store_prints(tab, :founding, [54])
   tab.reload()
   use_tool(tab, "Island", 12, 3)
   use_tool(tab, "Snail road", 1, 5)

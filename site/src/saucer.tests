@@ -1,13 +1,11 @@
-import json
-import test_tabs { BrowserTab, css, open_blank_tab, open_tab, wait }
-import ./book { Book, Tracks }
+import test_tabs { BrowserTab, css, open_tab, wait }
 import ./chronicle { Chapter }
 import ./tools
+import ./support/acting { turn_page }
 import ./support/measuring
-import ./support/opening { open_still }
-import ./support/reading {
-  drag_tool, drawn, gold_shown, marked, page, remark, square, sworn, use_tool,
-}
+import ./support/opening { open_page, open_still, open_touch_screen }
+import ./support/reading { drag_tool, drawn, gold_shown, marked, remark, square, sworn, use_tool }
+import ./support/storing { book_with, store_book, store_prints }
 
 with test_tabs
 
@@ -17,12 +15,6 @@ const step_time = 420ms
 type Place = (Int, Int)
 
 fn place_of(number: Int) -> Place { (number / 14 + 1, number % 14 + 1) }
-
-fn open_page(numeral: Str) -> BrowserTab {
-  tab = open_tab("/")
-  tab.click(page(numeral))
-  tab
-}
 
 fn press(tab: BrowserTab, tool: Str, row: Int, column: Int) {
   use_tool(tab, tool, column - 1, row - 1)
@@ -67,7 +59,7 @@ fn watch(tab: BrowserTab) -> List<Place> {
 
 test "the cat comes at once by the shortest way, and leaves one print where the saucer was" {
   set_time_limit(120s)
-  tab = open_page("II")
+  tab = open_page(:war)
   press(tab, "Saucer", 13, 7)
   expect saucer_at(tab) == (13, 7) and tab.is_disabled("Call the cat")
   expect remark(tab) == "Row 13, column 7: a saucer of milk. Here comes the cat."
@@ -84,7 +76,7 @@ test "the cat comes at once by the shortest way, and leaves one print where the 
 
 test "a saucer is put down by keys, and its print becomes an island like any other" {
   set_time_limit(120s)
-  tab = open_page("III")
+  tab = open_page(:damp)
   tab.press("m")
   tab.focus(square(0, 0))
   for key in List.filled(8, "down") + ["right", "enter"] { tab.press(key) }
@@ -99,7 +91,7 @@ test "a saucer is put down by keys, and its print becomes an island like any oth
 
 test "a saucer leaves the steps to undo and redo as they were" {
   set_time_limit(120s)
-  tab = open_page("II")
+  tab = open_page(:war)
   for column in [1, 2] { press(tab, "Vine", 1, column) }
   tab.click("Undo")
   press(tab, "Saucer", 1, 7)
@@ -114,7 +106,7 @@ test "a saucer leaves the steps to undo and redo as they were" {
 
 test "a new saucer replaces the old, and she walks on from where she stands, at the same pace" {
   set_time_limit(120s)
-  tab = open_page("II")
+  tab = open_page(:war)
   press(tab, "Saucer", 13, 7)
   wait(step_time + 10ms)
   (row, column) = cat_at(tab) else panic("there's no cat")
@@ -128,25 +120,23 @@ test "a new saucer replaces the old, and she walks on from where she stands, at 
 
 test "turning the page or reloading takes the cat and the saucer, and leaves no print" {
   set_time_limit(120s)
-  tab = open_page("II")
+  tab = open_page(:war)
   press(tab, "Saucer", 13, 7)
   expect cat_at(tab) is some((15, _))
-  if each(true, false) { tab.click(page("III")) } else { tab.reload() }
-  for numeral in ["III", "II"] {
+  if each(true, false) { turn_page(tab, :damp) } else { tab.reload() }
+  for chapter in [Chapter.damp, :war] {
     expect tab.count(css(".cat")) == 0 and saucer_at(tab) is none
     wait(4s)
     expect prints(tab).is_empty()
-    tab.click(page(numeral))
+    turn_page(tab, chapter)
     expect tab.count(css(".cat")) == 0 and saucer_at(tab) is none and prints(tab).is_empty()
   }
 }
 
 test "a saucer's print makes an old one the newest, or pushes out just the oldest" {
   set_time_limit(120s)
-  tab = open_page("II")
-  var tracks = Tracks {}
-  tracks.prints[:war] = List.filled_by(16, i => if i == 15 { 28 } else { i })
-  tab.store(:local, "tracks", json.encode(tracks))
+  tab = open_page(:war)
+  store_prints(tab, :war, List.filled_by(16, i => if i == 15 { 28 } else { i }))
   before = prints(tab)
   expect before[..2] == [(1, 1), (1, 2)] and before[13..] == [(1, 14), (2, 1), (3, 1)]
   press(tab, "Saucer", 1, 1)
@@ -157,7 +147,7 @@ test "a saucer's print makes an old one the newest, or pushes out just the oldes
 
 test "a saucer is refused on a word, a picture or the initial, and the one that's down stays" {
   set_time_limit(120s)
-  tab = open_page("II")
+  tab = open_page(:war)
   press(tab, "Saucer", 13, 7)
   (row, column) = each((4, 8), (14, 3), (2, 3))
   press(tab, "Saucer", row, column)
@@ -168,7 +158,7 @@ test "a saucer is refused on a word, a picture or the initial, and the one that'
 
 test "a saucer is refused where she's walled out, and she doesn't come" {
   set_time_limit(120s)
-  tab = open_page("II")
+  tab = open_page(:war)
   for (row, column) in [(13, 7), (14, 6), (14, 8), (15, 7)] { press(tab, "Vine", row, column) }
   press(tab, "Saucer", 14, 7)
   expect remark(tab).starts_with("The cat has no way") and tab.texts(css(".tag")) == ["no way"]
@@ -177,7 +167,7 @@ test "a saucer is refused where she's walled out, and she doesn't come" {
 
 test "she goes round what's drawn in her way, and jumps down if no way is left" {
   set_time_limit(120s)
-  tab = open_page("II")
+  tab = open_page(:war)
   press(tab, "Saucer", 1, 7)
   press(tab, "Saucer", 1, 10)
   is_shut = each(false, true)
@@ -196,7 +186,7 @@ test "she goes round what's drawn in her way, and jumps down if no way is left" 
 
 test "drawing on the saucer or on the cat ends her visit with no print" {
   set_time_limit(120s)
-  tab = open_page("II")
+  tab = open_page(:war)
   press(tab, "Saucer", 13, 7)
   cat = cat_at(tab) else panic("there's no cat")
   ((row, column), said) = each(((13, 7), "finds the milk gone"), (cat, "leaps clear"))
@@ -208,7 +198,7 @@ test "drawing on the saucer or on the cat ends her visit with no print" {
 
 test "a saucer that's moved while she drinks gives no print" {
   set_time_limit(120s)
-  tab = open_page("II")
+  tab = open_page(:war)
   press(tab, "Saucer", 1, 7)
   wait(each(1, 2) * step_time + 10ms)
   expect tab.count(css(".drinking")) == 1
@@ -218,7 +208,7 @@ test "a saucer that's moved while she drinks gives no print" {
 
 test "a saucer turns her aside from a visit, and she leaves no more prints on her way" {
   set_time_limit(120s)
-  tab = open_page("II")
+  tab = open_page(:war)
   tab.click("Call the cat")
   wait(each(3, 4) * step_time + 10ms)
   (here, before) = (cat_at(tab), prints(tab))
@@ -230,7 +220,7 @@ test "a saucer turns her aside from a visit, and she leaves no more prints on he
 
 test "she comes in anew for a saucer that's put down as she leaps" {
   set_time_limit(120s)
-  tab = open_page("II")
+  tab = open_page(:war)
   press(tab, "Saucer", 1, 7)
   if each(true, false) { wait(3 * step_time + 10ms) } else { press(tab, "Vine", 1, 7) }
   expect tab.count(css(".cat.leaping")) == 1
@@ -240,7 +230,7 @@ test "she comes in anew for a saucer that's put down as she leaps" {
 
 test "neither a call nor her own hour takes her from the milk" {
   set_time_limit(120s)
-  tab = open_page("II")
+  tab = open_page(:war)
   wait(14500ms)
   press(tab, "Saucer", 13, 7)
   tab.press("c")
@@ -249,7 +239,7 @@ test "neither a call nor her own hour takes her from the milk" {
 
 test "two tabs' saucers each give their print" {
   set_time_limit(120s)
-  (tab, other) = (open_page("II"), open_tab("/"))
+  (tab, other) = (open_page(:war), open_tab("/"))
   press(tab, "Saucer", 13, 7)
   expect saucer_at(other) is none
   press(other, "Saucer", 1, 7)
@@ -261,14 +251,12 @@ test "two tabs' saucers each give their print" {
 
 test "the saucer goes when another tab draws on the page, even unheard and at the last sip" {
   set_time_limit(120s)
-  tab = open_page("II")
+  tab = open_page(:war)
   press(tab, "Saucer", 1, 7)
   wait(2 * step_time + 10ms)
-  var book = Book { bookmark: :war }
-  book.pictures[:war] = Chapter.war.opening().plots
-  edit plots = book.pictures.get(:war) else panic("it has just been added")
+  var plots = Chapter.war.opening().plots
   plots[6].feature = :vine
-  tab.store(:local, "kingdom", json.encode(book), is_heard: each(true, false))
+  store_book(tab, book_with(:war, plots), is_heard: each(true, false))
   wait(3s)
   expect tab.count(css(".cat")) == 0 and saucer_at(tab) is none and prints(tab).is_empty()
   expect drawn(tab, "vine") == 1 and not remark(tab).contains("drinks")
@@ -276,7 +264,7 @@ test "the saucer goes when another tab draws on the page, even unheard and at th
 
 test "a hint never offers the saucer, even when it's in hand" {
   set_time_limit(120s)
-  tab = open_page("II")
+  tab = open_page(:war)
   tab.press("m")
   tab.press("h")
   expect tab.texts(css(".tools [aria-pressed=true]")) != ["Saucer"] and tab.count(css(".tag")) == 1
@@ -284,7 +272,7 @@ test "a hint never offers the saucer, even when it's in hand" {
 
 test "a drag leaves one saucer, where it ends, and is no step to undo" {
   set_time_limit(120s)
-  tab = open_page("II")
+  tab = open_page(:war)
   tab.click("Saucer")
   tab.point_at(square(6, 12), 10.0, 10.0)
   tab.pointer_down()
@@ -306,11 +294,7 @@ test "the saucer and her paws are drawn in the square that was pressed" {
 
 test "all eight tools fit a phone, where a tap puts down the saucer" {
   set_time_limit(120s)
-  width = each(320, 390)
-  tab = open_blank_tab()
-  tab.add_touch_screen()
-  tab.resize(width, 640)
-  tab.visit("/")
+  tab = open_touch_screen(width: each(320, 390), height: 640)
   tools = tab.bounding_boxes(css(".tools button"))
   expect tools.size == 8 and not tab.overflows_horizontally(css("html"))
   for i, tool in tools {
@@ -326,7 +310,7 @@ test "all eight tools fit a phone, where a tap puts down the saucer" {
 
 test "a drag that ends on words leaves the saucer on the last square that took it" {
   set_time_limit(120s)
-  tab = open_page("II")
+  tab = open_page(:war)
   drag_tool(tab, "Saucer", (6, 0), (6, 2))
   expect remark(tab)
     == "The saucer needs a bare square. The cat won't tread on pictures or writing. Row 1, column 7: a saucer of milk. Here comes the cat."

@@ -1,6 +1,7 @@
-import json
 import test_tabs { BrowserTab, css, open_tab, wait }
-import ./support/reading { drawn, gold_shown, page, scrape_page, square, use_tool }
+import ./support/acting { scrape_page, turn_page }
+import ./support/reading { drawn, gold_shown, page, square, use_tool }
+import ./support/storing { store_book, store_prints, stored_book }
 
 with test_tabs
 
@@ -12,18 +13,18 @@ test "each leaf keeps its steps while another is looked at or drawn on" {
   set_time_limit(120s)
   tab = open_tab("/")
   use_tool(tab, "Knife", 0, 14)
-  tab.click(page("II"))
+  turn_page(tab, :war)
   expect tab.is_disabled("Undo")
-  tab.click(page("I"))
+  turn_page(tab, :founding)
   expect tab.is_enabled("Undo") and not has(tab, "tower", 0, 14)
   tab.click("Undo")
   expect has(tab, "tower", 0, 14)
-  tab.click(page("II"))
+  turn_page(tab, :war)
   use_tool(tab, "Pond", 0, 0)
-  tab.click(page("I"))
+  turn_page(tab, :founding)
   tab.click("Redo")
   expect not has(tab, "tower", 0, 14)
-  tab.click(page("II"))
+  turn_page(tab, :war)
   expect has(tab, "pond", 0, 0)
 }
 
@@ -34,12 +35,12 @@ test "starting afresh can be undone after a turn of the leaf, but no step outlas
   expect gold_shown(tab) == 3
   scrape_page(tab)
   expect gold_shown(tab) == 1
-  for target in [page("III"), page("I"), "Undo"] { tab.click(target) }
+  for target in [page(:damp), page(:founding), "Undo"] { tab.click(target) }
   expect has(tab, "vine", 10, 7) and gold_shown(tab) == 3
   tab.reload()
   expect has(tab, "vine", 10, 7)
   for chapter in Chapter.all {
-    tab.click(page(chapter.numeral))
+    turn_page(tab, chapter)
     expect tab.is_disabled("Undo") and tab.is_disabled("Redo")
   }
 }
@@ -56,7 +57,7 @@ test "the warning before starting afresh names just what would lose the work" {
 fn tab_with_steps_on_two_pages() -> BrowserTab {
   tab = open_tab("/")
   use_tool(tab, "Tower", 13, 14)
-  tab.click(page("II"))
+  turn_page(tab, :war)
   use_tool(tab, "Pond", 0, 0)
   tab
 }
@@ -64,21 +65,21 @@ fn tab_with_steps_on_two_pages() -> BrowserTab {
 test "when another tab draws on a closed leaf, just that leaf's steps are forgotten" {
   set_time_limit(120s)
   (first, second) = (tab_with_steps_on_two_pages(), open_tab("/"))
-  second.click(page("I"))
+  turn_page(second, :founding)
   use_tool(second, "Vine", 12, 14)
   first.click("Undo")
   expect not has(first, "pond", 0, 0)
-  first.click(page("I"))
+  turn_page(first, :founding)
   expect first.is_disabled("Undo") and has(first, "tower", 13, 14) and has(first, "vine", 12, 14)
 }
 
 test "another tab's cat costs no steps, and Undo leaves her prints" {
   set_time_limit(120s)
   (first, second) = (tab_with_steps_on_two_pages(), open_tab("/"))
-  second.click(page("I"))
+  turn_page(second, :founding)
   second.click("Call the cat")
   wait(1.5s)
-  first.click(page("I"))
+  turn_page(first, :founding)
   expect drawn(first, "print") == 2
   first.click("Undo")
   expect not has(first, "tower", 13, 14)
@@ -88,8 +89,8 @@ test "another tab's cat costs no steps, and Undo leaves her prints" {
 test "a closed leaf's steps are forgotten even if the other tab takes its stroke back" {
   set_time_limit(120s)
   (first, second) = (tab_with_steps_on_two_pages(), open_tab("/"))
-  for target in [page("I"), square(12, 14), "Undo"] { second.click(target) }
-  first.click(page("I"))
+  for target in [page(:founding), square(12, 14), "Undo"] { second.click(target) }
+  turn_page(first, :founding)
   expect first.is_disabled("Undo") and has(first, "tower", 13, 14)
 }
 
@@ -97,11 +98,11 @@ test "a tab that slept through a change to one leaf forgets just that leaf's ste
   set_time_limit(120s)
   changed = each(Chapter.founding, Chapter.war)
   tab = tab_with_steps_on_two_pages()
-  var saved = json.decode<Book>(tab.stored(:local, "kingdom") else panic("nothing is saved"))
+  var saved = stored_book(tab)
   saved.pictures[changed][13].feature = :vine
-  tab.store(:local, "kingdom", json.encode(saved), is_heard: false)
+  store_book(tab, saved, is_heard: false)
   for chapter in [Chapter.founding, :war] {
-    tab.click(page(chapter.numeral))
+    turn_page(tab, chapter)
     expect tab.is_disabled("Undo") == (chapter == changed)
     tab.press("ctrl+z")
     expect has(tab, "vine", 13, 0) == (chapter == changed)
@@ -113,10 +114,10 @@ test "a step that couldn't be saved still outlasts a turn of the leaf, and a new
   tab = open_tab("/")
   tab.set_storage_full(true)
   use_tool(tab, "Knife", 0, 14)
-  tab.click(page("II"))
+  turn_page(tab, :war)
   tab.set_storage_full(false)
-  tab.store(:local, "tracks", `{"prints":[["founding",[7]]]}`)
-  for target in [page("I"), "Undo"] { tab.click(target) }
+  store_prints(tab, :founding, [7])
+  for target in [page(:founding), "Undo"] { tab.click(target) }
   expect has(tab, "tower", 0, 14) and drawn(tab, "print") == 1
 }
 

@@ -7,15 +7,14 @@ import ./plot { Plot }
 import ./tools { Tool }
 import ./support/folios { chartered }
 import ./support/model
-import ./support/opening { open_chartered }
-import ./support/reading { drag_tool, gold_shown, page, remark, square, use_tool }
+import ./support/opening { open_chartered, open_page }
+import ./support/reading { drag_tool, gold_shown, remark, square, use_tool }
 
 with test_tabs
 
 test "a drag that loses gold is told as a loss, with its whole cost" {
   set_time_limit(120s)
-  tab = open_tab("/")
-  tab.click(page("II"))
+  tab = open_page(:war)
   use_tool(tab, "Vine", 1, 6)
   use_tool(tab, "Tower", 1, 10)
   expect gold_shown(tab) == 2
@@ -30,8 +29,7 @@ test "a drag that loses gold is told as a loss, with its whole cost" {
 
 test "a gain outlasts the rest of its drag, and a loss that's made good isn't told" {
   set_time_limit(120s)
-  tab = open_tab("/")
-  tab.click(page("II"))
+  tab = open_page(:war)
   drag_tool(tab, "Vine", (1, 6), (1, 7))
   expect remark(tab) == "That earns 1 leaf of gold."
 

@@ -1,7 +1,10 @@
-import test_tabs { BrowserTab, css, open_blank_tab, open_tab }
+import test_tabs { BrowserTab, css, open_tab }
 import ./chronicle { Chapter }
+import ./support/acting { turn_page }
 import ./support/folios { at }
-import ./support/reading { drawn, gold_shown, marked, page, remark, square, sworn, use_tool }
+import ./support/opening { open_page, open_texts }
+import ./support/reading { drawn, gold_shown, marked, remark, square, sworn, use_tool }
+import ./support/storing { store_prints }
 
 with test_tabs
 
@@ -53,8 +56,7 @@ test "tribute comes by road and water, but not through a vine or across a corner
 
 test "a crown on an island is paid double, once by each word, however it's spelled" {
   set_time_limit(120s)
-  tab = open_tab("/")
-  tab.click(page("III"))
+  tab = open_page(:damp)
   use_tool(tab, "Crown", 13, 1)
   expect gold_shown(tab) == 0
   for y in [2, 3] { use_tool(tab, "Pond", 12, y) }
@@ -76,8 +78,8 @@ test "a crown on an island is paid double, once by each word, however it's spell
 
 test "an island that's raised beside the realm joins it" {
   tab = open_tab("/")
-  tab.store(:local, "tracks", `{"prints":[["cat",[71]]]}`)
-  tab.click(page("V"))
+  store_prints(tab, :cat, [71])
+  turn_page(tab, :cat)
   use_tool(tab, "Crown", 0, 1)
   use_tool(tab, "Island", 1, 5)
   expect sworn(tab) == ["island 2"] and gold_shown(tab) == 2
@@ -97,10 +99,7 @@ fn older_save() -> Text {
 
 test "an older book opens whole and uncrowned, and takes a crown from another tab" {
   set_time_limit(120s)
-  tab = open_blank_tab()
-  tab.store(:local, "kingdom", older_save())
-  tab.store(:local, "tracks", `{"prints":[["founding",[7,111]]]}`)
-  tab.visit("/")
+  tab = open_texts(older_save(), tracks: `{"prints":[["founding",[7,111]]]}`)
   expect ["vine", "tower", "pond", "road", "print", "crown"].map(it => drawn(tab, it))
     == [11, 8, 5, 4, 2, 0]
   expect gold_shown(tab) == 3 and remark(tab).contains("as you left it")

@@ -1,9 +1,10 @@
-import json
 import random
 import test_tabs { BrowserTab, becomes_true, css, open_tab, wait }
-import ./book { Book, Tracks }
 import ./chronicle { Chapter }
-import ./support/reading { drawn, marked, page, square, use_tool }
+import ./support/acting { turn_page }
+import ./support/opening { open_page }
+import ./support/reading { drawn, marked, square, use_tool }
+import ./support/storing { store_prints, stored_leaf }
 
 with test_tabs
 
@@ -17,16 +18,10 @@ fn dismiss_notices(tab: BrowserTab) {
   while tab.count(css("[role=alert] button")) > 0 { tab.click(css("[role=alert] button")) }
 }
 
-fn open_second_page() -> BrowserTab {
-  tab = open_tab("/")
-  tab.click(page("II"))
-  tab
-}
-
 test "a warning stays while pictures or prints are unsaved, and goes when they've been saved" {
   set_time_limit(120s)
   (tool, first, mark) = each(("Vine", 0, "vine"), ("Saucer", 6, "print"))
-  tab = open_second_page()
+  tab = open_page(:war)
   squares = tab.bounding_boxes(css(".board button"))
   tab.set_storage_full(true)
   for x in [first, first + 1] {
@@ -45,11 +40,11 @@ test "a warning stays while pictures or prints are unsaved, and goes when they'v
 
 test "a tab that can't save until it's reloaded says so, through further strokes" {
   set_time_limit(120s)
-  (first, second) = (open_second_page(), open_tab("/"))
+  (first, second) = (open_page(:war), open_tab("/"))
   first.set_storage_full(true)
   use_tool(first, "Vine", 0, 0)
   first.set_storage_full(false)
-  second.click(page("III"))
+  turn_page(second, :damp)
   wait(10s)
   for (tool, x) in [("Vine", 1), ("Knife", 1), ("Knife", 0), ("Vine", 2)] {
     dismiss_notices(first)
@@ -65,7 +60,7 @@ test "a tab that can't save until it's reloaded says so, through further strokes
 
 test "such a tab follows the other again if all its unsaved work is taken back" {
   set_time_limit(120s)
-  (first, second) = (open_second_page(), open_tab("/"))
+  (first, second) = (open_page(:war), open_tab("/"))
   use_tool(first, "Vine", 0, 0)
   first.set_storage_full(true)
   use_tool(first, "Vine", 1, 0)
@@ -80,12 +75,12 @@ test "such a tab follows the other again if all its unsaved work is taken back" 
 
 test "a tab whose print another tab's cat has overtaken says that it can't save prints" {
   set_time_limit(120s)
-  tab = open_second_page()
+  tab = open_page(:war)
   tab.set_storage_full(true)
   use_tool(tab, "Saucer", 6, 0)
   wait(2s)
   tab.set_storage_full(false)
-  tab.store(:local, "tracks", `{"prints":[["war",[3]]]}`, is_heard: each(true, false))
+  store_prints(tab, :war, [3], is_heard: each(true, false))
   wait(10s)
   use_tool(tab, "Vine", 0, 0)
   expect warning(tab) == not_until_reloaded.replace("can't save", "can't save prints")
@@ -97,7 +92,7 @@ test "a tab whose print another tab's cat has overtaken says that it can't save 
 test "what a newer version has saved strands a tab that was open then, but not one opened since" {
   set_time_limit(120s)
   is_opened_since = each(false, true)
-  tab = open_second_page()
+  tab = open_page(:war)
   tab.store(:local, "kingdom", `{"bookmark":"war","pictures":[],"prints":[],"dragons":3}`)
   if is_opened_since { tab.reload() }
   tab.set_storage_full(true)
@@ -108,7 +103,7 @@ test "what a newer version has saved strands a tab that was open then, but not o
 test "in any window and at any scroll, the warning is in sight, and covers and moves no square" {
   set_time_limit(120s)
   (width, height) = each((320, 640), (700, 300), (864, 600), (865, 600), (1366, 650), (1280, 800))
-  tab = open_second_page()
+  tab = open_page(:war)
   tab.resize(width, height)
   tab.set_storage_full(true)
   tab.focus(square(0, 0))
@@ -146,8 +141,7 @@ fn shown(tab: BrowserTab) -> Work {
 }
 
 fn after_reload(tab: BrowserTab, chapter: Chapter) -> Work {
-  tracks = json.decode<Tracks>(tab.stored(:local, "tracks") else "\{}")
-  folio = json.decode<Book>(tab.stored(:local, "kingdom") else "\{}").open_at(chapter, tracks)
+  folio = stored_leaf(tab, chapter)
   Work {
     vines: haunts.filter(x => folio.plots[x].shows(:vine)),
     prints: folio.prints.map(it => Int(it)),
@@ -158,7 +152,7 @@ fn act_at_random(tab: BrowserTab, edit rng: random.Rng) {
   match rng.below(12) {
     0 | 1 => tab.set_storage_full(true)
     2 => tab.set_storage_full(false)
-    3 => tab.click(page(["II", "III"][rng.below(2)]))
+    3 => turn_page(tab, [Chapter.war, :damp][rng.below(2)])
     4 => tab.press("ctrl+z")
     5 => tab.press("ctrl+shift+z")
     6 => wait(6s)
@@ -175,7 +169,7 @@ fn act_at_random(tab: BrowserTab, edit rng: random.Rng) {
 test "whatever is done and whenever storage is full, there's a warning just when a reload would lose something" {
   set_time_limit(120s)
   var rng = random.new(each(0..3)), seen = Map<Chapter, Work>()
-  tab = open_second_page()
+  tab = open_page(:war)
   for _ in 0..40 {
     act_at_random(tab, edit rng)
     seen[open_chapter(tab)] = shown(tab)
@@ -187,7 +181,7 @@ test "whatever is done and whenever storage is full, there's a warning just when
 test "with two tabs, unsaved work always has a warning, and in the end it's saved or said to be past saving" {
   set_time_limit(120s)
   var rng = random.new(each(0..3))
-  tabs = [open_second_page(), open_tab("/")]
+  tabs = [open_page(:war), open_tab("/")]
   for _ in 0..25 {
     act_at_random(tabs[rng.below(2)], edit rng)
     for tab in tabs {

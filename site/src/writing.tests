@@ -1,14 +1,13 @@
-import test_tabs { css, open_tab }
+import test_tabs { css }
 import ./chronicle { Chapter }
 import ./support/ink
-import ./support/reading { page }
+import ./support/opening { open_page }
 
 // hand.tests shows that such a path spells its text.
 test "the ink on each leaf spells out its whole chapter" with test_tabs {
   set_time_limit(120s)
   chapter = each(Chapter.all)
-  tab = open_tab("/")
-  tab.click(page(chapter.numeral))
+  tab = open_page(chapter)
   words = chapter.prose.words().list()
   expect tab.attribute(css(".letter"), "d") == initial_shape(words[0])
   expect tab.count(css(".pictures .pen")) == words.size - 1

@@ -1,11 +1,12 @@
 // Reads the page back as a person would see it, for the page tests.
 import test_tabs { BrowserTab, css }
+import ../chronicle { Chapter }
 import ./folios { at }
 
 pub fn square(x: Int, y: Int) -> Text { css("#square-{at(x, y)}") }
 
 // A page's tab, whose whole name changes with its rank and its charter.
-pub fn page(numeral: Str) -> Text { css("[role=tab]:has([data-page={numeral}])") }
+pub fn page(chapter: Chapter) -> Text { css("[role=tab]:has([data-page={chapter.numeral}])") }
 
 pub fn use_tool(tab: BrowserTab, tool: Str, x: Int, y: Int) {
   tab.click(css(".tools button", text: tool))
@@ -19,11 +20,6 @@ pub fn drag_tool(tab: BrowserTab, tool: Str, from: (Int, Int), to: (Int, Int)) {
   tab.pointer_down()
   tab.point_at(square(to.0, to.1), 10.0, 10.0)
   tab.pointer_up()
-}
-
-pub fn scrape_page(tab: BrowserTab) {
-  tab.click("Start afresh")
-  tab.click("Scrape it")
 }
 
 pub fn drawn(tab: BrowserTab, subject: Str) -> Int { tab.count(css(".pictures [data-{subject}]")) }
