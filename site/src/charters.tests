@@ -1,10 +1,11 @@
 import test_tabs { css, open_tab }
-import ./support/acting { scrape_page, turn_page }
+import ./support/acting { drag_tool, press_square, scrape_page, turn_page, use_tool }
 import ./support/folios { chartered }
 import ./support/measuring
 import ./support/model
 import ./support/opening { open_chartered, open_page, open_still }
-import ./support/reading { drawn, gold_shown, page, remark, square, sworn, use_tool }
+import ./support/reading { drawn, gold_shown, page, remark, sworn }
+import ./support/squares { at, column_of, row_of }
 import ./support/storing { store_prints }
 
 with test_tabs
@@ -29,9 +30,9 @@ test "every charter can be won without a new island, and none is held at first" 
 test "progress toward the charter is shown beside the gold" {
   tab = open_tab("/")
   expect tab.texts(css(".charter p")) == ["0 of 6 words sworn", "Crown a tower to begin."]
-  use_tool(tab, "Crown", 12, 2)
+  use_tool(tab, "Crown", at(3, 13))
   expect tab.texts(css(".charter p")) == ["1 of 6 words sworn", "5 more for the charter."]
-  use_tool(tab, "Vine", 2, 3)
+  use_tool(tab, "Vine", at(4, 3))
   expect tab.is_visible("0 of 6 words sworn")
 }
 
@@ -39,18 +40,18 @@ test "a road round the last leaf wins its charter" {
   set_time_limit(120s)
   tab = open_page(:cat)
   tab.click("Snail road")
-  for i, drawn in Chapter.cat.opening().plots {
-    if drawn.is_blank() and (i % 14 is 0 | 13 or i / 14 is 0 | 14) {
-      tab.click(square(i % 14, i / 14))
+  for square, drawn in Chapter.cat.opening().plots {
+    if drawn.is_blank() and (column_of(square) is 1 | 14 or row_of(square) is 1 | 15) {
+      press_square(tab, square)
     }
   }
 
-  for (x, y) in [(1, 4), (5, 4), (1, 7), (2, 7)] { use_tool(tab, "Pond", x, y) }
-  for (x, y) in [(12, 4), (8, 7)] { use_tool(tab, "Tower", x, y) }
-  use_tool(tab, "Vine", 11, 8)
-  for (x, y) in [(3, 7), (12, 8), (1, 10)] { use_tool(tab, "Snail road", x, y) }
+  for square in [at(5, 2), at(5, 6), at(8, 2), at(8, 3)] { use_tool(tab, "Pond", square) }
+  for square in [at(5, 13), at(8, 9)] { use_tool(tab, "Tower", square) }
+  use_tool(tab, "Vine", at(9, 12))
+  for square in [at(8, 4), at(9, 13), at(11, 2)] { use_tool(tab, "Snail road", square) }
   expect gold_shown(tab) == 6
-  use_tool(tab, "Crown", 0, 1)
+  use_tool(tab, "Crown", at(2, 1))
   expect gold_shown(tab) == 12 and tab.is_visible("6 of 6 words sworn")
   expect sworn(tab) == ["lake 2", "tower 2", "road 2", "ivy 2", "pool 2", "snails 2"]
   expect remark(tab) == "That earns 6 leaves of gold. Page V has won its charter!"
@@ -67,8 +68,8 @@ test "past its goal, progress gives the words that are sworn and then those that
   set_time_limit(120s)
   tab = open_chartered([:cat])
   expect tab.texts(css(".charter b")) == ["6 of 6 words sworn"]
-  use_tool(tab, "Vine", 7, 11)
-  for y in [12, 13] { use_tool(tab, "Snail road", 7, y) }
+  use_tool(tab, "Vine", at(12, 8))
+  for row in [13, 14] { use_tool(tab, "Snail road", at(row, 8)) }
   expect tab.texts(css(".charter p"))
     == ["7 words sworn (6 needed)", "This page holds its charter."]
   expect gold_shown(tab) == 14
@@ -77,11 +78,11 @@ test "past its goal, progress gives the words that are sworn and then those that
 test "the scribe is told when a charter is lost or won, and only then" {
   set_time_limit(120s)
   tab = open_chartered([:cat])
-  use_tool(tab, "Knife", 1, 10)
+  use_tool(tab, "Knife", at(11, 2))
   expect remark(tab).ends_with("costs 2 leaves of gold. Page V has lost its charter.")
   tab.click("Undo")
   expect remark(tab) == "Undone. Page V has won its charter!"
-  use_tool(tab, "Vine", 1, 1)
+  use_tool(tab, "Vine", at(2, 2))
   expect not remark(tab).contains("charter")
   scrape_page(tab)
   expect remark(tab).ends_with("Page V has lost its charter.")
@@ -91,11 +92,7 @@ test "news of a charter outlasts the rest of its drag, even where that's refused
   set_time_limit(120s)
   tab = open_chartered([:cat])
   for (tool, news) in [("Knife", "lost its charter."), ("Crown", "won its charter!")] {
-    tab.click(tool)
-    tab.point_at(square(0, 1), 10.0, 10.0)
-    tab.pointer_down()
-    tab.point_at(square(0, 0), 10.0, 10.0)
-    tab.pointer_up()
+    drag_tool(tab, tool, [at(2, 1), at(1, 1)])
     expect remark(tab).ends_with(news)
   }
 }
@@ -111,7 +108,7 @@ test "the colophon follows all five charters and their gold, in this tab and ano
   (tab, other) = (open_chartered(Chapter.all), open_tab("/"))
   expect tab.texts(css(".colophon b")) == ["72 leaves of gold"]
   turn_page(other, :cat)
-  use_tool(other, "Knife", 1, 10)
+  use_tool(other, "Knife", at(11, 2))
   expect gold_shown(other) == 10 and other.is_visible("5 of 6 words sworn")
   expect tab.name_of(page(:cat)) == "Page V Doodler with no charter"
   for it in [tab, other] { expect it.count(css(".colophon")) == 0 }
@@ -120,8 +117,8 @@ test "the colophon follows all five charters and their gold, in this tab and ano
   expect tab.texts(css(".colophon b")) == ["72 leaves of gold"]
 
   // Play goes on. An island under the first leaf's crown doubles its six leaves of tribute.
-  store_prints(tab, :founding, [0])
-  use_tool(tab, "Island", 0, 0)
+  store_prints(tab, :founding, [at(1, 1)])
+  use_tool(tab, "Island", at(1, 1))
   for it in [tab, other] { expect it.texts(css(".colophon b")) == ["78 leaves of gold"] }
   expect drawn(tab, "word") == 63
 }
@@ -130,8 +127,8 @@ test "a seal has room for two digits, and the crown and the banners keep to thei
   set_time_limit(120s)
   var folio = Chapter.damp.opening()
   folio.redraw(chartered(:damp))
-  folio.add_print(0)
-  folio.draw(0, :island)
+  folio.add_print(at(1, 1))
+  folio.draw(at(1, 1), :island)
   tab = open_still(:damp, folio, window_width: each(360, 1280))
   measuring.expect_realm(tab, folio.plots)
   writing = model.write(folio.words, folio.plots)

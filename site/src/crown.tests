@@ -1,9 +1,9 @@
 import test_tabs { css, open_tab }
 import ./chronicle { Chapter }
-import ./support/acting { scrape_page }
-import ./support/folios { at }
+import ./support/acting { press_square, scrape_page, use_tool }
 import ./support/opening { open_book }
-import ./support/reading { drawn, marked, remark, square, use_tool }
+import ./support/reading { described, drawn, marked, remark }
+import ./support/squares { at }
 import ./support/storing { book_with, store_prints }
 
 with test_tabs
@@ -11,8 +11,8 @@ with test_tabs
 test "the crown is refused on a vine, a blank, a word and the initial" {
   tab = open_tab("/")
   tab.press("r")
-  for (x, y) in [(1, 0), (13, 0), (5, 1), (2, 1)] {
-    tab.click(square(x, y))
+  for square in [at(1, 2), at(1, 14), at(2, 6), at(2, 3)] {
+    press_square(tab, square)
     expect remark(tab) == "Only a tower can wear the crown."
       and tab.texts(css(".tag")) == ["no tower"]
     expect drawn(tab, "crown") == 0 and tab.is_disabled("Undo")
@@ -21,28 +21,28 @@ test "the crown is refused on a vine, a blank, a word and the initial" {
 
 test "the crown leaves a castle's stonework as it was" {
   tab = open_tab("/")
-  use_tool(tab, "Crown", 1, 13)
-  expect tab.name_of(square(1, 13)).starts_with("Row 14, column 2: a tower, crowned")
+  use_tool(tab, "Crown", at(14, 2))
+  expect described(tab, at(14, 2)).starts_with("Row 14, column 2: a tower, crowned")
   expect [".roof", ".door", ".wall"].map(part => tab.count(css(".pictures {part}"))) == [4, 4, 6]
 }
 
 test "the one crown is moved, undone, redone, saved and scraped as a picture is" {
   set_time_limit(120s)
   tab = open_tab("/")
-  use_tool(tab, "Crown", 12, 2)
-  for _ in 0..2 { tab.click(square(0, 14)) }
-  expect marked(tab, "crown") == [at(0, 14)]
-  for (press, seat) in [("Undo", at(12, 2)), ("Redo", at(0, 14)), ("Undo", at(12, 2))] {
+  use_tool(tab, "Crown", at(3, 13))
+  for _ in 0..2 { press_square(tab, at(15, 1)) }
+  expect marked(tab, "crown") == [at(15, 1)]
+  for (press, seat) in [("Undo", at(3, 13)), ("Redo", at(15, 1)), ("Undo", at(3, 13))] {
     tab.click(press)
     expect marked(tab, "crown") == [seat]
   }
 
   tab.reload()
-  expect marked(tab, "crown") == [at(12, 2)]
+  expect marked(tab, "crown") == [at(3, 13)]
   scrape_page(tab)
   expect drawn(tab, "crown") == 0
   tab.click("Undo")
-  expect marked(tab, "crown") == [at(12, 2)]
+  expect marked(tab, "crown") == [at(3, 13)]
 }
 
 test "the crown outlasts an island or a second tower in its square, and nothing else" {
@@ -56,9 +56,9 @@ test "the crown outlasts an island or a second tower in its square, and nothing 
     ("Snail road", 0, 7),
   )
   tab = open_tab("/")
-  store_prints(tab, :founding, [40])
-  use_tool(tab, "Crown", 12, 2)
-  use_tool(tab, tool, 12, 2)
+  store_prints(tab, :founding, [at(3, 13)])
+  use_tool(tab, "Crown", at(3, 13))
+  use_tool(tab, tool, at(3, 13))
   expect drawn(tab, "crown") == crowns and drawn(tab, "tower") == towers
   expect (drawn(tab, "island") == 1) == (tool == "Island")
 }
@@ -68,16 +68,16 @@ test "a saved crown with no tower is dropped, as a second one is, and the pictur
 
   // These are a vine, a blank, a word, the initial and a later tower.
   (stray, has_capital) =
-    (each(at(1, 0), at(13, 0), at(5, 1), at(2, 1), at(0, 14)), each(true, false))
+    (each(at(1, 2), at(1, 14), at(2, 6), at(2, 3), at(15, 1)), each(true, false))
   var plots = Chapter.founding.opening().plots
-  plots[at(10, 7)].feature = :vine
+  plots[at(8, 11)].feature = :vine
   plots[stray].is_crowned = true
-  plots[at(12, 2)].is_crowned = has_capital
+  plots[at(3, 13)].is_crowned = has_capital
   tab = open_book(book_with(:founding, plots))
   expect drawn(tab, "vine") == 11 and remark(tab).contains("as you left it")
   expected: List<Int> = if has_capital {
-    [at(12, 2)]
-  } else if stray == at(0, 14) {
+    [at(3, 13)]
+  } else if stray == at(15, 1) {
     [stray]
   } else {
     []
@@ -86,7 +86,7 @@ test "a saved crown with no tower is dropped, as a second one is, and the pictur
   expect marked(tab, "crown") == expected
 
   // A crown that was dropped doesn't wait for a tower.
-  use_tool(tab, "Tower", stray % 14, stray / 14)
+  use_tool(tab, "Tower", stray)
   tab.reload()
   expect marked(tab, "crown") == expected
 }

@@ -1,8 +1,9 @@
 import test_tabs { css, open_tab }
 import ./chronicle { Chapter }
 import ./grid
+import ./support/acting { press_square, use_tool }
 import ./support/opening { open_page }
-import ./support/reading { square, use_tool }
+import ./support/squares { at }
 
 with test_tabs
 
@@ -11,13 +12,13 @@ test "joined pictures are one place, whose name grows with it" {
   expect tab.texts(css(".gazetteer small"))
     == ["10 acres", "6 acres", "5 acres", "4 acres", "2 acres"]
   expect tab.is_visible("Watchtower of Blot")
-  use_tool(tab, "Tower", 13, 3)
+  use_tool(tab, "Tower", at(4, 14))
   expect tab.texts(css(".gazetteer [data-names=tower]")) == ["Castle of Dawdle", "Castle of Blot"]
 }
 
 test "pictures that meet at a corner are separate places, and only seven are listed" {
   tab = open_tab("/")
-  for (x, y) in [(12, 6), (13, 7), (12, 8), (13, 9)] { tab.click(square(x, y)) }
+  for square in [at(7, 13), at(8, 14), at(9, 13), at(10, 14)] { press_square(tab, square) }
   expect tab.count(css(".gazetteer li")) == 7 and tab.is_visible("and 2 lesser places")
 }
 
@@ -31,7 +32,7 @@ test "a page with no pictures has no places" {
   tab = open_page(:war)
   plots = Chapter.war.opening().plots
   doodles = grid.all_squares().filter(it => not plots[it].is_blank())
-  for doodle in doodles { use_tool(tab, "Knife", doodle % 14, doodle / 14) }
+  for doodle in doodles { use_tool(tab, "Knife", doodle) }
   expect doodles.size == 15 and tab.count(css(".gazetteer li")) == 0
   expect tab.texts(css(".gazetteer p")) == ["Nothing but words. The abbot would be pleased."]
 }

@@ -1,6 +1,7 @@
 import ./chronicle { Chapter }
-import ./support/folios { at, doodled, folio_of, word }
+import ./support/folios { doodled, folio_of, word }
 import ./support/model
+import ./support/squares { at }
 
 fn is_on_edge(square: Square) -> Bool { column(square) is 0 | 13 or row(square) is 0 | 14 }
 
@@ -31,8 +32,8 @@ test "she lands inside a full border, and stays away from a full page" {
     if grid.is_margin(square) { folio.draw(square, :vine) }
   }
 
-  expect plan(folio, 1) == [179]
-  folio.draw(179, :vine)
+  expect plan(folio, 1) == [at(13, 12)]
+  folio.draw(at(13, 12), :vine)
   expect plan(folio, 1).is_empty()
 }
 
@@ -85,13 +86,14 @@ test "her shortest route to each square is as long as a plain model's, from the 
 test "no route squeezes between two corners, or leads in through a full border" {
   var folio = folio_of([])
   for square in 0..square_count {
-    if is_on_edge(square) and square != 0 { folio.draw(square, :vine) }
+    if is_on_edge(square) and square != at(1, 1) { folio.draw(square, :vine) }
   }
 
-  expect shortest_route(folio, 0) == [0] and shortest_route(folio, at(1, 1)).is_empty()
+  expect shortest_route(folio, at(1, 1)) == [at(1, 1)]
+    and shortest_route(folio, at(2, 2)).is_empty()
 
   // Called, she may land inside it. Then it's the way out that's shut.
-  expect folio.move_cat(Stride { from: at(1, 1), to: at(1, 1) })
-  expect shortest_route(folio, at(1, 3)) == [at(1, 1), at(1, 2), at(1, 3)]
-  expect shortest_route(folio, 0).is_empty()
+  expect folio.move_cat(Stride { from: at(2, 2), to: at(2, 2) })
+  expect shortest_route(folio, at(4, 2)) == [at(2, 2), at(3, 2), at(4, 2)]
+  expect shortest_route(folio, at(1, 1)).is_empty()
 }

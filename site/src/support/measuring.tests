@@ -6,7 +6,7 @@ import ../hand
 import ../plot { Plot, Subject }
 import ./ink
 import ./model { Area, Written, area_of }
-import ./reading { gold_shown }
+import ./reading { described, gold_shown }
 
 // They're measured against the squares that a player presses, in the drawing's units.
 pub fn areas(tab: BrowserTab, selector: Str) -> List<Area> {
@@ -73,7 +73,7 @@ pub fn expect_realm(tab: BrowserTab, plots: [Plot]) {
   expect squares(tab, ".pictures .banner") == realm
   expect squares(tab, ".pictures .crown") == realm.filter(square => plots[square].is_crowned)
   expect tab.count(css(".board [aria-label*='in the realm']")) == realm.size
-  expect realm.all(square => tab.name_of(css("#square-{square}")).contains("in the realm"))
+  expect realm.all(square => described(tab, square).contains("in the realm"))
 }
 
 pub fn expect_gold(tab: BrowserTab, writing: [Written], plots: [Plot]) {

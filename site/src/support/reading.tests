@@ -1,9 +1,15 @@
 // Reads the page back as a person would see it, for the page tests.
 import test_tabs { BrowserTab, css }
 import ../chronicle { Chapter }
+import ../grid { Square }
 import ./folios { at }
 
 pub fn square(x: Int, y: Int) -> Text { css("#square-{at(x, y)}") }
+
+pub fn button(square: Square) -> Text { css("#square-{square}") }
+
+// What a screen reader says of a square.
+pub fn described(tab: BrowserTab, square: Square) -> Text { tab.name_of(button(square)) }
 
 // A page's tab, whose whole name changes with its rank and its charter.
 pub fn page(chapter: Chapter) -> Text { css("[role=tab]:has([data-page={chapter.numeral}])") }
