@@ -1,7 +1,8 @@
 import test_tabs { css, open_tab }
-import ./support/acting { scrape_page, turn_page }
+import ./support/acting { press_square, scrape_page, turn_page, use_tool }
 import ./support/opening { open_touch_screen }
-import ./support/reading { drawn, gold_shown, position, remark, square, use_tool, word_position }
+import ./support/reading { button, described, drawn, gold_shown, position, remark, word_position }
+import ./support/squares { at, under }
 
 with test_tabs
 
@@ -24,40 +25,40 @@ test "a picture pushes the words along, and the knife lets them back" {
   set_time_limit(120s)
   tab = open_tab("/")
   expect word_position(tab, "king") == (160, 40)
-  use_tool(tab, "Pond", 4, 1)
+  use_tool(tab, "Pond", at(2, 5))
   expect word_position(tab, "king") == (200, 40) and drawn(tab, "pond") == 6
-  expect tab.name_of(square(4, 1)) == "Row 2, column 5: a pond"
-  use_tool(tab, "Knife", 4, 1)
+  expect described(tab, at(2, 5)) == "Row 2, column 5: a pond"
+  use_tool(tab, "Knife", at(2, 5))
   expect word_position(tab, "king") == (160, 40) and drawn(tab, "pond") == 5
-  expect tab.name_of(square(4, 1)) == "Row 2, column 5: “king”"
+  expect described(tab, at(2, 5)) == "Row 2, column 5: “king”"
 }
 
 test "a picture that would push the last word off the page is refused" {
   set_time_limit(120s)
   tab = open_tab("/")
-  for y in [11, 12] {
-    for x in [3, 5, 7, 9, 11] { tab.click(square(x, y)) }
+  for row in [12, 13] {
+    for column in [4, 6, 8, 10, 12] { press_square(tab, at(row, column)) }
   }
 
   before = word_position(tab, "island.")
-  tab.click(square(10, 10))
+  press_square(tab, at(11, 11))
   expect remark(tab).starts_with("No room!")
   expect drawn(tab, "tower") == 18 and word_position(tab, "island.") == before
 }
 
 test "the initial can't be drawn on, and an island needs a print" {
   tab = open_tab("/")
-  use_tool(tab, "Vine", 2, 1)
+  use_tool(tab, "Vine", at(2, 3))
   expect remark(tab).starts_with("Not on the great initial.") and drawn(tab, "vine") == 10
-  use_tool(tab, "Island", 13, 1)
+  use_tool(tab, "Island", at(2, 14))
   expect remark(tab).starts_with("An island can only rise") and drawn(tab, "island") == 0
 }
 
 test "the arrow keys move between squares and stop at the edge, and Enter draws" {
   tab = open_tab("/")
-  tab.focus(square(12, 0))
+  tab.focus(button(at(1, 13)))
   for key in ["right", "right", "up", "down", "enter"] { tab.press(key) }
-  expect tab.name_of(square(13, 1)) == "Row 2, column 14: a tower"
+  expect described(tab, at(2, 14)) == "Row 2, column 14: a tower"
 }
 
 test "keys pick up tools and undo, but not while the rules are open" {
@@ -66,7 +67,7 @@ test "keys pick up tools and undo, but not while the rules are open" {
   tab.click("How to play")
   tab.press("p")
   tab.click("Back to the page")
-  tab.click(square(13, 0))
+  press_square(tab, at(1, 14))
   expect drawn(tab, "vine") == 11
   tab.press("ctrl+z")
   expect drawn(tab, "vine") == 10
@@ -91,7 +92,7 @@ test "the page fits a phone, where a tap draws, and only the leaf is printed" {
   set_time_limit(120s)
   tab = open_touch_screen(width: 360, height: 740)
   expect not tab.overflows_horizontally(css("html"))
-  tab.tap(square(7, 7))
+  tab.tap(button(at(8, 8)))
   expect gold_shown(tab) == 2 and tab.is_visible("Hint")
   tab.set_printing(true)
   expect tab.is_visible(css(".leaf")) and not tab.is_visible("Hint")
@@ -105,8 +106,8 @@ test "clicking at random breaks nothing" {
 test "after heavy doodling, every word is drawn in order and clear of the pictures" {
   set_time_limit(120s)
   tab = open_tab("/")
-  towers = [(5, 1), (11, 2), (2, 4), (7, 5), (7, 6), (9, 9)]
-  for (x, y) in towers { tab.click(square(x, y)) }
+  towers = [at(2, 6), at(3, 12), at(5, 3), at(6, 8), at(7, 8), at(10, 10)]
+  for square in towers { press_square(tab, square) }
   expect drawn(tab, "tower") == 14 and drawn(tab, "word") == 63
 
   var last_end = (0, 0)
@@ -114,7 +115,7 @@ test "after heavy doodling, every word is drawn in order and clear of the pictur
     (left, top) = position(tab, ":nth-child({i + 1} of .word)[data-word='{word.text}']")
     right = left + word.width * 10
     expect last_end <= (top, left) and 80 <= left and right <= 480 and top < 520
-    expect not towers.any(((x, y)) => y * 40 == top and left < x * 40 + 40 and x * 40 < right)
+    expect not towers.any(tower => under(left, top) <= tower <= under(right - 1, top))
     last_end = (top, right)
   }
 }
@@ -147,7 +148,7 @@ test "the page greets the scribe, and tells of Undo, Redo and starting afresh" {
   turn_page(tab, :war)
   expect remark(tab)
     == "A fresh page. Each colored word gilds the pictures of it that stand beside it."
-  use_tool(tab, "Vine", 1, 6)
+  use_tool(tab, "Vine", at(7, 2))
   expect gold_shown(tab) == 1
   tab.click("Undo")
   expect remark(tab) == "Undone." and gold_shown(tab) == 0

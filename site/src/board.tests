@@ -1,23 +1,18 @@
 import random
 import test_tabs { BrowserTab, css, open_tab }
-import ./support/acting { turn_page }
+import ./support/acting { drag_tool, hold_through, move_to, turn_page, use_tool }
 import ./support/opening { open_page }
-import ./support/reading { drawn, gold_shown, square, use_tool }
+import ./support/reading { button, described, drawn, gold_shown }
+import ./support/squares { at, column_of, row_of }
 
 with test_tabs
-
-fn move_to(tab: BrowserTab, x: Int, y: Int) { tab.point_at(square(x, y), 10.0, 10.0) }
 
 test "a drag fills every square on its way, and is undone and redone as one" {
   set_time_limit(120s)
   tab = open_tab("/")
   expect tab.is_disabled("Undo") and tab.is_disabled("Redo")
-  tab.click("Vine")
-  move_to(tab, 13, 1)
-  tab.pointer_down()
-  move_to(tab, 13, 6)
-  tab.pointer_up()
-  move_to(tab, 13, 8)
+  drag_tool(tab, "Vine", [at(2, 14), at(7, 14)])
+  move_to(tab, at(9, 14))
   expect drawn(tab, "vine") == 16
   tab.click("Undo")
   expect drawn(tab, "vine") == 10 and tab.is_disabled("Undo")
@@ -28,20 +23,18 @@ test "a drag fills every square on its way, and is undone and redone as one" {
 test "a drag that's let go off the leaf draws no more when the mouse comes back" {
   set_time_limit(120s)
   tab = open_tab("/")
-  move_to(tab, 13, 1)
-  tab.pointer_down()
-  move_to(tab, 13, 2)
+  hold_through(tab, [at(2, 14), at(3, 14)])
   tab.point_at(css(".total"), 5.0, 5.0)
   tab.pointer_up()
-  move_to(tab, 13, 5)
+  move_to(tab, at(6, 14))
   expect drawn(tab, "tower") == 10
 }
 
 test "a stroke that's refused or changes nothing isn't a step to undo" {
   tab = open_tab("/")
-  use_tool(tab, "Vine", 2, 3)
-  use_tool(tab, "Vine", 2, 3)
-  use_tool(tab, "Vine", 2, 2)
+  use_tool(tab, "Vine", at(4, 3))
+  use_tool(tab, "Vine", at(4, 3))
+  use_tool(tab, "Vine", at(3, 3))
   expect gold_shown(tab) == 0
   tab.click("Undo")
   expect gold_shown(tab) == 1 and tab.is_disabled("Undo")
@@ -50,13 +43,8 @@ test "a stroke that's refused or changes nothing isn't a step to undo" {
 test "a knife that's dragged out and back scrapes each square just once" {
   set_time_limit(120s)
   tab = open_page(:damp)
-  tab.click("Knife")
-  move_to(tab, 13, 1)
-  tab.pointer_down()
-  move_to(tab, 13, 2)
-  move_to(tab, 13, 1)
-  tab.pointer_up()
-  expect tab.name_of(square(13, 1)) == "Row 2, column 14: an island"
+  drag_tool(tab, "Knife", [at(2, 14), at(3, 14), at(2, 14)])
+  expect described(tab, at(2, 14)) == "Row 2, column 14: an island"
 }
 
 test "a drag goes on though it strays just above the squares, until it's let go there" {
@@ -64,10 +52,9 @@ test "a drag goes on though it strays just above the squares, until it's let go 
   tab = open_page(:war)
   tab.click("Snail road")
   roads = drawn(tab, "road")
-  move_to(tab, 0, 0)
-  tab.pointer_down()
-  for x in 1..14 {
-    tab.point_at(square(x, 0), 10.0, if 4 <= x <= 6 { -2.0 } else { 10.0 })
+  hold_through(tab, [at(1, 1)])
+  for column in 2..=14 {
+    tab.point_at(button(at(1, column)), 10.0, if 5 <= column <= 7 { -2.0 } else { 10.0 })
   }
 
   tab.pointer_up()
@@ -75,32 +62,30 @@ test "a drag goes on though it strays just above the squares, until it's let go 
   tab.click("Undo")
   expect drawn(tab, "road") == roads and tab.is_disabled("Undo")
 
-  move_to(tab, 0, 0)
-  tab.pointer_down()
-  move_to(tab, 3, 0)
-  tab.point_at(square(3, 0), 10.0, -2.0)
+  hold_through(tab, [at(1, 1), at(1, 4)])
+  tab.point_at(button(at(1, 4)), 10.0, -2.0)
   tab.pointer_up()
-  move_to(tab, 13, 0)
-  expect drawn(tab, "road") == roads + 4 and tab.name_of(square(3, 0)).ends_with("a snail road")
+  move_to(tab, at(1, 14))
+  expect drawn(tab, "road") == roads + 4 and described(tab, at(1, 4)).ends_with("a snail road")
 }
 
 // The squares of the page's edge, clockwise from the top left corner.
-fn edge_square(step: Int) -> (Int, Int) {
+fn edge_square(step: Int) -> Square {
   match step % 54 {
-    along if along < 13 => (along, 0)
-    along if along < 27 => (13, along - 13)
-    along if along < 40 => (40 - along, 14)
-    along => (0, 54 - along)
+    along if along < 13 => at(1, 1 + along)
+    along if along < 27 => at(along - 12, 14)
+    along if along < 40 => at(15, 41 - along)
+    along => at(55 - along, 1)
   }
 }
 
 // Points so many squares' widths beyond an edge square, and at a corner beyond both of its sides.
 fn move_beyond(tab: BrowserTab, step: Int, distance: F64) {
-  (x, y) = edge_square(step)
-  side = tab.bounding_box(square(x, y)).width
-  across = if x == 0 { -distance } else if x == 13 { 1.0 + distance } else { 0.5 }
-  down = if y == 0 { -distance } else if y == 14 { 1.0 + distance } else { 0.5 }
-  tab.point_at(square(x, y), across * side, down * side)
+  square = edge_square(step)
+  (row, column, side) = (row_of(square), column_of(square), tab.bounding_box(button(square)).width)
+  across = if column == 1 { -distance } else if column == 14 { 1.0 + distance } else { 0.5 }
+  down = if row == 1 { -distance } else if row == 15 { 1.0 + distance } else { 0.5 }
+  tab.point_at(button(square), across * side, down * side)
 }
 
 test "along any edge, a drag draws on the nearest squares until it's over half a square out or let go" {
@@ -116,7 +101,7 @@ test "along any edge, a drag draws on the nearest squares until it's over half a
   for first in [3, 11, 18, 25, 31, 38, 44, 52] {
     move_beyond(tab, first, -0.5)
     tab.pointer_down()
-    var reached = List<(Int, Int)>(), has_ended = false
+    var reached = List<Square>(), has_ended = false
     for step in first..first + 5 {
       is_far = step > first + 1 and rng.below(5) == 0
       move_beyond(tab, step, if is_far { 0.56 } else { [-0.5, 0.05, 0.44][rng.below(3)] })
@@ -127,7 +112,7 @@ test "along any edge, a drag draws on the nearest squares until it's over half a
     tab.pointer_up()
     move_beyond(tab, first + 6, -0.5)
     expect drawn(tab, "vine") == reached.size
-    expect reached.all(((x, y)) => tab.name_of(square(x, y)).contains("a vine"))
+    expect reached.all(square => described(tab, square).contains("a vine"))
     tab.press("ctrl+z")
     expect drawn(tab, "vine") == 0
   }
@@ -150,7 +135,7 @@ test "a press that slips just off its square draws once, but not if it goes furt
   heading = tab.bounding_box(css(".leaf h2"))
   tab.point_at(css(".leaf h2"), 10.0, heading.height - 1.0)
   tab.pointer_down()
-  for x in [0, 1] { move_to(tab, x, 0) }
+  for column in [1, 2] { move_to(tab, at(1, column)) }
   tab.pointer_up()
   expect drawn(tab, "vine") == 0
 }

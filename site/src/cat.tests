@@ -2,7 +2,7 @@ import test_tabs { css, open_tab, wait }
 import ./chronicle { Chapter }
 import ./plot { Plot }
 import ./support/folios { at, doodled }
-import ./support/measuring { squares }
+import ./support/measuring { squares_of }
 import ./support/model
 import ./support/opening { open_chartered, open_page, open_still }
 import ./support/reading { drawn, position, remark, square, use_tool }
@@ -59,7 +59,7 @@ test "all four paws go in one free square after another, and only her prints are
 
   var trodden = List<Int>()
   while tab.count(css(".cat:not(.leaping)")) == 1 {
-    paws = squares(tab, ".cat .leg")
+    paws = squares_of(tab, ".cat .leg")
     here = paws[0]
     expect paws == [here; 4] and tab.attribute(under_cat, "id") == "square-{here}"
     expect folio.plots[here] == Plot {} and not model.initial.overlaps(model.area_of(here))
@@ -80,10 +80,10 @@ test "all four paws go in one free square after another, and only her prints are
   var prints =
     folio.prints.map(square => Int(square)).filter(square => not fresh.has(square)) + fresh
   prints.remove_range(0, prints.size - 16)
-  expect squares(tab, ".print") == prints
+  expect squares_of(tab, ".print") == prints
   measuring.expect_pictures(tab, folio.plots)
   tab.reload()
-  expect squares(tab, ".print") == prints
+  expect squares_of(tab, ".print") == prints
 }
 
 test "she cuts no corner of a picture or a word on her way from one square to the next" {

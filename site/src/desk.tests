@@ -1,12 +1,13 @@
 import random
-import test_tabs { BrowserTab, css, open_tab }
+import test_tabs { BrowserTab, open_tab }
 import ./book { Tracks }
 import ./plot { Plot, Subject }
 import ./tools { Tool }
-import ./support/acting { scrape_page, turn_page }
+import ./support/acting { press_square, scrape_page, turn_page, use_tool }
 import ./support/model
 import ./support/opening { open_book }
-import ./support/reading { drawn, gold_shown, marked, use_tool }
+import ./support/reading { described, drawn, gold_shown, marked }
+import ./support/squares { at }
 import ./support/storing { book_with, stored_book, tracks_with }
 
 // A leaf's pictures after each stroke that one tab remembers.
@@ -70,7 +71,7 @@ fn expect_shown(tab: BrowserTab, seat: Seat) {
 }
 
 // They're few, so that strokes meet: the initial, two in the margin, and three among the words.
-const haunts = [16, 54, 71, 22, 44, 105]
+const haunts = [at(2, 3), at(4, 13), at(6, 2), at(2, 9), at(4, 3), at(8, 8)]
 
 fn act_at_random(tab: BrowserTab, who: Int, edit sitting: Sitting, edit rng: random.Rng) {
   open = sitting.seats[who].open
@@ -98,7 +99,7 @@ fn act_at_random(tab: BrowserTab, who: Int, edit sitting: Sitting, edit rng: ran
     }
     else => {
       (chosen, square) = (Tool.all[rng.below(8)], haunts[rng.below(6)])
-      use_tool(tab, chosen.label, square % 14, square / 14)
+      use_tool(tab, chosen.label, square)
       words = open.opening().words
       after = model.press(words, sitting.pictures[Int(open)], [], square, chosen)
       if after is some(plots) { sitting.change(who, plots) }
@@ -126,16 +127,16 @@ test "every tool draws in every row and every column" with test_tabs {
   subject = each(Subject.all)
 
   // This path goes around the initial, and the cat has been all along it.
-  path: List<Square> = List.filled_by(15, y => y * 14 + (y + 8) % 14)
+  path: List<Square> = List.filled_by(15, i => at(1 + i, 1 + (i + 8) % 14))
   tab = open_book(book_with(:founding, plot.blank_page()), tracks: tracks_with(:founding, path))
   tab.click(Tool.all[Int(subject)].label)
   for square in path {
-    tab.click(css("#square-{square}"))
-    expect tab.name_of(css("#square-{square}")).contains(": {subject.with_article}")
+    press_square(tab, square)
+    expect described(tab, square).contains(": {subject.with_article}")
   }
 
   expect drawn(tab, subject.name) == 15
   tab.click("Knife")
-  for square in path { tab.click(css("#square-{square}")) }
+  for square in path { press_square(tab, square) }
   expect drawn(tab, subject.name) == 0
 }

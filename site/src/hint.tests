@@ -9,7 +9,8 @@ import ./support/acting { turn_page }
 import ./support/folios { crowned, doodled }
 import ./support/model
 import ./support/opening { open_still, open_touch_screen }
-import ./support/reading { drawn, gold_shown, remark, square }
+import ./support/reading { button, described, drawn, gold_shown, remark }
+import ./support/squares { any_square, at, column_of, row_of }
 import ./support/storing { store_book, store_prints, stored_book }
 
 with test_tabs
@@ -21,13 +22,13 @@ fn follow_hint(tab: BrowserTab) {
 
 test "Enter draws where the hint is, and not where the focus was" {
   tab = open_tab("/")
-  tab.focus(square(12, 14))
+  tab.focus(button(at(15, 13)))
   follow_hint(tab)
-  expect tab.name_of(square(10, 7)) == "Row 8, column 11: a vine, 2 leaves of gold"
-  expect tab.name_of(square(12, 14)) == "Row 15, column 13: blank"
+  expect described(tab, at(8, 11)) == "Row 8, column 11: a vine, 2 leaves of gold"
+  expect described(tab, at(15, 13)) == "Row 15, column 13: blank"
   expect gold_shown(tab) == 3
   follow_hint(tab)
-  expect tab.name_of(square(9, 6)).starts_with("Row 7, column 10: a vine")
+  expect described(tab, at(7, 10)).starts_with("Row 7, column 10: a vine")
   expect gold_shown(tab) == 5
 }
 
@@ -35,9 +36,9 @@ test "the Hint button draws nothing, and the arrow keys go on from its square" {
   tab = open_tab("/")
   tab.press_in("Hint", "enter")
   expect drawn(tab, "vine") == 10 and gold_shown(tab) == 1 and tab.is_disabled("Undo")
-  expect tab.is_focused(square(10, 7))
+  expect tab.is_focused(button(at(8, 11)))
   tab.press("right")
-  expect tab.is_focused(square(11, 7))
+  expect tab.is_focused(button(at(8, 12)))
 }
 
 test "a hint may offer the crown" {
@@ -53,9 +54,9 @@ test "when the hints run out, the focus stays where it was" {
   set_time_limit(120s)
   tab = open_tab("/")
   for _ in 0..16 { follow_hint(tab) }
-  expect gold_shown(tab) == 19 and tab.is_focused(square(8, 9))
-  expect tab.name_of(square(8, 9)).starts_with("Row 10, column 9: a pond")
-  for (target, key) in [(square(8, 9), "h"), (square(0, 0), "h"), ("Hint", "enter")] {
+  expect gold_shown(tab) == 19 and tab.is_focused(button(at(10, 9)))
+  expect described(tab, at(10, 9)).starts_with("Row 10, column 9: a pond")
+  for (target, key) in [(button(at(10, 9)), "h"), (button(at(1, 1)), "h"), ("Hint", "enter")] {
     tab.press_in(target, key)
     expect remark(tab).starts_with("No single stroke earns more.") and tab.is_focused(target)
   }
@@ -94,7 +95,7 @@ fn expect_enter_to_follow_sketch(tab: BrowserTab, chapter: Chapter, prints: [Int
   tool = Tool.all.first_where(it => tab.has_text(css(".tools [aria-pressed=true]"), it.label))
     else panic("no tool is picked up")
   expect remark(tab)
-    == "Row {sketched / 14 + 1}, column {sketched % 14 + 1}: try the {tool.label.lower_ascii()}."
+    == "Row {row_of(sketched)}, column {column_of(sketched)}: try the {tool.label.lower_ascii()}."
   (before, total) = (saved_pictures(tab, chapter), gold_shown(tab))
   promised = gold_promised(tab)
 
@@ -112,8 +113,8 @@ test "however a hint is asked for, it draws nothing, and Enter does just what it
   for chapter in Chapter.all {
     turn_page(tab, chapter)
     tab.click(Tool.all[rng.below(8)].label)
-    if rng.below(3) > 0 { tab.focus(square(rng.below(14), rng.below(15))) }
-    if rng.below(3) > 0 { tab.hover(square(rng.below(14), rng.below(15))) }
+    if rng.below(3) > 0 { tab.focus(button(any_square(edit rng))) }
+    if rng.below(3) > 0 { tab.hover(button(any_square(edit rng))) }
 
     // Another tab has been doodling, and this one may not have heard.
     var folio = doodled(chapter, 4 + rng.below(8))
@@ -134,10 +135,10 @@ test "a hint's sketch stays put when the leaf scrolls under a mouse that's at re
   tab = open_still(:founding, Chapter.founding.opening())
   tab.resize(700, 300)
   tab.hover("Hint")
-  if asking == :by_key { tab.hover(square(6, 14)) }
+  if asking == :by_key { tab.hover(button(at(15, 7))) }
   ask(tab, asking)
   wait(1s)
-  expect 0.0 <= tab.bounding_box(square(10, 7)).y < 300.0
+  expect 0.0 <= tab.bounding_box(button(at(8, 11))).y < 300.0
   expect_enter_to_follow_sketch(tab, :founding, [])
 }
 
@@ -146,9 +147,9 @@ test "after a hint, the mouse or a finger takes the sketch back as soon as it's 
   tab = open_touch_screen()
   tab.click("Hint")
   if each(true, false) {
-    tab.hover(square(7, 7))
+    tab.hover(button(at(8, 8)))
   } else {
-    tab.finger_down(square(7, 7), 10.0, 10.0)
+    tab.finger_down(button(at(8, 8)), 10.0, 10.0)
   }
 
   expect tab.attribute(css(".cursor"), "transform") == "translate(300 300)"

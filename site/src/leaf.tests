@@ -1,9 +1,10 @@
 import test_tabs { css, open_tab }
+import ./support/acting { use_tool }
 import ./support/folios { crowned, doodled }
-import ./support/measuring { squares }
+import ./support/measuring { squares_of }
 import ./support/model
 import ./support/opening { open_still }
-import ./support/reading { use_tool }
+import ./support/squares { at }
 
 with test_tabs
 
@@ -16,13 +17,13 @@ test "a picture is drawn in the square that was pressed" {
     ("Pond", "{here} [data-pond]"),
   )
   tab = open_tab("/")
-  use_tool(tab, tool, 13, 7)
+  use_tool(tab, tool, at(8, 14))
   expect tab.count(css(".pictures {selector}")) == 1
 }
 
 test "a road turns toward the tower above it" {
   tab = open_tab("/")
-  use_tool(tab, "Snail road", 12, 4)
+  use_tool(tab, "Snail road", at(5, 13))
   expect tab.attribute(css("[data-road=end] > :has(.road)"), "transform") == "rotate(90)"
 }
 
@@ -38,12 +39,13 @@ test "on a crowded leaf, every word, picture, seal and print is where the rules 
   folio = each(doodled(chapter, 150), crowned(doodled(chapter, 150)))
   written = model.write(folio.words, folio.plots)
   tab = open_still(chapter, folio, window_width: window_width)
-  expect squares(tab, ".board button", overhang: 0.1) == List.filled_by(210, square => Int(square))
+  expect squares_of(tab, ".board button", overhang: 0.1)
+    == List.filled_by(210, square => Int(square))
   measuring.expect_writing(tab, written)
   measuring.expect_pictures(tab, folio.plots)
   measuring.expect_realm(tab, folio.plots)
   measuring.expect_gold(tab, written, folio.plots)
-  expect squares(tab, ".print") == folio.prints
+  expect squares_of(tab, ".print") == folio.prints
   expect folio.prints.size == 16 and tab.count(css(".seal")) > 0
 }
 
@@ -51,9 +53,9 @@ test "a pond's water fills the square that was pressed, and the ink moves out of
   set_time_limit(120s)
   var folio = Chapter.garden.opening()
   tab = open_still(:garden, folio)
-  use_tool(tab, "Pond", 6, 2)
-  folio.draw(34, :pond)
-  expect squares(tab, ".pictures .water, .pictures .bank", overhang: 0.1) == [34, 34]
+  use_tool(tab, "Pond", at(3, 7))
+  folio.draw(at(3, 7), :pond)
+  expect squares_of(tab, ".pictures .water, .pictures .bank", overhang: 0.1) == [at(3, 7), at(3, 7)]
   written = model.write(folio.words, folio.plots)
   measuring.expect_writing(tab, written)
 }

@@ -1,20 +1,21 @@
 import test_tabs { css, open_tab }
-import ./support/acting { turn_page }
+import ./support/acting { press_square, turn_page }
 import ./support/opening { open_touch_screen }
-import ./support/reading { drawn, gold_shown, remark, square }
+import ./support/reading { button, drawn, gold_shown, remark }
+import ./support/squares { at }
 
 with test_tabs
 
 test "pointing at a square foretells the gold, and changes nothing" {
   tab = open_tab("/")
-  tab.hover(square(7, 7))
+  tab.hover(button(at(8, 8)))
   expect tab.texts(css(".tag")) == ["+1 gold"]
-  tab.hover(square(10, 3))
+  tab.hover(button(at(4, 11)))
   expect tab.texts(css(".tag")) == ["−1 gold"] and gold_shown(tab) == 1
 
   // The word “tower” would begin the next line.
   expect tab.count(css(".landing[data-names=tower][x='80'][y='165']")) == 1
-  tab.hover(square(2, 2))
+  tab.hover(button(at(3, 3)))
   expect tab.texts(css(".tag")) == ["not here"]
   tab.hover("Hint")
   expect tab.count(css(".cursor")) == 0
@@ -37,15 +38,15 @@ test "a hint picks up the tool, and points to a square that earns gold" {
   // This square is both under “vine” and after “ivy”.
   expect remark(tab) == "Row 8, column 11: try the vine."
   expect tab.texts(css(".tag")) == ["+2 gold"]
-  tab.click(square(10, 7))
+  press_square(tab, at(8, 11))
   expect gold_shown(tab) == 3
 }
 
 test "scrolling with a finger leaves no sketch over the words" {
   set_time_limit(120s)
   tab = open_touch_screen(width: 360, height: 640)
-  tab.finger_down(square(5, 8), 10.0, 10.0)
-  tab.finger_move(square(5, 8), 10.0, -60.0)
+  tab.finger_down(button(at(9, 6)), 10.0, 10.0)
+  tab.finger_move(button(at(9, 6)), 10.0, -60.0)
   tab.finger_up()
   expect tab.count(css(".cursor")) == 0 and drawn(tab, "tower") == 8
 }
@@ -57,14 +58,16 @@ test "however a touch ends, with whatever tool, only a refusal still shows after
   turn_page(tab, :damp)
 
   // These are a word, a tower on an island, bare vellum, and twice the initial.
-  for (tool, x, y) in [("v", 5, 5), ("k", 13, 1), ("p", 0, 5), ("t", 2, 2), ("s", 2, 2)] {
+  for (tool, square) in [
+    ("v", at(6, 6)), ("k", at(2, 14)), ("p", at(6, 1)), ("t", at(3, 3)), ("s", at(3, 3)),
+  ] {
     tab.press(tool)
-    tab.finger_down(square(x, y), 10.0, 10.0)
+    tab.finger_down(button(square), 10.0, 10.0)
     expect tab.count(css(".tracing, .cross")) == 1
-    if ending == "slide" { tab.finger_move(square(x, y), 10.0, 70.0) }
+    if ending == "slide" { tab.finger_move(button(square), 10.0, 70.0) }
     if ending == "cancel" { tab.cancel_touch() } else { tab.finger_up() }
     expect tab.count(css(".tracing, .landing")) == 0
     expect tab.texts(css(".tag")).join("")
-      == if ending == "lift" and x == 2 { "not here" } else { "" }
+      == if ending == "lift" and square == at(3, 3) { "not here" } else { "" }
   }
 }

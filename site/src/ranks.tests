@@ -3,9 +3,10 @@ import ./gold
 import ./plot
 import ./sketch
 import ./tools { Tool }
+import ./support/acting { use_tool }
 import ./support/measuring
 import ./support/opening { open_still }
-import ./support/reading { gold_shown, use_tool }
+import ./support/reading { gold_shown }
 
 expect rank_for(:founding, 7) == :idler and rank_for(:founding, 8) == :doodler
 expect rank_for(:founding, 999) == :master
@@ -43,9 +44,9 @@ test "notices of rank come one at a time, clear of the leaf, and soon go" with t
   folio.redraw(plot.blank_page())
   tab = open_still(:founding, folio)
   var seen = Set<Text>()
-  for at, picture in sketch.read(founding_solution) {
+  for square, picture in sketch.read(founding_solution) {
     feature = picture.feature else continue
-    use_tool(tab, Tool.all[Int(feature)].label, at % 14, at / 14)
+    use_tool(tab, Tool.all[Int(feature)].label, square)
     if tab.count(css(".toast")) == 0 { continue }
     expect tab.count(css(".toast")) == 1
     rank = tab.texts(css(".rank"))[0]

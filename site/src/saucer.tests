@@ -287,9 +287,9 @@ test "the saucer and her paws are drawn in the square that was pressed" {
   set_time_limit(120s)
   tab = open_still(:war, Chapter.war.opening(), window_width: each(360, 1280))
   press(tab, "Saucer", 13, 7)
-  expect measuring.squares(tab, ".leaf .saucer") == [174]
+  expect measuring.squares_of(tab, ".leaf .saucer") == [174]
   wait(3 * step_time + 10ms)
-  expect measuring.squares(tab, ".drinking .leg") == [174; 4]
+  expect measuring.squares_of(tab, ".drinking .leg") == [174; 4]
 }
 
 test "all eight tools fit a phone, where a tap puts down the saucer" {

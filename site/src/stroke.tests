@@ -5,24 +5,26 @@ import ./folio { Refusal }
 import ./grid { Side, Square }
 import ./plot { Plot }
 import ./tools { Tool }
+import ./support/acting { drag_tool, hold_through, move_to, pick_up, press_square, use_tool }
 import ./support/folios { chartered }
 import ./support/model
 import ./support/opening { open_chartered, open_page }
-import ./support/reading { drag_tool, gold_shown, remark, square, use_tool }
+import ./support/reading { button, gold_shown, remark }
+import ./support/squares { at }
 
 with test_tabs
 
 test "a drag that loses gold is told as a loss, with its whole cost" {
   set_time_limit(120s)
   tab = open_page(:war)
-  use_tool(tab, "Vine", 1, 6)
-  use_tool(tab, "Tower", 1, 10)
+  use_tool(tab, "Vine", at(7, 2))
+  use_tool(tab, "Tower", at(11, 2))
   expect gold_shown(tab) == 2
-  drag_tool(tab, "Pond", (4, 5), (5, 5))
+  drag_tool(tab, "Pond", [at(6, 5), at(6, 6)])
   expect gold_shown(tab) == 1
   expect remark(tab) == "That parts a picture from its word, and costs 1 leaf of gold."
   tab.click("Undo")
-  drag_tool(tab, "Knife", (1, 6), (1, 10))
+  drag_tool(tab, "Knife", [at(7, 2), at(11, 2)])
   expect gold_shown(tab) == 0
   expect remark(tab) == "That takes away a gilded picture, and costs 2 leaves of gold."
 }
@@ -30,26 +32,26 @@ test "a drag that loses gold is told as a loss, with its whole cost" {
 test "a gain outlasts the rest of its drag, and a loss that's made good isn't told" {
   set_time_limit(120s)
   tab = open_page(:war)
-  drag_tool(tab, "Vine", (1, 6), (1, 7))
+  drag_tool(tab, "Vine", [at(7, 2), at(8, 2)])
   expect remark(tab) == "That earns 1 leaf of gold."
 
   // The pond parts the upper vine from “roses”, but brings “briars” to the lower one.
-  drag_tool(tab, "Pond", (4, 5), (5, 5))
+  drag_tool(tab, "Pond", [at(6, 5), at(6, 6)])
   expect gold_shown(tab) == 2 and remark(tab) == "That earns 1 leaf of gold."
   tab.click("Undo")
-  use_tool(tab, "Knife", 1, 7)
+  use_tool(tab, "Knife", at(8, 2))
   tab.click("Pond")
-  tab.point_at(square(4, 5), 10.0, 10.0)
+  move_to(tab, at(6, 5))
   expect gold_shown(tab) == 1 and tab.texts(css(".tag")) == ["−1 gold"]
-  drag_tool(tab, "Pond", (4, 5), (5, 5))
+  drag_tool(tab, "Pond", [at(6, 5), at(6, 6)])
   expect gold_shown(tab) == 1 and remark(tab) == Tool.pond.advice
 }
 
 test "a refused square is told of beside the gold, wherever in the drag it comes" {
   set_time_limit(120s)
-  (from, to) = each(((2, 2), (2, 3)), ((2, 3), (2, 2)))
+  (from, to) = each((at(3, 3), at(4, 3)), (at(4, 3), at(3, 3)))
   tab = open_tab("/")
-  drag_tool(tab, "Vine", from, to)
+  drag_tool(tab, "Vine", [from, to])
   expect remark(tab)
     == "Not on the great initial. The abbot painted that himself. That parts a picture from its word, and costs 1 leaf of gold."
 }
@@ -57,9 +59,9 @@ test "a refused square is told of beside the gold, wherever in the drag it comes
 test "a press that changes nothing claims nothing, but a double click keeps its news" {
   set_time_limit(120s)
   tab = open_tab("/")
-  tab.double_click(square(7, 7))
+  tab.double_click(button(at(8, 8)))
   expect remark(tab) == "That earns 1 leaf of gold."
-  tab.click(square(12, 3))
+  press_square(tab, at(4, 13))
   expect gold_shown(tab) == 2 and remark(tab) == Tool.tower.advice
 }
 
@@ -88,7 +90,7 @@ test "at every square of any stroke, what's said compares the page with how it w
   for stroke in 0..16 {
     // The same tool is often kept, so that the last stroke's news is still showing.
     tool = Tool.all[(Int(chapter) + stroke / 2) % 7]
-    if stroke % 2 == 0 { tab.click(css(".tools button", text: tool.label)) }
+    if stroke % 2 == 0 { pick_up(tab, tool.label) }
     pictured = grid.all_squares().filter(it => not plots[it].is_blank())
     var trail: List<Square> = [pictured[rng.below(pictured.size)]]
     for _ in 0..=rng.below(5) {
@@ -99,7 +101,7 @@ test "at every square of any stroke, what's said compares the page with how it w
     (start, before) = (copy plots, gold_and_charter(chapter, plots))
     var was_refused = false
     for i, here in trail {
-      tab.point_at(square(here % 14, here / 14), 10.0, 10.0)
+      move_to(tab, here)
       if i == 0 { tab.pointer_down() }
       if not trail[..i].has(here) {
         after = model.press(chapter.opening().words, plots, [], here, tool)
@@ -123,15 +125,13 @@ test "at every square of any stroke, what's said compares the page with how it w
 test "the abbot names a rank only if the whole stroke has earned it" {
   set_time_limit(120s)
   tab = open_tab("/")
-  for (x, y) in [(1, 5), (4, 5)] { use_tool(tab, "Snail road", x, y) }
-  use_tool(tab, "Tower", 7, 7)
-  for (x, y) in [(10, 8), (8, 9), (9, 9)] { use_tool(tab, "Snail road", x, y) }
+  for square in [at(6, 2), at(6, 5)] { use_tool(tab, "Snail road", square) }
+  use_tool(tab, "Tower", at(8, 8))
+  for square in [at(9, 11), at(10, 9), at(10, 10)] { use_tool(tab, "Snail road", square) }
   tab.click("Pond")
-  tab.point_at(square(12, 9), 10.0, 10.0)
-  tab.pointer_down()
-  tab.point_at(square(13, 9), 10.0, 10.0)
+  hold_through(tab, [at(10, 13), at(10, 14)])
   expect gold_shown(tab) == 8 and tab.is_visible("The abbot names you Doodler.")
-  tab.point_at(square(11, 9), 10.0, 10.0)
+  move_to(tab, at(10, 12))
   tab.pointer_up()
   expect gold_shown(tab) < 8 and tab.count(css(".toast")) == 0
 }

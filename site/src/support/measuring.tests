@@ -29,7 +29,7 @@ fn grown(area: Area, by: F64) -> Area {
 }
 
 // The square that each match is in. None may stick out of it by more than `overhang`.
-pub fn squares(tab: BrowserTab, selector: Str, overhang: F64 = 0.0) -> List<Int> {
+pub fn squares_of(tab: BrowserTab, selector: Str, overhang: F64 = 0.0) -> List<Int> {
   areas(tab, selector).map(area => {
     x = ((area.left + area.right) / 80.0).floor().to_int_clamped(0, 13)
     y = ((area.top + area.bottom) / 80.0).floor().to_int_clamped(0, 14)
@@ -62,7 +62,7 @@ table drawing_of(subject: Subject) -> Str {
 pub fn expect_pictures(tab: BrowserTab, plots: [Plot]) {
   for subject in Subject.all {
     // A pennant peeps over the edge.
-    expect squares(tab, ".pictures {drawing_of(subject)}", overhang: 3.0)
+    expect squares_of(tab, ".pictures {drawing_of(subject)}", overhang: 3.0)
       == List.filled_by(210, square => Int(square)).filter(square => plots[square].shows(subject))
   }
 }
@@ -70,8 +70,8 @@ pub fn expect_pictures(tab: BrowserTab, plots: [Plot]) {
 // No mark leaves its square, so none can hide a word.
 pub fn expect_realm(tab: BrowserTab, plots: [Plot]) {
   realm = model.realm(plots)
-  expect squares(tab, ".pictures .banner") == realm
-  expect squares(tab, ".pictures .crown") == realm.filter(square => plots[square].is_crowned)
+  expect squares_of(tab, ".pictures .banner") == realm
+  expect squares_of(tab, ".pictures .crown") == realm.filter(square => plots[square].is_crowned)
   expect tab.count(css(".board [aria-label*='in the realm']")) == realm.size
   expect realm.all(square => described(tab, square).contains("in the realm"))
 }
@@ -81,7 +81,7 @@ pub fn expect_gold(tab: BrowserTab, writing: [Written], plots: [Plot]) {
   earned = List.filled_by(210, square => accounts.sum(given => given[square]))
   gilded = List.filled_by(210, square => Int(square)).filter(square => earned[square] > 0)
   for part in [".ground", ".seal", ".seal + text"] {
-    expect squares(tab, part, overhang: 2.0) == gilded
+    expect squares_of(tab, part, overhang: 2.0) == gilded
   }
 
   expect tab.texts(css(".seal + text")) == gilded.map(square => "{earned[square]}")
