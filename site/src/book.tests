@@ -1,19 +1,20 @@
 import random
 import test_tabs { BrowserTab, css, open_tab, wait }
 import ./plot { Plot }
-import ./support/acting { scrape_page, turn_page }
+import ./support/acting { press_square, scrape_page, turn_page, use_tool }
 import ./support/opening { open_book, open_page, open_texts }
-import ./support/reading { drawn, gold_shown, marked, remark, square, use_tool }
-import ./support/storing { book_with, store_book, stored_book }
+import ./support/reading { button, described, drawn, gold_shown, marked, remark }
+import ./support/squares { any_square, at }
+import ./support/storing { book_with, store_book, stored_book, tracks_with }
 
 with test_tabs
 
 test "each leaf keeps its own pictures, and the book reopens where it was left" {
   tab = open_tab("/")
-  use_tool(tab, "Tower", 7, 7)
+  use_tool(tab, "Tower", at(8, 8))
   turn_page(tab, :war)
   expect drawn(tab, "tower") == 5 and tab.is_disabled("Undo")
-  use_tool(tab, "Vine", 0, 0)
+  use_tool(tab, "Vine", at(1, 1))
   tab.reload()
   expect drawn(tab, "vine") == 1 and tab.count(css("[data-word='owls.']")) == 1
   turn_page(tab, :founding)
@@ -22,7 +23,7 @@ test "each leaf keeps its own pictures, and the book reopens where it was left" 
 
 test "starting afresh can be undone, even if it's pressed twice" {
   tab = open_tab("/")
-  use_tool(tab, "Tower", 7, 7)
+  use_tool(tab, "Tower", at(8, 8))
   for _ in 0..2 { scrape_page(tab) }
   expect drawn(tab, "tower") == 8
   tab.click("Undo")
@@ -44,8 +45,8 @@ test "turning the leaf ends the cat's visit, and her prints stay on their own le
 test "two tabs build on each other's work, even while a cat crosses one" {
   (first, second) = (open_tab("/"), open_tab("/"))
   first.click("Call the cat")
-  use_tool(first, "Tower", 7, 7)
-  use_tool(second, "Snail road", 1, 5)
+  use_tool(first, "Tower", at(8, 8))
+  use_tool(second, "Snail road", at(6, 2))
   wait(3s)
   for tab in [first, second] { expect gold_shown(tab) == 3 }
   expect first.is_disabled("Undo") and second.is_enabled("Undo")
@@ -65,10 +66,10 @@ test "every way of changing the pictures outlasts a reload" {
     ("Undo,Redo", 9),
     ("Start afresh,Scrape it", 8),
     ("Start afresh,Scrape it,Undo,Redo", 8),
-    ("Knife,{square(7, 7)},{square(12, 2)}", 7),
+    ("Knife,{button(at(8, 8))},{button(at(3, 13))}", 7),
   )
   tab = open_tab("/")
-  use_tool(tab, "Tower", 7, 7)
+  use_tool(tab, "Tower", at(8, 8))
   for target in presses.split(',') { tab.click(target) }
   expect drawn(tab, "tower") == towers
   tab.reload()
@@ -79,9 +80,9 @@ test "if a save fails, the scribe is told, and the work goes in with the next on
   set_time_limit(120s)
   tab = open_tab("/")
   tab.set_storage_full(true)
-  use_tool(tab, "Tower", 7, 7)
+  use_tool(tab, "Tower", at(8, 8))
   expect tab.has_text(css("[role=alert]"), "couldn't be saved")
-  use_tool(tab, "Tower", 0, 0)
+  use_tool(tab, "Tower", at(1, 1))
   turn_page(tab, :war)
   tab.set_storage_full(false)
   turn_page(tab, :founding)
@@ -93,7 +94,7 @@ test "once there's room again, a failed save is made good without another press"
   set_time_limit(120s)
   tab = open_tab("/")
   tab.set_storage_full(true)
-  use_tool(tab, "Tower", 7, 7)
+  use_tool(tab, "Tower", at(8, 8))
   wait(each(0s, 30s))
   tab.set_storage_full(false)
   wait(90s)
@@ -104,7 +105,7 @@ test "once there's room again, a failed save is made good without another press"
 test "prints from one tab show in the other, whose own cat doesn't wipe them" {
   set_time_limit(120s)
   (first, second) = (open_tab("/"), open_tab("/"))
-  use_tool(second, "Tower", 0, 0)
+  use_tool(second, "Tower", at(1, 1))
   first.click("Call the cat")
   wait(1.5s)
   expect drawn(second, "print") == 2 and second.is_enabled("Undo")
@@ -123,7 +124,7 @@ test "prints from one tab show in the other, whose own cat doesn't wipe them" {
 
 test "a tab that slept through another's save doesn't write over it" {
   set_time_limit(120s)
-  (press, towers) = each((square(0, 0), 11), ("Undo", 10), ("Redo", 10), ("Call the cat", 10))
+  (press, towers) = each((button(at(1, 1)), 11), ("Undo", 10), ("Redo", 10), ("Call the cat", 10))
   tab = tab_that_missed_a_save()
   tab.click(press)
   wait(1s)
@@ -145,20 +146,20 @@ test "if such a tab starts afresh, Undo brings back the other's work too" {
 // It shows nine towers, with a step to undo and one to redo. The save has ten, and a sixth pond.
 fn tab_that_missed_a_save() -> BrowserTab {
   (tab, other) = (open_tab("/"), open_tab("/", browser: "other"))
-  for x in [0, 1] {
-    tab.click(square(x, 7))
-    other.click(square(x, 8))
+  for column in [1, 2] {
+    press_square(tab, at(8, column))
+    press_square(other, at(9, column))
   }
 
   tab.click("Undo")
-  use_tool(other, "Pond", 13, 8)
+  use_tool(other, "Pond", at(9, 14))
   store_book(tab, stored_book(other), is_heard: false)
   tab
 }
 
 test "one stray press of “Start afresh” doesn't cost a kingdom" {
   tab = open_tab("/")
-  use_tool(tab, "Tower", 7, 7)
+  use_tool(tab, "Tower", at(8, 8))
   tab.click("Start afresh")
   tab.press("escape")
   if each(true, false) { tab.reload() } else { turn_page(tab, :war) }
@@ -169,7 +170,7 @@ test "one stray press of “Start afresh” doesn't cost a kingdom" {
 test "a stroke outlasts a print that's saved in another window at the same instant" {
   // Two browsers stand for two windows whose writes haven't reached each other yet.
   (tab, idle) = (open_tab("/"), open_tab("/", browser: "other"))
-  use_tool(tab, "Tower", 7, 7)
+  use_tool(tab, "Tower", at(8, 8))
   idle.click("Call the cat")
   wait(500ms)
   for key in idle.stored_keys(:local) { tab.store(:local, key, idle.stored(:local, key)) }
@@ -181,14 +182,14 @@ test "the saved pictures are written only when the scribe draws or turns the lea
   set_time_limit(120s)
   var rng = random.new(each(0..2))
   tab = open_tab("/")
-  use_tool(tab, "Tower", 7, 7)
+  use_tool(tab, "Tower", at(8, 8))
   kept = tab.stored(:local, "kingdom") else panic("nothing was saved")
   expect kept.contains("tower")
   for _ in 0..15 {
     match rng.below(6) {
       0 => tab.reload()
-      1 => tab.hover(square(rng.below(14), rng.below(15)))
-      2 => tab.click(square(2, 1))
+      1 => tab.hover(button(any_square(edit rng)))
+      2 => press_square(tab, at(2, 3))
       3 => tab.press(["h", "c", "k", "i"][rng.below(4)])
       else => wait(16s)
     }
@@ -200,20 +201,22 @@ test "the saved pictures are written only when the scribe draws or turns the lea
 }
 
 test "the prints of an older save are shown, and can become islands" {
-  tab = open_texts(`{"prints":[["founding",[54]]]}`)
-  expect marked(tab, "print") == [54]
-  use_tool(tab, "Island", 12, 3)
+  tab = open_book(Book { prints: tracks_with(:founding, [at(4, 13)]).prints })
+  expect marked(tab, "print") == [at(4, 13)]
+  use_tool(tab, "Island", at(4, 13))
   expect drawn(tab, "island") == 1 and gold_shown(tab) == 2
 }
 
 test "the cat adds to the prints of an older save, and to those that this tab hasn't heard of" {
   (key, is_heard) = each(("kingdom", true), ("tracks", false))
   tab = open_tab("/")
+
+  // Both saves hold prints in this form, where 54 is the number of row 4, column 13.
   tab.store(:local, key, `{"prints":[["founding",[54]],["war",[1,2,3]]]}`, is_heard: is_heard)
   tab.click("Call the cat")
   wait(500ms)
   tab.reload()
-  expect drawn(tab, "print") == 2 and drawn(tab, "print='54'") == 1
+  expect drawn(tab, "print") == 2 and marked(tab, "print").has(at(4, 13))
   turn_page(tab, :war)
   expect drawn(tab, "print") == 3
 }
@@ -238,20 +241,20 @@ test "however crowded a save is, the greeting tells truly whether its pictures a
 
 test "the scribe is told when another tab draws on the open page" {
   first = open_page(:war)
-  use_tool(open_tab("/"), "Vine", 1, 6)
+  use_tool(open_tab("/"), "Vine", at(7, 2))
   expect gold_shown(first) == 1 and remark(first) == "This page was changed in another tab."
 }
 
 test "damaged prints cost no picture and bring no warning, and the next print is saved" {
   set_time_limit(120s)
   var plots = Chapter.war.opening().plots
-  plots[85].feature = :vine
+  plots[at(7, 2)].feature = :vine
   tab = open_texts(json.encode(book_with(:war, plots)), tracks: "[blot")
-  expect tab.name_of(square(1, 6)) == "Row 7, column 2: a vine, 1 leaf of gold"
+  expect described(tab, at(7, 2)) == "Row 7, column 2: a vine, 1 leaf of gold"
   expect remark(tab) == "The ink has dried, and the kingdom is as you left it."
   expect gold_shown(tab) == 1 and tab.count(css(".unsaved")) == 0
-  use_tool(tab, "Saucer", 6, 0)
+  use_tool(tab, "Saucer", at(1, 7))
   wait(2s)
   tab.reload()
-  expect marked(tab, "print") == [6]
+  expect marked(tab, "print") == [at(1, 7)]
 }

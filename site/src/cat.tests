@@ -1,15 +1,22 @@
-import test_tabs { css, open_tab, wait }
+import test_tabs { BrowserTab, css, open_tab, wait }
 import ./chronicle { Chapter }
 import ./plot { Plot }
-import ./support/folios { at, doodled }
+import ./support/acting { press_square, use_tool }
+import ./support/folios { doodled }
 import ./support/measuring { squares_of }
 import ./support/model
 import ./support/opening { open_chartered, open_page, open_still }
-import ./support/reading { drawn, position, remark, square, use_tool }
+import ./support/reading { button, described, drawn, position, remark }
+import ./support/squares { at, column_of, row_of, under }
 
 with test_tabs
 
 const under_cat = css(".board [aria-label$='the cat']")
+
+fn cat_drawn_at(tab: BrowserTab) -> Square {
+  (x, y) = position(tab, ".cat")
+  under(x, y)
+}
 
 test "the cat comes uncalled, crosses, and leaves prints" {
   set_time_limit(120s)
@@ -28,8 +35,7 @@ test "she's drawn only on squares that have no picture or word" {
   tab = open_tab("/")
   tab.click("Call the cat")
   for _ in 0..12 {
-    (x, y) = position(tab, ".cat")
-    (_, contents) = tab.name_of(square(x / 40, y / 40)).cut_text(": ")
+    (_, contents) = described(tab, cat_drawn_at(tab)).cut_text(": ")
     expect contents == "the cat" or contents == "a paw print, the cat"
     wait(step_time)
   }
@@ -65,7 +71,8 @@ test "all four paws go in one free square after another, and only her prints are
     expect folio.plots[here] == Plot {} and not model.initial.overlaps(model.area_of(here))
     expect not writing.any(it => it.area.overlaps(model.area_of(here)))
     if trodden.last() is some(last) {
-      expect max((here % 14 - last % 14).abs(), (here / 14 - last / 14).abs()) == 1
+      expect max((column_of(here) - column_of(last)).abs(), (row_of(here) - row_of(last)).abs())
+        == 1
     }
 
     trodden.push(here)
@@ -94,11 +101,12 @@ test "she cuts no corner of a picture or a word on her way from one square to th
   tab.click("Call the cat")
   wait(step_time / 2)
 
-  var last = position(tab, ".cat")
+  var last = cat_drawn_at(tab)
   while tab.count(css(".cat:not(.leaping)")) == 1 {
-    (x, y) = position(tab, ".cat")
-    expect folio.is_free(at(x / 40, last.1 / 40)) and folio.is_free(at(last.0 / 40, y / 40))
-    last = (x, y)
+    here = cat_drawn_at(tab)
+    expect folio.is_free(at(row_of(last), column_of(here)))
+    expect folio.is_free(at(row_of(here), column_of(last)))
+    last = here
     wait(step_time)
   }
 
@@ -109,20 +117,20 @@ test "she leaps if you draw on the square that she has only begun to leave" {
   set_time_limit(120s)
   tab = open_tab("/")
   tab.click("Call the cat")
-  (x, y) = position(tab, ".cat")
+  first = cat_drawn_at(tab)
   wait(step_time + 10ms)
-  tab.click(square(x / 40, y / 40))
+  press_square(tab, first)
   expect drawn(tab, "tower") == 9 and tab.count(css(".cat.leaping")) == 1
 }
 
 test "her remark comes after the news of a charter that was lost as she drank" {
   set_time_limit(120s)
   tab = open_chartered([:cat])
-  use_tool(tab, "Knife", 6, 0)
-  use_tool(tab, "Saucer", 6, 0)
+  use_tool(tab, "Knife", at(1, 7))
+  use_tool(tab, "Saucer", at(1, 7))
   wait(step_time + 10ms)
   expect tab.count(css(".drinking")) == 1
-  use_tool(tab, "Knife", 0, 1)
+  use_tool(tab, "Knife", at(2, 1))
   wait(2s)
   expect tab.count(css(".cat")) == 0
   expect remark(tab)
@@ -131,12 +139,12 @@ test "her remark comes after the news of a charter that was lost as she drank" {
 
 test "she replaces whatever is showing, unless it's news of gold or a charter under five seconds old" {
   set_time_limit(120s)
-  (crown, initial) = (square(0, 0), square(2, 1))
+  (crown, initial) = (button(at(1, 1)), button(at(2, 3)))
   (presses, age, is_kept) = each(
     ("Knife;{crown}", 4990ms, true),
     ("Knife;{crown}", 5010ms, false),
     ("Knife;{crown};Crown;{crown}", 1s, true),
-    ("Knife;{crown};{square(1, 6)}", 1s, true),
+    ("Knife;{crown};{button(at(7, 2))}", 1s, true),
     ("Knife;{crown};Undo", 4990ms, true),
     ("Knife;{crown};Undo", 5010ms, false),
     ("Knife;{crown};{crown}", 1s, false),
@@ -150,7 +158,7 @@ test "she replaces whatever is showing, unless it's news of gold or a charter un
   // She comes in at the first saucer and goes round the margin to the second, which takes this
   // long.
   visit = 14 * step_time
-  for (x, y) in [(5, 0), (13, 4)] { use_tool(tab, "Saucer", x, y) }
+  for square in [at(1, 6), at(5, 14)] { use_tool(tab, "Saucer", square) }
   wait(visit - age)
   for target in presses.split(';') { tab.click(target) }
   showing = remark(tab)
@@ -169,7 +177,7 @@ test "with no bare square she sulks, and with just one she jumps down and leaves
   tab.click("Call the cat")
   expect remark(tab) == "The cat looks for a bare square, finds none, and sulks."
   wait(leap_time + 10ms)
-  use_tool(tab, "Knife", 0, 0)
+  use_tool(tab, "Knife", at(1, 1))
   tab.click("Call the cat")
   wait(step_time + 10ms)
   expect remark(tab) == "The cat has no room to walk, and jumps down." and drawn(tab, "print") == 0

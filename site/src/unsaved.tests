@@ -1,9 +1,11 @@
 import random
 import test_tabs { BrowserTab, becomes_true, css, open_tab, wait }
 import ./chronicle { Chapter }
-import ./support/acting { turn_page }
+import ./grid { Square }
+import ./support/acting { turn_page, use_tool }
 import ./support/opening { open_page }
-import ./support/reading { drawn, marked, square, use_tool }
+import ./support/reading { button, described, drawn, marked }
+import ./support/squares { at }
 import ./support/storing { store_prints, stored_leaf }
 
 with test_tabs
@@ -20,12 +22,12 @@ fn dismiss_notices(tab: BrowserTab) {
 
 test "a warning stays while pictures or prints are unsaved, and goes when they've been saved" {
   set_time_limit(120s)
-  (tool, first, mark) = each(("Vine", 0, "vine"), ("Saucer", 6, "print"))
+  (tool, first, mark) = each(("Vine", 1, "vine"), ("Saucer", 7, "print"))
   tab = open_page(:war)
   squares = tab.bounding_boxes(css(".board button"))
   tab.set_storage_full(true)
-  for x in [first, first + 1] {
-    use_tool(tab, tool, x, 0)
+  for column in [first, first + 1] {
+    use_tool(tab, tool, at(1, column))
     wait(2s)
     dismiss_notices(tab)
     expect warning(tab) == not_yet and tab.bounding_boxes(css(".board button")) == squares
@@ -42,50 +44,50 @@ test "a tab that can't save until it's reloaded says so, through further strokes
   set_time_limit(120s)
   (first, second) = (open_page(:war), open_tab("/"))
   first.set_storage_full(true)
-  use_tool(first, "Vine", 0, 0)
+  use_tool(first, "Vine", at(1, 1))
   first.set_storage_full(false)
   turn_page(second, :damp)
   wait(10s)
-  for (tool, x) in [("Vine", 1), ("Knife", 1), ("Knife", 0), ("Vine", 2)] {
+  for (tool, column) in [("Vine", 2), ("Knife", 2), ("Knife", 1), ("Vine", 3)] {
     dismiss_notices(first)
     expect warning(first) == not_until_reloaded and warning(second) == ""
-    use_tool(first, tool, x, 0)
+    use_tool(first, tool, at(1, column))
   }
 
   expect warning(first) == not_until_reloaded
   first.reload()
-  use_tool(first, "Vine", 0, 0)
+  use_tool(first, "Vine", at(1, 1))
   expect warning(first) == ""
 }
 
 test "such a tab follows the other again if all its unsaved work is taken back" {
   set_time_limit(120s)
   (first, second) = (open_page(:war), open_tab("/"))
-  use_tool(first, "Vine", 0, 0)
+  use_tool(first, "Vine", at(1, 1))
   first.set_storage_full(true)
-  use_tool(first, "Vine", 1, 0)
+  use_tool(first, "Vine", at(1, 2))
   first.set_storage_full(false)
-  use_tool(second, "Vine", 2, 0)
+  use_tool(second, "Vine", at(1, 3))
   expect warning(first) == not_until_reloaded
   first.click("Undo")
-  expect warning(first) == "" and shown(first).vines == [0, 2]
-  use_tool(first, "Vine", 3, 0)
-  expect shown(second).vines == [0, 2, 3]
+  expect warning(first) == "" and shown(first).vines == [at(1, 1), at(1, 3)]
+  use_tool(first, "Vine", at(1, 4))
+  expect shown(second).vines == [at(1, 1), at(1, 3), at(1, 4)]
 }
 
 test "a tab whose print another tab's cat has overtaken says that it can't save prints" {
   set_time_limit(120s)
   tab = open_page(:war)
   tab.set_storage_full(true)
-  use_tool(tab, "Saucer", 6, 0)
+  use_tool(tab, "Saucer", at(1, 7))
   wait(2s)
   tab.set_storage_full(false)
-  store_prints(tab, :war, [3], is_heard: each(true, false))
+  store_prints(tab, :war, [at(1, 4)], is_heard: each(true, false))
   wait(10s)
-  use_tool(tab, "Vine", 0, 0)
+  use_tool(tab, "Vine", at(1, 1))
   expect warning(tab) == not_until_reloaded.replace("can't save", "can't save prints")
   tab.reload()
-  expect drawn(tab, "vine") == 1 and marked(tab, "print") == [3]
+  expect drawn(tab, "vine") == 1 and marked(tab, "print") == [at(1, 4)]
 }
 
 // A test has no newer version, so full storage stands in for the slot's refusal to erase its work.
@@ -96,7 +98,7 @@ test "what a newer version has saved strands a tab that was open then, but not o
   tab.store(:local, "kingdom", `{"bookmark":"war","pictures":[],"prints":[],"dragons":3}`)
   if is_opened_since { tab.reload() }
   tab.set_storage_full(true)
-  use_tool(tab, "Vine", 0, 0)
+  use_tool(tab, "Vine", at(1, 1))
   expect warning(tab) == if is_opened_since { not_yet } else { not_until_reloaded }
 }
 
@@ -106,14 +108,14 @@ test "in any window and at any scroll, the warning is in sight, and covers and m
   tab = open_page(:war)
   tab.resize(width, height)
   tab.set_storage_full(true)
-  tab.focus(square(0, 0))
+  tab.focus(button(at(1, 1)))
   at_first = tab.bounding_box(css(".board"))
   tab.press("enter")
 
   // This makes it as long as it gets.
   tab.store(:local, "kingdom", `{"bookmark":"damp"}`)
   expect warning(tab) == not_until_reloaded and tab.bounding_box(css(".board")) == at_first
-  for target in [square(0, 0), square(0, 14), "Undo", "How to play"] {
+  for target in [button(at(1, 1)), button(at(15, 1)), "Undo", "How to play"] {
     tab.focus(target)
     (board, parts) = (tab.bounding_box(css(".board")), tab.bounding_boxes(css(".unsaved, .flag")))
     expect not parts.any(it => it.overlaps(board))
@@ -125,9 +127,9 @@ test "in any window and at any scroll, the warning is in sight, and covers and m
 }
 
 // These squares of the first row are bare on pages II and III, so vines are drawn just there.
-const haunts = [0, 1, 2, 3, 4]
+const haunts = [at(1, 1), at(1, 2), at(1, 3), at(1, 4), at(1, 5)]
 
-data Work { vines: List<Int>, prints: List<Int> }
+data Work { vines: List<Square>, prints: List<Square> }
 
 fn open_chapter(tab: BrowserTab) -> Chapter {
   if tab.count(css("[aria-selected=true] [data-page=II]")) == 1 { :war } else { :damp }
@@ -135,17 +137,14 @@ fn open_chapter(tab: BrowserTab) -> Chapter {
 
 fn shown(tab: BrowserTab) -> Work {
   Work {
-    vines: haunts.filter(x => tab.name_of(square(x, 0)).contains("a vine")),
+    vines: haunts.filter(it => described(tab, it).contains("a vine")),
     prints: marked(tab, "print"),
   }
 }
 
 fn after_reload(tab: BrowserTab, chapter: Chapter) -> Work {
   folio = stored_leaf(tab, chapter)
-  Work {
-    vines: haunts.filter(x => folio.plots[x].shows(:vine)),
-    prints: folio.prints.map(it => Int(it)),
-  }
+  Work { vines: haunts.filter(it => folio.plots[it].shows(:vine)), prints: folio.prints }
 }
 
 fn act_at_random(tab: BrowserTab, edit rng: random.Rng) {
@@ -157,10 +156,10 @@ fn act_at_random(tab: BrowserTab, edit rng: random.Rng) {
     5 => tab.press("ctrl+shift+z")
     6 => wait(6s)
     7 => {
-      use_tool(tab, "Saucer", 5 + rng.below(2), 0)
+      use_tool(tab, "Saucer", at(1, 6 + rng.below(2)))
       wait(2s)
     }
-    else => use_tool(tab, ["Vine", "Knife"][rng.below(2)], haunts[rng.below(3)], 0)
+    else => use_tool(tab, ["Vine", "Knife"][rng.below(2)], haunts[rng.below(3)])
   }
 
   dismiss_notices(tab)
@@ -194,8 +193,8 @@ test "with two tabs, unsaved work always has a warning, and in the end it's save
   for i, tab in tabs {
     // A new vine and a new print show whether it can really save.
     said = warning(tab)
-    use_tool(tab, "Vine", haunts[3 + i], 0)
-    use_tool(tab, "Saucer", 7 + i, 0)
+    use_tool(tab, "Vine", haunts[3 + i])
+    use_tool(tab, "Saucer", at(1, 8 + i))
     expect becomes_true(30s, () => tab.count(css("[data-saucer]")) == 0)
     expect said == "" or said.contains("until it's reloaded")
     expect (said == "") == (shown(tab) == after_reload(tab, open_chapter(tab)))

@@ -2,15 +2,12 @@
 import random
 import ../chronicle { Chapter }
 import ../folio { Folio, Word }
-import ../grid { Square }
 import ../joins
 import ../plot { Plots, Subject }
 import ../sketch
 import ./model
 
-pub fn at(x: Int, y: Int) -> Square { grid.square_at(x, y) else panic("that's off the page") }
-
-// A word that's a whole number of squares wide. The first word on a page begins at (4, 1).
+// A word that's a whole number of squares wide. The first word on a page begins at row 2, column 5.
 pub fn word(squares: Int, names: Subject? = none) -> Word {
   Word { text: "word", width: squares * 4, names }
 }

@@ -2,9 +2,6 @@
 import test_tabs { BrowserTab, css }
 import ../chronicle { Chapter }
 import ../grid { Square }
-import ./folios { at }
-
-pub fn square(x: Int, y: Int) -> Text { css("#square-{at(x, y)}") }
 
 pub fn button(square: Square) -> Text { css("#square-{square}") }
 
@@ -14,27 +11,14 @@ pub fn described(tab: BrowserTab, square: Square) -> Text { tab.name_of(button(s
 // A page's tab, whose whole name changes with its rank and its charter.
 pub fn page(chapter: Chapter) -> Text { css("[role=tab]:has([data-page={chapter.numeral}])") }
 
-pub fn use_tool(tab: BrowserTab, tool: Str, x: Int, y: Int) {
-  tab.click(css(".tools button", text: tool))
-  tab.click(square(x, y))
-}
-
-// Drags the mouse from one square to another, in one move.
-pub fn drag_tool(tab: BrowserTab, tool: Str, from: (Int, Int), to: (Int, Int)) {
-  tab.click(css(".tools button", text: tool))
-  tab.point_at(square(from.0, from.1), 10.0, 10.0)
-  tab.pointer_down()
-  tab.point_at(square(to.0, to.1), 10.0, 10.0)
-  tab.pointer_up()
-}
-
 pub fn drawn(tab: BrowserTab, subject: Str) -> Int { tab.count(css(".pictures [data-{subject}]")) }
 
 // The squares that have a mark, such as the crown.
-pub fn marked(tab: BrowserTab, mark: Str) -> List<Int> {
+pub fn marked(tab: BrowserTab, mark: Str) -> List<Square> {
   List.filled_by(drawn(tab, mark), i => {
-    number = tab.attribute(css(".pictures :nth-child({i + 1} of [data-{mark}])"), "data-{mark}")
-    number?.to_int() else panic("the mark is in no square")
+    marker = css(".pictures :nth-child({i + 1} of [data-{mark}])")
+    number = tab.attribute(marker, "data-{mark}")?.to_int() else panic("the mark has no number")
+    Square.of(number) else panic("the mark is in no square")
   })
 }
 
