@@ -1,6 +1,7 @@
 import random
 import test_tabs { BrowserTab, css, open_tab }
 import ./support/acting { drag_tool, hold_through, move_to, turn_page, use_tool }
+import ./support/choosing { one_of }
 import ./support/opening { open_page }
 import ./support/reading { button, described, drawn, gold_shown }
 import ./support/squares { at, column_of, row_of }
@@ -104,7 +105,7 @@ test "along any edge, a drag draws on the nearest squares until it's over half a
     var reached = List<Square>(), has_ended = false
     for step in first..first + 5 {
       is_far = step > first + 1 and rng.below(5) == 0
-      move_beyond(tab, step, if is_far { 0.56 } else { [-0.5, 0.05, 0.44][rng.below(3)] })
+      move_beyond(tab, step, if is_far { 0.56 } else { one_of([-0.5, 0.05, 0.44], edit rng) })
       has_ended = has_ended or is_far
       if not has_ended { reached.push(edge_square(step)) }
     }

@@ -2,6 +2,7 @@ import random
 import test_tabs { BrowserTab, css, open_tab, wait }
 import ./plot { Plot }
 import ./support/acting { press_square, scrape_page, turn_page, use_tool }
+import ./support/choosing { one_of }
 import ./support/opening { open_book, open_page, open_texts }
 import ./support/reading { button, described, drawn, gold_shown, marked, remark }
 import ./support/squares { any_square, at }
@@ -190,7 +191,7 @@ test "the saved pictures are written only when the scribe draws or turns the lea
       0 => tab.reload()
       1 => tab.hover(button(any_square(edit rng)))
       2 => press_square(tab, at(2, 3))
-      3 => tab.press(["h", "c", "k", "i"][rng.below(4)])
+      3 => tab.press(one_of(["h", "c", "k", "i"], edit rng))
       else => wait(16s)
     }
 
@@ -225,7 +226,7 @@ test "however crowded a save is, the greeting tells truly whether its pictures a
   set_time_limit(120s)
   var rng = random.new(each(0..3)), saved = Book { bookmark: :war }
   for chapter in Chapter.all {
-    share = [0, 3, 10, 60][rng.below(4)]
+    share = one_of([0, 3, 10, 60], edit rng)
     saved.pictures[chapter] = List.filled_by(210, _ => Plot { is_island: rng.below(100) < share })
   }
 

@@ -4,6 +4,7 @@ import ./book { Tracks }
 import ./plot { Plot, Subject }
 import ./tools { Tool }
 import ./support/acting { press_square, scrape_page, turn_page, use_tool }
+import ./support/choosing { one_of, tool_for }
 import ./support/model
 import ./support/opening { open_book }
 import ./support/reading { described, drawn, gold_shown, marked }
@@ -81,7 +82,7 @@ fn act_at_random(tab: BrowserTab, who: Int, edit sitting: Sitting, edit rng: ran
       sitting.seats[who] = sitting.new_seat()
     }
     1 | 16..=18 => {
-      wanted = Chapter.all[rng.below(2)]
+      wanted = one_of([Chapter.founding, :war], edit rng)
       turn_page(tab, wanted)
       sitting.turn(who, wanted)
     }
@@ -98,7 +99,7 @@ fn act_at_random(tab: BrowserTab, who: Int, edit sitting: Sitting, edit rng: ran
       sitting.step(who, 1)
     }
     else => {
-      (chosen, square) = (Tool.all[rng.below(8)], haunts[rng.below(6)])
+      (chosen, square) = (one_of(Tool.all, edit rng), one_of(haunts, edit rng))
       use_tool(tab, chosen.label, square)
       words = open.opening().words
       after = model.press(words, sitting.pictures[Int(open)], [], square, chosen)
@@ -129,7 +130,7 @@ test "every tool draws in every row and every column" with test_tabs {
   // This path goes around the initial, and the cat has been all along it.
   path: List<Square> = List.filled_by(15, i => at(1 + i, 1 + (i + 8) % 14))
   tab = open_book(book_with(:founding, plot.blank_page()), tracks: tracks_with(:founding, path))
-  tab.click(Tool.all[Int(subject)].label)
+  tab.click(tool_for(subject).label)
   for square in path {
     press_square(tab, square)
     expect described(tab, square).contains(": {subject.with_article}")

@@ -1,7 +1,7 @@
 import ./chronicle { Chapter }
 import ./folio { Word }
 import ./forecast
-import ./tools { Tool }
+import ./support/choosing { picture_tools }
 import ./support/folios { crowned, doodled, folio_of, word }
 import ./support/model
 import ./support/squares { at }
@@ -56,12 +56,13 @@ fn gilding_and_tribute(folio: Folio) -> (List<List<Int>>, Int) {
 
 test "whatever stroke loses gold on a crowded leaf, the reason that's given is true" {
   set_time_limit(120s)
+  presses = picture_tools().flat_map(tool => grid.all_squares().map(square => (tool, square)))
   var seen = Set<Loss>()
   for chapter in Chapter.all {
     before = crowned(doodled(chapter, 400))
     (gilded, tribute_before) = gilding_and_tribute(before)
-    for move in 0..210 * 7 {
-      :changed(after, gain) = forecast.of(before, Tool.all[move % 7], move / 7) else continue
+    for (tool, pressed) in presses {
+      :changed(after, gain) = forecast.of(before, tool, pressed) else continue
       if gain >= 0 { continue }
       (gilds, tribute_after) = gilding_and_tribute(after)
       var truths = Set<Loss>()

@@ -6,6 +6,7 @@ import ./geometry
 import ./plot { Plots }
 import ./tools { Tool }
 import ./support/acting { turn_page }
+import ./support/choosing { one_of }
 import ./support/folios { crowned, doodled }
 import ./support/model
 import ./support/opening { open_still, open_touch_screen }
@@ -112,7 +113,7 @@ test "however a hint is asked for, it draws nothing, and Enter does just what it
   tab = open_tab("/")
   for chapter in Chapter.all {
     turn_page(tab, chapter)
-    tab.click(Tool.all[rng.below(8)].label)
+    tab.click(one_of(Tool.all, edit rng).label)
     if rng.below(3) > 0 { tab.focus(button(any_square(edit rng))) }
     if rng.below(3) > 0 { tab.hover(button(any_square(edit rng))) }
 

@@ -2,8 +2,8 @@ import test_tabs { css, wait }
 import ./gold
 import ./plot
 import ./sketch
-import ./tools { Tool }
 import ./support/acting { use_tool }
+import ./support/choosing { tool_for }
 import ./support/measuring
 import ./support/opening { open_still }
 import ./support/reading { gold_shown }
@@ -46,7 +46,7 @@ test "notices of rank come one at a time, clear of the leaf, and soon go" with t
   var seen = Set<Text>()
   for square, picture in sketch.read(founding_solution) {
     feature = picture.feature else continue
-    use_tool(tab, Tool.all[Int(feature)].label, square)
+    use_tool(tab, tool_for(feature).label, square)
     if tab.count(css(".toast")) == 0 { continue }
     expect tab.count(css(".toast")) == 1
     rank = tab.texts(css(".rank"))[0]

@@ -1,7 +1,7 @@
 import test_tabs { BrowserTab, css, open_tab, wait }
 import ./chronicle { Chapter }
 import ./grid { Square }
-import ./tools
+import ./tools { Tool }
 import ./support/acting { drag_tool, turn_page, use_tool }
 import ./support/measuring
 import ./support/opening { open_page, open_still, open_touch_screen }
@@ -288,11 +288,11 @@ test "the saucer and her paws are drawn in the square that was pressed" {
   expect measuring.squares_of(tab, ".drinking .leg") == [at(13, 7); 4]
 }
 
-test "all eight tools fit a phone, where a tap puts down the saucer" {
+test "all the tools fit a phone, where a tap puts down the saucer" {
   set_time_limit(120s)
   tab = open_touch_screen(width: each(320, 390), height: 640)
   tools = tab.bounding_boxes(css(".tools button"))
-  expect tools.size == 8 and not tab.overflows_horizontally(css("html"))
+  expect tools.size == Tool.all.size and not tab.overflows_horizontally(css("html"))
   for i, tool in tools {
     expect min(tool.width, tool.height) >= 44.0 and tool.y + tool.height <= 640.0
     expect not tab.overflows_horizontally(css(".tools button:nth-child({i + 1})"))

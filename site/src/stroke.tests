@@ -6,6 +6,7 @@ import ./grid { Side, Square }
 import ./plot { Plot }
 import ./tools { Tool }
 import ./support/acting { drag_tool, hold_through, move_to, pick_up, press_square, use_tool }
+import ./support/choosing { one_of, picture_tools }
 import ./support/folios { chartered }
 import ./support/model
 import ./support/opening { open_chartered, open_page }
@@ -87,14 +88,15 @@ test "at every square of any stroke, what's said compares the page with how it w
   chapter = each(Chapter.all)
   var rng = random.new(Int(chapter)), plots: List<Plot> = chartered(chapter)
   tab = open_chartered([chapter])
-  for stroke in 0..16 {
+  tools = picture_tools()
+  for stroke in 0..2 * (tools.size + 1) {
     // The same tool is often kept, so that the last stroke's news is still showing.
-    tool = Tool.all[(Int(chapter) + stroke / 2) % 7]
+    tool = tools[(Int(chapter) + stroke / 2) % tools.size]
     if stroke % 2 == 0 { pick_up(tab, tool.label) }
     pictured = grid.all_squares().filter(it => not plots[it].is_blank())
-    var trail: List<Square> = [pictured[rng.below(pictured.size)]]
+    var trail: List<Square> = [one_of(pictured, edit rng)]
     for _ in 0..=rng.below(5) {
-      next = grid.neighbor(trail[trail.size - 1], Side.all[rng.below(4)]) else continue
+      next = grid.neighbor(trail[trail.size - 1], one_of(Side.all, edit rng)) else continue
       trail.push(next)
     }
 

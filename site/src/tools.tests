@@ -1,6 +1,7 @@
 import random
 import ./chronicle { Chapter }
 import ./joins
+import ./support/choosing { one_of }
 import ./support/model
 
 test "a leaf that's doodled on until it's full agrees with a plain model" (
@@ -12,10 +13,10 @@ test "a leaf that's doodled on until it's full agrees with a plain model" (
   for _ in 0..320 {
     // Some strokes are aimed at towers, or the crown would seldom be placed or disturbed.
     towers = joins.squares_with(folio.plots, :tower)
-    tool = Tool.all[rng.below(8)]
+    tool = one_of(Tool.all, edit rng)
     square: Square = match rng.below(8) {
       0 => plot.capital(folio.plots) else 0
-      1 | 2 if not towers.is_empty() => towers[rng.below(towers.size)]
+      1 | 2 if not towers.is_empty() => one_of(towers, edit rng)
       else => rng.below(210)
     }
 

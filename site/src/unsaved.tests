@@ -3,6 +3,7 @@ import test_tabs { BrowserTab, becomes_true, css, open_tab, wait }
 import ./chronicle { Chapter }
 import ./grid { Square }
 import ./support/acting { turn_page, use_tool }
+import ./support/choosing { one_of }
 import ./support/opening { open_page }
 import ./support/reading { button, described, drawn, marked }
 import ./support/squares { at }
@@ -151,7 +152,7 @@ fn act_at_random(tab: BrowserTab, edit rng: random.Rng) {
   match rng.below(12) {
     0 | 1 => tab.set_storage_full(true)
     2 => tab.set_storage_full(false)
-    3 => turn_page(tab, [Chapter.war, :damp][rng.below(2)])
+    3 => turn_page(tab, one_of([Chapter.war, :damp], edit rng))
     4 => tab.press("ctrl+z")
     5 => tab.press("ctrl+shift+z")
     6 => wait(6s)
@@ -159,7 +160,7 @@ fn act_at_random(tab: BrowserTab, edit rng: random.Rng) {
       use_tool(tab, "Saucer", at(1, 6 + rng.below(2)))
       wait(2s)
     }
-    else => use_tool(tab, ["Vine", "Knife"][rng.below(2)], haunts[rng.below(3)])
+    else => use_tool(tab, one_of(["Vine", "Knife"], edit rng), one_of(haunts[..3], edit rng))
   }
 
   dismiss_notices(tab)

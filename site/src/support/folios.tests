@@ -5,6 +5,7 @@ import ../folio { Folio, Word }
 import ../joins
 import ../plot { Plots, Subject }
 import ../sketch
+import ./choosing { one_of }
 import ./model
 
 // A word that's a whole number of squares wide. The first word on a page begins at row 2, column 5.
@@ -24,7 +25,7 @@ pub fn doodled(chapter: Chapter, strokes: Int) -> Folio {
       folio.draw(square, :island) catch _ { continue }
     }
 
-    folio.draw(square, Subject.all[rng.below(5)]) catch _ { continue }
+    folio.draw(square, one_of(Subject.all, edit rng)) catch _ { continue }
   }
 
   folio
