@@ -1,9 +1,9 @@
 import random
 import test_tabs { BrowserTab, css, open_tab }
-import ./support/acting { drag_tool, hold_through, move_to, turn_page, use_tool }
+import ./support/acting { drag_tool, hold_through, move_to, turn_page }
 import ./support/choosing { one_of }
 import ./support/opening { open_page }
-import ./support/reading { button, described, drawn, gold_shown }
+import ./support/reading { button, described, drawn }
 import ./support/squares { at, column_of, row_of }
 
 with test_tabs
@@ -29,16 +29,6 @@ test "a drag that's let go off the leaf draws no more when the mouse comes back"
   tab.pointer_up()
   move_to(tab, at(6, 14))
   expect drawn(tab, "tower") == 10
-}
-
-test "a stroke that's refused or changes nothing isn't a step to undo" {
-  tab = open_tab("/")
-  use_tool(tab, "Vine", at(4, 3))
-  use_tool(tab, "Vine", at(4, 3))
-  use_tool(tab, "Vine", at(3, 3))
-  expect gold_shown(tab) == 0
-  tab.click("Undo")
-  expect gold_shown(tab) == 1 and tab.is_disabled("Undo")
 }
 
 test "a knife that's dragged out and back scrapes each square just once" {

@@ -1,7 +1,7 @@
 import test_tabs { BrowserTab, css, open_tab, wait }
 import ./chronicle { Chapter }
 import ./plot { Plot }
-import ./support/acting { press_square, use_tool }
+import ./support/acting { press_square, turn_page, use_tool }
 import ./support/folios { doodled }
 import ./support/measuring { squares_of }
 import ./support/model
@@ -52,6 +52,17 @@ test "an island rises from the print that she's standing on, and she leaps clear
   expect tab.count(css(".cat")) == 0 and remark(tab).starts_with("The cat leaps clear")
   tab.click("Undo")
   expect drawn(tab, "island") == 0 and drawn(tab, "print") == 1
+}
+
+test "turning the leaf ends the cat's visit, and her prints stay on their own leaf" {
+  tab = open_tab("/")
+  tab.click("Call the cat")
+  wait(1.5s)
+  turn_page(tab, :war)
+  wait(3s)
+  expect tab.count(css(".cat")) == 0 and drawn(tab, "print") == 0
+  turn_page(tab, :founding)
+  expect drawn(tab, "print") == 2 and tab.is_enabled("Call the cat")
 }
 
 test "all four paws go in one free square after another, and only her prints are left behind" {

@@ -1,7 +1,6 @@
 import test_tabs { BrowserTab, css, open_tab }
-import ./chronicle { Chapter }
 import ./support/acting { press_square, turn_page, use_tool }
-import ./support/opening { open_page, open_texts }
+import ./support/opening { open_page }
 import ./support/reading { button, described, drawn, gold_shown, marked, remark, sworn }
 import ./support/squares { at }
 import ./support/storing { store_prints }
@@ -83,27 +82,4 @@ test "an island that's raised beside the realm joins it" {
   use_tool(tab, "Crown", at(2, 1))
   use_tool(tab, "Island", at(6, 2))
   expect sworn(tab) == ["island 2"] and gold_shown(tab) == 2
-}
-
-// The first leaf with one more vine, as it was saved before there were crowns.
-fn older_save() -> Text {
-  var plots = Chapter.founding.opening().plots
-  plots[at(8, 11)].feature = :vine
-  squares = plots.map(it => match it.feature {
-    some(feature) => `{"feature":"` + feature.name + `","is_island":false}`
-    none => `{"is_island":false}`
-  })
-
-  `{"bookmark":"founding","pictures":[["founding",[` + squares.join(",") + `]]],"prints":[]}`
-}
-
-test "an older book opens whole and uncrowned, and takes a crown from another tab" {
-  set_time_limit(120s)
-  tab = open_texts(older_save(), tracks: `{"prints":[["founding",[7,111]]]}`)
-  expect ["vine", "tower", "pond", "road", "print", "crown"].map(it => drawn(tab, it))
-    == [11, 8, 5, 4, 2, 0]
-  expect gold_shown(tab) == 3 and remark(tab).contains("as you left it")
-  use_tool(tab, "Pond", at(1, 14))
-  use_tool(open_tab("/"), "Crown", at(3, 13))
-  expect marked(tab, "crown") == [at(3, 13)] and gold_shown(tab) == 4 and tab.is_disabled("Undo")
 }

@@ -5,7 +5,7 @@ import ./grid { Square }
 import ./support/acting { turn_page, use_tool }
 import ./support/choosing { one_of }
 import ./support/opening { open_page }
-import ./support/reading { button, described, drawn, marked }
+import ./support/reading { button, described, drawn, has_picture, marked, page }
 import ./support/squares { at }
 import ./support/storing { store_prints, stored_leaf }
 
@@ -41,6 +41,32 @@ test "a warning stays while pictures or prints are unsaved, and goes when they'v
   expect drawn(tab, mark) == 2
 }
 
+test "if a save fails, the scribe is told, and the work goes in with the next one" {
+  set_time_limit(120s)
+  tab = open_tab("/")
+  tab.set_storage_full(true)
+  use_tool(tab, "Tower", at(8, 8))
+  expect tab.has_text(css("[role=alert]"), "couldn't be saved")
+  use_tool(tab, "Tower", at(1, 1))
+  turn_page(tab, :war)
+  tab.set_storage_full(false)
+  turn_page(tab, :founding)
+  tab.reload()
+  expect drawn(tab, "tower") == 10
+}
+
+test "once there's room again, a failed save is made good without another press" {
+  set_time_limit(120s)
+  tab = open_tab("/")
+  tab.set_storage_full(true)
+  use_tool(tab, "Tower", at(8, 8))
+  wait(each(0s, 30s))
+  tab.set_storage_full(false)
+  wait(90s)
+  tab.reload()
+  expect drawn(tab, "tower") == 9
+}
+
 test "a tab that can't save until it's reloaded says so, through further strokes" {
   set_time_limit(120s)
   (first, second) = (open_page(:war), open_tab("/"))
@@ -59,6 +85,31 @@ test "a tab that can't save until it's reloaded says so, through further strokes
   first.reload()
   use_tool(first, "Vine", at(1, 1))
   expect warning(first) == ""
+}
+
+test "a step that couldn't be saved still outlasts a turn of the leaf, and a new print" {
+  set_time_limit(120s)
+  tab = open_tab("/")
+  tab.set_storage_full(true)
+  use_tool(tab, "Knife", at(15, 1))
+  turn_page(tab, :war)
+  tab.set_storage_full(false)
+  store_prints(tab, :founding, [at(1, 8)])
+  for target in [page(:founding), "Undo"] { tab.click(target) }
+  expect has_picture(tab, "tower", at(15, 1)) and drawn(tab, "print") == 1
+}
+
+test "a step that couldn't be saved doesn't wipe out what another tab has drawn since" {
+  set_time_limit(120s)
+  (first, second) = (open_tab("/"), open_tab("/"))
+  first.set_storage_full(true)
+  use_tool(first, "Tower", at(15, 14))
+  first.set_storage_full(false)
+  use_tool(second, "Vine", at(15, 13))
+  for target in ["Undo", "Redo"] { first.click(target) }
+  expect first.has_text(css("[role=alert]"), "couldn't be saved")
+  first.reload()
+  for tab in [first, second] { expect has_picture(tab, "vine", at(15, 13)) }
 }
 
 test "such a tab follows the other again if all its unsaved work is taken back" {

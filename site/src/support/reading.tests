@@ -8,6 +8,10 @@ pub fn button(square: Square) -> Text { css("#square-{square}") }
 // What a screen reader says of a square.
 pub fn described(tab: BrowserTab, square: Square) -> Text { tab.name_of(button(square)) }
 
+pub fn has_picture(tab: BrowserTab, picture: Str, square: Square) -> Bool {
+  described(tab, square).contains(": a {picture}")
+}
+
 // A page's tab, whose whole name changes with its rank and its charter.
 pub fn page(chapter: Chapter) -> Text { css("[role=tab]:has([data-page={chapter.numeral}])") }
 
