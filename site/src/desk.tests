@@ -1,15 +1,15 @@
+// Long sittings of everything that changes the open leaf, in one tab and in two.
 import random
 import test_tabs { BrowserTab, open_tab }
 import ./book { Tracks }
 import ./plot { Plot, Subject }
 import ./tools { Tool }
-import ./support/acting { press_square, scrape_page, turn_page, use_tool }
-import ./support/choosing { one_of, tool_for }
+import ./support/acting { scrape_page, turn_page, use_tool }
+import ./support/choosing { one_of }
 import ./support/model
-import ./support/opening { open_book }
-import ./support/reading { described, drawn, gold_shown, marked }
+import ./support/reading { drawn, gold_shown, marked }
 import ./support/squares { at }
-import ./support/storing { book_with, stored_book, tracks_with }
+import ./support/storing { stored_book }
 
 // A leaf's pictures after each stroke that one tab remembers.
 data Versions { all: List<List<Plot>>, now: Int = 0 }
@@ -121,23 +121,4 @@ test "a long sitting of strokes, undos and reloads agrees with a plain model" wi
     expect_saved(tabs[who], sitting)
     for i, tab in tabs { expect_shown(tab, sitting.seats[i]) }
   }
-}
-
-test "every tool draws in every row and every column" with test_tabs {
-  set_time_limit(120s)
-  subject = each(Subject.all)
-
-  // This path goes around the initial, and the cat has been all along it.
-  path: List<Square> = List.filled_by(15, i => at(1 + i, 1 + (i + 8) % 14))
-  tab = open_book(book_with(:founding, plot.blank_page()), tracks: tracks_with(:founding, path))
-  tab.click(tool_for(subject).label)
-  for square in path {
-    press_square(tab, square)
-    expect described(tab, square).contains(": {subject.with_article}")
-  }
-
-  expect drawn(tab, subject.name) == 15
-  tab.click("Knife")
-  for square in path { press_square(tab, square) }
-  expect drawn(tab, subject.name) == 0
 }

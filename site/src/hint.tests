@@ -5,7 +5,7 @@ import ./chronicle { Chapter }
 import ./geometry
 import ./plot { Plots }
 import ./tools { Tool }
-import ./support/acting { turn_page }
+import ./support/acting { press_square, turn_page }
 import ./support/choosing { one_of }
 import ./support/folios { crowned, doodled }
 import ./support/model
@@ -19,6 +19,18 @@ with test_tabs
 fn follow_hint(tab: BrowserTab) {
   tab.press("h")
   tab.press("enter")
+}
+
+test "a hint picks up the tool, and points to a square that earns gold" {
+  tab = open_tab("/")
+  tab.click("Knife")
+  tab.click("Hint")
+
+  // This square is both under “vine” and after “ivy”.
+  expect remark(tab) == "Row 8, column 11: try the vine."
+  expect tab.texts(css(".tag")) == ["+2 gold"]
+  press_square(tab, at(8, 11))
+  expect gold_shown(tab) == 3
 }
 
 test "Enter draws where the hint is, and not where the focus was" {

@@ -21,6 +21,16 @@ test "a picture is drawn in the square that was pressed" {
   expect tab.count(css(".pictures {selector}")) == 1
 }
 
+test "the scribe's doodles are joined up" {
+  tab = open_tab("/")
+  expect tab.count(css("[data-vine]")) == 10 and tab.count(css("[data-vine=end]")) == 3
+  expect tab.attribute(css("[data-vine=fork]"), "transform") == "translate(60 140) rotate(90)"
+
+  // Eight squares of tower make four towers, and the road has planks at each end.
+  expect [".roof", ".door", ".wall", ".planks"].map(part => tab.count(css(".leaf {part}")))
+    == [4, 4, 6, 2]
+}
+
 test "a road turns toward the tower above it" {
   tab = open_tab("/")
   use_tool(tab, "Snail road", at(5, 13))

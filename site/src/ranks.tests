@@ -1,12 +1,13 @@
-import test_tabs { css, wait }
+import test_tabs { css, open_tab, wait }
 import ./gold
 import ./plot
 import ./sketch
-import ./support/acting { use_tool }
+import ./support/acting { hold_through, move_to, use_tool }
 import ./support/choosing { tool_for }
 import ./support/measuring
 import ./support/opening { open_still }
 import ./support/reading { gold_shown }
+import ./support/squares { at }
 
 expect rank_for(:founding, 7) == :idler and rank_for(:founding, 8) == :doodler
 expect rank_for(:founding, 999) == :master
@@ -29,6 +30,20 @@ test "every leaf can be mastered without an island" {
   expect gold_for(chapter, pictures) == leaves and rank_for(chapter, leaves) == :master
 }
 
+test "the eighth leaf of gold earns a rank" with test_tabs {
+  tab = open_tab("/")
+  for square in [at(6, 2), at(6, 5)] { use_tool(tab, "Snail road", square) }
+  use_tool(tab, "Tower", at(8, 8))
+  use_tool(tab, "Snail road", at(9, 11))
+  for column in [9, 10] { use_tool(tab, "Snail road", at(10, column)) }
+  expect gold_shown(tab) == 7 and tab.texts(css(".rank")) == ["Idle scribe"]
+
+  // By now, “lake” has been pushed to the end of its line.
+  use_tool(tab, "Pond", at(10, 13))
+  expect gold_shown(tab) == 8 and tab.texts(css(".rank")) == ["Doodler"]
+  expect tab.is_visible("The abbot names you Doodler.")
+}
+
 test "a page with the highest rank is called a masterpiece" with test_tabs {
   set_time_limit(120s)
   var folio = Chapter.cat.opening()
@@ -36,6 +51,20 @@ test "a page with the highest rank is called a masterpiece" with test_tabs {
   tab = open_still(:cat, folio)
   expect gold_shown(tab) == 28
   expect tab.texts(css(".rank, .goal")) == ["Master Illuminator", "This page is a masterpiece."]
+}
+
+test "the abbot names a rank only if the whole stroke has earned it" with test_tabs {
+  set_time_limit(120s)
+  tab = open_tab("/")
+  for square in [at(6, 2), at(6, 5)] { use_tool(tab, "Snail road", square) }
+  use_tool(tab, "Tower", at(8, 8))
+  for square in [at(9, 11), at(10, 9), at(10, 10)] { use_tool(tab, "Snail road", square) }
+  tab.click("Pond")
+  hold_through(tab, [at(10, 13), at(10, 14)])
+  expect gold_shown(tab) == 8 and tab.is_visible("The abbot names you Doodler.")
+  move_to(tab, at(10, 12))
+  tab.pointer_up()
+  expect gold_shown(tab) < 8 and tab.count(css(".toast")) == 0
 }
 
 test "notices of rank come one at a time, clear of the leaf, and soon go" with test_tabs {

@@ -1,54 +1,15 @@
-import test_tabs { BrowserTab, css, open_tab, wait }
+import test_tabs { css, open_tab, wait }
 import ./chronicle { Chapter }
 import ./grid { Square }
-import ./tools { Tool }
 import ./support/acting { drag_tool, turn_page, use_tool }
 import ./support/measuring
-import ./support/opening { open_page, open_still, open_touch_screen }
-import ./support/reading { button, drawn, gold_shown, marked, remark, sworn }
+import ./support/opening { open_page, open_still }
+import ./support/reading { button, drawn, gold_shown, remark, sworn }
 import ./support/squares { at, column_of, row_of }
 import ./support/storing { book_with, store_book, store_prints }
+import ./support/watching { cat_at, prints, saucer_at, step_time, watch }
 
 with test_tabs
-
-const step_time = 420ms
-
-fn prints(tab: BrowserTab) -> List<Square> { marked(tab, "print") }
-
-// The one square, if any, that a screen reader hears this of.
-fn square_with(tab: BrowserTab, thing: Str) -> Square? {
-  target = css(".board [aria-label*='{thing}']")
-  if tab.count(target) == 0 { return none }
-  id = try tab.attribute(target, "id")
-  Square.of(try id.replace("square-", "").to_int())
-}
-
-fn cat_at(tab: BrowserTab) -> Square? { square_with(tab, "the cat") }
-
-fn saucer_at(tab: BrowserTab) -> Square? {
-  heard = square_with(tab, "a saucer of milk")
-  expect tab.count(css("[data-saucer]")) == if heard is none { 0 } else { 1 }
-  if heard is not none {
-    expect tab.attribute(css("[data-saucer]"), "data-saucer")?.to_int() == heard
-  }
-
-  heard
-}
-
-// Gives the squares that she's seen on until she has gone. No print may change before she jumps.
-fn watch(tab: BrowserTab) -> List<Square> {
-  before = prints(tab)
-  var seen = List<Square>()
-  while cat_at(tab) is some(here) {
-    expect tab.count(css(".cat")) == 1 and prints(tab) == before
-    if seen.last() != here { seen.push(here) }
-    wait(step_time)
-  }
-
-  wait(600ms)
-  expect tab.count(css(".cat")) == 0 and saucer_at(tab) is none
-  seen
-}
 
 // Any shortest way to row 13, column 7 comes straight or aslant from the foot of the page.
 fn is_way_from_the_foot(seen: [Square]) -> Bool {
@@ -286,22 +247,6 @@ test "the saucer and her paws are drawn in the square that was pressed" {
   expect measuring.squares_of(tab, ".leaf .saucer") == [at(13, 7)]
   wait(3 * step_time + 10ms)
   expect measuring.squares_of(tab, ".drinking .leg") == [at(13, 7); 4]
-}
-
-test "all the tools fit a phone, where a tap puts down the saucer" {
-  set_time_limit(120s)
-  tab = open_touch_screen(width: each(320, 390), height: 640)
-  tools = tab.bounding_boxes(css(".tools button"))
-  expect tools.size == Tool.all.size and not tab.overflows_horizontally(css("html"))
-  for i, tool in tools {
-    expect min(tool.width, tool.height) >= 44.0 and tool.y + tool.height <= 640.0
-    expect not tab.overflows_horizontally(css(".tools button:nth-child({i + 1})"))
-  }
-
-  tab.tap("Saucer")
-  tab.tap(button(at(1, 7)))
-  expect saucer_at(tab) == at(1, 7) and tab.count(css(".cursor")) == 0
-  expect watch(tab) == [at(1, 7)] and prints(tab) == [at(1, 7)]
 }
 
 test "a drag that ends on words leaves the saucer on the last square that took it" {

@@ -5,7 +5,9 @@ import ./folio { Refusal }
 import ./grid { Side, Square }
 import ./plot { Plot }
 import ./tools { Tool }
-import ./support/acting { drag_tool, hold_through, move_to, pick_up, press_square, use_tool }
+import ./support/acting {
+  drag_tool, move_to, pick_up, press_square, scrape_page, turn_page, use_tool,
+}
 import ./support/choosing { one_of, picture_tools }
 import ./support/folios { chartered }
 import ./support/model
@@ -14,6 +16,45 @@ import ./support/reading { button, gold_shown, remark }
 import ./support/squares { at }
 
 with test_tabs
+
+test "the page greets the scribe, and tells of Undo, Redo and starting afresh" {
+  set_time_limit(120s)
+  tab = open_tab("/")
+  expect remark(tab)
+    == "The tower beside “tower” has earned gold. Draw another just after “castle”."
+  turn_page(tab, :war)
+  expect remark(tab)
+    == "A fresh page. Each colored word gilds the pictures of it that stand beside it."
+  use_tool(tab, "Vine", at(7, 2))
+  expect gold_shown(tab) == 1
+  tab.click("Undo")
+  expect remark(tab) == "Undone." and gold_shown(tab) == 0
+  tab.click("Redo")
+  expect remark(tab) == "Redone." and gold_shown(tab) == 1
+  scrape_page(tab)
+  expect remark(tab) == "Scraped back to the first doodles. To get your work back, undo it now."
+  expect gold_shown(tab) == 0
+}
+
+test "a loss is put down to a picture that's gone, or to a word that has moved, as the case is" {
+  (tool, square, cause) = each(
+    ("Knife", at(4, 13), "That takes away a gilded picture"),
+    ("Pond", at(4, 13), "That takes away a gilded picture"),
+    ("Vine", at(4, 3), "That parts a picture from its word"),
+  )
+  tab = open_tab("/")
+  use_tool(tab, tool, square)
+  expect remark(tab) == "{cause}, and costs 1 leaf of gold."
+}
+
+test "the knife can part a picture from its word too, by letting the word flow back" {
+  tab = open_tab("/")
+  use_tool(tab, "Knife", at(4, 13))
+  use_tool(tab, "Vine", at(4, 3))
+  use_tool(tab, "Tower", at(5, 2))
+  use_tool(tab, "Knife", at(4, 3))
+  expect remark(tab) == "That parts a picture from its word, and costs 1 leaf of gold."
+}
 
 test "a drag that loses gold is told as a loss, with its whole cost" {
   set_time_limit(120s)
@@ -122,18 +163,4 @@ test "at every square of any stroke, what's said compares the page with how it w
       plots = start
     }
   }
-}
-
-test "the abbot names a rank only if the whole stroke has earned it" {
-  set_time_limit(120s)
-  tab = open_tab("/")
-  for square in [at(6, 2), at(6, 5)] { use_tool(tab, "Snail road", square) }
-  use_tool(tab, "Tower", at(8, 8))
-  for square in [at(9, 11), at(10, 9), at(10, 10)] { use_tool(tab, "Snail road", square) }
-  tab.click("Pond")
-  hold_through(tab, [at(10, 13), at(10, 14)])
-  expect gold_shown(tab) == 8 and tab.is_visible("The abbot names you Doodler.")
-  move_to(tab, at(10, 12))
-  tab.pointer_up()
-  expect gold_shown(tab) < 8 and tab.count(css(".toast")) == 0
 }

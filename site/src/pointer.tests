@@ -1,3 +1,4 @@
+// Drags on the page. drag.tests tries their states without one, and touch.tests has fingers.
 import random
 import test_tabs { BrowserTab, css, open_tab }
 import ./support/acting { drag_tool, hold_through, move_to, turn_page }
